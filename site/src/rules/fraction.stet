@@ -1,0 +1,94 @@
+// Exact positive fractions. Rates, shutter times and speeds are all kept this way, and are rounded
+// only to be shown.
+import json { Json }
+import ./divisors
+
+pub type Positive = Int where it > 0
+
+// A fraction is always in its lowest terms, so `==` compares two by their values.
+pub type Fraction { pub readonly top: Positive, pub readonly bottom: Positive }
+  claim @top.gcd(@bottom) == 1
+
+pub Fraction is Json
+
+pub fn Fraction.new(top: Positive, bottom: Positive) -> Fraction {
+  claim result.top * bottom == top * result.bottom
+
+  proof divisors.lowest_terms(top, bottom)
+  common = top.gcd(bottom)
+  Fraction { top: top / common, bottom: bottom / common }
+}
+
+pub fn whole(number: Positive) -> Fraction { Fraction(number, 1) }
+
+pub fn Fraction.times(self, other: Fraction) -> Fraction {
+  Fraction(@top * other.top, @bottom * other.bottom)
+}
+
+pub fn Fraction.over(self, other: Fraction) -> Fraction {
+  Fraction(@top * other.bottom, @bottom * other.top)
+}
+
+pub fn Fraction.is_at_most(self, other: Fraction) -> Bool {
+  @top * other.bottom <= other.top * @bottom
+}
+
+pub fn Fraction.is_below(self, other: Fraction) -> Bool { not other.is_at_most(self) }
+
+pub fn Fraction.is_whole(self) -> Bool { @bottom == 1 }
+
+pub fn Fraction.floor(self) -> Int { @top / @bottom }
+
+pub fn Fraction.to_float(self) -> F64 { F64(@top) / F64(@bottom) }
+
+// How many times the larger of two fractions is the smaller. Speeds and exposures are felt by their
+// ratios, so half of something is as far from it as double.
+pub fn Fraction.gap_to(self, other: Fraction) -> Fraction {
+  if @is_at_most(other) { other.over(self) } else { @over(other) }
+}
+
+// Of two items that are equally near the target, the earlier wins.
+pub fn nearest<T: Copy + Equal + Owned>(
+  items: [T],
+  target: Fraction,
+  measure: fn(T) -> Fraction,
+) -> T? {
+  claim (result is none) == items.is_empty()
+  claim if result is some(found) { items.has(found) }
+
+  var best = try items.first()
+  for item in items {
+    if measure(item).gap_to(target).is_below(measure(best).gap_to(target)) { best = item }
+  }
+
+  best
+}
+
+// Writes "25/12", or "2" for a whole number.
+pub fn Fraction.text(self) -> Text {
+  if @is_whole() { "{@top}" } else { "{@top}/{@bottom}" }
+}
+
+// Writes the nearest decimal of at most so many places, such as "172.8" or "180".
+pub fn Fraction.decimal(self, places: Int) -> Text {
+  scale = 10.pow(places)
+  decimal_text((2 * @top * scale + @bottom) / (2 * @bottom), places)
+}
+
+// The same, but rounded up, so that a figure that's over a limit never looks as if it meets it.
+pub fn Fraction.decimal_rounded_up(self, places: Int) -> Text {
+  decimal_text((@top * 10.pow(places)).ceil_div(@bottom), places)
+}
+
+// The same as `decimal`, with "≈" in front if anything was lost.
+pub fn Fraction.marked_decimal(self, places: Int) -> Text {
+  is_exact = 10.pow(places) % @bottom == 0
+  if is_exact { @decimal(places) } else { "≈{@decimal(places)}" }
+}
+
+fn decimal_text(units: Int, places: Int) -> Text {
+  if places == 0 { return "{units}" }
+  if units % 10 == 0 { return decimal_text(units / 10, places - 1) }
+  scale = 10.pow(places)
+  "{units / scale}.{(units % scale).zero_pad(places)}"
+}
