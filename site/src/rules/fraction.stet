@@ -92,3 +92,13 @@ fn decimal_text(units: Int, places: Int) -> Text {
   scale = 10.pow(places)
   "{units / scale}.{(units % scale).zero_pad(places)}"
 }
+
+// If `left` is a/b and `right` is c/d, they compare as those do.
+pub proof fn reducing_keeps_order(left: Fraction, a: Int, b: Int, right: Fraction, c: Int, d: Int) {
+  require b > 0, left.top * b == a * left.bottom
+  require d > 0, right.top * d == c * right.bottom
+  claim (left.top * right.bottom <= right.top * left.bottom) == (a * d <= c * b)
+
+  prove (left.top * right.bottom) * (b * d) == (a * d) * (left.bottom * right.bottom)
+  prove (right.top * left.bottom) * (b * d) == (c * b) * (left.bottom * right.bottom)
+}

@@ -1,0 +1,69 @@
+// The song, its fastest lyric, and what becomes of them when the playback is sped up.
+import json { Json }
+import ./fraction { Fraction, whole }
+
+pub type Tenths = Decimal(1)
+pub type Tempo = Tenths where 30 <= it <= 300, "Give a tempo from 30 to 300."
+pub type Pace = Tenths where 1 <= it <= 20, "Give a pace from 1 to 20."
+pub type BeatsPerBar = Int where 1 <= it <= 12, "Give from 1 to 12 beats."
+pub type Bars = Int where 1 <= it <= 500, "Give from 1 to 500 bars."
+pub type CountInBars = Int where 0 <= it <= 8, "Give from 0 to 8 bars."
+pub type Syllables = Int where 1 <= it <= 200, "Give from 1 to 200 syllables."
+pub type LyricBeats = Int where 1 <= it <= 64, "Give from 1 to 64 beats."
+
+// The tempo is in beats a minute, and `bars` is how much of the song the shot covers.
+pub data Song is Json {
+  tempo: Tempo,
+  beats_per_bar: BeatsPerBar,
+  bars: Bars,
+  count_in_bars: CountInBars,
+}
+
+// The singer's pace is the most syllables that she can sing in a second.
+pub data Lyric is Json { words: Text, syllables: Syllables, beats: LyricBeats, singer_pace: Pace }
+
+pub fn Song.tempo_at(self, speed: Fraction) -> Fraction { Fraction(@tempo.units, 10).times(speed) }
+
+// The seconds for which the camera rolls, from the count-in to the end of the last bar.
+pub fn Song.take_seconds(self, speed: Fraction) -> Fraction {
+  @seconds_for(@count_in_bars + @bars).over(speed)
+}
+
+// The seconds that the shot lasts in the finished video, which has no count-in.
+pub fn Song.screen_seconds(self) -> Fraction { @seconds_for(@bars) }
+
+fn Song.seconds_for(self, bars: fraction.Positive) -> Fraction {
+  Fraction(bars * @beats_per_bar * 600, @tempo.units)
+}
+
+// The syllables a second that the lyric takes when the song is played at this speed.
+pub fn Lyric.pace_at(self, song: Song, speed: Fraction) -> Fraction {
+  Fraction(@syllables * song.tempo.units * speed.top, @beats * 600 * speed.bottom)
+}
+
+pub fn Lyric.is_singable_at(self, song: Song, speed: Fraction) -> Bool {
+  claim result == keeps_to_pace(self, song, speed)
+
+  (needed, limit) = (@pace_at(song, speed), Fraction(@singer_pace.units, 10))
+  proof fraction.reducing_keeps_order(
+    needed,
+    @syllables * song.tempo.units * speed.top,
+    @beats * 600 * speed.bottom,
+    limit,
+    @singer_pace.units,
+    10,
+  )
+  needed.is_at_most(limit)
+}
+
+// The fastest playback at which she can still sing the lyric.
+pub fn Lyric.top_speed(self, song: Song) -> Fraction {
+  Fraction(@singer_pace.units, 10).over(@pace_at(song, whole(1)))
+}
+
+// On set the lyric lasts beats × 60 ÷ (tempo × speed) seconds, and at her pace she has to fit all
+// of its syllables into that time. The tempo and the pace are both in tenths, which cancel.
+pub spec fn keeps_to_pace(lyric: Lyric, song: Song, speed: Fraction) -> Bool {
+  lyric.syllables * song.tempo.units * speed.top
+    <= lyric.singer_pace.units * lyric.beats * 60 * speed.bottom
+}
