@@ -18,3 +18,35 @@ pub proof fn lowest_terms(a: Int, b: Int) {
   product_is_multiple(common * left, b / common / left)
   prove common % (common * left) == 0
 }
+
+pub proof fn multiple_of_multiple(number: Int, divisor: Int, times: Int) {
+  require number >= 0, divisor > 0, times >= 0, number % divisor == 0
+  claim (number * times) % divisor == 0
+
+  prove number * times == divisor * (number / divisor * times)
+
+  product_is_multiple(divisor, number / divisor * times)
+}
+
+// One step of Euclid's algorithm leaves the common divisors as they were.
+proof fn remainder_is_multiple(p: Int, q: Int, times: Int, divisor: Int) {
+  require p >= 0, q > 0, times > 0, divisor > 0, (times * q) % divisor == 0
+  claim ((times * p) % divisor == 0) == ((times * (p % q)) % divisor == 0)
+
+  multiple_of_multiple(times * q, divisor, p / q)
+  prove times * p == times * q * (p / q) + times * (p % q)
+}
+
+// top/bottom times the gcd of p and q is whole just when it's whole times each of them.
+pub proof fn multiples_of_gcd(top: Int, bottom: Int, p: Size, q: Size) {
+  require top > 0, bottom > 0, p > 0
+  claim ((top * p.gcd(q)) % bottom == 0) == ((top * p) % bottom == 0 and (top * q) % bottom == 0)
+  decreases q
+
+  if q == 0 { return }
+  remainder_is_multiple(p, q, 1, p.gcd(q))
+  remainder_is_multiple(p, q, 1, q.gcd(p % q))
+  prove p.gcd(q) == q.gcd(p % q)
+  multiples_of_gcd(top, bottom, q, p % q)
+  if (top * q) % bottom == 0 { remainder_is_multiple(p, q, top, bottom) }
+}
