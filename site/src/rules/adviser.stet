@@ -1,0 +1,89 @@
+// Finds the settings at which a shot is in slow motion, steady under its lamps and singable.
+import ./camera { can_expose, can_shoot }
+import ./fraction { Fraction }
+import ./lamps { spans_whole_pulses }
+import ./setting { Setting }
+import ./shot { Shot }
+import ./song { keeps_to_pace }
+
+// Anything less than a tenth slower than life doesn't read as slow motion.
+pub const least_speed = Fraction(11, 10)
+
+// The camera's rates that give slow motion, slowest first.
+pub fn slow_motion_rates(shot: Shot) -> List<Fraction> {
+  claim every rate: Fraction {
+    result.has(rate) == (can_shoot(shot.camera, rate) and is_slow_motion(shot, rate))
+  }
+
+  final_rate = shot.final_rate.fps()
+  shot.camera.frame_rates().filter(rate => least_speed.is_at_most(rate.over(final_rate)))
+}
+
+// A setting for each of those rates that has a steady shutter time, whether or not she can sing it.
+pub fn steady_settings(shot: Shot) -> List<Setting> {
+  claim every setting in result { is_steady(shot, setting) }
+  claim every rate: Fraction {
+    every shutter: Fraction {
+      if allows(shot, rate, shutter) {
+        any setting in result { setting.rate == rate }
+      }
+    }
+  }
+
+  slow_motion_rates(shot).filter_map(rate => steady_setting_at(shot, rate))
+}
+
+fn steady_setting_at(shot: Shot, rate: Fraction) -> Setting? {
+  shutter = try shot.camera.steady_shutter(shot.lamps, rate, shot.blur.shutter_at(rate))
+  Setting(shot.final_rate.fps(), rate, shutter)
+}
+
+// Every setting that the page advises comes from this list.
+pub fn settings(shot: Shot) -> List<Setting> {
+  claim every setting in result { is_sound(shot, setting) }
+
+  // No rate that would work is left out.
+  claim every rate: Fraction {
+    every shutter: Fraction {
+      if allows(shot, rate, shutter)
+          and keeps_to_pace(shot.lyric, shot.song, rate.over(shot.final_rate.fps())) {
+        any setting in result { setting.rate == rate }
+      }
+    }
+  }
+
+  steady_settings(shot).filter(setting => shot.lyric.is_singable_at(shot.song, setting.speed))
+}
+
+// The setting at the rate that the director picked, if that works, or else the nearest to the feel.
+pub fn choose(shot: Shot, picked_rate: Fraction?) -> Setting? {
+  claim if result is some(setting) { is_sound(shot, setting) }
+  claim (result is none) == settings(shot).is_empty()
+
+  workable = settings(shot)
+  if workable.first_where(setting => setting.rate == picked_rate) is some(picked) { return picked }
+  fraction.nearest(workable, shot.feel.speed(), setting => setting.speed)
+}
+
+pub spec fn is_slow_motion(shot: Shot, rate: Fraction) -> Bool {
+  speed = rate.over(shot.final_rate.fps())
+  speed.top * 10 >= speed.bottom * 11
+}
+
+// Whether the camera and the lamps allow steady slow motion at this rate and shutter time.
+pub spec fn allows(shot: Shot, rate: Fraction, shutter: Fraction) -> Bool {
+  can_shoot(shot.camera, rate)
+    and is_slow_motion(shot, rate)
+    and can_expose(shot.camera, rate, shutter)
+    and spans_whole_pulses(shot.lamps, shutter)
+}
+
+pub spec fn is_steady(shot: Shot, setting: Setting) -> Bool {
+  setting.final_rate == shot.final_rate.fps()
+    and setting.speed == setting.rate.over(setting.final_rate)
+    and allows(shot, setting.rate, setting.shutter)
+}
+
+pub spec fn is_sound(shot: Shot, setting: Setting) -> Bool {
+  is_steady(shot, setting) and keeps_to_pace(shot.lyric, shot.song, setting.speed)
+}

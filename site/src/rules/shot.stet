@@ -1,0 +1,52 @@
+// Everything that the page asks about one shot.
+import json { Json }
+import ./camera { Camera }
+import ./fraction { Fraction, Positive }
+import ./lamps { Lamp }
+import ./menus { FrameRate }
+import ./song { Lyric, Song }
+
+pub table Feel | label: Str   | quarters: Positive | description: Str {
+  breath       | "A breath"   | 5                  | "Only just unreal"
+  graceful     | "Graceful"   | 6                  | "Gestures soften"
+  drifting     | "Drifting"   | 8                  | "Hair and cloth float"
+  underwater   | "Underwater" | 12                 | "Every move has weight"
+  weightless   | "Weightless" | 16                 | "Confetti barely falls"
+  suspended    | "Suspended"  | 24                 | "Time all but stops"
+}
+
+pub table Blur | label: Str | degrees: Positive {
+  crisp        | "Crisp"    | 90
+  natural      | "Natural"  | 180
+  smeared      | "Smeared"  | 360
+}
+
+pub Feel is Json
+pub Blur is Json
+
+// How many times slower than life the director wants the shot.
+pub fn Feel.speed(self) -> Fraction { Fraction(@quarters, 4) }
+
+pub fn Blur.shutter_at(self, rate: Fraction) -> Fraction { Fraction(@degrees, 360).over(rate) }
+
+pub const final_rates: List<FrameRate> = [
+  :fps_23_976, :fps_24, :fps_25, :fps_29_97, :fps_30, :fps_50, :fps_59_94, :fps_60,
+]
+
+pub type FinalRate = FrameRate where final_rates.has(it)
+
+// `lamps` has only those that pulse.
+pub data Shot is Json {
+  feel: Feel = :drifting,
+  blur: Blur = :natural,
+  final_rate: FinalRate = :fps_24,
+  song: Song = Song { tempo: 84, beats_per_bar: 4, bars: 8, count_in_bars: 2 },
+  lyric: Lyric = Lyric {
+    words: "I keep falling through the light",
+    syllables: 7,
+    beats: 4,
+    singer_pace: 7,
+  },
+  camera: Camera = Camera {},
+  lamps: List<Lamp> = [Lamp(:mains_50)],
+}
