@@ -7,7 +7,9 @@ import ./shot { Shot }
 import ./song { keeps_to_pace }
 
 // Anything less than a tenth slower than life doesn't read as slow motion.
-pub const least_speed = Fraction(11, 10)
+pub fn gives_slow_motion(shot: Shot, rate: Fraction) -> Bool {
+  10 * rate.top * shot.final_rate.seconds >= 11 * shot.final_rate.frames * rate.bottom
+}
 
 // The camera's rates that give slow motion, slowest first.
 pub fn slow_motion_rates(shot: Shot) -> List<Fraction> {
@@ -15,8 +17,7 @@ pub fn slow_motion_rates(shot: Shot) -> List<Fraction> {
     result.has(rate) == (can_shoot(shot.camera, rate) and is_slow_motion(shot, rate))
   }
 
-  final_rate = shot.final_rate.fps()
-  shot.camera.frame_rates().filter(rate => least_speed.is_at_most(rate.over(final_rate)))
+  shot.camera.frame_rates().filter(rate => gives_slow_motion(shot, rate))
 }
 
 // A setting for each of those rates that has a steady shutter time, whether or not she can sing it.
@@ -66,8 +67,7 @@ pub fn choose(shot: Shot, picked_rate: Fraction?) -> Setting? {
 }
 
 pub spec fn is_slow_motion(shot: Shot, rate: Fraction) -> Bool {
-  speed = rate.over(shot.final_rate.fps())
-  speed.top * 10 >= speed.bottom * 11
+  rate.top * shot.final_rate.seconds * 100 >= shot.final_rate.frames * rate.bottom * 110
 }
 
 // Whether the camera and the lamps allow steady slow motion at this rate and shutter time.

@@ -50,3 +50,6 @@ pub data Shot is Json {
   camera: Camera = Camera {},
   lamps: List<Lamp> = [Lamp(:mains_50)],
 }
+
+// The rate that would give exactly the feel, which the camera may not have.
+pub fn Shot.wanted_rate(self) -> Fraction { @final_rate.fps().times(@feel.speed()) }

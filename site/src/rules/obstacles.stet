@@ -1,0 +1,110 @@
+// Says what must change when a shot has no setting, and what holds it back from the wanted feel.
+import ./adviser { allows, is_slow_motion }
+import ./camera { can_shoot, is_within_frame }
+import ./fraction { Fraction, whole }
+import ./lamps { is_whole_count, spans_whole_pulses }
+import ./shot { Shot }
+
+// A shot has the first of these that applies, so each is nearer to a setting than the one before.
+pub type Obstacle =
+  | lamps        // No camera could shoot steady slow motion under them.
+  | frame_rates  // Some camera could, but not at any of this one's rates.
+  | shutter      // One of its rates would do, but its shutter has no steady time there.
+  | singer       // There are steady settings, and they're all too fast to sing.
+
+pub fn find(shot: Shot) -> Obstacle? {
+  claim (result is none) == not adviser.settings(shot).is_empty()
+  claim (result == :lamps) == every rate: Fraction { not could_be_steady(shot, rate) }
+  claim if result == :frame_rates {
+    every rate: Fraction {
+      not (can_shoot(shot.camera, rate) and could_be_steady(shot, rate))
+    }
+  }
+
+  claim if result == :shutter {
+    any rate: Fraction { can_shoot(shot.camera, rate) and could_be_steady(shot, rate) }
+  }
+
+  // The lamps or the camera are blamed just when they allow no steady shutter time.
+  claim (result is some(:lamps | :frame_rates | :shutter)) == every rate: Fraction {
+    every shutter: Fraction { not allows(shot, rate, shutter) }
+  }
+
+  if adviser.settings(shot).first() is some(setting) {
+    prove allows(shot, setting.rate, setting.shutter) and could_be_steady(shot, setting.rate)
+    return none
+  }
+
+  if adviser.steady_settings(shot).first() is some(setting) {
+    prove allows(shot, setting.rate, setting.shutter) and could_be_steady(shot, setting.rate)
+    return :singer
+  }
+
+  if adviser.slow_motion_rates(shot).any(rate => leave_time_for(shot, rate)) { return :shutter }
+  if lamps_allow_slow_motion(shot) { :frame_rates } else { :lamps }
+}
+
+// The best that any camera could do is to shoot one frame in each beat of the lamps.
+fn lamps_allow_slow_motion(shot: Shot) -> Bool {
+  claim result == any rate: Fraction { could_be_steady(shot, rate) }
+
+  beat = lamps.shared_beat(shot.lamps) else {
+    prove leave_time_for(shot, whole(120)) and could_be_steady(shot, whole(120))
+    return true
+  }
+
+  prove leave_time_for(shot, whole(beat)) and has_steady_time(shot, whole(beat))
+  prove every rate: Fraction {
+    if could_be_steady(shot, rate) { is_slow_motion(shot, whole(beat)) }
+  } by {
+    prove leave_time_for(shot, rate) and rate.top <= beat * rate.bottom
+  }
+
+  adviser.gives_slow_motion(shot, whole(beat))
+}
+
+// Whether a frame at this rate is long enough for the lamps to come back into step.
+fn leave_time_for(shot: Shot, rate: Fraction) -> Bool {
+  claim result == has_steady_time(shot, rate)
+
+  beat = lamps.shared_beat(shot.lamps) else {
+    prove is_within_frame(Fraction(rate.bottom, rate.top), rate)
+    return true
+  }
+
+  prove every shutter: Fraction {
+    if is_whole_count(shutter, beat) and is_within_frame(shutter, rate) {
+      rate.top <= beat * rate.bottom
+    }
+  } by {
+    camera.frame_holds_a_beat(shutter, rate, beat)
+  }
+
+  prove is_whole_count(Fraction(1, beat), beat)
+  rate.is_at_most(whole(beat))
+}
+
+// Whether this rate would give steady slow motion with a shutter that took any time.
+spec fn could_be_steady(shot: Shot, rate: Fraction) -> Bool {
+  is_slow_motion(shot, rate) and has_steady_time(shot, rate)
+}
+
+spec fn has_steady_time(shot: Shot, rate: Fraction) -> Bool {
+  any shutter: Fraction {
+    is_within_frame(shutter, rate) and spans_whole_pulses(shot.lamps, shutter)
+  }
+}
+
+pub type Limit = singer | lamps | camera
+
+// Why the nearest speed that works is more than a tenth away from the feel, if it is.
+pub fn limits(shot: Shot, nearest_speed: Fraction) -> List<Limit> {
+  wanted = shot.feel.speed()
+  if nearest_speed.gap_to(wanted).is_at_most(Fraction(11, 10)) { return [] }
+
+  var found = List<Limit>()
+  if not shot.lyric.is_singable_at(shot.song, wanted) { found.push(:singer) }
+  if not leave_time_for(shot, shot.wanted_rate()) { found.push(:lamps) }
+  if found.is_empty() { found.push(:camera) }
+  found
+}
