@@ -57,12 +57,15 @@ pub fn settings(shot: Shot) -> List<Setting> {
 }
 
 // The setting at the rate that the director picked, if that works, or else the nearest to the feel.
-pub fn choose(shot: Shot, picked_rate: Fraction?) -> Setting? {
+pub fn choose(shot: Shot) -> Setting? {
   claim if result is some(setting) { is_sound(shot, setting) }
   claim (result is none) == settings(shot).is_empty()
 
   workable = settings(shot)
-  if workable.first_where(setting => setting.rate == picked_rate) is some(picked) { return picked }
+  if workable.first_where(setting => setting.rate == shot.picked_rate) is some(picked) {
+    return picked
+  }
+
   fraction.nearest(workable, shot.feel.speed(), setting => setting.speed)
 }
 

@@ -9,23 +9,23 @@ fn summary(setting: Setting?) -> Text {
 }
 
 test "half speed under European lamps is 50 fps at a hundredth" {
-  expect summary(choose(Shot {}, none)) == "50 fps, 1/100 s, × 25/12"
+  expect summary(choose(Shot {})) == "50 fps, 1/100 s, × 25/12"
   expect settings(Shot {}).map(setting => setting.rate.text()) == ["30", "50", "60"]
 }
 
 test "a final rate of 23.976 keeps its 1001" {
-  expect summary(choose(Shot { final_rate: :fps_23_976 }, none)) == "50 fps, 1/100 s, × 1001/480"
+  expect summary(choose(Shot { final_rate: :fps_23_976 })) == "50 fps, 1/100 s, × 1001/480"
 }
 
 test "the singer's pace holds back a slower feel" {
-  expect summary(choose(Shot { feel: :weightless }, none)) == "60 fps, 1/100 s, × 5/2"
+  expect summary(choose(Shot { feel: :weightless })) == "60 fps, 1/100 s, × 5/2"
   lyric = Lyric { ..Shot {}.lyric, singer_pace: 13 }
-  expect summary(choose(Shot { feel: :suspended, lyric }, none)) == "100 fps, 1/100 s, × 25/6"
+  expect summary(choose(Shot { feel: :suspended, lyric })) == "100 fps, 1/100 s, × 25/6"
 }
 
 test "a picked rate is used only if it works" {
-  expect summary(choose(Shot {}, whole(30))) == "30 fps, 1/50 s, × 5/4"
-  expect summary(choose(Shot {}, whole(100))) == "50 fps, 1/100 s, × 25/12"
+  expect summary(choose(Shot { picked_rate: whole(30) })) == "30 fps, 1/50 s, × 5/4"
+  expect summary(choose(Shot { picked_rate: whole(100) })) == "50 fps, 1/100 s, × 25/12"
 }
 
 test "slow motion begins at a tenth slower than life" {
@@ -34,7 +34,7 @@ test "slow motion begins at a tenth slower than life" {
 }
 
 test "lamps from two countries leave nothing" {
-  expect choose(Shot { lamps: [Lamp(:mains_50), Lamp(:mains_60)] }, none) is none
+  expect choose(Shot { lamps: [Lamp(:mains_50), Lamp(:mains_60)] }) is none
 }
 
 test "a setting's angle, light and pitch" {
@@ -46,7 +46,7 @@ test "a setting's angle, light and pitch" {
 
 // This works in floats and seconds, as someone on set would, and shares no code with the adviser.
 test "the advice holds up with a stopwatch" (shot: Shot) {
-  setting = choose(shot, none) else return
+  setting = choose(shot) else return
   (rate, shutter) = (setting.rate.to_float(), setting.shutter.to_float())
   speed = rate * F64(shot.final_rate.seconds) / F64(shot.final_rate.frames)
   lyric_seconds = F64(shot.lyric.beats) * 60.0 / F64(shot.song.tempo) / speed

@@ -35,7 +35,7 @@ pub const final_rates: List<FrameRate> = [
 
 pub type FinalRate = FrameRate where final_rates.has(it)
 
-// `lamps` has only those that pulse.
+// `lamps` has only those that pulse, and `picked_rate` is a rate chosen over the best match.
 pub data Shot is Json {
   feel: Feel = :drifting,
   blur: Blur = :natural,
@@ -49,6 +49,7 @@ pub data Shot is Json {
   },
   camera: Camera = Camera {},
   lamps: List<Lamp> = [Lamp(:mains_50)],
+  picked_rate: Fraction? = none,
 }
 
 // The rate that would give exactly the feel, which the camera may not have.

@@ -1,0 +1,104 @@
+// The figures on a set card, in words.
+import ./fraction { Fraction, whole }
+import ./setting { Setting }
+import ./shot { Shot }
+
+pub data Entry { key label: Text, figure: Text, detail: Text }
+
+// The first three are what the crew sets, and the rest are what follows from them.
+pub fn entries(shot: Shot, setting: Setting) -> List<Entry> {
+  [
+    rate_entry(setting),
+    shutter_entry(shot, setting),
+    playback_entry(setting),
+    light_entry(setting),
+    take_entry(shot, setting),
+    singer_entry(shot, setting),
+  ]
+}
+
+fn rate_entry(setting: Setting) -> Entry {
+  Entry {
+    label: "Camera speed",
+    figure: fps(setting.rate),
+    detail: "for a {fps(setting.final_rate)} video",
+  }
+}
+
+// The figure is whichever of the time and the angle this camera is set by.
+fn shutter_entry(shot: Shot, setting: Setting) -> Entry {
+  (time, angle) = (shutter_time(setting.shutter), degrees(setting))
+  if shot.camera.shutter_control == :angles {
+    return Entry { label: "Shutter", figure: angle, detail: "a time of {time}" }
+  }
+
+  // A camera shows every time as one over something.
+  dial = whole(1).over(setting.shutter).marked_decimal(3)
+  reading = if setting.shutter.top == 1 { "" } else { "1/{dial} on the dial, " }
+  Entry { label: "Shutter", figure: time, detail: "{reading}an angle of {angle}" }
+}
+
+fn playback_entry(setting: Setting) -> Entry {
+  percent = setting.speed.times(whole(100)).marked_decimal(4)
+  Entry {
+    label: "Song playback",
+    figure: "{setting.speed.text()}×",
+    detail: "{percent}% of normal speed",
+  }
+}
+
+fn light_entry(setting: Setting) -> Entry {
+  Entry {
+    label: "Light lost",
+    figure: light_lost(setting),
+    detail: "needs {setting.light_needed().marked_decimal(2)}× the light of a normal 180° shot",
+  }
+}
+
+fn take_entry(shot: Shot, setting: Setting) -> Entry {
+  count_in = if shot.song.count_in_bars > 0 { "with the count-in, " } else { "" }
+  Entry {
+    label: "Each take",
+    figure: duration(shot.song.take_seconds(setting.speed)),
+    detail: "{count_in}for {duration(shot.song.screen_seconds())} on screen",
+  }
+}
+
+fn singer_entry(shot: Shot, setting: Setting) -> Entry {
+  Entry {
+    label: "Tempo on set",
+    figure: "{shot.song.tempo_at(setting.speed).marked_decimal(1)} BPM",
+    detail: "{pace(shot, setting.speed)} syllables a second, of the {pace_limit(shot)} she can sing",
+  }
+}
+
+pub fn fps(rate: Fraction) -> Text { "{rate.decimal(3)} fps" }
+
+pub fn shutter_time(shutter: Fraction) -> Text { "{shutter.text()} s" }
+
+pub fn degrees(setting: Setting) -> Text { "{setting.angle().marked_decimal(1)}°" }
+
+pub fn pace(shot: Shot, speed: Fraction) -> Text {
+  shot.lyric.pace_at(shot.song, speed).decimal_rounded_up(1)
+}
+
+pub fn pace_limit(shot: Shot) -> Text { Fraction(shot.lyric.singer_pace.units, 10).decimal(1) }
+
+pub fn light_lost(setting: Setting) -> Text {
+  tenths = (setting.stops_lost() * 10.0).round().to_int_clamped()
+  if tenths == 0 { return "None" }
+  stops = if tenths.abs() == 10 {
+    "1 stop"
+  } else {
+    "{Fraction(tenths.abs(), 10).decimal(1)} stops"
+  }
+
+  if tenths > 0 { stops } else { "Gains {stops}" }
+}
+
+pub fn duration(seconds: Fraction) -> Text {
+  tenths = (seconds.to_float() * 10.0).round().to_int_clamped()
+  if tenths == 0 { return "under 0.1 s" }
+  rest = "{tenths % 600 / 10}.{tenths % 10} s"
+  if tenths < 600 { rest } else { "{tenths / 600} min {rest}" }
+}

@@ -1,0 +1,28 @@
+import ./adviser
+import ./camera { Camera }
+
+test "a duration is rounded before it's split into minutes" {
+  expect duration(Fraction(96, 7)) == "13.7 s"
+  expect duration(Fraction(5996, 100)) == "1 min 0.0 s"
+  expect duration(Fraction(1451, 10)) == "2 min 25.1 s"
+  expect duration(Fraction(1, 100)) == "under 0.1 s"
+}
+
+test "a long shutter loses no light, or gains some" {
+  expect light_lost(Setting(whole(24), whole(48), Fraction(1, 96))) == "1 stop"
+  expect light_lost(Setting(whole(24), whole(48), Fraction(1, 48))) == "None"
+  expect light_lost(Setting(whole(24), whole(30), Fraction(1, 30))) == "Gains 0.7 stops"
+}
+
+test "the shutter is given as the camera is set" {
+  setting = Setting(whole(24), whole(30), Fraction(3, 100))
+  by_time = shutter_entry(Shot {}, setting)
+  expect by_time.figure == "3/100 s"
+  expect by_time.detail == "1/≈33.333 on the dial, an angle of 324°"
+  by_angle = shutter_entry(Shot { camera: Camera { shutter_control: :angles } }, setting)
+  expect by_angle.figure == "324°" and by_angle.detail == "a time of 3/100 s"
+}
+
+test "any shot's card can be written" (shot: Shot) {
+  for setting in adviser.settings(shot) { expect entries(shot, setting).size == 6 }
+}

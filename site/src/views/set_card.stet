@@ -1,0 +1,22 @@
+// The set card, drawn as a clapperboard.
+import ../rules/card
+import ../rules/setting { Setting }
+import ../rules/shot { Shot }
+
+pub view SetCard(shot: Shot, setting: Setting) {
+  <section class="slate light" aria-labelledby="set-card">
+    <div class="sticks" key={setting.rate.text()}><div class="clapper"></div><div></div></div>
+    <header>
+      <h2 id="set-card">"Set card"</h2>
+    </header>
+    <dl>
+      for entry in card.entries(shot, setting) {
+        <div>
+          <dt>{entry.label}</dt>
+          <dd class="figure">{entry.figure}</dd>
+          <dd class="detail">{entry.detail}</dd>
+        </div>
+      }
+    </dl>
+  </section>
+}
