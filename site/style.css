@@ -1,4 +1,5 @@
 @import "stet/look";
+@import "./forms.css";
 
 @palette { color: #f2a93b; gray: cool }
 
@@ -26,7 +27,8 @@ h2 { font-size: 1.35rem; }
 .masthead em { color: var(--lamp); }
 .masthead p { margin: 0.2rem 0 0; color: var(--muted-foreground); }
 
-.desk { display: grid; gap: 1.25rem; align-items: start; }
+.desk { display: grid; grid-template-columns: minmax(0, 1fr); gap: 1.25rem; align-items: start; }
+@media (width >= 60rem) { .desk { grid-template-columns: 23.5rem minmax(0, 1fr); } }
 .answers { display: grid; grid-template-columns: minmax(0, 1fr); gap: 1.25rem; }
 
 .panel { padding: 1.1rem 1.25rem; border: 1px solid var(--line); border-radius: 12px; background: var(--surface); }

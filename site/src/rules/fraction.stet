@@ -80,6 +80,11 @@ pub fn Fraction.decimal_rounded_up(self, places: Int) -> Text {
   decimal_text((@top * 10.pow(places)).ceil_div(@bottom), places)
 }
 
+// The same, but rounded down, so that a limit never looks higher than it is.
+pub fn Fraction.decimal_rounded_down(self, places: Int) -> Text {
+  decimal_text(@top * 10.pow(places) / @bottom, places)
+}
+
 // The same as `decimal`, with "≈" in front if anything was lost.
 pub fn Fraction.marked_decimal(self, places: Int) -> Text {
   is_exact = 10.pow(places) % @bottom == 0

@@ -17,6 +17,7 @@ test "decimals are rounded, and lose their trailing zeros" {
   expect Fraction(2, 3).decimal(2) == "0.67"
   expect Fraction(1999, 1000).decimal(2) == "2"
   expect Fraction(801, 100).decimal_rounded_up(1) == "8.1"
+  expect Fraction(20, 7).decimal_rounded_down(2) == "2.85"
   expect whole(8).decimal_rounded_up(1) == "8"
   expect Fraction(25, 12).marked_decimal(2) == "≈2.08"
   expect Fraction(5, 4).marked_decimal(2) == "1.25"

@@ -54,3 +54,9 @@ pub data Shot is Json {
 
 // The rate that would give exactly the feel, which the camera may not have.
 pub fn Shot.wanted_rate(self) -> Fraction { @final_rate.fps().times(@feel.speed()) }
+
+// A rate that was picked for one feel would hide the best match for the next.
+pub fn Shot.set_feel(edit self, feel: Feel) {
+  @feel = feel
+  @picked_rate = none
+}

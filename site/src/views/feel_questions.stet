@@ -1,0 +1,50 @@
+// Asks how the shot should look.
+import ../rules/card
+import ../rules/shot { Blur, Feel, Shot, final_rates }
+
+pub view FeelQuestions(edit plan: Shot) {
+  <fieldset>
+    <legend>"How slowly should she move?"</legend>
+    <div class="tiles">
+      for feel in Feel.all {
+        <label class="tile">
+          <input
+            type="radio"
+            name="feel"
+            aria-label={feel.label}
+            checked={@plan.feel == feel}
+            on.change={@plan.set_feel(feel)}
+          />
+          <b>{feel.label} <span>"{feel.speed().decimal(2)}×"</span></b>
+          <small>{feel.description}</small>
+        </label>
+      }
+    </div>
+  </fieldset>
+  <fieldset>
+    <legend>"How should movement blur?"</legend>
+    <div class="tiles three">
+      for blur in Blur.all {
+        <label class="tile">
+          <input
+            type="radio"
+            name="blur"
+            aria-label={blur.label}
+            checked={@plan.blur == blur}
+            on.change={@plan.blur = blur}
+          />
+          <b>{blur.label}</b>
+          <small>"Near {blur.degrees}°"</small>
+        </label>
+      }
+    </div>
+  </fieldset>
+  <label>
+    "Final rate of the video"
+    <select value={edit @plan.final_rate}>
+      for rate in final_rates {
+        <option value={rate.name}>{card.fps(rate.fps())}</option>
+      }
+    </select>
+  </label>
+}

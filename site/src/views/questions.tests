@@ -1,0 +1,78 @@
+import test_tabs { css, open_tab, wait }
+import ../helpers { dials }
+
+with test_tabs
+
+test "the feel, the blur and the final rate each change the card" {
+  tab = open_tab("/")
+  tab.click("A breath")
+  expect dials(tab) == ["30 fps", "1/50 s", "5/4×"]
+  tab.click("Crisp")
+  expect dials(tab) == ["30 fps", "1/100 s", "5/4×"]
+  tab.click("Drifting")
+  tab.type("Final rate of the video", "23.976 fps")
+  expect dials(tab) == ["50 fps", "1/100 s", "1001/480×"]
+}
+
+// 48 bars of three at 125 BPM take 69.12 s, and at 60 they take 144 s.
+test "the song sets the length of a take" {
+  tab = open_tab("/")
+  tab.click("Next: Song")
+  tab.type("Tempo in BPM", "60")
+  tab.type("Bars in the shot", "48")
+  tab.type("Beats in a bar", "3")
+  tab.type("Bars of count-in", "0")
+  expect tab.texts(css(".figure"))[4..] == ["1 min 9.1 s", "125 BPM"]
+  expect tab.texts(css(".detail"))[4] == "for 2 min 24.0 s on screen"
+}
+
+test "a tempo that's out of range or half typed isn't used" {
+  tab = open_tab("/")
+  tab.click("Song")
+  tab.type("Tempo in BPM", each("0", "", "fast", "9999"))
+  expect tab.texts(css(".figure"))[5] == "175 BPM"
+}
+
+test "three taps set the tempo, and a pause starts again" {
+  tab = open_tab("/")
+  tab.click("Song")
+  for _ in 0..2 {
+    tab.click("Tap the beat")
+    wait(500ms)
+  }
+
+  expect tab.value("Tempo in BPM") == "84.0"
+  tab.click("Tap the beat")
+  expect tab.value("Tempo in BPM") == "120.0"
+  wait(5s)
+  for _ in 0..3 {
+    tab.click("Tap the beat")
+    wait(1s)
+  }
+
+  expect tab.value("Tempo in BPM") == "60.0"
+}
+
+test "a wordier lyric is counted, and slows the camera until the count is corrected" {
+  tab = open_tab("/")
+  tab.click("Lyric")
+  tab.type("The fastest line", "Twinkle twinkle little star how I wonder")
+  expect tab.value("Its syllables") == "11"
+  expect tab.texts(css("#headroom")) == [
+    "On the record this line runs at 3.9 syllables a second. She can sing it at up to 1.81× speed.",
+  ]
+  expect dials(tab)[0] == "30 fps"
+  tab.type("Its syllables", "9")
+  expect dials(tab)[0] == "50 fps"
+}
+
+// Twelve syllables in five beats at 175 BPM come at exactly 7 a second.
+test "a setting at exactly her pace is advised, and one just over it isn't" {
+  tab = open_tab("/")
+  tab.click("Lyric")
+  tab.type("Its syllables", "12")
+  tab.type("Beats that it spans", "5")
+  expect dials(tab)[0] == "50 fps"
+  tab.type("Her top pace, in syllables a second", "6.9")
+  expect dials(tab)[0] == "30 fps"
+}

@@ -1,0 +1,64 @@
+// Asks about the song, and about its fastest lyric.
+import ../rules/fraction { whole }
+import ../rules/song { Lyric, Song, Syllables }
+import ../rules/syllables
+import ../rules/tapping { Taps }
+
+pub view SongQuestions(edit track: Song) {
+  var taps = Taps()
+
+  fn tap() {
+    @taps.add(Clock.now())
+    if @taps.tempo() is some(tempo) { @track.tempo = tempo }
+  }
+
+  <div class="fields">
+    <label>"Tempo in BPM" <input inputmode="decimal" value={edit @track.tempo}/></label>
+    <button type="button" on.click={tap()}>"Tap the beat"</button>
+  </div>
+  <p class="hint">"Give the tempo of the record, or tap along to a few of its beats."</p>
+  <div class="fields">
+    <label>
+      "Bars in the shot" <input type="number" min="1" max="500" value={edit @track.bars}/>
+    </label>
+    <label>
+      "Beats in a bar" <input type="number" min="1" max="12" value={edit @track.beats_per_bar}/>
+    </label>
+  </div>
+  <div class="fields">
+    <label>
+      "Bars of count-in" <input type="number" min="0" max="8" value={edit @track.count_in_bars}/>
+    </label>
+  </div>
+  <p class="hint">"The camera rolls through the count-in, so it's part of each take."</p>
+}
+
+pub view LyricQuestions(edit lyric: Lyric, track: Song) {
+  fn recount() {
+    if Syllables.of(syllables.count(@lyric.words)) is some(count) { @lyric.syllables = count }
+  }
+
+  <label>
+    "The fastest line"
+    <input maxlength="200" value={edit @lyric.words} on.input={recount()}/>
+  </label>
+  <div class="fields">
+    <label>
+      "Its syllables" <input type="number" min="1" max="200" value={edit @lyric.syllables}/>
+    </label>
+    <label>
+      "Beats that it spans" <input type="number" min="1" max="64" value={edit @lyric.beats}/>
+    </label>
+  </div>
+  <p class="hint">
+    "The syllables are guessed from English spelling, so correct them to what she sings. If the line rushes in one place, give just that part."
+  </p>
+  <label>
+    "Her top pace, in syllables a second"
+    <input inputmode="decimal" value={edit @lyric.singer_pace}/>
+  </label>
+  <p class="hint">"Talk runs at about 4 or 5, and fast rap at 8 or more."</p>
+  <p class="readout" id="headroom">
+    "On the record this line runs at {@lyric.pace_at(track, whole(1)).decimal_rounded_up(1)} syllables a second. She can sing it at up to {@lyric.top_speed(track).decimal_rounded_down(2)}× speed."
+  </p>
+}
