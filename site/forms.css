@@ -32,3 +32,15 @@
 .tile:hover { background: #ffffff0c; }
 .tile:has(:checked) { border-color: var(--lamp); background: #ffc46b22; }
 .tile:has(:focus-visible) { outline: 2px solid var(--ring); outline-offset: 2px; }
+
+.toggles { display: grid; grid-template-columns: repeat(auto-fill, minmax(3.2rem, 1fr)); gap: 0.25rem; margin-top: -0.4rem; }
+.toggles .tile { padding: 0.25rem 0; color: var(--muted-foreground); font-size: 0.8rem; font-weight: 400; text-align: center; }
+.toggles .tile:has(:checked) { color: var(--foreground); }
+
+.additions { --gap: 0.35rem; }
+.lamps { display: grid; gap: 0.4rem; margin: 0; padding: 0; list-style: none; }
+.lamps li { display: flex; align-items: center; gap: 0.7rem; margin: 0; padding: 0.45rem 0.35rem 0.45rem 0.7rem; border: 1px solid var(--line); border-radius: var(--radius); }
+.lamps li > svg { color: var(--lamp); }
+.lamps li > div { display: grid; flex: 1; }
+.lamps b { font-weight: 600; }
+.lamps input { display: inline-block; width: 5.5rem; }

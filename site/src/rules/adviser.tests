@@ -63,7 +63,7 @@ test "a free shutter is as near to the wanted blur as any steady time" (
   blur: shot.Blur,
   pulses: lamps.Pulses,
 ) {
-  shot = Shot { blur, lamps: [Lamp { kind: :dimmed_led, pulses }] }
+  shot = Shot { blur, camera: Camera {}, lamps: [Lamp { kind: :dimmed_led, pulses }] }
   for setting in settings(shot) {
     wanted = blur.shutter_at(setting.rate)
     for count in 1..=whole(pulses).over(setting.rate).floor() {

@@ -83,6 +83,8 @@ pub fn FrameRate.fps(self) -> Fraction { Fraction(@frames, @seconds) }
 
 pub fn ShutterTime.seconds(self) -> Fraction { Fraction(1, @per_second) }
 
+pub fn ShutterAngle.label(self) -> Text { "{Fraction(@degrees.units, 10).decimal(1)}°" }
+
 // An angle is a share of each frame, where 360° is all of it.
 pub fn ShutterAngle.seconds_at(self, rate: Fraction) -> Fraction {
   claim result.top * (3600 * rate.top) == @degrees.units * rate.bottom * result.bottom

@@ -1,5 +1,6 @@
 // Everything that the page asks about one shot.
 import json { Json }
+import ./bodies
 import ./camera { Camera }
 import ./fraction { Fraction, Positive }
 import ./lamps { Lamp }
@@ -47,7 +48,7 @@ pub data Shot is Json {
     beats: 4,
     singer_pace: 7,
   },
-  camera: Camera = Camera {},
+  camera: Camera = bodies.typical_camera(:mirrorless),
   lamps: List<Lamp> = [Lamp(:mains_50)],
   picked_rate: Fraction? = none,
 }

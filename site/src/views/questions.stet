@@ -2,13 +2,17 @@
 import icons { Icon }
 import widgets/tabs
 import ../rules/shot { Shot }
+import ./camera_questions { CameraQuestions }
 import ./feel_questions { FeelQuestions }
+import ./lamp_questions { LampQuestions }
 import ./song_questions { LyricQuestions, SongQuestions }
 
 pub table Topic | label: Str {
   feel          | "Feel"
   song          | "Song"
   lyric         | "Lyric"
+  camera        | "Camera"
+  lights        | "Lights"
 }
 
 pub view Questions(edit plan: Shot, edit topic: Topic) {
@@ -30,6 +34,8 @@ pub view Questions(edit plan: Shot, edit topic: Topic) {
         :feel => <FeelQuestions plan={edit @plan}/>
         :song => <SongQuestions track={edit @plan.song}/>
         :lyric => <LyricQuestions lyric={edit @plan.lyric} track={@plan.song}/>
+        :camera => <CameraQuestions gear={edit @plan.camera}/>
+        :lights => <LampQuestions lights={edit @plan.lamps}/>
       }
       if Topic.all.get(Int(@topic) + 1) is some(next) {
         <button type="button" class="next" on.click={@topic = next}>
@@ -46,5 +52,7 @@ view TopicIcon(topic: Topic) {
     :feel => <Icon name={icons.feather}/>
     :song => <Icon name={icons.music}/>
     :lyric => <Icon name={icons.mic_vocal}/>
+    :camera => <Icon name={icons.video}/>
+    :lights => <Icon name={icons.lightbulb}/>
   }
 }

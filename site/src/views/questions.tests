@@ -76,3 +76,43 @@ test "a setting at exactly her pace is advised, and one just over it isn't" {
   tab.type("Her top pace, in syllables a second", "6.9")
   expect dials(tab)[0] == "30 fps"
 }
+
+test "a cinema camera reaches the feel exactly, and its top rate is kept to" {
+  tab = open_tab("/")
+  tab.click("Camera")
+  expect tab.is_checked("Mirrorless")
+  tab.click("Cinema")
+  expect dials(tab) == ["48 fps", "1/100 s", "2×"]
+  tab.type("Its top rate", "40")
+  expect dials(tab) == ["40 fps", "1/100 s", "5/3×"]
+  expect not tab.is_checked("Cinema")
+}
+
+test "only the ticked rates, times and angles are advised" {
+  tab = open_tab("/")
+  tab.click("Camera")
+  tab.click("50")
+  tab.click("59.94")
+  expect dials(tab) == ["59.94 fps", "1/100 s", "2500/1001×"]
+  tab.click("1/100")
+  expect dials(tab) == ["30 fps", "1/50 s", "5/4×"]
+  tab.type("Its shutter", "Only the angles ticked")
+  tab.click("48")
+  expect dials(tab) == ["48 fps", "172.8°", "2×"]
+}
+
+test "each lamp that's added has to be steady too" {
+  tab = open_tab("/")
+  tab.click("Lights")
+  expect tab.is_disabled("Add Lamps on 50 Hz mains")
+  tab.click("Add Dimmed LEDs")
+  expect dials(tab)[1] == "1/100 s"
+  tab.type("Pulses a second of lamp 2", "250")
+  expect dials(tab)[1] == "1/50 s"
+  expect tab.is_visible("The shutter has to be open for 1/50 s, or a multiple of that.")
+  tab.click("Remove lamp 1")
+  expect tab.value("Pulses a second of lamp 1") == "250"
+  expect dials(tab)[1] == "1/125 s"
+  tab.click("Remove lamp 1")
+  expect tab.is_visible("Nothing pulses, so any shutter time is steady.")
+}
