@@ -12,7 +12,7 @@
 .topic { display: grid; grid-template-columns: minmax(0, 1fr); gap: 1rem; padding-top: 1rem; }
 .topic fieldset { display: grid; gap: 0.6rem; min-width: 0; margin: 0; padding: 0; border: 0; }
 .topic legend { margin-bottom: 0.5rem; padding: 0; }
-.topic input, .topic select { min-width: 0; }
+.topic input, .topic select { min-width: 0; background-color: var(--night); }
 .topic input:invalid { border-color: var(--trouble); outline-color: var(--trouble); }
 .topic .next { justify-self: end; }
 

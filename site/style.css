@@ -18,7 +18,7 @@
   body { background: radial-gradient(70rem 30rem at 70% -8rem, #2c1f45, transparent) no-repeat var(--night); }
 }
 
-h1, h2 { margin: 0; font-weight: 500; }
+h1, h2 { margin: 0; font-family: var(--font-heading); font-weight: 500; }
 h2 { font-size: 1.35rem; }
 
 .page { max-width: 84rem; margin-inline: auto; padding: 1.1rem clamp(0.75rem, 2.5vw, 2rem) 4rem; background: none; }

@@ -1,12 +1,44 @@
 // The page, which holds the one shot that's being planned. All else is worked out from that.
+import widgets/toasts
 import ./rules/adviser
+import ./rules/fixes { Fix }
+import ./rules/obstacles
+import ./rules/reasons
 import ./rules/shot { Shot }
+import ./views/blocked { Blocked }
 import ./views/questions { Questions, Topic }
 import ./views/set_card { SetCard }
 
+// A change that the page made to several answers at once.
+data Replacement { before: Shot, after: Shot, message: Text }
+
 var shot = Shot {}
 var topic = Topic.feel
+var replacement: Replacement? = none
+
 live setting = adviser.choose(@shot)
+live obstacle = obstacles.find(@shot)
+
+fn replace_shot(after: Shot, message: Str) {
+  @replacement = Replacement { before: @shot, after, message }
+  @shot = after
+}
+
+fn apply_fix(fix: Fix) {
+  replace_shot(fix.applied_to(@shot), reasons.describe_fix(@shot, fix))
+}
+
+// Undo is withdrawn at the next edit, which it would otherwise erase.
+task offer_undo {
+  restart on @replacement, @shot
+
+  offer = copy (@replacement else return)
+  if offer.after == @shot and await toasts.show_with_button(offer.message, "Undo") {
+    @shot = offer.before
+  }
+
+  @replacement = none
+}
 
 view Page() {
   <div class="page dark">
@@ -18,9 +50,13 @@ view Page() {
     </header>
     <main class="desk">
       <Questions plan={edit @shot} topic={edit @topic}/>
-      <div class="answers">
+      <div class="answers" tabindex="-1">
         if @setting is some(setting) { <SetCard shot={@shot} setting={setting}/> }
+        if @obstacle is some(obstacle) {
+          <Blocked shot={@shot} obstacle={obstacle} on.fix={apply_fix(value)}/>
+        }
       </div>
     </main>
+    <toasts.ToastList/>
   </div>
 }

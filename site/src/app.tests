@@ -12,8 +12,8 @@ test "the first card has every figure" {
     "for a 24 fps video",
     "an angle of 180°",
     "≈208.3333% of normal speed",
-    "needs ≈2.08× the light of a normal 180° shot",
+    "needs ≈2.08× a normal shot's light",
     "with the count-in, for 22.9 s on screen",
-    "5.2 syllables a second, of the 7 she can sing",
+    "5.2 syllables a second, of her 7",
   ]
 }

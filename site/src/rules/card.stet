@@ -51,7 +51,7 @@ fn light_entry(setting: Setting) -> Entry {
   Entry {
     label: "Light lost",
     figure: light_lost(setting),
-    detail: "needs {setting.light_needed().marked_decimal(2)}× the light of a normal 180° shot",
+    detail: "needs {setting.light_needed().marked_decimal(2)}× a normal shot's light",
   }
 }
 
@@ -68,7 +68,7 @@ fn singer_entry(shot: Shot, setting: Setting) -> Entry {
   Entry {
     label: "Tempo on set",
     figure: "{shot.song.tempo_at(setting.speed).marked_decimal(1)} BPM",
-    detail: "{pace(shot, setting.speed)} syllables a second, of the {pace_limit(shot)} she can sing",
+    detail: "{pace(shot, setting.speed)} syllables a second, of her {pace_limit(shot)}",
   }
 }
 

@@ -24,6 +24,10 @@ pub data Lamp is Json { kind: LampKind, pulses: Pulses }
 
 pub fn Lamp.new(kind: LampKind) -> Lamp { Lamp { kind, pulses: kind.usual_pulses } }
 
+pub fn Lamp.label(self) -> Text {
+  if @kind.is_adjustable { "{@kind.label} at {@pulses} Hz" } else { @kind.label }
+}
+
 pub fn Lamp.pulses_in(self, shutter: Fraction) -> Fraction {
   fraction.whole(@pulses).times(shutter)
 }

@@ -1,8 +1,7 @@
 // Asks which lamps on the set pulse.
 import icons { Icon }
-import ../rules/card
-import ../rules/fraction { Fraction }
 import ../rules/lamps { Lamp, LampKind }
+import ../rules/reasons
 
 pub view LampQuestions(edit lights: List<Lamp>) {
   <fieldset>
@@ -12,7 +11,7 @@ pub view LampQuestions(edit lights: List<Lamp>) {
         <LampRow lamp={edit @lights[at]} number={at + 1} on.remove={_ = @lights.remove(at)}/>
       }
     </ul>
-    <p class="readout" id="beat">{describe_beat(@lights)}</p>
+    <p class="readout" id="beat">{reasons.lamps_need(@lights)}</p>
   </fieldset>
   <fieldset>
     <legend>"Add lamps"</legend>
@@ -63,9 +62,4 @@ view LampRow(edit lamp: Lamp, number: Int, on.remove) {
       <Icon name={icons.x}/>
     </button>
   </li>
-}
-
-fn describe_beat(lights: [Lamp]) -> Text {
-  beat = lamps.shared_beat(lights) else return "Nothing pulses, so any shutter time is steady."
-  "The shutter has to be open for {card.shutter_time(Fraction(1, beat))}, or a multiple of that."
 }

@@ -109,7 +109,9 @@ test "each lamp that's added has to be steady too" {
   expect dials(tab)[1] == "1/100 s"
   tab.type("Pulses a second of lamp 2", "250")
   expect dials(tab)[1] == "1/50 s"
-  expect tab.is_visible("The shutter has to be open for 1/50 s, or a multiple of that.")
+  expect tab.is_visible(
+    "To span whole pulses, the shutter has to be open for 1/50 s or a multiple of it."
+  )
   tab.click("Remove lamp 1")
   expect tab.value("Pulses a second of lamp 1") == "250"
   expect dials(tab)[1] == "1/125 s"

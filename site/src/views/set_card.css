@@ -1,8 +1,8 @@
 .slate {
   --ink: #17141f;
   --paper: #f4efe4;
-  --rule: #17141f30;
   container-type: inline-size;
+  background: none;
   color: var(--ink);
 }
 
@@ -42,8 +42,6 @@ dl {
   grid-template-columns: repeat(3, minmax(0, 1fr));
   gap: 1px;
   margin: 0;
-  overflow: hidden;
-  border-radius: 0 0 12px 12px;
   background: #c9c3b8;
 }
 
@@ -53,6 +51,9 @@ dd { margin: 0; }
 .figure { font-size: 1.45rem; font-weight: 700; letter-spacing: -0.02em; line-height: 1.25; overflow-wrap: anywhere; }
 .detail { color: #5a5366; font-size: 0.85rem; line-height: 1.3; }
 dl > div:nth-child(-n + 3) .figure { font-size: clamp(1.6rem, 4.6cqi, 2.5rem); }
+
+.shortfall { margin: 0; padding: 0.6rem 1.25rem; border-top: 1px solid #c9c3b8; background: #ffe2b0; font-size: 0.9rem; }
+.slate > :last-child { overflow: hidden; border-radius: 0 0 12px 12px; }
 
 /* On a phone, each entry is a line with its figure at the end. */
 @container (width < 32rem) {

@@ -1,5 +1,7 @@
 // The set card, drawn as a clapperboard.
 import ../rules/card
+import ../rules/obstacles
+import ../rules/reasons
 import ../rules/setting { Setting }
 import ../rules/shot { Shot }
 
@@ -18,5 +20,19 @@ pub view SetCard(shot: Shot, setting: Setting) {
         </div>
       }
     </dl>
+    <Shortfall shot={shot} setting={setting}/>
   </section>
+}
+
+view Shortfall(shot: Shot, setting: Setting) {
+  live limits = obstacles.limits(shot, setting.speed)
+
+  if not @limits.is_empty() {
+    <p class="shortfall">
+      <b>
+        "You asked for {shot.feel.speed().decimal(2)}×, and the nearest that works is {setting.speed.marked_decimal(2)}×."
+      </b>
+      for limit in @limits { " {reasons.explain_limit(shot, limit)}" }
+    </p>
+  }
 }

@@ -1,0 +1,73 @@
+// Obstacles, fixes and limits, in words.
+import ./adviser
+import ./card
+import ./fixes { Fix }
+import ./fraction { Fraction }
+import ./lamps { Lamp }
+import ./obstacles { Limit, Obstacle }
+import ./shot { Shot }
+
+pub table headline(obstacle: Obstacle) -> Str {
+  :lamps       => "The lamps must change"
+  :frame_rates => "The camera's frame rates must change"
+  :shutter     => "The camera's shutter must change"
+  :singer      => "The lyric is too fast to sing"
+}
+
+pub fn explain(shot: Shot, obstacle: Obstacle) -> Text {
+  final_rate = card.fps(shot.final_rate.fps())
+  match obstacle {
+    :lamps => "{lamps_need(shot.lamps)} That's longer than any slow-motion frame of a {final_rate} video, so no camera can do it."
+    :frame_rates if adviser.slow_motion_rates(shot).is_empty() =>
+      "Slow motion needs a rate at least a tenth above {final_rate}, and this camera has none."
+    :frame_rates => "{lamps_need(shot.lamps)} That's longer than a frame at each of this camera's slow-motion rates, so it needs a lower one."
+    :shutter if shot.lamps.is_empty() => "None of its shutter settings fits in a slow-motion frame."
+    :shutter =>
+      "{lamps_need(shot.lamps)} This camera has no such setting that fits in a slow-motion frame."
+    :singer => explain_pace(shot)
+  }
+}
+
+pub fn lamps_need(lights: [Lamp]) -> Text {
+  beat = lamps.shared_beat(lights) else return "Nothing pulses, so any shutter time is steady."
+  "To span whole pulses, the shutter has to be open for {card.shutter_time(Fraction(1, beat))} or a multiple of it."
+}
+
+fn explain_pace(shot: Shot) -> Text {
+  steady = adviser.steady_settings(shot)
+  slowest = steady.first() else panic("the singer is only blamed when something is steady")
+  "The slowest steady setting is {card.fps(slowest.rate)}. There the line runs at {card.pace(shot, slowest.speed)} syllables a second, and she can sing {card.pace_limit(shot)}. Cut away for this line, or put the shot over a slower one."
+}
+
+pub fn describe_fix(shot: Shot, fix: Fix) -> Text {
+  match fix {
+    :replace_lamp(at) => "Go flicker-free: {shot.lamps[at].label()}"
+    :replace_all_lamps => "Go flicker-free: every lamp"
+    :free_shutter => "Use a shutter that takes any time"
+    :free_rates => "Use a camera that takes any whole rate"
+    :free_camera => "Use a camera that takes any whole rate and any shutter time"
+  }
+}
+
+// What the page will say once a fix is made.
+pub fn outcome(fixed: Shot) -> Text {
+  if adviser.choose(fixed) is some(setting) {
+    return "Gives {card.fps(setting.rate)} at {card.shutter_time(setting.shutter)}"
+  }
+
+  if obstacles.find(fixed) == :singer {
+    "Steady, but the lyric is too fast"
+  } else {
+    "The camera must change as well"
+  }
+}
+
+pub fn explain_limit(shot: Shot, limit: Limit) -> Text {
+  wanted = shot.feel.speed()
+  match limit {
+    :singer => "The line would run at {card.pace(shot, wanted)} syllables a second, and she can sing {card.pace_limit(shot)}."
+    :lamps =>
+      "A frame at {card.fps(shot.wanted_rate())} is too short for whole pulses of the lamps."
+    :camera => "This camera has no nearer rate that's steady and singable."
+  }
+}

@@ -1,0 +1,34 @@
+// Takes the place of the set card when nothing works, and says what must change.
+import icons { Icon }
+import ../rules/fixes
+import ../rules/obstacles { Obstacle }
+import ../rules/reasons
+import ../rules/shot { Shot }
+
+pub view Blocked(shot: Shot, obstacle: Obstacle, on.fix: fixes.Fix) {
+  live offered = fixes.offered(shot)
+
+  <section class="blocked panel" aria-labelledby="obstacle">
+    <h2 id="obstacle"><Icon name={icons.triangle_alert}/>{reasons.headline(obstacle)}</h2>
+    <p id="reason">{reasons.explain(shot, obstacle)}</p>
+    if not @offered.is_empty() {
+      <h3>"Ways forward"</h3>
+      <ul>
+        for at, fix in @offered key at {
+          <li>
+            <button
+              type="button"
+              class="plain fix"
+              aria-label={reasons.describe_fix(shot, fix)}
+              aria-describedby="outcome-{at}"
+              on.click={on.fix(fix)}
+            >
+              <b>{reasons.describe_fix(shot, fix)}</b>
+              <small id="outcome-{at}">{reasons.outcome(fix.applied_to(shot))}</small>
+            </button>
+          </li>
+        }
+      </ul>
+    }
+  </section>
+}

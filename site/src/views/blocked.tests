@@ -1,0 +1,71 @@
+import test_tabs { BrowserTab, css, open_tab }
+import ../helpers { dials }
+
+with test_tabs
+
+fn open_with_clashing_lamps() -> BrowserTab {
+  tab = open_tab("/")
+  tab.click("Lights")
+  tab.click("Add Lamps on 60 Hz mains")
+  tab
+}
+
+test "clashing lamps take the card away, and a fix gives what it promised" {
+  tab = open_with_clashing_lamps()
+  expect dials(tab).is_empty()
+  expect tab.texts(css("#obstacle")) == ["The lamps must change"]
+  expect tab.has_text(css("#reason"), "open for 1/20 s")
+  expect tab.texts(css(".fix small")) == ["Gives 50 fps at 1/60 s", "Gives 50 fps at 1/100 s"]
+  tab.click("Go flicker-free: Lamps on 50 Hz mains")
+  expect dials(tab) == ["50 fps", "1/60 s", "25/12×"]
+  tab.click("Undo")
+  expect tab.is_visible("The lamps must change")
+}
+
+test "Undo goes away once something else is changed, so that it can't erase that" {
+  tab = open_with_clashing_lamps()
+  tab.click("Go flicker-free: Lamps on 50 Hz mains")
+  expect tab.is_visible("Undo")
+  tab.click("Add Video wall")
+  expect not tab.is_visible("Undo")
+}
+
+test "a camera is blamed for its shutter, or for its rates" {
+  tab = open_tab("/")
+  tab.click("Camera")
+  tab.click("1/50")
+  tab.click("1/100")
+  expect tab.texts(css("#obstacle")) == ["The camera's shutter must change"]
+  expect tab.texts(css(".fix b"))
+    == ["Go flicker-free: Lamps on 50 Hz mains", "Use a shutter that takes any time"]
+  for rate in ["30", "50", "60", "100"] { tab.click(rate) }
+  expect tab.texts(css("#obstacle")) == ["The camera's frame rates must change"]
+  expect tab.has_text(css("#reason"), "needs a lower one")
+  tab.click("120")
+  expect tab.texts(css("#reason"))
+    == ["Slow motion needs a rate at least a tenth above 24 fps, and this camera has none."]
+  expect tab.texts(css(".fix small")) == ["The camera must change as well"]
+}
+
+// Seventeen syllables in four beats run at 5.95 a second, which is 7.44 at 30 fps and 6.94 at 28.
+test "a lyric that's too fast gets no card, and a finer camera may help" {
+  tab = open_tab("/")
+  tab.click("Lyric")
+  tab.type("Its syllables", "17")
+  expect tab.texts(css("#obstacle")) == ["The lyric is too fast to sing"]
+  expect tab.has_text(
+    css("#reason"),
+    "30 fps. There the line runs at 7.5 syllables a second, and she can sing 7.",
+  )
+  tab.click("Use a camera that takes any whole rate")
+  expect dials(tab) == ["28 fps", "1/50 s", "7/6×"]
+}
+
+test "a card that falls short of the feel says why" {
+  tab = open_tab("/")
+  expect tab.count(css(".shortfall")) == 0
+  tab.click("Suspended")
+  expect tab.texts(css(".shortfall")) == [
+    "You asked for 6×, and the nearest that works is 2.5×. The line would run at 14.7 syllables a second, and she can sing 7. A frame at 144 fps is too short for whole pulses of the lamps.",
+  ]
+}
