@@ -32,3 +32,8 @@ h2 { font-size: 1.35rem; }
 .answers { display: grid; grid-template-columns: minmax(0, 1fr); gap: 1.25rem; }
 
 .panel { padding: 1.1rem 1.25rem; border: 1px solid var(--line); border-radius: 12px; background: var(--surface); }
+.panel > h2 + .hint { margin-top: 0.2rem; }
+
+.settings { margin-top: 1rem; --row-background: var(--surface); }
+.settings .row-link { font-weight: 600; }
+.settings tr:has([aria-current]) { --row-background: #372c2d; color: var(--lamp); }

@@ -5,6 +5,7 @@ import ./rules/fixes { Fix }
 import ./rules/obstacles
 import ./rules/reasons
 import ./rules/shot { Shot }
+import ./views/alternatives { Alternatives }
 import ./views/blocked { Blocked }
 import ./views/questions { Questions, Topic }
 import ./views/set_card { SetCard }
@@ -51,10 +52,13 @@ view Page() {
     <main class="desk">
       <Questions plan={edit @shot} topic={edit @topic}/>
       <div class="answers" tabindex="-1">
-        if @setting is some(setting) { <SetCard shot={@shot} setting={setting}/> }
+        if @setting is some(setting) {
+          <SetCard shot={@shot} setting={setting} on.unpick={@shot.picked_rate = none}/>
+        }
         if @obstacle is some(obstacle) {
           <Blocked shot={@shot} obstacle={obstacle} on.fix={apply_fix(value)}/>
         }
+        <Alternatives shot={@shot} chosen={@setting} on.pick={@shot.picked_rate = value}/>
       </div>
     </main>
     <toasts.ToastList/>

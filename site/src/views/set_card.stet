@@ -5,11 +5,16 @@ import ../rules/reasons
 import ../rules/setting { Setting }
 import ../rules/shot { Shot }
 
-pub view SetCard(shot: Shot, setting: Setting) {
+pub view SetCard(shot: Shot, setting: Setting, on.unpick) {
+  live is_picked = shot.picked_rate == setting.rate
+
   <section class="slate light" aria-labelledby="set-card">
     <div class="sticks" key={setting.rate.text()}><div class="clapper"></div><div></div></div>
     <header>
       <h2 id="set-card">"Set card"</h2>
+      if @is_picked {
+        <button type="button" class="link" on.click={on.unpick()}>"Back to the best match"</button>
+      }
     </header>
     <dl>
       for entry in card.entries(shot, setting) {
@@ -20,7 +25,7 @@ pub view SetCard(shot: Shot, setting: Setting) {
         </div>
       }
     </dl>
-    <Shortfall shot={shot} setting={setting}/>
+    if not @is_picked { <Shortfall shot={shot} setting={setting}/> }
   </section>
 }
 

@@ -1,0 +1,71 @@
+import test_tabs { css, open_tab }
+import ../helpers { dials }
+
+with test_tabs
+
+test "the table has each setting that works" {
+  tab = open_tab("/")
+  expect tab.has_text(css("#tally"), "3 of this camera's 5 slow-motion rates")
+  expect tab.texts(css(".settings td")).chunks(6).map(cells => cells.join(" | ")) == [
+    "30 fps | 1/50 s · 216° | 5/4× | 0.1 stops | 3.1 | 22.9 s",
+    "50 fps | 1/100 s · 180° | 25/12× | 1.1 stops | 5.2 | 13.7 s",
+    "60 fps | 1/100 s · 216° | 5/2× | 1.1 stops | 6.2 | 11.4 s",
+  ]
+}
+
+// The map runs from 1× to 5×, so each whole step of speed is 25% of its width.
+test "the map puts each rate, the feel and the singer's limit in their places" {
+  tab = open_tab("/")
+  expect tab.texts(css("[data-verdict=works]")) == ["30 fps", "50 fps", "60 fps"]
+  expect tab.texts(css("[data-verdict=too_fast]")) == ["100 fps"]
+  expect tab.texts(css("[data-verdict=flickers]")) == ["120 fps"]
+  expect tab.attribute(css(".mark", text: "60 fps"), "style") == "left: 37.5%; top: 40%;"
+  expect tab.attribute(css(".wanted"), "cx") == "25.00%"
+  expect tab.attribute(css(".wanted"), "cy") == "50.00%"
+  expect tab.attribute(css(".wall"), "x") == "46.43%"
+}
+
+// One pulse is 86.4° at 24 fps, and fills the frame at 100 fps.
+test "the map has a line for each whole number of pulses" {
+  tab = open_tab("/")
+  tab.click("Lights")
+  tab.click("Add Fairy lights on 50 Hz")
+  expect tab.count(css(".steady-line")) == 2
+  tab.click("Remove lamp 2")
+  expect tab.count(css(".steady-line")) == 4
+  expect tab.count(css(`.steady-line[x1="0.00%"][y1="76.00%"][x2="79.17%"][y2="0.00%"]`)) == 1
+}
+
+test "a pick goes on the card until it's dropped, or the feel changes" {
+  tab = open_tab("/")
+  tab.click("Pick 60 fps")
+  expect dials(tab) == ["60 fps", "1/100 s", "5/2×"]
+  expect tab.texts(css(".mark.chosen")) == ["60 fps"]
+  expect tab.count(css(".shortfall")) == 0
+  tab.click("Back to the best match")
+  expect dials(tab)[0] == "50 fps"
+  tab.click("Pick 30 fps on the map")
+  expect dials(tab)[0] == "30 fps"
+  tab.click("Underwater")
+  expect dials(tab)[0] == "60 fps"
+}
+
+test "a pick that becomes too fast to sing comes off the card" {
+  tab = open_tab("/")
+  tab.click("Pick 60 fps")
+  tab.click("Lyric")
+  tab.type("Her top pace, in syllables a second", "6")
+  expect dials(tab)[0] == "50 fps"
+  expect not tab.is_visible("Back to the best match")
+}
+
+test "a table on its last page still has rows when most of them stop working" {
+  tab = open_tab("/")
+  tab.click("Camera")
+  tab.click("Cinema")
+  expect tab.has_text(css("#tally"), "42 of this camera's 94 slow-motion rates")
+  for _ in 0..4 { tab.click("Next page") }
+  expect tab.texts(css(".row-link")) == ["67 fps", "68 fps"]
+  tab.click("Mirrorless")
+  expect tab.texts(css(".row-link")) == ["30 fps", "50 fps", "60 fps"]
+}
