@@ -7,6 +7,7 @@ import ./rules/reasons
 import ./rules/shot { Shot }
 import ./views/alternatives { Alternatives }
 import ./views/blocked { Blocked }
+import ./views/pulses { Pulses }
 import ./views/questions { Questions, Topic }
 import ./views/set_card { SetCard }
 
@@ -59,6 +60,7 @@ view Page() {
           <Blocked shot={@shot} obstacle={obstacle} on.fix={apply_fix(value)}/>
         }
         <Alternatives shot={@shot} chosen={@setting} on.pick={@shot.picked_rate = value}/>
+        if not @shot.lamps.is_empty() { <Pulses shot={@shot} chosen={@setting}/> }
       </div>
     </main>
     <toasts.ToastList/>

@@ -5,6 +5,7 @@ import ./camera { Camera }
 import ./fraction { Fraction, Positive }
 import ./lamps { Lamp }
 import ./menus { FrameRate }
+import ./setting { Setting }
 import ./song { Lyric, Song }
 
 pub table Feel | label: Str   | quarters: Positive | description: Str {
@@ -60,4 +61,9 @@ pub fn Shot.wanted_rate(self) -> Fraction { @final_rate.fps().times(@feel.speed(
 pub fn Shot.set_feel(edit self, feel: Feel) {
   @feel = feel
   @picked_rate = none
+}
+
+// The exact feel and blur, with no thought for the camera, the lamps or the singer.
+pub fn Shot.as_asked(self) -> Setting {
+  Setting(@final_rate.fps(), @wanted_rate(), @blur.shutter_at(@wanted_rate()))
 }
