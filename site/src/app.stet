@@ -3,10 +3,12 @@ import widgets/toasts
 import ./rules/adviser
 import ./rules/fixes { Fix }
 import ./rules/obstacles
+import ./rules/phrase { Phrase }
 import ./rules/reasons
 import ./rules/shot { Shot }
 import ./views/alternatives { Alternatives }
 import ./views/blocked { Blocked }
+import ./views/preview { Preview }
 import ./views/pulses { Pulses }
 import ./views/questions { Questions, Topic }
 import ./views/set_card { SetCard }
@@ -54,6 +56,7 @@ view Page() {
       <Questions plan={edit @shot} topic={edit @topic}/>
       <div class="answers" tabindex="-1">
         if @setting is some(setting) {
+          <Preview phrase={Phrase { song: @shot.song, lyric: @shot.lyric }} setting={setting}/>
           <SetCard shot={@shot} setting={setting} on.unpick={@shot.picked_rate = none}/>
         }
         if @obstacle is some(obstacle) {

@@ -1,0 +1,34 @@
+// The fastest lyric as a loop for the preview. Its syllables are evenly spread over its beats, and
+// then there's a rest until the next bar.
+import ./song { Lyric, Song }
+import ./syllables
+
+pub data Phrase { song: Song, lyric: Lyric }
+pub data Word { text: Text, is_sung: Bool }
+
+pub fn Phrase.loop_beats(self) -> Int {
+  (@lyric.beats + 1).ceil_div(@song.beats_per_bar) * @song.beats_per_bar
+}
+
+// How far into the loop the record is, in beats, after so many of its own seconds.
+pub fn Phrase.beat_at(self, song_seconds: F64) -> F64 {
+  (song_seconds * F64(@song.tempo) / 60.0).floor_mod(F64(@loop_beats()))
+}
+
+// This is 0 when her mouth is shut, and 1 in the middle of a syllable.
+pub fn Phrase.mouth_at(self, beat: F64) -> F64 {
+  if beat >= F64(@lyric.beats) { return 0.0 }
+  (180.0 * beat * F64(@lyric.syllables) / F64(@lyric.beats)).to_radians().sin().abs()
+}
+
+// Each word takes its guessed share of the line, even if the total has been corrected.
+pub fn Phrase.words_at(self, beat: F64) -> List<Word> {
+  syllables_sung = beat / F64(@lyric.beats) * F64(syllables.count(@lyric.words))
+  var words = List<Word>(), before = 0
+  for text in @lyric.words.words() {
+    words.push(Word { text, is_sung: F64(before) <= syllables_sung })
+    before += syllables.count(text)
+  }
+
+  words
+}

@@ -1,0 +1,42 @@
+import test_tabs { BrowserTab, becomes_true, css, open_tab, wait }
+
+with test_tabs
+
+fn words_sung(tab: BrowserTab) -> (Int, Int) {
+  (tab.count(css(".on-set .sung")), tab.count(css(".on-screen .sung")))
+}
+
+// The line lasts 2.86 s on the record and 1.37 s on set. After a second that's 2.45 syllables in
+// the video, into "falling", and 5.1 on set, into "the".
+test "she sings at the playback speed on set, and at the record's in the video" {
+  tab = open_tab("/")
+  wait(1050ms)
+  expect words_sung(tab) == (5, 3)
+}
+
+test "the video shows later just what happened on set" {
+  tab = open_tab("/")
+  tab.click("Camera")
+  tab.click("Cinema")
+  tab.set_frame_rate(10)
+  wait(1s)
+  on_set = pose(tab, ".on-set")
+  expect pose(tab, ".on-screen") != on_set
+  expect becomes_true(1200ms, () => pose(tab, ".on-screen") == on_set)
+}
+
+fn pose(tab: BrowserTab, monitor: Str) -> (Text?, Text?) {
+  (tab.attribute(css("{monitor} .body"), "transform"), tab.attribute(css("{monitor} .lips"), "d"))
+}
+
+test "Pause holds the picture, and Play goes on from there" {
+  tab = open_tab("/")
+  wait(1050ms)
+  tab.click("Pause")
+  wait(10s)
+  tab.click("Play")
+  wait(50ms)
+  expect words_sung(tab) == (5, 3)
+  wait(500ms)
+  expect words_sung(tab) == (6, 3)
+}
