@@ -32,3 +32,39 @@ pub fn Phrase.words_at(self, beat: F64) -> List<Word> {
 
   words
 }
+
+pub type Sound = downbeat | beat | syllable(number: Int)
+pub data Cue { seconds: F64, sound: Sound }
+
+// The clicks and syllables from one time up to another, in seconds from the start of a playback at
+// this speed. They aren't in order.
+pub fn Phrase.cues(self, speed: F64, from: F64, to: F64) -> List<Cue> {
+  loop_seconds = F64(@loop_beats()) * @beat_seconds(speed)
+  var cues = List<Cue>()
+  for round in (from / loop_seconds).to_int_clamped()..=(to / loop_seconds).to_int_clamped() {
+    for cue in @cues_of_one_loop(speed) {
+      seconds = F64(round) * loop_seconds + cue.seconds
+      if from <= seconds < to { cues.push(Cue { ..cue, seconds }) }
+    }
+  }
+
+  cues
+}
+
+fn Phrase.cues_of_one_loop(self, speed: F64) -> List<Cue> {
+  clicks = List.filled_by(@loop_beats(), beat => Cue {
+    seconds: F64(beat) * @beat_seconds(speed),
+    sound: if beat % @song.beats_per_bar == 0 { :downbeat } else { :beat },
+  })
+
+  clicks + List.filled_by(@lyric.syllables, number => Cue {
+    seconds: F64(number) * @syllable_seconds(speed),
+    sound: :syllable(number),
+  })
+}
+
+fn Phrase.beat_seconds(self, speed: F64) -> F64 { 60.0 / F64(@song.tempo) / speed }
+
+pub fn Phrase.syllable_seconds(self, speed: F64) -> F64 {
+  @beat_seconds(speed) * F64(@lyric.beats) / F64(@lyric.syllables)
+}

@@ -3,12 +3,16 @@ import icons { Icon }
 import ../rules/card
 import ../rules/phrase { Phrase }
 import ../rules/setting { Setting }
+import ./click_track
 import ./singer { Singer }
+
+type Monitor = on_set | on_screen
 
 var is_playing = not Window.matches_media("(prefers-reduced-motion: reduce)")
 
 pub view Preview(phrase: Phrase, setting: Setting) {
   var seconds = 0.0
+  var heard: Monitor? = none
   live speed = setting.speed.to_float()
 
   task run_clock {
@@ -22,6 +26,25 @@ pub view Preview(phrase: Phrase, setting: Setting) {
     }
   }
 
+  // The picture starts over with the sound, to stay in step with it.
+  task play_sound {
+    run while @heard is not none
+    restart on @heard, @speed, phrase
+
+    @seconds = 0.0
+    await click_track.play(copy phrase, if @heard == :on_set { @speed } else { 1.0 })
+  }
+
+  fn toggle_sound(monitor: Monitor) {
+    @heard = if @heard == monitor { none } else { monitor }
+    @is_playing = true
+  }
+
+  fn toggle_playing() {
+    @is_playing = not @is_playing
+    @heard = none
+  }
+
   <section class="preview" aria-label="Preview">
     <figure class="on-set">
       <Picture phrase={phrase} world_seconds={@seconds} song_seconds={@seconds * @speed}/>
@@ -29,6 +52,7 @@ pub view Preview(phrase: Phrase, setting: Setting) {
         <div>
           <b>"On set"</b> <small>"She races through the song at {setting.speed.text()}×"</small>
         </div>
+        <Listen label="Listen on set" is_on={@heard == :on_set} on.toggle={toggle_sound(:on_set)}/>
       </figcaption>
     </figure>
     <figure class="on-screen">
@@ -39,17 +63,35 @@ pub view Preview(phrase: Phrase, setting: Setting) {
             "At {card.fps(setting.final_rate)} she drifts, in sync"
           </small>
         </div>
-        <button
-          type="button"
-          class="ghost icon"
-          aria-label={if @is_playing { "Pause" } else { "Play" }}
-          on.click={@is_playing = not @is_playing}
-        >
-          <Icon name={if @is_playing { icons.pause } else { icons.play }}/>
-        </button>
+        <Listen
+          label="Listen in the video"
+          is_on={@heard == :on_screen}
+          on.toggle={toggle_sound(:on_screen)}
+        />
       </figcaption>
     </figure>
+    <button
+      type="button"
+      class="ghost icon pause"
+      aria-label={if @is_playing { "Pause" } else { "Play" }}
+      on.click={toggle_playing()}
+    >
+      <Icon name={if @is_playing { icons.pause } else { icons.play }}/>
+    </button>
   </section>
+}
+
+view Listen(label: Str, is_on: Bool, on.toggle) {
+  <button
+    type="button"
+    class="small"
+    aria-label={label}
+    aria-pressed={is_on}
+    on.click={on.toggle()}
+  >
+    <Icon name={if is_on { icons.volume_2 } else { icons.volume_x }}/>
+    "Listen"
+  </button>
 }
 
 view Picture(phrase: Phrase, world_seconds: F64, song_seconds: F64) {

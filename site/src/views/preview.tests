@@ -40,3 +40,24 @@ test "Pause holds the picture, and Play goes on from there" {
   wait(500ms)
   expect words_sung(tab) == (6, 3)
 }
+
+fn heard(tab: BrowserTab) -> Text? {
+  pressed = css(`.preview [aria-pressed="true"]`)
+  if tab.count(pressed) == 0 { none } else { tab.attribute(pressed, "aria-label") }
+}
+
+test "one monitor is heard at a time, from the start of the line, until Pause" {
+  tab = open_tab("/")
+  wait(1050ms)
+  tab.click("Listen on set")
+  expect heard(tab) == "Listen on set" and words_sung(tab) == (1, 1)
+  wait(500ms)
+  tab.click("Listen in the video")
+  expect heard(tab) == "Listen in the video"
+  tab.click("Pause")
+  expect heard(tab) is none
+  tab.click("Listen on set")
+  expect tab.is_visible("Pause")
+  tab.click("Listen on set")
+  expect heard(tab) is none
+}
