@@ -12,6 +12,7 @@ import ./views/preview { Preview }
 import ./views/pulses { Pulses }
 import ./views/questions { Questions, Topic }
 import ./views/set_card { SetCard }
+import ./views/song_player { SongPlayer }
 
 // A change that the page made to several answers at once.
 data Replacement { before: Shot, after: Shot, message: Text }
@@ -64,6 +65,7 @@ view Page() {
         }
         <Alternatives shot={@shot} chosen={@setting} on.pick={@shot.picked_rate = value}/>
         if not @shot.lamps.is_empty() { <Pulses shot={@shot} chosen={@setting}/> }
+        if @setting is some(setting) { <SongPlayer setting={setting}/> }
       </div>
     </main>
     <toasts.ToastList/>

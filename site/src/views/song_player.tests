@@ -1,0 +1,41 @@
+import test_tabs { becomes_true, css, open_tab }
+
+with test_tabs
+
+// A tenth of a second of silence.
+fn wave_file() -> List<u8> {
+  samples = 800
+  var bytes = concat(["RIFF"])
+  bytes.put_le32(u32(36 + samples))
+  bytes.extend("WAVEfmt ")
+  for word in [16, 0x0001_0001, 8000, 8000, 0x0008_0001] { bytes.put_le32(u32(word)) }
+  bytes.extend("data")
+  bytes.put_le32(u32(samples))
+  bytes.grow_by(samples, 128)
+  bytes
+}
+
+test "the player follows the card, and keeps its song while there's no card" {
+  tab = open_tab("/")
+  tab.add_file("ballad.wav", "audio/wav", wave_file())
+  tab.type(css("input[type=file]"), "ballad.wav")
+  expect becomes_true(2s, () => tab.is_visible("ballad.wav plays at 208.33% of normal speed."))
+  expect tab.is_checked("Keep the song's key, or it rises 12.7 semitones")
+  tab.click("Pick 60 fps")
+  expect becomes_true(2s, () => tab.is_visible("ballad.wav plays at 250.00% of normal speed."))
+  tab.click("Lights")
+  tab.click("Add Video wall")
+  expect tab.count(css("audio")) == 0
+  tab.click("Remove lamp 2")
+  expect becomes_true(2s, () => tab.is_visible("ballad.wav plays at 250.00% of normal speed."))
+}
+
+test "a file that isn't a song is reported, until a song is opened" {
+  tab = open_tab("/")
+  tab.add_file("notes.wav", "audio/wav", "not a song".bytes)
+  tab.add_file("ballad.wav", "audio/wav", wave_file())
+  tab.type(css("input[type=file]"), "notes.wav")
+  expect becomes_true(2s, () => tab.is_visible("This browser can't play notes.wav."))
+  tab.type(css("input[type=file]"), "ballad.wav")
+  expect becomes_true(2s, () => tab.is_visible("ballad.wav plays at 208.33% of normal speed."))
+}
