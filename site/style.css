@@ -37,3 +37,13 @@ h2 { font-size: 1.35rem; }
 .settings { margin-top: 1rem; --row-background: var(--surface); }
 .settings .row-link { font-weight: 600; }
 .settings tr:has([aria-current]) { --row-background: #372c2d; color: var(--lamp); }
+
+.page > .alert { margin-bottom: 1.1rem; }
+
+/* A printout is just the card, or what must change. */
+@media print {
+  .page { color: #000; }
+  .masthead em { color: inherit; }
+  .masthead p, .questions, .answers > :not(.slate, .blocked) { display: none; }
+  .desk { display: block; }
+}

@@ -1,4 +1,7 @@
 // The page, which holds the one shot that's being planned. All else is worked out from that.
+import json
+import router
+import storage
 import widgets/toasts
 import ./rules/adviser
 import ./rules/fixes { Fix }
@@ -17,12 +20,25 @@ import ./views/song_player { SongPlayer }
 // A change that the page made to several answers at once.
 data Replacement { before: Shot, after: Shot, message: Text }
 
-var shot = Shot {}
+live saved = storage.slot("shot", Shot {})
+live link = router.query("shot")
+live linked_shot = json.try_decode<Shot>(@link else "")
+
+var shot = @linked_shot else @saved.value
 var topic = Topic.feel
 var replacement: Replacement? = none
 
 live setting = adviser.choose(@shot)
 live obstacle = obstacles.find(@shot)
+
+// Opening a link doesn't overwrite the saved shot. The first edit does, and drops the stale link.
+task save_edits {
+  restart on @shot
+
+  if @shot == (@linked_shot else @saved.value) { return }
+  @saved.set(@shot)
+  if @link is not none { router.replace("/") }
+}
 
 fn replace_shot(after: Shot, message: Str) {
   @replacement = Replacement { before: @shot, after, message }
@@ -53,6 +69,11 @@ view Page() {
         <p>"Shoot fast, play the song faster, and she drifts with her lips on every word."</p>
       </hgroup>
     </header>
+    if @link is not none and @linked_shot is none {
+      <p class="alert warning" role="alert">
+        "That link couldn't be read, so this isn't the shot that was shared."
+      </p>
+    }
     <main class="desk">
       <Questions plan={edit @shot} topic={edit @topic}/>
       <div class="answers" tabindex="-1">

@@ -102,3 +102,21 @@ pub fn duration(seconds: Fraction) -> Text {
   rest = "{tenths % 600 / 10}.{tenths % 10} s"
   if tenths < 600 { rest } else { "{tenths / 600} min {rest}" }
 }
+
+// What the card was worked out for, so that the crew can see if the set no longer matches it.
+pub fn conditions(shot: Shot) -> Text {
+  song = shot.song
+  lights = if shot.lamps.is_empty() {
+    "none"
+  } else {
+    shot.lamps.map(lamp => lamp.label()).join(", ")
+  }
+
+  "For {song.bars.with_noun("bar", "bars")} at {song.tempo_at(whole(1)).decimal(1)} BPM, after {song.count_in_bars.with_noun("bar", "bars")} of count-in. Lamps that pulse: {lights}."
+}
+
+// The whole card, for a message or a call sheet.
+pub fn plain_text(shot: Shot, setting: Setting) -> Text {
+  lines = entries(shot, setting).map(entry => "{entry.label}: {entry.figure} ({entry.detail})")
+  "{lines.join("\n")}\n{conditions(shot)}"
+}

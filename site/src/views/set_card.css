@@ -62,3 +62,12 @@ dl > div:nth-child(-n + 3) .figure { font-size: clamp(1.6rem, 4.6cqi, 2.5rem); }
   .figure { grid-area: 1 / 2 / 3; align-self: center; font-size: 1.2rem; }
   header { padding-inline: 1rem; }
 }
+
+header :global(.sharing) { display: flex; margin-inline: auto -0.5rem; }
+.conditions { display: none; margin: 0; padding: 0.6rem 1.25rem; border-bottom: 1px solid #c9c3b8; }
+
+@media print {
+  .slate { --paper: #fff; border: 2px solid var(--ink); border-radius: 12px; print-color-adjust: exact; }
+  .conditions { display: block; }
+  header :global(.sharing), header button { display: none; }
+}

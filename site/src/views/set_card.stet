@@ -4,6 +4,7 @@ import ../rules/obstacles
 import ../rules/reasons
 import ../rules/setting { Setting }
 import ../rules/shot { Shot }
+import ./sharing { Sharing }
 
 pub view SetCard(shot: Shot, setting: Setting, on.unpick) {
   live is_picked = shot.picked_rate == setting.rate
@@ -15,7 +16,9 @@ pub view SetCard(shot: Shot, setting: Setting, on.unpick) {
       if @is_picked {
         <button type="button" class="link" on.click={on.unpick()}>"Back to the best match"</button>
       }
+      <Sharing shot={shot} setting={setting}/>
     </header>
+    <p class="conditions">{card.conditions(shot)}</p>
     <dl>
       for entry in card.entries(shot, setting) {
         <div>

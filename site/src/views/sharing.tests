@@ -1,0 +1,73 @@
+import test_tabs { BrowserTab, css, open_tab }
+import ../helpers { dials }
+
+with test_tabs
+
+// The address of a shot that's picked at 60 fps, for a 25 fps video.
+fn shared_address() -> Text {
+  tab = open_tab("/", browser: "director")
+  tab.type("Final rate of the video", "25 fps")
+  tab.click("Pick 60 fps")
+  tab.click("Lyric")
+  tab.type("The fastest line", "Salt & 100% \"sea\" #1?")
+  tab.click("Link")
+  link = tab.copied() else panic("nothing was copied")
+  tab.close()
+  "/?{link.cut('?').1 else ""}"
+}
+
+test "the card is copied as text" {
+  tab = open_tab("/")
+  tab.click("Copy")
+  expect tab.copied() == """
+    Camera speed: 50 fps (for a 24 fps video)
+    Shutter: 1/100 s (an angle of 180°)
+    Song playback: 25/12× (≈208.3333% of normal speed)
+    Light lost: 1.1 stops (needs ≈2.08× a normal shot's light)
+    Each take: 13.7 s (with the count-in, for 22.9 s on screen)
+    Tempo on set: 175 BPM (5.2 syllables a second, of her 7)
+    For 8 bars at 84 BPM, after 2 bars of count-in. Lamps that pulse: Lamps on 50 Hz mains.
+    """
+}
+
+test "a printout has the card and its conditions, and no questions" {
+  tab = open_tab("/")
+  expect tab.is_visible("Drifting") and not tab.is_visible(css(".conditions"))
+  tab.set_printing(true)
+  expect tab.is_visible("50 fps") and tab.is_visible(css(".conditions"))
+  expect not tab.is_visible("Drifting") and not tab.is_visible("Copy")
+}
+
+test "the shot is still there after a reload" {
+  tab = open_tab("/")
+  tab.click("A breath")
+  tab.reload()
+  expect dials(tab)[0] == "30 fps"
+}
+
+test "a link shows the same card elsewhere, and leaves the reader's own shot alone" {
+  address = shared_address()
+  tab = open_tab("/")
+  tab.click("A breath")
+  tab.visit(address)
+  expect dials(tab) == ["60 fps", "1/100 s", "12/5×"]
+  tab.click("Lyric")
+  expect tab.value("The fastest line") == "Salt & 100% \"sea\" #1?"
+  tab.visit("/")
+  expect dials(tab)[0] == "30 fps"
+}
+
+test "an edit makes a linked shot the reader's own" {
+  tab = open_tab(shared_address())
+  tab.click("Back to the best match")
+  tab.reload()
+  expect dials(tab) == ["50 fps", "1/100 s", "2×"]
+}
+
+test "a link that's cut short or out of range is reported" {
+  address = shared_address()
+  tab = open_tab(each(address.first_bytes(200), address.replace("84.0", "0")))
+  expect tab.has_text(css(".alert"), "That link couldn't be read")
+  tab.click("A breath")
+  expect tab.count(css(".alert")) == 0
+}
