@@ -22,10 +22,6 @@ h1, h2 { margin: 0; font-family: var(--font-heading); font-weight: 500; }
 h2 { font-size: 1.35rem; }
 
 .page { max-width: 84rem; margin-inline: auto; padding: 1.1rem clamp(0.75rem, 2.5vw, 2rem) 4rem; background: none; }
-.masthead { display: flex; flex-wrap: wrap; align-items: end; justify-content: space-between; gap: 0.75rem 2rem; margin-bottom: 1.1rem; }
-.masthead h1 { font-size: clamp(1.9rem, 4vw, 2.4rem); line-height: 1.1; }
-.masthead em { color: var(--lamp); }
-.masthead p { margin: 0.2rem 0 0; color: var(--muted-foreground); }
 
 .desk { display: grid; grid-template-columns: minmax(0, 1fr); gap: 1.25rem; align-items: start; }
 @media (width >= 60rem) { .desk { grid-template-columns: 23.5rem minmax(0, 1fr); } }
@@ -43,7 +39,6 @@ h2 { font-size: 1.35rem; }
 /* A printout is just the card, or what must change. */
 @media print {
   .page { color: #000; }
-  .masthead em { color: inherit; }
-  .masthead p, .questions, .answers > :not(.slate, .blocked) { display: none; }
+  .questions, .answers > :not(.slate, .blocked) { display: none; }
   .desk { display: block; }
 }

@@ -11,6 +11,7 @@ import ./rules/reasons
 import ./rules/shot { Shot }
 import ./views/alternatives { Alternatives }
 import ./views/blocked { Blocked }
+import ./views/masthead { Masthead }
 import ./views/preview { Preview }
 import ./views/pulses { Pulses }
 import ./views/questions { Questions, Topic }
@@ -41,6 +42,7 @@ task save_edits {
 }
 
 fn replace_shot(after: Shot, message: Str) {
+  if after == @shot { return }
   @replacement = Replacement { before: @shot, after, message }
   @shot = after
 }
@@ -63,12 +65,7 @@ task offer_undo {
 
 view Page() {
   <div class="page dark">
-    <header class="masthead">
-      <hgroup>
-        <h1>"Slow Motion " <em>"in Sync"</em></h1>
-        <p>"Shoot fast, play the song faster, and she drifts with her lips on every word."</p>
-      </hgroup>
-    </header>
+    <Masthead on.example={replace_shot(value.shot(), "Loaded the example “{value.label}”.")}/>
     if @link is not none and @linked_shot is none {
       <p class="alert warning" role="alert">
         "That link couldn't be read, so this isn't the shot that was shared."

@@ -1,4 +1,5 @@
 import test_tabs { css, open_tab }
+import ./helpers { dials }
 
 with test_tabs
 
@@ -16,4 +17,24 @@ test "the first card has every figure" {
     "with the count-in, for 22.9 s on screen",
     "5.2 syllables a second, of her 7",
   ]
+}
+
+test "each example gives its own answer" {
+  tab = open_tab("/")
+  tab.click("Confetti drop")
+  expect dials(tab) == ["96 fps", "1/120 s", "1001/250×"]
+  tab.click("Rap verse")
+  expect dials(tab) == ["40 fps", "144°", "8/5×"]
+  tab.click("Touring rig")
+  expect tab.is_visible("The lamps must change")
+  tab.click("Ballad")
+  expect dials(tab) == ["50 fps", "1/100 s", "25/12×"]
+}
+
+test "Undo brings back the director's own shot, even after a double click on an example" {
+  tab = open_tab("/")
+  tab.click("A breath")
+  tab.double_click("Rap verse")
+  tab.click("Undo")
+  expect dials(tab)[0] == "30 fps"
 }
