@@ -23,7 +23,7 @@ h2 { font-size: 1.35rem; }
 
 .page { max-width: 84rem; margin-inline: auto; padding: 1.1rem clamp(0.75rem, 2.5vw, 2rem) 4rem; background: none; }
 
-.desk { display: grid; grid-template-columns: minmax(0, 1fr); gap: 1.25rem; align-items: start; }
+.desk { outline: none; display: grid; grid-template-columns: minmax(0, 1fr); gap: 1.25rem; align-items: start; }
 @media (width >= 60rem) { .desk { grid-template-columns: 23.5rem minmax(0, 1fr); } }
 .answers { display: grid; grid-template-columns: minmax(0, 1fr); gap: 1.25rem; }
 
@@ -32,7 +32,16 @@ h2 { font-size: 1.35rem; }
 
 .settings { margin-top: 1rem; --row-background: var(--surface); }
 .settings .row-link { font-weight: 600; }
-.settings tr:has([aria-current]) { --row-background: #372c2d; color: var(--lamp); }
+.settings tr:has([aria-current]) { color: var(--lamp); }
+
+#answer { scroll-margin-top: 1rem; }
+
+/* In one column, the preview comes before the questions, to show what they're for. */
+@media (width < 60rem) {
+  .answers { display: contents; }
+  .preview { order: -1; }
+  .toasts { --toasts-inset: auto 0.75rem 4rem auto; }
+}
 
 .page > .alert { margin-bottom: 1.1rem; }
 

@@ -17,6 +17,7 @@ import ./views/pulses { Pulses }
 import ./views/questions { Questions, Topic }
 import ./views/set_card { SetCard }
 import ./views/song_player { SongPlayer }
+import ./views/verdict_bar { VerdictBar }
 
 // A change that the page made to several answers at once.
 data Replacement { before: Shot, after: Shot, message: Text }
@@ -71,9 +72,9 @@ view Page() {
         "That link couldn't be read, so this isn't the shot that was shared."
       </p>
     }
-    <main class="desk">
+    <main class="desk" tabindex="-1">
       <Questions plan={edit @shot} topic={edit @topic}/>
-      <div class="answers" tabindex="-1">
+      <div class="answers">
         if @setting is some(setting) {
           <Preview phrase={Phrase { song: @shot.song, lyric: @shot.lyric }} setting={setting}/>
           <SetCard shot={@shot} setting={setting} on.unpick={@shot.picked_rate = none}/>
@@ -86,6 +87,7 @@ view Page() {
         if @setting is some(setting) { <SongPlayer setting={setting}/> }
       </div>
     </main>
+    <VerdictBar setting={@setting} obstacle={@obstacle}/>
     <toasts.ToastList/>
   </div>
 }

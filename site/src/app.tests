@@ -38,3 +38,19 @@ test "Undo brings back the director's own shot, even after a double click on an 
   tab.click("Undo")
   expect dials(tab)[0] == "30 fps"
 }
+
+test "on a phone the answer stays in sight, and nothing runs off the side" {
+  tab = open_tab("/")
+  tab.resize(360, 740)
+  expect tab.texts(css("#verdict")) == ["50 fps · 1/100 s · song at 25/12×"]
+  for example in ["Confetti drop", "Rap verse", "Touring rig"] {
+    tab.click(example)
+    expect not tab.overflows_horizontally(css("html"))
+  }
+
+  expect tab.texts(css("#verdict")) == ["The lamps must change"]
+  for topic in ["Song", "Lyric", "Camera", "Lights"] {
+    tab.click(topic)
+    expect not tab.overflows_horizontally(css("html"))
+  }
+}

@@ -8,7 +8,7 @@ import ../rules/shot { Shot }
 pub view Blocked(shot: Shot, obstacle: Obstacle, on.fix: fixes.Fix) {
   live offered = fixes.offered(shot)
 
-  <section class="blocked panel" aria-labelledby="obstacle">
+  <section id="answer" class="blocked panel" aria-labelledby="obstacle">
     <h2 id="obstacle"><Icon name={icons.triangle_alert}/>{reasons.headline(obstacle)}</h2>
     <p id="reason">{reasons.explain(shot, obstacle)}</p>
     if not @offered.is_empty() {

@@ -9,7 +9,7 @@ import ./sharing { Sharing }
 pub view SetCard(shot: Shot, setting: Setting, on.unpick) {
   live is_picked = shot.picked_rate == setting.rate
 
-  <section class="slate light" aria-labelledby="set-card">
+  <section id="answer" class="slate light" aria-labelledby="set-card">
     <div class="sticks" key={setting.rate.text()}><div class="clapper"></div><div></div></div>
     <header>
       <h2 id="set-card">"Set card"</h2>
