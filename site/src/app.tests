@@ -15,7 +15,7 @@ test "the first card has every figure" {
     "≈208.3333% of normal speed",
     "needs ≈2.08× a normal shot's light",
     "with the count-in, for 22.9 s on screen",
-    "5.2 syllables a second, of her 7",
+    "5.2 syllables a second; her limit is 7",
   ]
 }
 

@@ -68,7 +68,7 @@ fn singer_entry(shot: Shot, setting: Setting) -> Entry {
   Entry {
     label: "Tempo on set",
     figure: "{shot.song.tempo_at(setting.speed).marked_decimal(1)} BPM",
-    detail: "{pace(shot, setting.speed)} syllables a second, of her {pace_limit(shot)}",
+    detail: "{pace(shot, setting.speed)} syllables a second; her limit is {pace_limit(shot)}",
   }
 }
 

@@ -5,6 +5,7 @@ import ./fixes { Fix }
 import ./fraction { Fraction }
 import ./lamps { Lamp }
 import ./obstacles { Limit, Obstacle }
+import ./setting { Setting }
 import ./shot { Shot }
 
 pub table headline(obstacle: Obstacle) -> Str {
@@ -65,9 +66,17 @@ pub fn outcome(fixed: Shot) -> Text {
 pub fn explain_limit(shot: Shot, limit: Limit) -> Text {
   wanted = shot.feel.speed()
   match limit {
-    :singer => "The line would run at {card.pace(shot, wanted)} syllables a second, and she can sing {card.pace_limit(shot)}."
+    :singer => "At {wanted.decimal(2)}× the line would run at {card.pace(shot, wanted)} syllables a second, and she can sing {card.pace_limit(shot)}."
     :lamps =>
       "A frame at {card.fps(shot.wanted_rate())} is too short for whole pulses of the lamps."
     :camera => "This camera has no nearer rate that's steady and singable."
   }
+}
+
+// Says so if the steady shutter is more than half again as long, or as short, as the wanted one.
+pub fn explain_blur(shot: Shot, setting: Setting) -> Text? {
+  wanted = shot.blur.shutter_at(setting.rate)
+  if setting.shutter.gap_to(wanted).is_at_most(Fraction(3, 2)) { return none }
+  amount = if wanted.is_below(setting.shutter) { "more" } else { "less" }
+  "Movement will blur {amount} than you asked, since {card.degrees(setting)} is the nearest steady shutter to {shot.blur.degrees}° at this rate."
 }

@@ -52,7 +52,7 @@ dd { margin: 0; }
 .detail { color: #5a5366; font-size: 0.85rem; line-height: 1.3; }
 dl > div:nth-child(-n + 3) .figure { font-size: clamp(1.6rem, 4.6cqi, 2.5rem); }
 
-.shortfall { margin: 0; padding: 0.6rem 1.25rem; border-top: 1px solid #c9c3b8; background: #ffe2b0; font-size: 0.9rem; }
+.shortfall, .blur-note { margin: 0; padding: 0.6rem 1.25rem; border-top: 1px solid #c9c3b8; background: #ffe2b0; font-size: 0.9rem; }
 .slate > :last-child { overflow: hidden; border-radius: 0 0 12px 12px; }
 
 /* On a phone, each entry is a line with its figure at the end. */

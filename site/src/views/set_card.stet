@@ -29,6 +29,7 @@ pub view SetCard(shot: Shot, setting: Setting, on.unpick) {
       }
     </dl>
     if not @is_picked { <Shortfall shot={shot} setting={setting}/> }
+    if reasons.explain_blur(shot, setting) is some(note) { <p class="blur-note">{note}</p> }
   </section>
 }
 

@@ -25,7 +25,7 @@ test "the card is copied as text" {
     Song playback: 25/12× (≈208.3333% of normal speed)
     Light lost: 1.1 stops (needs ≈2.08× a normal shot's light)
     Each take: 13.7 s (with the count-in, for 22.9 s on screen)
-    Tempo on set: 175 BPM (5.2 syllables a second, of her 7)
+    Tempo on set: 175 BPM (5.2 syllables a second; her limit is 7)
     For 8 bars at 84 BPM, after 2 bars of count-in. Lamps that pulse: Lamps on 50 Hz mains.
     """
 }
