@@ -69,6 +69,16 @@ pub fn choose(shot: Shot) -> Setting? {
   fraction.nearest(workable, shot.feel.speed(), setting => setting.speed)
 }
 
+// The same settings, with the nearest to the feel first.
+pub fn nearest_first(shot: Shot) -> List<Setting> {
+  claim every setting in result { is_sound(shot, setting) }
+
+  var workable = settings(shot)
+  wanted = shot.feel.speed()
+  workable.sort_with((a, b) => a.speed.gap_to(wanted).is_below(b.speed.gap_to(wanted)))
+  workable
+}
+
 pub spec fn is_slow_motion(shot: Shot, rate: Fraction) -> Bool {
   rate.top * shot.final_rate.seconds * 100 >= shot.final_rate.frames * rate.bottom * 110
 }

@@ -71,3 +71,14 @@ test "a free shutter is as near to the wanted blur as any steady time" (
     }
   }
 }
+
+test "the best match heads the list, and no setting is nearer to the feel" (shot: Shot) {
+  best = choose(Shot { ..shot, picked_rate: none })
+  expect best == nearest_first(shot).first()
+  chosen = best else return
+  wanted = F64(shot.feel.quarters) / 4.0
+  for other in settings(shot) {
+    expect (chosen.speed.to_float() / wanted).log2().abs()
+      <= (other.speed.to_float() / wanted).log2().abs() + 1e-9
+  }
+}

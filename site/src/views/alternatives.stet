@@ -13,13 +13,15 @@ data Row { at: Int, rate: F64, shutter: F64, speed: F64, stops: F64, pace: F64, 
 pub Row is fields.Fields
 
 pub view Alternatives(shot: Shot, chosen: Setting?, on.pick: Fraction) {
-  live settings = adviser.settings(shot)
+  live settings = adviser.nearest_first(shot)
 
   <section class="panel" aria-labelledby="alternatives">
     <h2 id="alternatives">"The rates that work"</h2>
     <p class="hint" id="tally">
       "Steady and singable: {@settings.size} of this camera's {adviser.slow_motion_rates(shot).size.with_noun("slow-motion rate", "slow-motion rates")}."
-      if @settings.size > 1 { " Pick one to put it on the card." }
+      if @settings.size > 1 {
+        " The nearest to your feel is listed first. Pick any to put it on the card."
+      }
     </p>
     <RateChart shot={shot} chosen={chosen} on.pick={on.pick(value)}/>
     if chosen is some(setting) {
@@ -39,14 +41,8 @@ view SettingsTable(shot: Shot, settings: List<Setting>, chosen: Setting, on.pick
     data_table.column("take_seconds", "Each take"),
   ]
   live rows = List.filled_by(settings.size, at => row_for(shot, at, settings[at]))
-  live table = data_table.table(
-    @rows,
-    row => "{row.rate}",
-    @columns,
-    @query,
-    default_sort: "rate",
-    on.query: @query = value,
-  )
+  live table =
+    data_table.table(@rows, row => "{row.rate}", @columns, @query, on.query: @query = value)
 
   <data_table.Table table={@table} label="Settings that work" class="settings">
     view cell(row, field) {

@@ -7,9 +7,9 @@ test "the table has each setting that works" {
   tab = open_tab("/")
   expect tab.has_text(css("#tally"), "3 of this camera's 5 slow-motion rates")
   expect tab.texts(css(".settings td")).chunks(6).map(cells => cells.join(" | ")) == [
-    "30 fps | 1/50 s · 216° | 5/4× | 0.1 stops | 3.1 | 22.9 s",
     "50 fps | 1/100 s · 180° | 25/12× | 1.1 stops | 5.2 | 13.7 s",
     "60 fps | 1/100 s · 216° | 5/2× | 1.1 stops | 6.2 | 11.4 s",
+    "30 fps | 1/50 s · 216° | 5/4× | 0.1 stops | 3.1 | 22.9 s",
   ]
 }
 
@@ -65,7 +65,15 @@ test "a table on its last page still has rows when most of them stop working" {
   tab.click("Cinema")
   expect tab.has_text(css("#tally"), "42 of this camera's 94 slow-motion rates")
   for _ in 0..4 { tab.click("Next page") }
-  expect tab.texts(css(".row-link")) == ["67 fps", "68 fps"]
+  expect tab.texts(css(".row-link")) == ["28 fps", "27 fps"]
   tab.click("Mirrorless")
-  expect tab.texts(css(".row-link")) == ["30 fps", "50 fps", "60 fps"]
+  expect tab.texts(css(".row-link")) == ["50 fps", "60 fps", "30 fps"]
+}
+
+test "a row that's been sorted still picks its own setting" {
+  tab = open_tab("/")
+  tab.click(css("th button", text: "Each take"))
+  expect tab.texts(css(".row-link")) == ["60 fps", "50 fps", "30 fps"]
+  tab.click("Pick 30 fps")
+  expect dials(tab) == ["30 fps", "1/50 s", "5/4×"]
 }

@@ -26,8 +26,8 @@ pub view RateChart(shot: Shot, chosen: Setting?, on.pick: Fraction) {
       }
       if @map.singer_limit() is some(x) {
         <rect class="wall" x={percent(x)} y="0" width={percent(100.0 - x)} height="100%"/>
+        <text class="wall-label" x="100%" y="87.5%" dx="-8">"Too fast to sing"</text>
         <line class="wall-edge" x1={percent(x)} x2={percent(x)} y1="0" y2="100%"/>
-        <text class="wall-label" x="100%" y="-8">"Too fast to sing"</text>
       }
       <circle class="wanted" cx={percent(@map.wanted().x)} cy={percent(@map.wanted().y)} r="14"/>
     </svg>
@@ -45,6 +45,8 @@ pub view RateChart(shot: Shot, chosen: Setting?, on.pick: Fraction) {
 }
 
 view Axes(map: RateMap) {
+  <text x="-36" y="-28">"Shutter angle"</text>
+  <text class="speed" x="50%" y="100%" dy="42">"Times slower than life"</text>
   for degrees in 0..=360 by 90 {
     y = percent(rate_map.y(F64(degrees)))
     <line class="grid" x1="0" x2="100%" y1={y} y2={y}/>
