@@ -1,5 +1,10 @@
-import test_tabs { css, open_tab }
+import json
+import test_tabs { BrowserTab, css, open_blank_tab, open_tab }
 import ./helpers { dials }
+import ./rules/bodies
+import ./rules/fraction
+import ./rules/lamps { Lamp }
+import ./rules/song { Lyric, Song }
 
 with test_tabs
 
@@ -53,4 +58,42 @@ test "on a phone the answer stays in sight, and nothing runs off the side" {
     tab.click(topic)
     expect not tab.overflows_horizontally(css("html"))
   }
+}
+
+// The preview stands still in this tab, so a long test has no frames to draw.
+fn open_still(address: Str) -> BrowserTab {
+  tab = open_blank_tab()
+  tab.set_reduced_motion(true)
+  tab.visit(address)
+  tab
+}
+
+fn open_shot(shot: Shot) -> BrowserTab { open_still("/?shot={json.encode(shot).percent_encode()}") }
+
+test "the largest shot has every rate up to 1,000" {
+  tab = open_shot(Shot {
+    final_rate: :fps_23_976,
+    song: Song { tempo: 299.9, beats_per_bar: 12, bars: 500, count_in_bars: 8 },
+    lyric: Lyric { words: "", syllables: 1, beats: 64, singer_pace: 20 },
+    camera: bodies.typical_camera(:high_speed),
+    lamps: [Lamp { kind: :dimmed_led, pulses: 49_999 }],
+    picked_rate: fraction.whole(1000),
+  })
+
+  expect dials(tab) == ["1000 fps", "25/49999 s", "1001/24×"]
+  expect tab.has_text(css("#tally"), "974 of this camera's 974")
+  tab.add_file("ballad.wav", "audio/wav", [])
+  tab.type(css("input[type=file]"), "ballad.wav")
+  expect tab.is_visible(
+    "Browsers can't be relied on above 8×, so speed the song up in an audio editor."
+  )
+}
+
+test "random steps don't break the page" {
+  set_time_limit(120s)
+  open_still("/").run_random_steps(150)
+}
+
+test "the preview starts still for someone who asks for less motion" {
+  expect open_still("/").is_visible("Play")
 }

@@ -8,6 +8,7 @@ pub view LampQuestions(edit lights: List<Lamp>) {
     <legend>"Which lamps on the set pulse?"</legend>
     <ul class="lamps" tabindex="-1">
       for at, lamp in @lights key (at, lamp.kind) {
+        // allow(old-index): A row writes at each key and never waits, so its lamp can't move first.
         <LampRow lamp={edit @lights[at]} number={at + 1} on.remove={_ = @lights.remove(at)}/>
       }
     </ul>
