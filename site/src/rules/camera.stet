@@ -112,6 +112,7 @@ pub proof fn frame_holds_a_beat(shutter: Fraction, rate: Fraction, beat: Int) {
   require beat > 0, is_whole_count(shutter, beat), is_within_frame(shutter, rate)
   claim rate.top <= beat * rate.bottom
 
+  // The shutter spans a whole number of beats, which can't be none.
   prove shutter.bottom <= shutter.top * beat
   prove shutter.top * rate.top <= shutter.top * (beat * rate.bottom)
 }

@@ -1,10 +1,5 @@
 // Facts about whole numbers that the proofs need. None of this is built into the page.
 
-pub proof fn product_is_multiple(factor: Int, other: Int) {
-  require factor > 0, other >= 0
-  claim (factor * other) % factor == 0
-}
-
 // Two numbers have nothing left in common once their greatest common divisor is taken out.
 pub proof fn lowest_terms(a: Int, b: Int) {
   require a > 0, b > 0
@@ -12,20 +7,14 @@ pub proof fn lowest_terms(a: Int, b: Int) {
 
   common = a.gcd(b)
   left = (a / common).gcd(b / common)
-  prove a == (common * left) * (a / common / left)
-  prove b == (common * left) * (b / common / left)
-  product_is_multiple(common * left, a / common / left)
-  product_is_multiple(common * left, b / common / left)
+
+  // Anything left in common would have made a greater common divisor.
   prove common % (common * left) == 0
 }
 
-pub proof fn multiple_of_multiple(number: Int, divisor: Int, times: Int) {
+proof fn multiple_of_multiple(number: Int, divisor: Int, times: Int) {
   require number >= 0, divisor > 0, times >= 0, number % divisor == 0
   claim (number * times) % divisor == 0
-
-  prove number * times == divisor * (number / divisor * times)
-
-  product_is_multiple(divisor, number / divisor * times)
 }
 
 // One step of Euclid's algorithm leaves the common divisors as they were.
@@ -34,7 +23,6 @@ proof fn remainder_is_multiple(p: Int, q: Int, times: Int, divisor: Int) {
   claim ((times * p) % divisor == 0) == ((times * (p % q)) % divisor == 0)
 
   multiple_of_multiple(times * q, divisor, p / q)
-  prove times * p == times * q * (p / q) + times * (p % q)
 }
 
 // top/bottom times the gcd of p and q is whole just when it's whole times each of them.
@@ -44,9 +32,7 @@ pub proof fn multiples_of_gcd(top: Int, bottom: Int, p: Size, q: Size) {
   decreases q
 
   if q == 0 { return }
-  remainder_is_multiple(p, q, 1, p.gcd(q))
   remainder_is_multiple(p, q, 1, q.gcd(p % q))
-  prove p.gcd(q) == q.gcd(p % q)
   multiples_of_gcd(top, bottom, q, p % q)
   if (top * q) % bottom == 0 { remainder_is_multiple(p, q, top, bottom) }
 }

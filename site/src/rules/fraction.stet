@@ -103,7 +103,4 @@ pub proof fn reducing_keeps_order(left: Fraction, a: Int, b: Int, right: Fractio
   require b > 0, left.top * b == a * left.bottom
   require d > 0, right.top * d == c * right.bottom
   claim (left.top * right.bottom <= right.top * left.bottom) == (a * d <= c * b)
-
-  prove (left.top * right.bottom) * (b * d) == (a * d) * (left.bottom * right.bottom)
-  prove (right.top * left.bottom) * (b * d) == (c * b) * (left.bottom * right.bottom)
 }

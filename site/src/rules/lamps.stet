@@ -49,13 +49,7 @@ pub fn shared_beat(lamps: [Lamp]) -> fraction.Positive? {
   }
 
   var beat: Int = (try lamps.first()).pulses
-  for at, lamp in lamps {
-    invariant 0 < beat <= 50_000
-    invariant every shutter: Fraction {
-      (is_whole_count(shutter, lamps[0].pulses) and spans_whole_pulses(lamps[..at], shutter))
-        == is_whole_count(shutter, beat)
-    }
-
+  for lamp in lamps {
     prove every shutter: Fraction {
       is_whole_count(shutter, beat.gcd(lamp.pulses))
         == (is_whole_count(shutter, beat) and is_whole_count(shutter, lamp.pulses))

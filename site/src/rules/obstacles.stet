@@ -36,6 +36,7 @@ pub fn find(shot: Shot) -> Obstacle? {
   }
 
   if adviser.steady_settings(shot).first() is some(setting) {
+    // This setting shows that neither the lamps nor the camera is at fault.
     prove allows(shot, setting.rate, setting.shutter) and could_be_steady(shot, setting.rate)
     return :singer
   }
