@@ -8,6 +8,11 @@ import ./singer { Singer }
 
 type Monitor = on_set | on_screen
 
+// A monitor's picture and its sound both go by this.
+fn Monitor.song_speed(self, playback: F64) -> F64 {
+  if self == :on_set { playback } else { 1.0 }
+}
+
 var is_playing = not Window.matches_media("(prefers-reduced-motion: reduce)")
 
 pub view Preview(phrase: Phrase, setting: Setting) {
@@ -28,11 +33,11 @@ pub view Preview(phrase: Phrase, setting: Setting) {
 
   // The picture starts over with the sound, to stay in step with it.
   task play_sound {
-    run while @heard is not none
     restart on @heard, @speed, phrase
 
+    monitor = @heard else return
     @seconds = 0.0
-    await click_track.play(copy phrase, if @heard == :on_set { @speed } else { 1.0 })
+    await click_track.play(copy phrase, monitor.song_speed(@speed))
   }
 
   fn toggle_sound(monitor: Monitor) {
@@ -47,7 +52,7 @@ pub view Preview(phrase: Phrase, setting: Setting) {
 
   <section class="preview" aria-label="Preview">
     <figure class="on-set">
-      <Picture phrase={phrase} world_seconds={@seconds} song_seconds={@seconds * @speed}/>
+      <Picture phrase={phrase} monitor={:on_set} playback={@speed} seconds={@seconds}/>
       <figcaption>
         <div>
           <b>"On set"</b> <small>"She races through the song at {setting.speed.text()}×"</small>
@@ -56,7 +61,7 @@ pub view Preview(phrase: Phrase, setting: Setting) {
       </figcaption>
     </figure>
     <figure class="on-screen">
-      <Picture phrase={phrase} world_seconds={@seconds / @speed} song_seconds={@seconds}/>
+      <Picture phrase={phrase} monitor={:on_screen} playback={@speed} seconds={@seconds}/>
       <figcaption>
         <div>
           <b>"In the video"</b> <small>
@@ -94,11 +99,13 @@ view Listen(label: Str, is_on: Bool, on.toggle) {
   </button>
 }
 
-view Picture(phrase: Phrase, world_seconds: F64, song_seconds: F64) {
-  live beat = phrase.beat_at(song_seconds)
+// On both monitors the song outruns the world by the playback speed.
+view Picture(phrase: Phrase, monitor: Monitor, playback: F64, seconds: F64) {
+  live song_seconds = seconds * monitor.song_speed(playback)
+  live beat = phrase.beat_at(@song_seconds)
 
   <div class="picture">
-    <Singer world_seconds={world_seconds} mouth={phrase.mouth_at(@beat)}/>
+    <Singer world_seconds={@song_seconds / playback} mouth={phrase.mouth_at(@beat)}/>
     <p class="subtitle" aria-hidden="true">
       for at, word in phrase.words_at(@beat) key at {
         <span class.sung={word.is_sung}>"{word.text} "</span>

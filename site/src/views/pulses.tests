@@ -9,6 +9,7 @@ test "the card's shutter is drawn over whole pulses" {
   expect tab.texts(css(".frames li")) == ["100%", "100%", "100%", "100%", "100%", "100%"]
   expect tab.attribute(css(".lane svg"), "viewBox") == "0 -0.15 12 1.15"
   expect tab.count(css(`.open[x="10"][width="1"]`)) == 1
+  expect tab.count(css(`.shut[x="11"][width="1"]`)) == 1
 }
 
 // At 72 fps and 90°, the shutter spans 25/72 of a pulse. These shares were summed numerically.

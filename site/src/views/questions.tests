@@ -97,8 +97,11 @@ test "only the ticked rates, times and angles are advised" {
   tab.click("1/100")
   expect dials(tab) == ["30 fps", "1/50 s", "5/4×"]
   tab.type("Its shutter", "Only the angles ticked")
+  tab.click("40")
   tab.click("48")
   expect dials(tab) == ["48 fps", "172.8°", "2×"]
+  tab.click("172.8°")
+  expect dials(tab) == ["40 fps", "144°", "5/3×"]
 }
 
 test "each lamp that's added has to be steady too" {
