@@ -37,7 +37,8 @@
 .toggles .tile { padding: 0.25rem 0; color: var(--muted-foreground); font-size: 0.8rem; font-weight: 400; text-align: center; }
 .toggles .tile:has(:checked) { color: var(--foreground); }
 
-.additions { --gap: 0.35rem; }
+.additions { display: grid; grid-template-columns: repeat(2, minmax(0, 1fr)); gap: 0.35rem; }
+.additions button { justify-content: start; gap: 0.2rem; height: auto; padding: 0.4rem; font-size: 0.76rem; text-align: start; white-space: normal; }
 .lamps { display: grid; gap: 0.4rem; margin: 0; padding: 0; list-style: none; }
 .lamps li { display: flex; align-items: center; gap: 0.7rem; margin: 0; padding: 0.45rem 0.35rem 0.45rem 0.7rem; border: 1px solid var(--line); border-radius: var(--radius); }
 .lamps li > svg { color: var(--lamp); }

@@ -30,7 +30,8 @@ h2 { font-size: 1.35rem; }
 .panel { padding: 1.1rem 1.25rem; border: 1px solid var(--line); border-radius: 12px; background: var(--surface); }
 .panel > h2 + .hint { margin-top: 0.2rem; }
 
-.settings { margin-top: 1rem; --row-background: var(--surface); }
+.settings { margin-block: 1rem 0.5rem; --row-background: var(--surface); }
+@media (40rem < width < 72rem) { .settings :is(td, th) { padding-inline: 0.3rem; font-size: 0.8rem; } }
 .settings .row-link { font-weight: 600; }
 .settings tr:has([aria-current]) { color: var(--lamp); }
 

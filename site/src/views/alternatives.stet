@@ -33,12 +33,12 @@ pub view Alternatives(shot: Shot, chosen: Setting?, on.pick: Fraction) {
 view SettingsTable(shot: Shot, settings: List<Setting>, chosen: Setting, on.pick: Fraction) {
   var query = data_table.Query { page_size: 10 }
   live columns = [
-    data_table.column("rate", "Camera speed"),
+    data_table.column("rate", "Rate"),
     data_table.column("shutter", "Shutter"),
     data_table.column("speed", "Playback"),
     data_table.column("stops", "Light lost"),
-    data_table.column("pace", "Syllables a second"),
-    data_table.column("take_seconds", "Each take"),
+    data_table.column("pace", "Syllables/s"),
+    data_table.column("take_seconds", "Take"),
   ]
   live rows = List.filled_by(settings.size, at => row_for(shot, at, settings[at]))
   live table =

@@ -72,7 +72,7 @@ test "a table on its last page still has rows when most of them stop working" {
 
 test "a row that's been sorted still picks its own setting" {
   tab = open_tab("/")
-  tab.click(css("th button", text: "Each take"))
+  tab.click(css("th button", text: "Take"))
   expect tab.texts(css(".row-link")) == ["60 fps", "50 fps", "30 fps"]
   tab.click("Pick 30 fps")
   expect dials(tab) == ["30 fps", "1/50 s", "5/4×"]

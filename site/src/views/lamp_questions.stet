@@ -16,7 +16,7 @@ pub view LampQuestions(edit lights: List<Lamp>) {
   </fieldset>
   <fieldset>
     <legend>"Add lamps"</legend>
-    <div class="row additions">
+    <div class="additions">
       for kind in LampKind.all {
         <button
           type="button"

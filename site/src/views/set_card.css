@@ -52,6 +52,9 @@ dd { margin: 0; }
 .detail { color: #5a5366; font-size: 0.85rem; line-height: 1.3; }
 dl > div:nth-child(-n + 3) .figure { font-size: clamp(1.6rem, 4.6cqi, 2.5rem); }
 
+/* A long fraction shrinks, since one that's broken over two lines could be misread. */
+dl > div:nth-child(-n + 3) .figure.long { font-size: clamp(1.1rem, 3.2cqi, 2rem); }
+
 .shortfall, .blur-note { margin: 0; padding: 0.6rem 1.25rem; border-top: 1px solid #c9c3b8; background: #ffe2b0; font-size: 0.9rem; }
 .slate > :last-child { overflow: hidden; border-radius: 0 0 12px 12px; }
 

@@ -23,7 +23,7 @@ pub view SetCard(shot: Shot, setting: Setting, on.unpick) {
       for entry in card.entries(shot, setting) {
         <div>
           <dt>{entry.label}</dt>
-          <dd class="figure">{entry.figure}</dd>
+          <dd class="figure" class.long={entry.figure.size > 11}>{entry.figure}</dd>
           <dd class="detail">{entry.detail}</dd>
         </div>
       }

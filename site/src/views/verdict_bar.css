@@ -13,6 +13,7 @@
 .is-blocked { background: var(--trouble); }
 p { margin: 0; font-weight: 700; }
 button { color: inherit; }
+button:hover { background: #0e0c1620; }
 
 /* A wide screen has the card beside the questions, so there the bar is only for screen readers. */
 @media (width >= 60rem) {
