@@ -1,6 +1,7 @@
 import ./camera { Camera }
 import ./fraction { whole }
 import ./lamps { Lamp }
+import ./menus { FrameRate }
 import ./song { Lyric }
 
 fn summary(setting: Setting?) -> Text {
@@ -15,6 +16,23 @@ test "half speed under European lamps is 50 fps at a hundredth" {
 
 test "a final rate of 23.976 keeps its 1001" {
   expect summary(choose(Shot { final_rate: :fps_23_976 })) == "50 fps, 1/100 s, × 1001/480"
+}
+
+// 50 ÷ (30000/1001) is 1001/600, where a rate of exactly 29.97 would give 5000/2997.
+test "every rate that's written with decimals is 1000/1001 of a whole one" {
+  lyric = Lyric { ..Shot {}.lyric, syllables: 1 }
+  for (final_rate, rate, expected) in [
+    (FrameRate.fps_29_97, FrameRate.fps_50, "1001/600"),
+    (:fps_59_94, :fps_120, "1001/500"),
+    (:fps_24, :fps_29_97, "1250/1001"),
+    (:fps_24, :fps_47_952, "2000/1001"),
+    (:fps_24, :fps_119_88, "5000/1001"),
+    (:fps_24, :fps_239_76, "10000/1001"),
+    (:fps_29_97, :fps_119_88, "4"),
+  ] {
+    shot = Shot { final_rate, lyric, camera: Camera { rates: [rate] }, lamps: [] }
+    expect choose(shot)?.speed.text() == expected
+  }
 }
 
 test "the singer's pace holds back a slower feel" {

@@ -18,6 +18,17 @@ pub table LampKind | label: Str              | usual_pulses: Pulses | is_adjusta
 
 pub LampKind is Json
 
+// The other claims take a lamp's pulses on trust, so this one ties them to the mains.
+claim every kind: LampKind {
+  match kind {
+    :mains_50 => kind.usual_pulses == 2 * 50 and not kind.is_adjustable
+    :mains_60 => kind.usual_pulses == 2 * 60 and not kind.is_adjustable
+    :fairy_50 => kind.usual_pulses == 50 and not kind.is_adjustable
+    :fairy_60 => kind.usual_pulses == 60 and not kind.is_adjustable
+    :dimmed_led | :video_wall => kind.is_adjustable
+  }
+}
+
 // `pulses` is how many times a second the lamp brightens.
 pub data Lamp is Json { kind: LampKind, pulses: Pulses }
   where kind.is_adjustable or pulses == kind.usual_pulses

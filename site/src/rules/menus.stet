@@ -79,9 +79,18 @@ pub FrameRate is Json
 pub ShutterTime is Json
 pub ShutterAngle is Json
 
-pub fn FrameRate.fps(self) -> Fraction { Fraction(@frames, @seconds) }
+pub fn FrameRate.fps(self) -> Fraction {
+  claim result.top * @seconds == @frames * result.bottom
+  claim is_true_rate(self, result)
 
-pub fn ShutterTime.seconds(self) -> Fraction { Fraction(1, @per_second) }
+  Fraction(@frames, @seconds)
+}
+
+pub fn ShutterTime.seconds(self) -> Fraction {
+  claim result.top == 1 and result.bottom == @per_second
+
+  Fraction(1, @per_second)
+}
 
 pub fn ShutterAngle.label(self) -> Text { "{Fraction(@degrees.units, 10).decimal(1)}°" }
 
@@ -90,4 +99,38 @@ pub fn ShutterAngle.seconds_at(self, rate: Fraction) -> Fraction {
   claim result.top * (3600 * rate.top) == @degrees.units * rate.bottom * result.bottom
 
   Fraction(@degrees.units * rate.bottom, 3600 * rate.top)
+}
+
+// Whether `fps` is the rate that a camera's maker means by this name. The other claims take their
+// rates from the table, so this one goes by the names alone.
+pub spec fn is_true_rate(named: FrameRate, fps: Fraction) -> Bool {
+  is_slowed = named is :fps_23_976 | :fps_29_97 | :fps_47_952 | :fps_59_94 | :fps_119_88 | :fps_239_76
+  if is_slowed {
+    fps.top * 1001 == round_rate(named) * 1000 * fps.bottom
+  } else {
+    fps.top == round_rate(named) * fps.bottom
+  }
+}
+
+spec fn round_rate(named: FrameRate) -> Int {
+  match named {
+    :fps_23_976 | :fps_24 => 24
+    :fps_25 => 25
+    :fps_29_97 | :fps_30 => 30
+    :fps_36 => 36
+    :fps_40 => 40
+    :fps_47_952 | :fps_48 => 48
+    :fps_50 => 50
+    :fps_59_94 | :fps_60 => 60
+    :fps_72 => 72
+    :fps_75 => 75
+    :fps_90 => 90
+    :fps_96 => 96
+    :fps_100 => 100
+    :fps_119_88 | :fps_120 => 120
+    :fps_150 => 150
+    :fps_180 => 180
+    :fps_200 => 200
+    :fps_239_76 | :fps_240 => 240
+  }
 }
