@@ -14,6 +14,16 @@ test "a long shutter loses no light, or gains some" {
   expect light_lost(Setting(whole(24), whole(30), Fraction(1, 30))) == "Gains 0.7 stops"
 }
 
+// A normal shot's shutter is 1/48 s for a 24 fps video, but 1/100 s for a 50 fps one.
+test "light lost is measured against the video's own rate" {
+  shutter = Fraction(1, 200)
+  expect light_lost(Setting(whole(24), whole(100), shutter)) == "2.1 stops"
+  expect light_lost(Setting(whole(25), whole(100), shutter)) == "2 stops"
+  expect light_lost(Setting(whole(30), whole(100), shutter)) == "1.7 stops"
+  expect light_lost(Setting(whole(50), whole(100), shutter)) == "1 stop"
+  expect light_lost(Setting(whole(60), whole(100), shutter)) == "0.7 stops"
+}
+
 test "the shutter is given as the camera is set" {
   setting = Setting(whole(24), whole(30), Fraction(3, 100))
   by_time = shutter_entry(Shot {}, setting)

@@ -19,13 +19,24 @@ pub fn Fraction.new(top: Positive, bottom: Positive) -> Fraction {
   Fraction { top: top / common, bottom: bottom / common }
 }
 
-pub fn whole(number: Positive) -> Fraction { Fraction(number, 1) }
+pub fn whole(number: Positive) -> Fraction {
+  claim result.top == number and result.bottom == 1
+
+  Fraction(number, 1)
+}
+
+// Whether this is exactly top/bottom, which needn't be in its lowest terms.
+pub spec fn Fraction.equals(self, top: Int, bottom: Int) -> Bool { @top * bottom == top * @bottom }
 
 pub fn Fraction.times(self, other: Fraction) -> Fraction {
+  claim result.equals(@top * other.top, @bottom * other.bottom)
+
   Fraction(@top * other.top, @bottom * other.bottom)
 }
 
 pub fn Fraction.over(self, other: Fraction) -> Fraction {
+  claim result.equals(@top * other.bottom, @bottom * other.top)
+
   Fraction(@top * other.bottom, @bottom * other.top)
 }
 
@@ -103,4 +114,12 @@ pub proof fn reducing_keeps_order(left: Fraction, a: Int, b: Int, right: Fractio
   require b > 0, left.top * b == a * left.bottom
   require d > 0, right.top * d == c * right.bottom
   claim (left.top * right.bottom <= right.top * left.bottom) == (a * d <= c * b)
+}
+
+// If `part` is a/b and `product` is `part` times c/d, then `product` is a/b times c/d.
+pub proof fn product_of(product: Fraction, part: Fraction, a: Int, b: Int, c: Int, d: Int) {
+  require part.equals(a, b), product.equals(part.top * c, part.bottom * d)
+  claim product.equals(a * c, b * d)
+
+  prove part.bottom * (product.top * (b * d)) == part.bottom * (a * c * product.bottom)
 }

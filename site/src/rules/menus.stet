@@ -104,7 +104,8 @@ pub fn ShutterAngle.seconds_at(self, rate: Fraction) -> Fraction {
 // Whether `fps` is the rate that a camera's maker means by this name. The other claims take their
 // rates from the table, so this one goes by the names alone.
 pub spec fn is_true_rate(named: FrameRate, fps: Fraction) -> Bool {
-  is_slowed = named is :fps_23_976 | :fps_29_97 | :fps_47_952 | :fps_59_94 | :fps_119_88 | :fps_239_76
+  is_slowed =
+    named is :fps_23_976 | :fps_29_97 | :fps_47_952 | :fps_59_94 | :fps_119_88 | :fps_239_76
   if is_slowed {
     fps.top * 1001 == round_rate(named) * 1000 * fps.bottom
   } else {

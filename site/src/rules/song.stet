@@ -22,15 +22,26 @@ pub data Song is Json {
 // The singer's pace is the most syllables that she can sing in a second.
 pub data Lyric is Json { words: Text, syllables: Syllables, beats: LyricBeats, singer_pace: Pace }
 
-pub fn Song.tempo_at(self, speed: Fraction) -> Fraction { Fraction(@tempo.units, 10).times(speed) }
+pub fn Song.tempo_at(self, speed: Fraction) -> Fraction {
+  claim result.equals(@tempo.units * speed.top, 10 * speed.bottom)
+
+  Fraction(@tempo.units, 10).times(speed)
+}
 
 // The seconds for which the camera rolls, from the count-in to the end of the last bar.
 pub fn Song.take_seconds(self, speed: Fraction) -> Fraction {
+  spec beats = (@count_in_bars + @bars) * @beats_per_bar
+  claim result.equals(beats * 600 * speed.bottom, @tempo.units * speed.top)
+
   @seconds_for(@count_in_bars + @bars).over(speed)
 }
 
 // The seconds that the shot lasts in the finished video, which has no count-in.
-pub fn Song.screen_seconds(self) -> Fraction { @seconds_for(@bars) }
+pub fn Song.screen_seconds(self) -> Fraction {
+  claim result.equals(@bars * @beats_per_bar * 600, @tempo.units)
+
+  @seconds_for(@bars)
+}
 
 fn Song.seconds_for(self, bars: fraction.Positive) -> Fraction {
   Fraction(bars * @beats_per_bar * 600, @tempo.units)
@@ -58,6 +69,8 @@ pub fn Lyric.is_singable_at(self, song: Song, speed: Fraction) -> Bool {
 
 // The fastest playback at which she can still sing the lyric.
 pub fn Lyric.top_speed(self, song: Song) -> Fraction {
+  claim result.equals(@singer_pace.units * @beats * 60, @syllables * song.tempo.units)
+
   Fraction(@singer_pace.units, 10).over(@pace_at(song, whole(1)))
 }
 
