@@ -1,4 +1,6 @@
 // Changes to the lamps or the camera that get a shot past its obstacle.
+import ./camera { Camera, TopRate, can_shoot }
+import ./fraction { Fraction }
 import ./obstacles
 import ./shot { Shot }
 
@@ -26,6 +28,43 @@ fn helps(shot: Shot, fix: Fix) -> Bool {
 pub fn Fix.applied_to(self, take shot: Shot) -> Shot {
   // No fix gets its setting by asking more of the singer.
   claim result.lyric == old shot.lyric and result.song == old shot.song
+  claim result == Shot { ..old shot, lamps: result.lamps, camera: result.camera }
+  claim result.lamps == match self {
+    :replace_lamp(at) => (old shot.lamps).without(at)
+    :replace_all_lamps => []
+    else => old shot.lamps
+  }
+
+  claim result.camera == Camera {
+    ..old shot.camera,
+    shutter_control: if self is :free_shutter | :free_camera {
+      :any_time
+    } else {
+      old shot.camera.shutter_control
+    },
+    rate_control: if self is :free_rates | :free_camera {
+      :any_whole
+    } else {
+      old shot.camera.rate_control
+    },
+    top_rate: if self is :free_rates | :free_camera {
+      result.camera.top_rate
+    } else {
+      old shot.camera.top_rate
+    },
+  }
+
+  // No fix leaves the director with a slower camera.
+  claim result.camera.top_rate >= old shot.camera.top_rate
+  claim every rate: Fraction {
+    if can_shoot(old shot.camera, rate) {
+      if result.camera.rate_control == :listed {
+        can_shoot(result.camera, rate)
+      } else {
+        rate.top <= result.camera.top_rate * rate.bottom
+      }
+    }
+  }
 
   match self {
     :replace_lamp(at) => _ = shot.lamps.remove(at)
@@ -35,9 +74,29 @@ pub fn Fix.applied_to(self, take shot: Shot) -> Shot {
 
   if self is :free_shutter | :free_camera { shot.camera.shutter_control = :any_time }
   if self is :free_rates | :free_camera {
+    shot.camera.top_rate = freed_top_rate(shot.camera)
     shot.camera.rate_control = :any_whole
-    shot.camera.top_rate = max(shot.camera.top_rate, 120)
   }
 
   shot
+}
+
+// A camera that takes any whole rate goes to 120 at least, and as far as the one that it replaces.
+fn freed_top_rate(camera: Camera) -> TopRate {
+  claim result >= 120 and result >= camera.top_rate
+  claim every rate: Fraction {
+    if can_shoot(camera, rate) { rate.top <= result * rate.bottom }
+  }
+
+  var top: TopRate = max(camera.top_rate, 120)
+  if camera.rate_control == :any_whole { return top }
+  for at, rate in camera.rates {
+    invariant top >= 120 and top >= camera.top_rate
+    invariant every done in camera.rates[..at] { done.frames <= top * done.seconds }
+
+    top = max(top, rate.frames.ceil_div(rate.seconds))
+  }
+
+  prove every listed in camera.rates { listed.fps().top <= top * listed.fps().bottom }
+  top
 }

@@ -1,5 +1,6 @@
 import ./camera { Camera }
 import ./lamps { Lamp }
+import ./song { Lyric }
 
 test "either of two clashing lamps can go, but not one that's no trouble" {
   shot = Shot { camera: Camera {}, lamps: [Lamp(:mains_50), Lamp(:dimmed_led), Lamp(:mains_60)] }
@@ -22,4 +23,26 @@ test "whatever blames the lamps or the camera comes with a fix for that very thi
     some(:shutter) => expect fixes.has(:free_shutter)
     some(:singer) => expect fixes.all(fix => obstacles.find(fix.applied_to(shot)) is none)
   }
+}
+
+fn top_rate_after_freeing(camera: Camera) -> Int {
+  each(Fix.free_rates, :free_camera).applied_to(Shot { camera }).camera.top_rate
+}
+
+test "a camera that takes any whole rate reaches 120, or as far as the one that it replaces" {
+  expect top_rate_after_freeing(Camera { rate_control: :any_whole, top_rate: 25 }) == 120
+  expect top_rate_after_freeing(Camera { rates: [:fps_24], top_rate: 1000 }) == 1000
+  expect top_rate_after_freeing(Camera { rates: [:fps_239_76, :fps_24] }) == 240
+}
+
+test "rates that are ticked but not in use don't raise the top rate" {
+  expect top_rate_after_freeing(Camera { rate_control: :any_whole, rates: [:fps_240] }) == 120
+}
+
+// A 360° shutter is steady at 50 and 100 fps, and at a pace of 5 she can't sing either.
+test "the whole camera goes only if neither its rates nor its shutter is enough" {
+  camera = Camera { rates: [:fps_100], shutter_control: :angles, angles: [:degrees_360] }
+  shot = Shot { camera, lyric: Lyric { ..Shot {}.lyric, singer_pace: 5 } }
+  expect offered(shot) == [:free_camera]
+  expect offered(Shot { ..shot, lyric: Shot {}.lyric }) == [:free_rates]
 }
