@@ -1,26 +1,61 @@
 // Changes to the lamps or the camera that get a shot past its obstacle.
 import ./camera { Camera, TopRate, can_shoot }
 import ./fraction { Fraction }
-import ./obstacles
+import ./obstacles { Obstacle, could_be_steady }
 import ./shot { Shot }
 
 pub type Fix = replace_lamp(at: Size) | replace_all_lamps | free_shutter | free_rates | free_camera
 
 // A sweeping change is offered only if no part of it is enough by itself.
 pub fn offered(shot: Shot) -> List<Fix> {
+  claim every fix in result {
+    gets_further(obstacles.find(shot), obstacles.find(fix.applied_to(shot)))
+  }
+
+  // Whatever is blamed comes with a fix for that very thing.
+  claim if obstacles.find(shot) == :lamps {
+    any fix in result { fix is :replace_lamp(_) | :replace_all_lamps }
+  }
+
+  claim if obstacles.find(shot) == :frame_rates { result.has(:free_rates) }
+  claim if obstacles.find(shot) == :shutter { result.has(:free_shutter) }
+
   lamp_fixes = List.filled_by(shot.lamps.size, at => Fix.replace_lamp(at))
-  smallest_that_help(shot, lamp_fixes, :replace_all_lamps)
-    + smallest_that_help(shot, [:free_shutter, :free_rates], :free_camera)
+  for_lamps = smallest_that_help(shot, lamp_fixes, :replace_all_lamps)
+  for_camera = smallest_that_help(shot, [:free_shutter, :free_rates], :free_camera)
+  prove every fix in for_lamps { fix is :replace_lamp(_) | :replace_all_lamps }
+  prove if obstacles.find(shot) == :lamps {
+    for_lamps.size > 0 and (for_lamps + for_camera)[0] == for_lamps[0]
+  }
+
+  for_lamps + for_camera
 }
 
 fn smallest_that_help(shot: Shot, small: [Fix], sweeping: Fix) -> List<Fix> {
+  claim every fix in result { helps(shot, fix) and (small.has(fix) or fix == sweeping) }
+  claim every fix in small {
+    if helps(shot, fix) { result.has(fix) }
+  }
+
+  claim if result.is_empty() { not helps(shot, sweeping) }
+
   helpful = small.filter(fix => helps(shot, fix))
   if helpful.is_empty() and helps(shot, sweeping) { [sweeping] } else { helpful }
 }
 
 fn helps(shot: Shot, fix: Fix) -> Bool {
+  claim result == gets_further(obstacles.find(shot), obstacles.find(fix.applied_to(shot)))
+  claim if obstacles.find(shot) == :lamps and fix == :replace_all_lamps { result }
+  claim if obstacles.find(shot) == :frame_rates and fix == :free_rates { result }
+  claim if obstacles.find(shot) == :shutter and fix == :free_shutter { result }
+
   before = obstacles.find(shot) else return false
-  after = obstacles.find(fix.applied_to(shot)) else return true
+  fixed = fix.applied_to(shot)
+  after = obstacles.find(fixed) else return true
+  prove if fix is :free_rates | :free_shutter {
+    every rate: Fraction { could_be_steady(fixed, rate) == could_be_steady(shot, rate) }
+  }
+
   Int(after) > Int(before)
 }
 
@@ -99,4 +134,15 @@ fn freed_top_rate(camera: Camera) -> TopRate {
 
   prove every listed in camera.rates { listed.fps().top <= top * listed.fps().bottom }
   top
+}
+
+// Whether a shot has got past its obstacle, without meeting one that it had passed before.
+pub spec fn gets_further(before: Obstacle?, after: Obstacle?) -> Bool {
+  match before {
+    none => false
+    some(:lamps) => after != :lamps
+    some(:frame_rates) => after is none | some(:shutter | :singer)
+    some(:shutter) => after is none | some(:singer)
+    some(:singer) => after is none
+  }
 }

@@ -21,6 +21,7 @@ pub fn find(shot: Shot) -> Obstacle? {
     }
   }
 
+  claim if result == :frame_rates { has_modest_rate(shot) }
   claim if result == :shutter {
     any rate: Fraction { can_shoot(shot.camera, rate) and could_be_steady(shot, rate) }
   }
@@ -29,6 +30,10 @@ pub fn find(shot: Shot) -> Obstacle? {
   claim (result is some(:lamps | :frame_rates | :shutter)) == every rate: Fraction {
     every shutter: Fraction { not allows(shot, rate, shutter) }
   }
+
+  // What can't be at fault is never blamed.
+  claim if shot.lamps.is_empty() { result != :lamps }
+  claim if shot.camera.shutter_control == :any_time { result != :shutter }
 
   if adviser.settings(shot).first() is some(setting) {
     prove allows(shot, setting.rate, setting.shutter) and could_be_steady(shot, setting.rate)
@@ -48,6 +53,8 @@ pub fn find(shot: Shot) -> Obstacle? {
 // The best that any camera could do is to shoot one frame in each beat of the lamps.
 fn lamps_allow_slow_motion(shot: Shot) -> Bool {
   claim result == any rate: Fraction { could_be_steady(shot, rate) }
+  claim result == has_modest_rate(shot)
+  claim if shot.lamps.is_empty() { result }
 
   beat = lamps.shared_beat(shot.lamps) else {
     prove leave_time_for(shot, whole(120)) and could_be_steady(shot, whole(120))
@@ -61,6 +68,9 @@ fn lamps_allow_slow_motion(shot: Shot) -> Bool {
     prove leave_time_for(shot, rate) and rate.top <= beat * rate.bottom
   }
 
+  spec modest = whole(min(beat, 120))
+  prove leave_time_for(shot, modest) and has_steady_time(shot, modest)
+  prove if is_slow_motion(shot, whole(beat)) { could_be_steady(shot, modest) }
   adviser.gives_slow_motion(shot, whole(beat))
 }
 
@@ -86,11 +96,18 @@ fn leave_time_for(shot: Shot, rate: Fraction) -> Bool {
 }
 
 // Whether this rate would give steady slow motion with a shutter that took any time.
-spec fn could_be_steady(shot: Shot, rate: Fraction) -> Bool {
+pub spec fn could_be_steady(shot: Shot, rate: Fraction) -> Bool {
   is_slow_motion(shot, rate) and has_steady_time(shot, rate)
 }
 
-spec fn has_steady_time(shot: Shot, rate: Fraction) -> Bool {
+// Whether some whole rate up to 120 could be steady.
+pub spec fn has_modest_rate(shot: Shot) -> Bool {
+  any rate: Fraction {
+    rate.bottom == 1 and rate.top <= 120 and could_be_steady(shot, rate)
+  }
+}
+
+pub spec fn has_steady_time(shot: Shot, rate: Fraction) -> Bool {
   any shutter: Fraction {
     is_within_frame(shutter, rate) and spans_whole_pulses(shot.lamps, shutter)
   }
