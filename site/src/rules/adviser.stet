@@ -1,6 +1,6 @@
 // Finds the settings at which a shot is in slow motion, steady under its lamps and singable.
 import ./camera { can_expose, can_shoot }
-import ./fraction { Fraction }
+import ./fraction { Fraction, is_as_near }
 import ./lamps { spans_whole_pulses }
 import ./setting { Setting }
 import ./shot { Shot }
@@ -60,6 +60,14 @@ pub fn settings(shot: Shot) -> List<Setting> {
 pub fn choose(shot: Shot) -> Setting? {
   claim if result is some(setting) { is_sound(shot, setting) }
   claim (result is none) == settings(shot).is_empty()
+  claim if result is some(setting) {
+    settings(shot).has(setting)
+      and if any other in settings(shot) { other.rate == shot.picked_rate } {
+        setting.rate == shot.picked_rate
+      } else {
+        every other in settings(shot) { is_as_near(setting.speed, other.speed, shot.feel.speed()) }
+      }
+  }
 
   workable = settings(shot)
   if workable.first_where(setting => setting.rate == shot.picked_rate) is some(picked) {
@@ -72,10 +80,11 @@ pub fn choose(shot: Shot) -> Setting? {
 // The same settings, with the nearest to the feel first.
 pub fn nearest_first(shot: Shot) -> List<Setting> {
   claim every setting in result { is_sound(shot, setting) }
+  claim is_permutation(result, settings(shot))
 
   var workable = settings(shot)
   wanted = shot.feel.speed()
-  workable.sort_with((a, b) => a.speed.gap_to(wanted).is_below(b.speed.gap_to(wanted)))
+  workable.sort_with((a, b) => a.speed.is_nearer_than(b.speed, wanted))
   workable
 }
 

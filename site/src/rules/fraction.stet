@@ -55,7 +55,44 @@ pub fn Fraction.to_float(self) -> F64 { F64(@top) / F64(@bottom) }
 // How many times the larger of two fractions is the smaller. Speeds and exposures are felt by their
 // ratios, so half of something is as far from it as double.
 pub fn Fraction.gap_to(self, other: Fraction) -> Fraction {
+  claim result.equals(larger_of(self, other), smaller_of(self, other))
+
   if @is_at_most(other) { other.over(self) } else { @over(other) }
+}
+
+pub fn Fraction.is_nearer_than(self, other: Fraction, target: Fraction) -> Bool {
+  claim result == not is_as_near(other, self, target)
+
+  (own_gap, other_gap) = (@gap_to(target), other.gap_to(target))
+  proof reducing_keeps_order(
+    other_gap,
+    larger_of(other, target),
+    smaller_of(other, target),
+    own_gap,
+    larger_of(self, target),
+    smaller_of(self, target),
+  )
+  own_gap.is_below(other_gap)
+}
+
+// Whether `a` is at least as near to the target as `b` is, by ratio.
+pub spec fn is_as_near(a: Fraction, b: Fraction, target: Fraction) -> Bool {
+  opaque
+
+  larger_of(a, target) * smaller_of(b, target) <= larger_of(b, target) * smaller_of(a, target)
+}
+
+// These are the tops of two fractions, once they're put over the same bottom.
+pub spec fn larger_of(a: Fraction, b: Fraction) -> Int {
+  claim result > 0
+
+  max(a.top * b.bottom, b.top * a.bottom)
+}
+
+pub spec fn smaller_of(a: Fraction, b: Fraction) -> Int {
+  claim result > 0
+
+  min(a.top * b.bottom, b.top * a.bottom)
 }
 
 // Of two items that are equally near the target, the earlier wins.
@@ -66,10 +103,25 @@ pub fn nearest<T: Copy + Equal + Owned>(
 ) -> T? {
   claim (result is none) == items.is_empty()
   claim if result is some(found) { items.has(found) }
+  claim if result is some(found) {
+    every item in items { is_as_near(measure(found), measure(item), target) }
+  }
 
   var best = try items.first()
-  for item in items {
-    if measure(item).gap_to(target).is_below(measure(best).gap_to(target)) { best = item }
+  for at, item in items {
+    invariant every done in items[..at] { is_as_near(measure(best), measure(done), target) }
+
+    prove every done in items[..=at] {
+      if is_as_near(measure(best), measure(done), target) {
+        is_as_near(measure(best), measure(item), target)
+          or is_as_near(measure(item), measure(done), target)
+      }
+    } by {
+      nearness_is_an_order(measure(best), measure(item), measure(done), target)
+    }
+
+    proof nearness_is_an_order(measure(item), measure(item), measure(item), target)
+    if measure(item).is_nearer_than(measure(best), target) { best = item }
   }
 
   best
@@ -122,4 +174,24 @@ pub proof fn product_of(product: Fraction, part: Fraction, a: Int, b: Int, c: In
   claim product.equals(a * c, b * d)
 
   prove part.bottom * (product.top * (b * d)) == part.bottom * (a * c * product.bottom)
+}
+
+pub proof fn nearness_is_an_order(a: Fraction, b: Fraction, c: Fraction, target: Fraction) {
+  claim is_as_near(a, b, target) or is_as_near(b, a, target)
+  claim if is_as_near(b, a, target) and is_as_near(a, c, target) { is_as_near(b, c, target) }
+
+  order_carries_over(
+    larger_of(b, target),
+    smaller_of(b, target),
+    larger_of(a, target),
+    smaller_of(a, target),
+    larger_of(c, target),
+    smaller_of(c, target),
+  )
+}
+
+// If a/b is at most c/d, which is at most e/f, then a/b is at most e/f.
+pub proof fn order_carries_over(a: Int, b: Int, c: Int, d: Int, e: Int, f: Int) {
+  require b > 0, d > 0, f > 0
+  claim if a * d <= c * b and c * f <= e * d { a * f <= e * b }
 }
