@@ -22,7 +22,10 @@ pub fn slow_motion_rates(shot: Shot) -> List<Fraction> {
 
 // A setting for each of those rates that has a steady shutter time, whether or not she can sing it.
 pub fn steady_settings(shot: Shot) -> List<Setting> {
-  claim every setting in result { is_steady(shot, setting) }
+  claim every setting in result {
+    is_steady(shot, setting) and has_nearest_shutter(shot, setting)
+  }
+
   claim every rate: Fraction {
     every shutter: Fraction {
       if allows(shot, rate, shutter) {
@@ -41,7 +44,9 @@ fn steady_setting_at(shot: Shot, rate: Fraction) -> Setting? {
 
 // Every setting that the page advises comes from this list.
 pub fn settings(shot: Shot) -> List<Setting> {
-  claim every setting in result { is_sound(shot, setting) }
+  claim every setting in result {
+    is_sound(shot, setting) and has_nearest_shutter(shot, setting)
+  }
 
   // No rate that would work is left out.
   claim every rate: Fraction {
@@ -108,4 +113,14 @@ pub spec fn is_steady(shot: Shot, setting: Setting) -> Bool {
 
 pub spec fn is_sound(shot: Shot, setting: Setting) -> Bool {
   is_steady(shot, setting) and keeps_to_pace(shot.lyric, shot.song, setting.speed)
+}
+
+// No steady shutter that the camera has at this rate is nearer to the wanted blur.
+pub spec fn has_nearest_shutter(shot: Shot, setting: Setting) -> Bool {
+  any wanted: Fraction {
+    wanted.equals(shot.blur.degrees * setting.rate.bottom, 360 * setting.rate.top)
+      and every other: Fraction {
+        if allows(shot, setting.rate, other) { is_as_near(setting.shutter, other, wanted) }
+      }
+  }
 }

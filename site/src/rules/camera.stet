@@ -1,6 +1,6 @@
 // What a camera can be set to, and the steady shutter time that it has at a frame rate.
 import json { Json }
-import ./fraction { Fraction, whole }
+import ./fraction { Fraction, is_as_near, is_no_more, whole }
 import ./lamps { Lamp, is_whole_count, spans_whole_pulses }
 import ./menus { FrameRate, ShutterAngle, ShutterTime }
 
@@ -43,6 +43,14 @@ pub fn Camera.steady_shutter(self, lights: [Lamp], rate: Fraction, wanted: Fract
     can_expose(self, rate, shutter) and spans_whole_pulses(lights, shutter)
   }
 
+  claim if result is some(shutter) and is_within_frame(wanted, rate) {
+    every other: Fraction {
+      if can_expose(self, rate, other) and spans_whole_pulses(lights, other) {
+        is_as_near(shutter, other, wanted)
+      }
+    }
+  }
+
   claim if result is none {
     every shutter: Fraction {
       not (can_expose(self, rate, shutter) and spans_whole_pulses(lights, shutter))
@@ -56,7 +64,16 @@ pub fn Camera.steady_shutter(self, lights: [Lamp], rate: Fraction, wanted: Fract
   }
 
   steady = choices.filter(time => fits_in_frame(time, rate) and lamps.are_steady(lights, time))
-  fraction.nearest(steady, wanted, time => time)
+  best = try fraction.nearest(steady, wanted, time => time)
+  prove every other: Fraction {
+    every choice in steady {
+      if is_as_near(choice, other, wanted) { is_as_near(best, other, wanted) }
+    }
+  } by {
+    fraction.nearness_is_an_order(choice, best, other, wanted)
+  }
+
+  best
 }
 
 // A shutter that takes any time has endless choices, of which a few will do. The first is steady
@@ -68,6 +85,22 @@ fn free_choices(lights: [Lamp], rate: Fraction, wanted: Fraction) -> List<Fracti
     }
   }
 
+  claim every shutter: Fraction {
+    if spans_whole_pulses(lights, shutter)
+        and is_within_frame(shutter, rate)
+        and is_within_frame(wanted, rate) {
+      any choice in result {
+        spans_whole_pulses(lights, choice)
+          and is_within_frame(choice, rate)
+          and is_as_near(choice, shutter, wanted)
+      }
+    }
+  }
+
+  prove every shutter: Fraction { is_as_near(wanted, shutter, wanted) } by {
+    fraction.target_is_nearest(wanted, shutter)
+  }
+
   beat = lamps.shared_beat(lights) else return [Fraction(rate.bottom, rate.top), wanted]
   prove every shutter: Fraction {
     if is_whole_count(shutter, beat) and is_within_frame(shutter, rate) {
@@ -77,8 +110,23 @@ fn free_choices(lights: [Lamp], rate: Fraction, wanted: Fraction) -> List<Fracti
     frame_holds_a_beat(shutter, rate, beat)
   }
 
-  below = max(1, wanted.times(whole(beat)).floor())
-  [Fraction(1, beat), Fraction(below, beat), Fraction(below + 1, beat)]
+  below = max(1, wanted.top * beat / wanted.bottom)
+  (shorter, longer) = (Fraction(below, beat), Fraction(below + 1, beat))
+  prove below == 1 or below * wanted.bottom <= wanted.top * beat
+  prove wanted.top * beat <= (below + 1) * wanted.bottom
+  prove is_whole_count(shorter, beat) and is_whole_count(longer, beat)
+  prove every shutter: Fraction {
+    if is_whole_count(shutter, beat)
+        and is_within_frame(shutter, rate)
+        and is_within_frame(wanted, rate) {
+      (is_within_frame(shorter, rate) and is_as_near(shorter, shutter, wanted))
+        or (is_within_frame(longer, rate) and is_as_near(longer, shutter, wanted))
+    }
+  } by {
+    a_neighbor_is_nearest(shutter, rate, wanted, beat, below, shorter, longer)
+  }
+
+  [Fraction(1, beat), shorter, longer]
 }
 
 fn fits_in_frame(shutter: Fraction, rate: Fraction) -> Bool {
@@ -115,4 +163,47 @@ pub proof fn frame_holds_a_beat(shutter: Fraction, rate: Fraction, beat: Int) {
   // The shutter spans a whole number of beats, which can't be none.
   prove shutter.bottom <= shutter.top * beat
   prove shutter.top * rate.top <= shutter.top * (beat * rate.bottom)
+}
+
+// `shorter` and `longer` are the steady times on either side of the wanted one, so one of them lies
+// between it and any other steady time.
+proof fn a_neighbor_is_nearest(
+  shutter: Fraction,
+  rate: Fraction,
+  wanted: Fraction,
+  beat: Int,
+  below: Int,
+  shorter: Fraction,
+  longer: Fraction,
+) {
+  require beat > 0, below > 0, shorter.equals(below, beat), longer.equals(below + 1, beat)
+  require below == 1 or below * wanted.bottom <= wanted.top * beat
+  require wanted.top * beat <= (below + 1) * wanted.bottom
+  require is_whole_count(shutter, beat),
+    is_within_frame(shutter, rate),
+    is_within_frame(wanted, rate)
+  claim (is_within_frame(shorter, rate) and is_as_near(shorter, shutter, wanted))
+    or (is_within_frame(longer, rate) and is_as_near(longer, shutter, wanted))
+
+  beats = shutter.top * beat / shutter.bottom
+  prove shutter.equals(beats, beat) and beats >= 1
+  if beats > below {
+    fraction.reducing_keeps_order(longer, below + 1, beat, shutter, beats, beat)
+    fraction.reducing_keeps_order(wanted, wanted.top, wanted.bottom, longer, below + 1, beat)
+    fraction.between_is_nearer(longer, shutter, wanted)
+    fraction.order_carries_over(
+      longer.top, longer.bottom, shutter.top, shutter.bottom, rate.bottom, rate.top,
+    )
+  } else {
+    fraction.reducing_keeps_order(shutter, beats, beat, shorter, below, beat)
+    fraction.reducing_keeps_order(shorter, below, beat, shutter, beats, beat)
+    fraction.reducing_keeps_order(shorter, below, beat, wanted, wanted.top, wanted.bottom)
+    fraction.between_is_nearer(shorter, shutter, wanted)
+    fraction.order_carries_over(
+      shorter.top, shorter.bottom, shutter.top, shutter.bottom, rate.bottom, rate.top,
+    )
+    fraction.order_carries_over(
+      shorter.top, shorter.bottom, wanted.top, wanted.bottom, rate.bottom, rate.top,
+    )
+  }
 }

@@ -28,6 +28,8 @@ pub fn whole(number: Positive) -> Fraction {
 // Whether this is exactly top/bottom, which needn't be in its lowest terms.
 pub spec fn Fraction.equals(self, top: Int, bottom: Int) -> Bool { @top * bottom == top * @bottom }
 
+pub spec fn is_no_more(a: Fraction, b: Fraction) -> Bool { a.top * b.bottom <= b.top * a.bottom }
+
 pub fn Fraction.times(self, other: Fraction) -> Fraction {
   claim result.equals(@top * other.top, @bottom * other.bottom)
 
@@ -194,4 +196,30 @@ pub proof fn nearness_is_an_order(a: Fraction, b: Fraction, c: Fraction, target:
 pub proof fn order_carries_over(a: Int, b: Int, c: Int, d: Int, e: Int, f: Int) {
   require b > 0, d > 0, f > 0
   claim if a * d <= c * b and c * f <= e * d { a * f <= e * b }
+}
+
+// What lies between a fraction and the target is at least as near to it.
+pub proof fn between_is_nearer(near: Fraction, far: Fraction, target: Fraction) {
+  require (is_no_more(far, near) and is_no_more(near, target))
+    or (is_no_more(target, near) and is_no_more(near, far))
+  claim is_as_near(near, far, target)
+
+  order_carries_over(far.top, far.bottom, near.top, near.bottom, target.top, target.bottom)
+  order_carries_over(target.top, target.bottom, near.top, near.bottom, far.top, far.bottom)
+  scale = target.top * target.bottom
+  if is_no_more(far, near) and is_no_more(near, target) {
+    prove scale * (far.top * near.bottom) <= scale * (near.top * far.bottom)
+    prove larger_of(near, target) * smaller_of(far, target) == scale * (far.top * near.bottom)
+    prove larger_of(far, target) * smaller_of(near, target) == scale * (near.top * far.bottom)
+  } else {
+    prove scale * (near.top * far.bottom) <= scale * (far.top * near.bottom)
+    prove larger_of(near, target) * smaller_of(far, target) == scale * (near.top * far.bottom)
+    prove larger_of(far, target) * smaller_of(near, target) == scale * (far.top * near.bottom)
+  }
+}
+
+pub proof fn target_is_nearest(target: Fraction, other: Fraction) {
+  claim is_as_near(target, other, target)
+
+  between_is_nearer(target, other, target)
 }

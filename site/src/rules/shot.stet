@@ -1,7 +1,7 @@
 // Everything that the page asks about one shot.
 import json { Json }
 import ./bodies
-import ./camera { Camera }
+import ./camera { Camera, is_within_frame }
 import ./fraction { Fraction, Positive }
 import ./lamps { Lamp }
 import ./menus { FrameRate }
@@ -29,7 +29,12 @@ pub Blur is Json
 // How many times slower than life the director wants the shot.
 pub fn Feel.speed(self) -> Fraction { Fraction(@quarters, 4) }
 
-pub fn Blur.shutter_at(self, rate: Fraction) -> Fraction { Fraction(@degrees, 360).over(rate) }
+pub fn Blur.shutter_at(self, rate: Fraction) -> Fraction {
+  claim result.equals(@degrees * rate.bottom, 360 * rate.top)
+  claim is_within_frame(result, rate)
+
+  Fraction(@degrees, 360).over(rate)
+}
 
 pub const final_rates: List<FrameRate> = [
   :fps_23_976, :fps_24, :fps_25, :fps_29_97, :fps_30, :fps_50, :fps_59_94, :fps_60,
