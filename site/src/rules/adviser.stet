@@ -1,6 +1,6 @@
 // Finds the settings at which a shot is in slow motion, steady under its lamps and singable.
 import ./camera { can_expose, can_shoot }
-import ./fraction { Fraction, is_as_near }
+import ./fraction { Fraction, is_as_near, is_no_more }
 import ./lamps { spans_whole_pulses }
 import ./setting { Setting }
 import ./shot { Shot }
@@ -16,6 +16,8 @@ pub fn slow_motion_rates(shot: Shot) -> List<Fraction> {
   claim every rate: Fraction {
     result.has(rate) == (can_shoot(shot.camera, rate) and is_slow_motion(shot, rate))
   }
+
+  claim fraction.is_ascending(result)
 
   shot.camera.frame_rates().filter(rate => gives_slow_motion(shot, rate))
 }
@@ -34,10 +36,39 @@ pub fn steady_settings(shot: Shot) -> List<Setting> {
     }
   }
 
-  slow_motion_rates(shot).filter_map(rate => steady_setting_at(shot, rate))
+  claim is_slowest_first(result)
+
+  rates = slow_motion_rates(shot)
+  var found = List<Setting>()
+  for at, rate in rates {
+    invariant every setting in found {
+      every later in at..rates.size { not is_no_more(rates[later], setting.rate) }
+    }
+
+    invariant every done in rates[..at] {
+      every shutter: Fraction {
+        if allows(shot, done, shutter) {
+          any setting in found { setting.rate == done }
+        }
+      }
+    }
+
+    if steady_setting_at(shot, rate) is some(setting) { found.push(setting) }
+  }
+
+  found
 }
 
 fn steady_setting_at(shot: Shot, rate: Fraction) -> Setting? {
+  proved require can_shoot(shot.camera, rate) and is_slow_motion(shot, rate)
+  claim if result is some(setting) {
+    setting.rate == rate and is_steady(shot, setting) and has_nearest_shutter(shot, setting)
+  }
+
+  claim if result is none {
+    every shutter: Fraction { not allows(shot, rate, shutter) }
+  }
+
   shutter = try shot.camera.steady_shutter(shot.lamps, rate, shot.blur.shutter_at(rate))
   Setting(shot.final_rate.fps(), rate, shutter)
 }
@@ -58,6 +89,8 @@ pub fn settings(shot: Shot) -> List<Setting> {
     }
   }
 
+  claim is_slowest_first(result)
+
   steady_settings(shot).filter(setting => shot.lyric.is_singable_at(shot.song, setting.speed))
 }
 
@@ -72,6 +105,15 @@ pub fn choose(shot: Shot) -> Setting? {
       } else {
         every other in settings(shot) { is_as_near(setting.speed, other.speed, shot.feel.speed()) }
       }
+  }
+
+  // Of two that are equally near, the slower wins, which is easier to sing.
+  claim if result is some(setting) and setting.rate != shot.picked_rate {
+    every other in settings(shot) {
+      if is_as_near(other.speed, setting.speed, shot.feel.speed()) {
+        is_no_more(setting.rate, other.rate)
+      }
+    }
   }
 
   workable = settings(shot)
@@ -117,10 +159,19 @@ pub spec fn is_sound(shot: Shot, setting: Setting) -> Bool {
 
 // No steady shutter that the camera has at this rate is nearer to the wanted blur.
 pub spec fn has_nearest_shutter(shot: Shot, setting: Setting) -> Bool {
+  opaque
+
   any wanted: Fraction {
     wanted.equals(shot.blur.degrees * setting.rate.bottom, 360 * setting.rate.top)
       and every other: Fraction {
         if allows(shot, setting.rate, other) { is_as_near(setting.shutter, other, wanted) }
       }
+  }
+}
+
+// No rate comes twice, either.
+pub spec fn is_slowest_first(found: [Setting]) -> Bool {
+  every later in 0..found.size {
+    every earlier in 0..later { not is_no_more(found[later].rate, found[earlier].rate) }
   }
 }

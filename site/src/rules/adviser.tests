@@ -46,6 +46,12 @@ test "a picked rate is used only if it works" {
   expect summary(choose(Shot { picked_rate: whole(100) })) == "50 fps, 1/100 s, × 25/12"
 }
 
+// Half speed at 30 is 60 fps, which is a fifth above 50, as 72 is a fifth above it.
+test "of two speeds that are equally near, the slower wins" {
+  camera = Camera { rates: [:fps_72, :fps_50] }
+  expect summary(choose(Shot { final_rate: :fps_30, camera })) == "50 fps, 1/100 s, × 5/3"
+}
+
 test "slow motion begins at a tenth slower than life" {
   shot = Shot { final_rate: :fps_30, camera: Camera { rate_control: :any_whole, top_rate: 34 } }
   expect slow_motion_rates(shot) == [whole(33), whole(34)]

@@ -30,9 +30,23 @@ fn is_usual_time(time: ShutterTime) -> Bool { time.per_second is not (48 | 96 | 
 // Each rate comes once, and the slowest is first.
 pub fn Camera.frame_rates(self) -> List<Fraction> {
   claim every rate: Fraction { result.has(rate) == can_shoot(self, rate) }
+  claim fraction.is_ascending(result)
 
   match @rate_control {
-    :listed => FrameRate.all.filter(rate => @rates.has(rate)).map(rate => rate.fps())
+    :listed => {
+      ticked = FrameRate.all.filter(rate => @rates.has(rate))
+      prove every later in 0..ticked.size {
+        every earlier in 0..later { Int(ticked[earlier]) < Int(ticked[later]) }
+      }
+
+      prove every later in 0..ticked.size {
+        every earlier in 0..later { not is_no_more(ticked[later].fps(), ticked[earlier].fps()) }
+      } by {
+        menus.rates_are_listed_slowest_first(ticked[earlier], ticked[later])
+      }
+
+      ticked.map(rate => rate.fps())
+    }
     :any_whole => List.filled_by(@top_rate, i => whole(i + 1))
   }
 }

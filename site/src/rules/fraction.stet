@@ -30,6 +30,12 @@ pub spec fn Fraction.equals(self, top: Int, bottom: Int) -> Bool { @top * bottom
 
 pub spec fn is_no_more(a: Fraction, b: Fraction) -> Bool { a.top * b.bottom <= b.top * a.bottom }
 
+pub spec fn is_ascending(values: [Fraction]) -> Bool {
+  every later in 0..values.size {
+    every earlier in 0..later { not is_no_more(values[later], values[earlier]) }
+  }
+}
+
 pub fn Fraction.times(self, other: Fraction) -> Fraction {
   claim result.equals(@top * other.top, @bottom * other.bottom)
 
@@ -109,8 +115,22 @@ pub fn nearest<T: Copy + Equal + Owned>(
     every item in items { is_as_near(measure(found), measure(item), target) }
   }
 
+  claim if result is some(found) {
+    any at in 0..items.size {
+      items[at] == found and every earlier in items[..at] {
+        not is_as_near(measure(earlier), measure(found), target)
+      }
+    }
+  }
+
   var best = try items.first()
+  spec var best_at = 0
   for at, item in items {
+    invariant 0 <= best_at < items.size and items[best_at] == best
+    invariant every earlier in items[..best_at] {
+      not is_as_near(measure(earlier), measure(best), target)
+    }
+
     invariant every done in items[..at] { is_as_near(measure(best), measure(done), target) }
 
     prove every done in items[..=at] {
@@ -123,7 +143,14 @@ pub fn nearest<T: Copy + Equal + Owned>(
     }
 
     proof nearness_is_an_order(measure(item), measure(item), measure(item), target)
-    if measure(item).is_nearer_than(measure(best), target) { best = item }
+    if measure(item).is_nearer_than(measure(best), target) {
+      prove every done in items[..at] { not is_as_near(measure(done), measure(item), target) } by {
+        nearness_is_an_order(measure(done), measure(best), measure(item), target)
+      }
+
+      best = item
+      spec best_at = at
+    }
   }
 
   best
