@@ -2,6 +2,7 @@
 // only to be shown.
 import json { Json }
 import ./divisors
+import ./reading { Places, last_place, read_decimal }
 
 pub type Positive = Int where it > 0
 
@@ -158,35 +159,62 @@ pub fn nearest<T: Copy + Equal + Owned>(
 
 // Writes "25/12", or "2" for a whole number.
 pub fn Fraction.text(self) -> Text {
+  claim reading.is_exact(result, self)
+
   if @is_whole() { "{@top}" } else { "{@top}/{@bottom}" }
 }
 
 // Writes the nearest decimal of at most so many places, such as "172.8" or "180".
-pub fn Fraction.decimal(self, places: Int) -> Text {
-  scale = 10.pow(places)
-  decimal_text((2 * @top * scale + @bottom) / (2 * @bottom), places)
+pub fn Fraction.decimal(self, places: Places) -> Text {
+  claim reading.is_rounded(result, self, places)
+  claim read_decimal(result) == @rounded(places) * last_place(places)
+
+  decimal_text(@rounded(places), places)
+}
+
+// The nearest number of tenths, hundredths and so on.
+pub fn Fraction.rounded(self, places: Places) -> Int {
+  claim result >= 0 and reading.is_nearest(result * last_place(places), self, places)
+
+  (2 * @top * scale_of(places) + @bottom) / (2 * @bottom)
 }
 
 // The same, but rounded up, so that a figure that's over a limit never looks as if it meets it.
-pub fn Fraction.decimal_rounded_up(self, places: Int) -> Text {
-  decimal_text((@top * 10.pow(places)).ceil_div(@bottom), places)
+pub fn Fraction.decimal_rounded_up(self, places: Places) -> Text {
+  claim reading.is_rounded_up(result, self, places)
+
+  decimal_text((@top * scale_of(places)).ceil_div(@bottom), places)
 }
 
 // The same, but rounded down, so that a limit never looks higher than it is.
-pub fn Fraction.decimal_rounded_down(self, places: Int) -> Text {
-  decimal_text(@top * 10.pow(places) / @bottom, places)
+pub fn Fraction.decimal_rounded_down(self, places: Places) -> Text {
+  claim reading.is_rounded_down(result, self, places)
+
+  decimal_text(@top * scale_of(places) / @bottom, places)
 }
 
 // The same as `decimal`, with "≈" in front if anything was lost.
-pub fn Fraction.marked_decimal(self, places: Int) -> Text {
-  is_exact = 10.pow(places) % @bottom == 0
+pub fn Fraction.marked_decimal(self, places: Places) -> Text {
+  claim reading.is_marked(result, self, places)
+
+  is_exact = scale_of(places) % @bottom == 0
+  proof reading.rounding_loses_nothing(self, places, @rounded(places))
   if is_exact { @decimal(places) } else { "≈{@decimal(places)}" }
 }
 
-fn decimal_text(units: Int, places: Int) -> Text {
+fn scale_of(places: Places) -> Positive {
+  claim result == 10.power(places) and result * last_place(places) == reading.one
+
+  10.pow(places)
+}
+
+fn decimal_text(units: Int, places: Places) -> Text {
+  require units >= 0
+  claim read_decimal(result) == units * last_place(places)
+
   if places == 0 { return "{units}" }
   if units % 10 == 0 { return decimal_text(units / 10, places - 1) }
-  scale = 10.pow(places)
+  scale = scale_of(places)
   "{units / scale}.{(units % scale).zero_pad(places)}"
 }
 
