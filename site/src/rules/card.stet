@@ -1,5 +1,7 @@
 // The figures on a set card, in words.
+import ./card_reading
 import ./fraction { Fraction, whole }
+import ./reading { is_rounded_up, read_decimal }
 import ./setting { Setting }
 import ./shot { Shot }
 
@@ -7,6 +9,14 @@ pub data Entry { key label: Text, figure: Text, detail: Text }
 
 // The first three are what the crew sets, and the rest are what follows from them.
 pub fn entries(shot: Shot, setting: Setting) -> List<Entry> {
+  claim result.size == 6
+  claim card_reading.states_rate(result[0], setting)
+  claim card_reading.states_shutter(result[1], shot, setting)
+  claim card_reading.states_playback(result[2], setting)
+  claim card_reading.states_light(result[3], setting)
+  claim card_reading.states_take(result[4], shot, setting)
+  claim card_reading.states_tempo(result[5], shot, setting)
+
   [
     rate_entry(setting),
     shutter_entry(shot, setting),
@@ -18,6 +28,8 @@ pub fn entries(shot: Shot, setting: Setting) -> List<Entry> {
 }
 
 fn rate_entry(setting: Setting) -> Entry {
+  claim card_reading.states_rate(result, setting)
+
   Entry {
     label: "Camera speed",
     figure: fps(setting.rate),
@@ -27,6 +39,8 @@ fn rate_entry(setting: Setting) -> Entry {
 
 // The figure is whichever of the time and the angle this camera is set by.
 fn shutter_entry(shot: Shot, setting: Setting) -> Entry {
+  claim card_reading.states_shutter(result, shot, setting)
+
   (time, angle) = (shutter_time(setting.shutter), degrees(setting))
   if shot.camera.shutter_control == :angles {
     return Entry { label: "Shutter", figure: angle, detail: "a time of {time}" }
@@ -39,6 +53,8 @@ fn shutter_entry(shot: Shot, setting: Setting) -> Entry {
 }
 
 fn playback_entry(setting: Setting) -> Entry {
+  claim card_reading.states_playback(result, setting)
+
   percent = setting.speed.times(whole(100)).marked_decimal(4)
   Entry {
     label: "Song playback",
@@ -48,6 +64,8 @@ fn playback_entry(setting: Setting) -> Entry {
 }
 
 fn light_entry(setting: Setting) -> Entry {
+  claim card_reading.states_light(result, setting)
+
   Entry {
     label: "Light lost",
     figure: light_lost(setting),
@@ -56,6 +74,8 @@ fn light_entry(setting: Setting) -> Entry {
 }
 
 fn take_entry(shot: Shot, setting: Setting) -> Entry {
+  claim card_reading.states_take(result, shot, setting)
+
   count_in = if shot.song.count_in_bars > 0 { "with the count-in, " } else { "" }
   Entry {
     label: "Each take",
@@ -65,6 +85,8 @@ fn take_entry(shot: Shot, setting: Setting) -> Entry {
 }
 
 fn singer_entry(shot: Shot, setting: Setting) -> Entry {
+  claim card_reading.states_tempo(result, shot, setting)
+
   Entry {
     label: "Tempo on set",
     figure: "{shot.song.tempo_at(setting.speed).marked_decimal(1)} BPM",
@@ -72,17 +94,35 @@ fn singer_entry(shot: Shot, setting: Setting) -> Entry {
   }
 }
 
-pub fn fps(rate: Fraction) -> Text { "{rate.decimal(3)} fps" }
+pub fn fps(rate: Fraction) -> Text {
+  claim card_reading.gives_rate(result, rate)
 
-pub fn shutter_time(shutter: Fraction) -> Text { "{shutter.text()} s" }
+  "{rate.decimal(3)} fps"
+}
 
-pub fn degrees(setting: Setting) -> Text { "{setting.angle().marked_decimal(1)}°" }
+pub fn shutter_time(shutter: Fraction) -> Text {
+  claim card_reading.gives_time(result, shutter)
+
+  "{shutter.text()} s"
+}
+
+pub fn degrees(setting: Setting) -> Text {
+  claim card_reading.gives_angle(result, setting)
+
+  "{setting.angle().marked_decimal(1)}°"
+}
 
 pub fn pace(shot: Shot, speed: Fraction) -> Text {
+  claim is_rounded_up(result, shot.lyric.pace_at(shot.song, speed), 1)
+
   shot.lyric.pace_at(shot.song, speed).decimal_rounded_up(1)
 }
 
-pub fn pace_limit(shot: Shot) -> Text { Fraction(shot.lyric.singer_pace.units, 10).decimal(1) }
+pub fn pace_limit(shot: Shot) -> Text {
+  claim read_decimal(result) == shot.lyric.singer_pace.units * reading.last_place(1)
+
+  Fraction(shot.lyric.singer_pace.units, 10).decimal(1)
+}
 
 pub fn light_lost(setting: Setting) -> Text {
   tenths = (setting.stops_lost() * 10.0).round().to_int_clamped()
@@ -97,8 +137,11 @@ pub fn light_lost(setting: Setting) -> Text {
 }
 
 pub fn duration(seconds: Fraction) -> Text {
-  tenths = (seconds.to_float() * 10.0).round().to_int_clamped()
+  claim card_reading.gives_duration(result, seconds)
+
+  tenths = seconds.rounded(1)
   if tenths == 0 { return "under 0.1 s" }
+  proof reading.reads_minutes_and_seconds(tenths / 600, tenths % 600 / 10, tenths % 10)
   rest = "{tenths % 600 / 10}.{tenths % 10} s"
   if tenths < 600 { rest } else { "{tenths / 600} min {rest}" }
 }

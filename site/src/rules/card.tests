@@ -5,6 +5,7 @@ test "a duration is rounded before it's split into minutes" {
   expect duration(Fraction(96, 7)) == "13.7 s"
   expect duration(Fraction(5996, 100)) == "1 min 0.0 s"
   expect duration(Fraction(1451, 10)) == "2 min 25.1 s"
+  expect duration(Fraction(1, 20)) == "0.1 s"
   expect duration(Fraction(1, 100)) == "under 0.1 s"
 }
 

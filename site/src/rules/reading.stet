@@ -27,6 +27,34 @@ pub spec fn read_decimal(text: [u8]) -> Int? {
   ones * one + (try digits.parse_digits(10)) * last_place(digits.size)
 }
 
+// Reads "13.7 s", "2 min 25.1 s" or "under 0.1 s", as seconds.
+pub spec fn read_duration(text: [u8]) -> Int? {
+  if text == "under 0.1 s".bytes { return 0 }
+  (first, rest) = between(text, "", " s").cut(' ')
+  after = rest else return read_decimal(first)
+  seconds = try read_decimal(between(after, "min ", ""))
+  if seconds >= 60 * one { return none }
+  (try first.parse_digits(10)) * 60 * one + seconds
+}
+
+// What stands between two known wordings. If either is missing, that's nothing, which no reader
+// takes.
+pub spec fn between(text: [u8], before: [u8], after: [u8]) -> [u8] {
+  opaque
+
+  if text.size < before.size + after.size
+      or not text.starts_with(before)
+      or not text.ends_with(after) {
+    return []
+  }
+
+  text[before.size..text.size - after.size]
+}
+
+pub proof fn finds_the_middle(before: [u8], middle: [u8], after: [u8]) {
+  claim between(before + middle + after, before, after) == middle
+}
+
 // What a 1 in the last of so many places comes to.
 pub spec fn last_place(places: Int) -> Int {
   match places {
@@ -95,4 +123,17 @@ pub proof fn rounding_loses_nothing(value: Fraction, places: Places, units: Int)
   }
 
   prove units == exact
+}
+
+pub proof fn reads_minutes_and_seconds(minutes: Int, seconds: Int, tenths: Int) {
+  require 0 <= minutes <= Int.max_value(), 0 <= seconds < 60, 0 <= tenths < 10
+  claim read_duration("{minutes} min {seconds}.{tenths} s")
+    == ((minutes * 60 + seconds) * 10 + tenths) * 1000
+
+  rest = "{seconds}.{tenths}"
+  finds_the_middle("", "{minutes} min {rest}", " s")
+  finds_the_middle("min ", rest, "")
+  prove read_decimal(rest) == (seconds * 10 + tenths) * 1000
+  prove "{minutes} min {rest}".bytes.cut(' ') == ("{minutes}".bytes, some("min {rest}".bytes))
+  prove "{minutes} min {seconds}.{tenths} s"[0] != 'u'
 }
