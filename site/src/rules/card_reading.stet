@@ -1,7 +1,9 @@
 // What the words on a set card have to say, to a crew that reads them. This is only for claims.
 import ./card { Entry }
 import ./fraction { Fraction, whole }
-import ./reading { between, is_exact, is_marked, is_nearest, is_rounded, is_rounded_up, read_decimal, read_duration }
+import ./reading {
+  between, is_exact, is_marked, is_nearest, is_rounded, is_rounded_up, read_decimal, read_duration,
+}
 import ./setting { Setting }
 import ./shot { Shot }
 

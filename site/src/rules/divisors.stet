@@ -26,8 +26,8 @@ proof fn remainder_is_multiple(p: Int, q: Int, times: Int, divisor: Int) {
 }
 
 // top/bottom times the gcd of p and q is whole just when it's whole times each of them.
-pub proof fn multiples_of_gcd(top: Int, bottom: Int, p: Size, q: Size) {
-  require top > 0, bottom > 0, p > 0
+pub proof fn multiples_of_gcd(top: Int, bottom: Int, p: Int, q: Int) {
+  require top > 0, bottom > 0, 0 < p <= Int.max_value(), 0 <= q <= Int.max_value()
   claim ((top * p.gcd(q)) % bottom == 0) == ((top * p) % bottom == 0 and (top * q) % bottom == 0)
   decreases q
 

@@ -14,6 +14,8 @@ pub Fraction is Json
 
 pub fn Fraction.new(top: Positive, bottom: Positive) -> Fraction {
   claim result.top * bottom == top * result.bottom
+  claim result.top <= top and result.bottom <= bottom
+  claim never panics
 
   proof divisors.lowest_terms(top, bottom)
   common = top.gcd(bottom)
@@ -198,6 +200,7 @@ pub fn Fraction.marked_decimal(self, places: Places) -> Text {
   claim reading.is_marked(result, self, places)
 
   is_exact = scale_of(places) % @bottom == 0
+  proof divisors.multiples_of_gcd(scale_of(places), @bottom, @top, @bottom)
   proof reading.rounding_loses_nothing(self, places, @rounded(places))
   if is_exact { @decimal(places) } else { "≈{@decimal(places)}" }
 }

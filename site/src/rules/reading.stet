@@ -97,7 +97,7 @@ pub spec fn is_rounded_down(text: [u8], value: Fraction, places: Int) -> Bool {
 
 // Whether the text is exactly the value, or else is "≈" and the nearest decimal.
 pub spec fn is_marked(text: [u8], value: Fraction, places: Int) -> Bool {
-  if 10.power(places) % value.bottom == 0 {
+  if (10.power(places) * value.top) % value.bottom == 0 {
     read_decimal(text) is some(shown) and shown * value.bottom == one * value.top
   } else {
     text.strip_prefix("≈") is some(rest) and is_rounded(rest, value, places)

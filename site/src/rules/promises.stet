@@ -1,0 +1,157 @@
+// The brief's rules, proved from the director's answers all the way to the words on the card.
+import ./adviser
+import ./camera { Camera, can_expose, can_shoot }
+import ./card { Entry }
+import ./card_reading { gives_rate }
+import ./fraction { Fraction }
+import ./reading { between, last_place, read_decimal, read_fraction }
+import ./setting { Setting }
+import ./shot { Shot }
+import ./song
+
+// This covers a rate that the director picked, as well as the best match.
+pub proof fn a_crew_can_follow_the_card(shot: Shot) {
+  claim if adviser.choose(shot) returns some(setting) {
+    if card.entries(shot, setting) returns entries {
+      lips_match(shot, entries)
+        and she_can_sing(shot, entries)
+        and lamps_hold_steady(shot, entries)
+        and angle_is_on_the_menu(shot, entries)
+    }
+  }
+
+  if adviser.choose(shot) returns some(setting) {
+    if card.entries(shot, setting) returns entries {
+      the_dials_are_sound(shot, setting, entries)
+      if shot.camera.shutter_control == :angles {
+        the_angle_is_exact(shot.camera, setting, between(entries[1].figure, "", "°"))
+      }
+    }
+  }
+}
+
+proof fn the_dials_are_sound(shot: Shot, setting: Setting, entries: [Entry]) {
+  require adviser.is_sound(shot, setting), entries.size == 6
+  require card_reading.states_rate(entries[0], setting)
+  require card_reading.states_shutter(entries[1], shot, setting)
+  require card_reading.states_playback(entries[2], setting)
+  claim lips_match(shot, entries)
+  claim she_can_sing(shot, entries)
+  claim lamps_hold_steady(shot, entries)
+
+  (speed, rate, final) = (setting.speed, setting.rate, setting.final_rate)
+  prove final.equals(shot.final_rate.frames, shot.final_rate.seconds)
+  prove final.bottom * (speed.top * rate.bottom * shot.final_rate.frames)
+    == final.bottom * (speed.bottom * rate.top * shot.final_rate.seconds)
+  prove can_shoot(shot.camera, rate) and gives_rate(entries[0].figure, rate)
+}
+
+// The playback is exactly the camera speed that's written, divided by the video's rate.
+spec fn lips_match(shot: Shot, entries: [Entry]) -> Bool {
+  read_fraction(between(entries[2].figure, "", "×")) is some(speed) and any rate: Fraction {
+    can_shoot(shot.camera, rate)
+      and gives_rate(entries[0].figure, rate)
+      and speed.top * rate.bottom * shot.final_rate.frames
+        == speed.bottom * rate.top * shot.final_rate.seconds
+  }
+}
+
+// At the playback that's written, the line keeps to her pace.
+spec fn she_can_sing(shot: Shot, entries: [Entry]) -> Bool {
+  lyric = shot.lyric
+  read_fraction(between(entries[2].figure, "", "×")) is some(speed)
+    and lyric.syllables * shot.song.tempo.units * speed.top
+      <= lyric.singer_pace.units * lyric.beats * 60 * speed.bottom
+}
+
+// The shutter time that's written spans whole pulses of every lamp.
+spec fn lamps_hold_steady(shot: Shot, entries: [Entry]) -> Bool {
+  written = if shot.camera.shutter_control == :angles {
+    between(entries[1].detail, "a time of ", "")
+  } else {
+    entries[1].figure.bytes
+  }
+
+  read_fraction(between(written, "", " s")) is some(time)
+    and time.top > 0
+    and time.bottom > 0
+    and every lamp in shot.lamps { (time.top * lamp.pulses) % time.bottom == 0 }
+}
+
+// A camera that's set by angles gets one from its own menu, with nothing lost to rounding.
+spec fn angle_is_on_the_menu(shot: Shot, entries: [Entry]) -> Bool {
+  shot.camera.shutter_control != :angles or any angle in shot.camera.angles {
+    read_decimal(between(entries[1].figure, "", "°")) == angle.degrees.units * last_place(1)
+  }
+}
+
+proof fn the_angle_is_exact(gear: Camera, setting: Setting, text: [u8]) {
+  require gear.shutter_control == :angles, can_expose(gear, setting.rate, setting.shutter)
+  require can_shoot(gear, setting.rate)
+  require setting.angle() returns _, reading.is_marked(text, setting.angle(), 1)
+  claim any angle in gear.angles { read_decimal(text) == angle.degrees.units * last_place(1) }
+
+  prove setting.rate.top <= 240_000 and setting.rate.bottom <= 1001
+  prove every angle in gear.angles { angle.seconds_at(setting.rate) returns _ }
+  prove every angle in gear.angles {
+    if angle.seconds_at(setting.rate) == setting.shutter {
+      read_decimal(text) == angle.degrees.units * last_place(1)
+    }
+  } by {
+    tenths_are_written_exactly(
+      text,
+      setting.shutter,
+      setting.rate,
+      setting.angle(),
+      angle.degrees.units,
+    )
+  }
+}
+
+proof fn tenths_are_written_exactly(
+  text: [u8],
+  shutter: Fraction,
+  rate: Fraction,
+  degrees: Fraction,
+  tenths: Int,
+) {
+  require shutter.top * (3600 * rate.top) == tenths * rate.bottom * shutter.bottom
+  require degrees.equals(360 * shutter.top * rate.top, shutter.bottom * rate.bottom)
+  require reading.is_marked(text, degrees, 1)
+  claim read_decimal(text) == tenths * last_place(1)
+
+  prove (shutter.bottom * rate.bottom) * (10 * degrees.top)
+    == (shutter.bottom * rate.bottom) * (tenths * degrees.bottom)
+  prove 10 * degrees.top == tenths * degrees.bottom
+  prove (10.power(1) * degrees.top) % degrees.bottom == 0
+}
+
+// A line looks as if it's within her limit just when it is, however it's rounded.
+pub proof fn a_pace_looks_as_it_is(shot: Shot, speed: Fraction) {
+  claim if card.pace(shot, speed) returns pace {
+    if card.pace_limit(shot) returns limit {
+      read_decimal(pace) is some(needed)
+        and read_decimal(limit) is some(most)
+        and (needed <= most) == song.keeps_to_pace(shot.lyric, shot.song, speed)
+    }
+  }
+
+  if card.pace(shot, speed) returns pace {
+    (lyric, exact) = (shot.lyric, shot.lyric.pace_at(shot.song, speed))
+    rounding_up_keeps_order(read_decimal(pace) else 0, exact, lyric.singer_pace.units)
+    fraction.reducing_keeps_order(
+      exact,
+      lyric.syllables * shot.song.tempo.units * speed.top,
+      lyric.beats * 600 * speed.bottom,
+      Fraction(lyric.singer_pace.units, 10),
+      lyric.singer_pace.units,
+      10,
+    )
+  }
+}
+
+proof fn rounding_up_keeps_order(shown: Int, exact: Fraction, tenths: Int) {
+  require shown % 1000 == 0,
+    (shown - 1000) * exact.bottom < 10_000 * exact.top <= shown * exact.bottom
+  claim (shown <= tenths * 1000) == (10 * exact.top <= tenths * exact.bottom)
+}
