@@ -1,3 +1,5 @@
+import ../likely { likely_shot }
+import ../model
 import ./adviser
 import ./camera { Camera }
 
@@ -36,4 +38,25 @@ test "the shutter is given as the camera is set" {
 
 test "any shot's card can be written" (shot: Shot) {
   for setting in adviser.settings(shot) { expect entries(shot, setting).size == 6 }
+}
+
+fn copied_entries(shot: Shot) -> List<Text>? {
+  var lines = plain_text(shot, try adviser.choose(shot)).lines().map(line => "{line}")
+  _ = lines.pop()
+  lines
+}
+
+test "a likely shot's card is the plain model's, word for word" (seed: u64) {
+  shot = likely_shot(seed)
+  expect copied_entries(shot) == model.advice(shot).map(plan => model.card(shot, plan))
+}
+
+test "so is any other shot's" (shot: Shot) {
+  expect copied_entries(shot) == model.advice(shot).map(plan => model.card(shot, plan))
+}
+
+test "most likely shots have a card, and the rest meet each obstacle" {
+  verdicts = List.filled_by(300, seed => model.verdict(likely_shot(u64(seed))))
+  expect verdicts.count(verdict => verdict.contains("fps")) > 150
+  expect Set.of(verdicts.filter(verdict => not verdict.contains("fps"))).size == 4
 }

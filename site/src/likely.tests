@@ -1,0 +1,54 @@
+// Shots such as a director would give. Few of the shots that Stet generates have a card, since their
+// lamps clash or their lyrics can't be sung.
+import random
+import ./rules/camera { Camera, RateControl, ShutterControl }
+import ./rules/fraction
+import ./rules/lamps { Lamp, LampKind }
+import ./rules/menus { FrameRate, ShutterAngle, ShutterTime }
+import ./rules/shot { Blur, Feel, Shot, final_rates }
+import ./rules/song { Lyric, Song, Tenths }
+
+pub fn likely_shot(seed: u64) -> Shot {
+  var dice = random.new(seed)
+  Shot {
+    feel: one_of(edit dice, Feel.all),
+    blur: one_of(edit dice, Blur.all),
+    final_rate: one_of(edit dice, final_rates),
+    song: Song {
+      tempo: Tenths.units(500 + dice.below(1300)),
+      beats_per_bar: 1 + dice.below(7),
+      bars: 1 + dice.below(64),
+      count_in_bars: dice.below(3),
+    },
+    lyric: Lyric {
+      words: "la la",
+      syllables: 1 + dice.below(10),
+      beats: 2 + dice.below(8),
+      singer_pace: Tenths.units(30 + dice.below(100)),
+    },
+    camera: Camera {
+      rate_control: one_of(edit dice, [RateControl.listed, :listed, :any_whole]),
+      rates: some_of(edit dice, FrameRate.all),
+      top_rate: 24 + dice.below(130),
+      shutter_control: one_of(edit dice, ShutterControl.all),
+      times: some_of(edit dice, ShutterTime.all),
+      angles: some_of(edit dice, ShutterAngle.all),
+    },
+    lamps: List.filled_by(one_of(edit dice, [0, 1, 1, 1, 2]), _ => likely_lamp(edit dice)),
+    picked_rate: if dice.below(3) == 0 { fraction.whole(one_of(edit dice, [40, 50, 60, 100])) } else { none },
+  }
+}
+
+fn likely_lamp(edit dice: random.Rng) -> Lamp {
+  kind = one_of(edit dice, LampKind.all)
+  if kind.is_adjustable { Lamp { kind, pulses: one_of(edit dice, [240, 1000, 3840, 7919, 24_000]) } } else { Lamp(kind) }
+}
+
+fn one_of<T: Copy>(edit dice: random.Rng, items: [T]) -> T { items[dice.below(items.size)] }
+
+// They come in any order, as they do when they're ticked.
+fn some_of<T: Copy + Owned>(edit dice: random.Rng, items: [T]) -> List<T> {
+  var chosen = items.filter(_ => dice.below(3) > 0)
+  dice.shuffle(edit chosen)
+  chosen
+}
