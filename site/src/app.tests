@@ -1,6 +1,5 @@
-import json
 import test_tabs { BrowserTab, css, open_blank_tab, open_tab }
-import ./helpers { dials }
+import ./helpers { address_of, dials }
 import ./rules/bodies
 import ./rules/fraction
 import ./rules/lamps { Lamp }
@@ -68,7 +67,7 @@ fn open_still(address: Str) -> BrowserTab {
   tab
 }
 
-fn open_shot(shot: Shot) -> BrowserTab { open_still("/?shot={json.encode(shot).percent_encode()}") }
+fn open_shot(shot: Shot) -> BrowserTab { open_still(address_of(shot)) }
 
 test "the largest shot has every rate up to 1,000" {
   tab = open_shot(Shot {

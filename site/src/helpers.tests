@@ -1,4 +1,6 @@
+import json
 import test_tabs { BrowserTab, css }
+import ./rules/shot { Shot }
 
 // The card's camera speed, shutter and playback speed, or nothing if there's no card.
 pub fn dials(tab: BrowserTab) -> List<Text> {
@@ -6,3 +8,5 @@ pub fn dials(tab: BrowserTab) -> List<Text> {
   figures.truncate(3)
   figures
 }
+
+pub fn address_of(shot: Shot) -> Text { "/?shot={json.encode(shot).percent_encode()}" }

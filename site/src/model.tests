@@ -3,7 +3,7 @@
 // the menus' values from their names.
 import ./rules/shot { Shot }
 
-data Ratio { top: Int, bottom: Int }
+pub data Ratio { top: Int, bottom: Int }
 
 fn ratio(top: Int, bottom: Int) -> Ratio {
   Ratio { top: top / top.gcd(bottom), bottom: bottom / top.gcd(bottom) }

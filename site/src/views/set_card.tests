@@ -1,0 +1,60 @@
+import test_tabs { BrowserTab, css, open_tab }
+import ../helpers { address_of }
+import ../likely { likely_shot }
+import ../model
+import ../rules/camera { Camera }
+import ../rules/fraction
+import ../rules/lamps { Lamp }
+import ../rules/menus { FrameRate }
+import ../rules/song { Lyric, Song }
+
+with test_tabs
+
+// The card as it's drawn, in the form in which it's copied.
+fn drawn_card(tab: BrowserTab) -> List<Text> {
+  (labels, figures, details) =
+    (tab.texts(css(".slate dt")), tab.texts(css(".figure")), tab.texts(css(".detail")))
+  List.filled_by(labels.size, at => "{labels[at]}: {figures[at]} ({details[at]})")
+}
+
+fn expect_the_models_answers(tab: BrowserTab, shot: Shot) {
+  expect tab.texts(css("#verdict")) == [model.verdict(shot)]
+  var plans = model.plans(shot)
+  expect tab.has_text(css("#tally"), "singable: {plans.size} of")
+  plans.truncate(10)
+  expect tab.texts(css(".settings td")) == plans.flat_map(plan => model.row(shot, plan))
+  if model.advice(shot) is some(plan) {
+    expect drawn_card(tab) == model.card(shot, plan) and tab.count(css("#obstacle")) == 0
+  } else {
+    expect drawn_card(tab).is_empty() and tab.texts(css("#obstacle")) == [model.verdict(shot)]
+  }
+}
+
+test "the card, the table and the verdict are the plain model's, before and after a pick" (
+  seed: u64,
+) {
+  shot = likely_shot(seed)
+  tab = open_tab(address_of(shot))
+  expect_the_models_answers(tab, shot)
+  plan = model.plans(shot).get(2) else return
+  tab.click("Pick {model.row(shot, plan)[0]}")
+  expect_the_models_answers(tab, Shot {
+    ..shot,
+    picked_rate: fraction.Fraction(plan.rate.top, plan.rate.bottom),
+  })
+}
+
+// A lamp whose pulses are a large prime cancels with nothing, and nor does a rate's 1001.
+test "the shots with the largest fractions are exact in the page's own arithmetic" {
+  shot = Shot {
+    blur: each(:crisp, :smeared),
+    final_rate: each(:fps_23_976, :fps_60),
+    song: Song { tempo: 299.9, beats_per_bar: 11, bars: 499, count_in_bars: 8 },
+    lyric: Lyric { words: "", syllables: 13, beats: 61, singer_pace: 19.9 },
+    camera: Camera { rates: FrameRate.all },
+    lamps: [Lamp { kind: :dimmed_led, pulses: 49_999 }],
+    picked_rate: FrameRate.fps_239_76.fps(),
+  }
+
+  expect_the_models_answers(open_tab(address_of(shot)), shot)
+}
