@@ -1,5 +1,5 @@
-// Shots such as a director would give. Few of the shots that Stet generates have a card, since their
-// lamps clash or their lyrics can't be sung.
+// Shots such as a director would give. Few of the shots that Stet generates have a card, since
+// their lamps clash or their lyrics can't be sung.
 import random
 import ./rules/camera { Camera, RateControl, ShutterControl }
 import ./rules/fraction
@@ -35,13 +35,21 @@ pub fn likely_shot(seed: u64) -> Shot {
       angles: some_of(edit dice, ShutterAngle.all),
     },
     lamps: List.filled_by(one_of(edit dice, [0, 1, 1, 1, 2]), _ => likely_lamp(edit dice)),
-    picked_rate: if dice.below(3) == 0 { fraction.whole(one_of(edit dice, [40, 50, 60, 100])) } else { none },
+    picked_rate: if dice.below(3) == 0 {
+      fraction.whole(one_of(edit dice, [40, 50, 60, 100]))
+    } else {
+      none
+    },
   }
 }
 
 fn likely_lamp(edit dice: random.Rng) -> Lamp {
   kind = one_of(edit dice, LampKind.all)
-  if kind.is_adjustable { Lamp { kind, pulses: one_of(edit dice, [240, 1000, 3840, 7919, 24_000]) } } else { Lamp(kind) }
+  if kind.is_adjustable {
+    Lamp { kind, pulses: one_of(edit dice, [240, 1000, 3840, 7919, 24_000]) }
+  } else {
+    Lamp(kind)
+  }
 }
 
 fn one_of<T: Copy>(edit dice: random.Rng, items: [T]) -> T { items[dice.below(items.size)] }

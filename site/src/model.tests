@@ -60,9 +60,14 @@ fn is_slow_motion(shot: Shot, rate: Ratio) -> Bool { speed_at(shot, rate).value(
 
 fn slow_motion_rates(shot: Shot) -> List<Ratio> {
   var rates = List<Ratio>()
-  if shot.camera.rate_control == :any_whole { rates = List.filled_by(shot.camera.top_rate, at => ratio(at + 1, 1)) }
+  if shot.camera.rate_control == :any_whole {
+    rates = List.filled_by(shot.camera.top_rate, at => ratio(at + 1, 1))
+  }
+
   for rate in shot.camera.rates {
-    if shot.camera.rate_control == :listed and not rates.has(rate_named(rate.name)) { rates.push(rate_named(rate.name)) }
+    if shot.camera.rate_control == :listed and not rates.has(rate_named(rate.name)) {
+      rates.push(rate_named(rate.name))
+    }
   }
 
   rates.sort_with((a, b) => a.value() < b.value())
@@ -77,7 +82,8 @@ fn free_times(shot: Shot, rate: Ratio) -> List<Ratio> {
 
 fn camera_times(shot: Shot, rate: Ratio) -> List<Ratio> {
   match shot.camera.shutter_control {
-    :times => shot.camera.times.map(time => ratio(1, number_in(time.name, "one_over_").to_int_clamped()))
+    :times =>
+      shot.camera.times.map(time => ratio(1, number_in(time.name, "one_over_").to_int_clamped()))
     :angles => shot.camera.angles.map(angle => {
       ratio((number_in(angle.name, "degrees_") * 10.0).round().to_int_clamped(), 3600).over(rate)
     })
@@ -129,9 +135,16 @@ pub fn verdict(shot: Shot) -> Text {
   }
 
   if not steady_plans(shot).is_empty() { return "The lyric is too fast to sing" }
-  if slow_motion_rates(shot).any(rate => could_be_steady(shot, rate)) { return "The camera's shutter must change" }
+  if slow_motion_rates(shot).any(rate => could_be_steady(shot, rate)) {
+    return "The camera's shutter must change"
+  }
+
   slowest = rate_named(shot.final_rate.name).times(11, 10)
-  if could_be_steady(shot, slowest) { "The camera's frame rates must change" } else { "The lamps must change" }
+  if could_be_steady(shot, slowest) {
+    "The camera's frame rates must change"
+  } else {
+    "The lamps must change"
+  }
 }
 
 fn could_be_steady(shot: Shot, rate: Ratio) -> Bool {
@@ -173,7 +186,9 @@ fn shutter(shot: Shot, plan: Plan) -> Text {
   "{time} (1/{marked(ratio(1, 1).over(plan.shutter), 3)} on the dial, an angle of {angle(plan)})"
 }
 
-fn angle(plan: Plan) -> Text { "{marked(plan.shutter.times(360 * plan.rate.top, plan.rate.bottom), 1)}°" }
+fn angle(plan: Plan) -> Text {
+  "{marked(plan.shutter.times(360 * plan.rate.top, plan.rate.bottom), 1)}°"
+}
 
 fn light(shot: Shot, plan: Plan) -> Ratio {
   half_a_frame = ratio(1, 2).over(rate_named(shot.final_rate.name))
@@ -199,7 +214,8 @@ fn take_length(shot: Shot, plan: Plan) -> Text {
 }
 
 fn length_of(shot: Shot, bars: Int, speed: Ratio) -> Text {
-  tenths = nearest_whole(ratio(600 * bars * shot.song.beats_per_bar, 1).over(beats_a_minute(shot, speed)))
+  tenths =
+    nearest_whole(ratio(600 * bars * shot.song.beats_per_bar, 1).over(beats_a_minute(shot, speed)))
   if tenths == 0 { return "under 0.1 s" }
   seconds = "{(F64(tenths % 600) / 10.0).to_fixed(1)} s"
   if tenths >= 600 { "{tenths / 600} min {seconds}" } else { seconds }
@@ -213,10 +229,16 @@ fn nearest_whole(number: Ratio) -> Int {
   number.top / number.bottom + Int(2 * (number.top % number.bottom) >= number.bottom)
 }
 
-fn rounded(number: Ratio, places: Int) -> Text { point(nearest_whole(number.times(10.pow(places), 1)), places) }
+fn rounded(number: Ratio, places: Int) -> Text {
+  point(nearest_whole(number.times(10.pow(places), 1)), places)
+}
 
 fn marked(number: Ratio, places: Int) -> Text {
-  if number.times(10.pow(places), 1).bottom == 1 { rounded(number, places) } else { "≈{rounded(number, places)}" }
+  if number.times(10.pow(places), 1).bottom == 1 {
+    rounded(number, places)
+  } else {
+    "≈{rounded(number, places)}"
+  }
 }
 
 // Puts a point before the last so many digits, and drops the zeros at the end.

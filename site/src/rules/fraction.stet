@@ -71,6 +71,22 @@ pub fn Fraction.gap_to(self, other: Fraction) -> Fraction {
   if @is_at_most(other) { other.over(self) } else { @over(other) }
 }
 
+// Whether the larger of the two is at most `factor` times the smaller.
+pub fn Fraction.is_within(self, factor: Fraction, other: Fraction) -> Bool {
+  claim result == (larger_of(self, other) * factor.bottom <= factor.top * smaller_of(self, other))
+
+  gap = @gap_to(other)
+  proof reducing_keeps_order(
+    gap,
+    larger_of(self, other),
+    smaller_of(self, other),
+    factor,
+    factor.top,
+    factor.bottom,
+  )
+  gap.is_at_most(factor)
+}
+
 pub fn Fraction.is_nearer_than(self, other: Fraction, target: Fraction) -> Bool {
   claim result == not is_as_near(other, self, target)
 

@@ -1,9 +1,10 @@
 // Says what must change when a shot has no setting, and what holds it back from the wanted feel.
 import ./adviser { allows, is_slow_motion }
 import ./camera { can_shoot, is_within_frame }
-import ./fraction { Fraction, whole }
+import ./fraction { Fraction, larger_of, smaller_of, whole }
 import ./lamps { is_whole_count, spans_whole_pulses }
 import ./shot { Shot }
+import ./song { keeps_to_pace }
 
 // A shot has the first of these that applies, so each is nearer to a setting than the one before.
 pub type Obstacle =
@@ -117,8 +118,17 @@ pub type Limit = singer | lamps | camera
 
 // Why the nearest speed that works is more than a tenth away from the feel, if it is.
 pub fn limits(shot: Shot, nearest_speed: Fraction) -> List<Limit> {
+  claim result.is_empty()
+    == (10 * larger_of(nearest_speed, shot.feel.speed())
+      <= 11 * smaller_of(nearest_speed, shot.feel.speed()))
+  claim if not result.is_empty() {
+    result.has(:singer) != keeps_to_pace(shot.lyric, shot.song, shot.feel.speed())
+      and result.has(:lamps) != has_steady_time(shot, shot.wanted_rate())
+      and result.has(:camera) == not (result.has(:singer) or result.has(:lamps))
+  }
+
   wanted = shot.feel.speed()
-  if nearest_speed.gap_to(wanted).is_at_most(Fraction(11, 10)) { return [] }
+  if nearest_speed.is_within(Fraction(11, 10), wanted) { return [] }
 
   var found = List<Limit>()
   if not shot.lyric.is_singable_at(shot.song, wanted) { found.push(:singer) }

@@ -2,7 +2,7 @@
 import ./adviser
 import ./card
 import ./fixes { Fix }
-import ./fraction { Fraction }
+import ./fraction { Fraction, larger_of, smaller_of }
 import ./lamps { Lamp }
 import ./obstacles { Limit, Obstacle }
 import ./setting { Setting }
@@ -75,8 +75,12 @@ pub fn explain_limit(shot: Shot, limit: Limit) -> Text {
 
 // Says so if the steady shutter is more than half again as long, or as short, as the wanted one.
 pub fn explain_blur(shot: Shot, setting: Setting) -> Text? {
+  spec asked = shot.blur.shutter_at(setting.rate)
+  claim (result is none)
+    == (2 * larger_of(setting.shutter, asked) <= 3 * smaller_of(setting.shutter, asked))
+
   wanted = shot.blur.shutter_at(setting.rate)
-  if setting.shutter.gap_to(wanted).is_at_most(Fraction(3, 2)) { return none }
+  if setting.shutter.is_within(Fraction(3, 2), wanted) { return none }
   amount = if wanted.is_below(setting.shutter) { "more" } else { "less" }
   "Movement will blur {amount} than you asked, since {card.degrees(setting)} is the nearest steady shutter to {shot.blur.degrees}° at this rate."
 }

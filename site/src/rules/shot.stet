@@ -64,6 +64,8 @@ pub fn Shot.wanted_rate(self) -> Fraction { @final_rate.fps().times(@feel.speed(
 
 // A rate that was picked for one feel would hide the best match for the next.
 pub fn Shot.set_feel(edit self, feel: Feel) {
+  claim self == Shot { ..old self, feel, picked_rate: none }
+
   @feel = feel
   @picked_rate = none
 }
