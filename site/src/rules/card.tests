@@ -2,6 +2,8 @@ import ../likely { likely_shot }
 import ../model
 import ./adviser
 import ./camera { Camera }
+import ./lamps { Lamp }
+import ./song { Song }
 
 test "a duration is rounded before it's split into minutes" {
   expect duration(Fraction(96, 7)) == "13.7 s"
@@ -34,6 +36,16 @@ test "the shutter is given as the camera is set" {
   expect by_time.detail == "1/≈33.333 on the dial, an angle of 324°"
   by_angle = shutter_entry(Shot { camera: Camera { shutter_control: :angles } }, setting)
   expect by_angle.figure == "324°" and by_angle.detail == "a time of 3/100 s"
+}
+
+test "the conditions give the song and every lamp as they were entered" {
+  song = Song { tempo: 92.5, beats_per_bar: 4, bars: 1, count_in_bars: 0 }
+  expect conditions(Shot {
+    song,
+    lamps: [Lamp(:mains_60), Lamp { kind: :dimmed_led, pulses: 600 }],
+  })
+    == "For 1 bar at 92.5 BPM, after 0 bars of count-in. Lamps that pulse: Lamps on 60 Hz mains, Dimmed LEDs at 600 Hz."
+  expect conditions(Shot { lamps: [] }).ends_with("Lamps that pulse: none.")
 }
 
 test "any shot's card can be written" (shot: Shot) {
