@@ -77,3 +77,19 @@ test "a row that's been sorted still picks its own setting" {
   tab.click("Pick 30 fps")
   expect dials(tab) == ["30 fps", "1/50 s", "5/4×"]
 }
+
+// With this blur, 30 and 50 fps get 1/50 s, and 60 fps gets 1/100 s.
+test "each column sorts by its own figure" {
+  (column, order) = each(
+    ("Rate", "30 50 60"),
+    ("Shutter", "60 50 30"),
+    ("Playback", "30 50 60"),
+    ("Light lost", "50 30 60"),
+    ("Syllables/s", "30 50 60"),
+  )
+
+  tab = open_tab("/")
+  tab.click("Smeared")
+  tab.click(css("th button", text: column))
+  expect tab.texts(css(".row-link")).join(" ").replace(" fps", "") == order
+}

@@ -1,5 +1,8 @@
 import test_tabs { BrowserTab, css, open_tab }
-import ../helpers { dials }
+import ../helpers { address_of, dials }
+import ../likely { likely_shot }
+import ../model
+import ../rules/fraction
 
 with test_tabs
 
@@ -80,4 +83,29 @@ test "a card whose blur is far from the wanted one says so" {
   tab.click("Smeared")
   tab.click("Pick 60 fps")
   expect tab.has_text(css(".blur-note"), "blur less than you asked, since 216° is")
+}
+
+test "a pick that doesn't work doesn't hide why the card falls short" {
+  tab = open_tab(address_of(Shot { feel: :suspended, picked_rate: fraction.whole(120) }))
+  expect tab.has_text(css(".shortfall"), "the nearest that works is 2.5×")
+}
+
+test "each fix for a likely shot gives what it promised, and Undo takes it back" (seed: u64) {
+  shot = likely_shot(seed)
+  if model.advice(shot) is not none { return }
+  tab = open_tab(address_of(shot))
+  for at, promise in tab.texts(css(".fix small")) {
+    tab.click(css(".blocked li:nth-child({at + 1}) .fix"))
+    verdict = tab.texts(css("#verdict"))[0]
+    if promise.strip_prefix("Gives ") is some(dials_promised) {
+      expect verdict.starts_with("{dials_promised.replace(" at ", " · ")} ·")
+    } else if promise == "Steady, but the lyric is too fast" {
+      expect verdict == "The lyric is too fast to sing"
+    } else {
+      expect promise == "The camera must change as well" and verdict.starts_with("The camera's")
+    }
+
+    tab.click("Undo")
+    expect tab.texts(css("#verdict")) == [model.verdict(shot)]
+  }
 }

@@ -61,3 +61,8 @@ test "one monitor is heard at a time, from the start of the line, until Pause" {
   tab.click("Listen on set")
   expect heard(tab) is none
 }
+
+test "the monitors are captioned with the playback speed and the video's rate" {
+  expect open_tab("/").texts(css(".preview small"))
+    == ["She races through the song at 25/12×", "At 24 fps she drifts, in sync"]
+}

@@ -33,3 +33,16 @@ test "each lamp has a lane, and with no lamps there's nothing to draw" {
   tab.click("Remove lamp 1")
   expect not tab.is_visible("What the shutter catches")
 }
+
+test "the look as asked is never taken for advice, and has to suit every lamp" {
+  tab = open_tab("/")
+  tab.type("Final rate of the video", "25 fps")
+  tab.click("Lights")
+  tab.click("Add Fairy lights on 50 Hz")
+  expect tab.texts(css("#catch"))
+    == ["At 50 fps and 1/50 s, the shutter spans whole pulses, so every frame gets the same light."]
+  tab.click("Exactly as asked")
+  expect tab.texts(css("#catch")) == [
+    "This is the exact look that you asked for, and isn't advice. At 50 fps and 1/100 s, the shutter cuts a pulse short, so the light depends on just when it opens.",
+  ]
+}

@@ -121,3 +121,55 @@ test "each lamp that's added has to be steady too" {
   tab.click("Remove lamp 1")
   expect tab.is_visible("Nothing pulses, so any shutter time is steady.")
 }
+
+test "the ticks show just what the camera has" {
+  tab = open_tab("/")
+  tab.click("Camera")
+  expect tab.is_checked("50") and not tab.is_checked("48")
+  expect tab.is_checked("1/125") and not tab.is_checked("1/120")
+  tab.type("Its shutter", "Only the angles ticked")
+  expect tab.is_checked("172.8°") and not tab.is_checked("216°")
+}
+
+// The line runs at 1.225 syllables a second, so her pace of 7.1 allows 5.796 times that.
+test "her headroom is never rounded in her favor" {
+  tab = open_tab("/")
+  tab.click("Lyric")
+  tab.type("Beats that it spans", "8")
+  tab.type("Her top pace, in syllables a second", "7.1")
+  expect tab.texts(css("#headroom")) == [
+    "On the record this line runs at 1.3 syllables a second. She can sing it at up to 5.79× speed.",
+  ]
+}
+
+test "a pace that isn't accepted doesn't stay in its field as if it were" {
+  tab = open_tab("/")
+  tab.click("Lyric")
+  tab.type("Her top pace, in syllables a second", each("0.5", "2.55"))
+  tab.press("tab")
+  expect tab.value("Her top pace, in syllables a second") == "7.0"
+  expect tab.screen().contains("This isn't valid")
+}
+
+test "each final rate is offered, and gives its exact fraction" {
+  tab = open_tab("/")
+  tab.click("Camera")
+  tab.click("Cinema")
+  tab.click("Feel")
+  var speeds = List<Text>()
+  for rate in tab.texts(css(".topic option")) {
+    tab.type("Final rate of the video", rate)
+    speeds.push("{rate}: {dials(tab)[0]} at {dials(tab)[2]}")
+  }
+
+  expect speeds == [
+    "23.976 fps: 48 fps at 1001/500×",
+    "24 fps: 48 fps at 2×",
+    "25 fps: 50 fps at 2×",
+    "29.97 fps: 60 fps at 1001/500×",
+    "30 fps: 60 fps at 2×",
+    "50 fps: 100 fps at 2×",
+    "59.94 fps: 100 fps at 1001/600×",
+    "60 fps: 100 fps at 5/3×",
+  ]
+}

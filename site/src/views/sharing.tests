@@ -1,5 +1,9 @@
+import json
 import test_tabs { BrowserTab, css, open_tab }
-import ../helpers { dials }
+import ../helpers { address_of, dials }
+import ../likely { likely_shot }
+import ../model
+import ../rules/fraction
 
 with test_tabs
 
@@ -70,4 +74,51 @@ test "a link that's cut short or out of range is reported" {
   expect tab.has_text(css(".alert"), "That link couldn't be read")
   tab.click("A breath")
   expect tab.count(css(".alert")) == 0
+}
+
+test "a link holds every answer, and a copy has the whole card" {
+  shot = likely_shot(u64(each(0..20)))
+  plan = model.advice(shot) else return
+  tab = open_tab(address_of(shot))
+  tab.click("Link")
+  expect tab.copied()?.cut('?').1 == address_of(shot).cut('?').1
+  tab.click("Copy")
+  expect (tab.copied() else "").starts_with("{model.card(shot, plan).join("\n")}\nFor ")
+}
+
+test "a link that can't be read shows the reader's own shot, and leaves it saved" {
+  tab = open_tab("/")
+  tab.click("A breath")
+  tab.visit("/?shot=broken")
+  expect dials(tab)[0] == "30 fps"
+  tab.visit("/")
+  expect dials(tab)[0] == "30 fps"
+}
+
+// The proofs are about answers that meet their types' rules, so a link mustn't get others in.
+test "a link with an answer that the questions wouldn't take is refused" {
+  (good, bad) = each(
+    (`"pulses":100`, `"pulses":96`),
+    (`"final_rate":"fps_24"`, `"final_rate":"fps_240"`),
+    (`"singer_pace":7.0`, `"singer_pace":20.1`),
+    (`"top_rate":120`, `"top_rate":1001`),
+    (`"top":60,"bottom":1`, `"top":120,"bottom":2`),
+    (`"top":60,"bottom":1`, `"top":1,"bottom":0`),
+  )
+
+  text = json.encode(Shot { picked_rate: fraction.whole(60) })
+  expect dials(open_tab("/?shot={text.percent_encode()}"))[0] == "60 fps"
+  tab = open_tab("/?shot={text.replace(good, bad).percent_encode()}")
+  expect tab.has_text(css(".alert"), "That link couldn't be read") and dials(tab)[0] == "50 fps"
+}
+
+test "with two tabs open, each keeps its own card and the last edit is saved" {
+  (first, second) = (open_tab("/"), open_tab("/"))
+  first.click("A breath")
+  second.click("Underwater")
+  expect dials(first)[0] == "30 fps" and dials(second)[0] == "60 fps"
+  expect dials(open_tab("/"))[0] == "60 fps"
+  first.click("Crisp")
+  second.reload()
+  expect dials(second) == ["30 fps", "1/100 s", "5/4×"]
 }

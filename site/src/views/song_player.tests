@@ -1,4 +1,8 @@
 import test_tabs { becomes_true, css, open_tab }
+import ../helpers { address_of }
+import ../rules/camera { Camera }
+import ../rules/shot { Shot }
+import ../rules/song { Lyric }
 
 with test_tabs
 
@@ -38,4 +42,16 @@ test "a file that isn't a song is reported, until a song is opened" {
   expect becomes_true(2s, () => tab.is_visible("This browser can't play notes.wav."))
   tab.type(css("input[type=file]"), "ballad.wav")
   expect becomes_true(2s, () => tab.is_visible("ballad.wav plays at 208.33% of normal speed."))
+}
+
+test "the player goes up to exactly eight times the speed" {
+  lyric = Lyric { ..Shot {}.lyric, syllables: 1 }
+  camera = Camera { rates: [:fps_200] }
+  tab = open_tab(address_of(Shot { final_rate: :fps_25, lyric, camera, lamps: [] }))
+  tab.add_file("ballad.wav", "audio/wav", wave_file())
+  tab.type(css("input[type=file]"), "ballad.wav")
+  expect becomes_true(2s, () => tab.is_visible("ballad.wav plays at 800.00% of normal speed."))
+  tab.type("Final rate of the video", "24 fps")
+  expect tab.count(css("audio")) == 0
+  expect tab.is_visible("Play a recording at 25/3×. The file stays on this device.")
 }
