@@ -36,10 +36,6 @@ pub fn Camera.frame_rates(self) -> List<Fraction> {
     :listed => {
       ticked = FrameRate.all.filter(rate => @rates.has(rate))
       prove every later in 0..ticked.size {
-        every earlier in 0..later { Int(ticked[earlier]) < Int(ticked[later]) }
-      }
-
-      prove every later in 0..ticked.size {
         every earlier in 0..later { not is_no_more(ticked[later].fps(), ticked[earlier].fps()) }
       } by {
         menus.rates_are_listed_slowest_first(ticked[earlier], ticked[later])
@@ -83,8 +79,6 @@ pub fn Camera.steady_shutter(self, lights: [Lamp], rate: Fraction, wanted: Fract
     every choice in steady {
       if is_as_near(choice, other, wanted) { is_as_near(best, other, wanted) }
     }
-  } by {
-    fraction.nearness_is_an_order(choice, best, other, wanted)
   }
 
   best
@@ -111,10 +105,6 @@ fn free_choices(lights: [Lamp], rate: Fraction, wanted: Fraction) -> List<Fracti
     }
   }
 
-  prove every shutter: Fraction { is_as_near(wanted, shutter, wanted) } by {
-    fraction.target_is_nearest(wanted, shutter)
-  }
-
   beat = lamps.shared_beat(lights) else return [Fraction(rate.bottom, rate.top), wanted]
   prove every shutter: Fraction {
     if is_whole_count(shutter, beat) and is_within_frame(shutter, rate) {
@@ -128,7 +118,6 @@ fn free_choices(lights: [Lamp], rate: Fraction, wanted: Fraction) -> List<Fracti
   (shorter, longer) = (Fraction(below, beat), Fraction(below + 1, beat))
   prove below == 1 or below * wanted.bottom <= wanted.top * beat
   prove wanted.top * beat <= (below + 1) * wanted.bottom
-  prove is_whole_count(shorter, beat) and is_whole_count(longer, beat)
   prove every shutter: Fraction {
     if is_whole_count(shutter, beat)
         and is_within_frame(shutter, rate)
@@ -200,24 +189,10 @@ proof fn a_neighbor_is_nearest(
     or (is_within_frame(longer, rate) and is_as_near(longer, shutter, wanted))
 
   beats = shutter.top * beat / shutter.bottom
-  prove shutter.equals(beats, beat) and beats >= 1
   if beats > below {
-    fraction.reducing_keeps_order(longer, below + 1, beat, shutter, beats, beat)
-    fraction.reducing_keeps_order(wanted, wanted.top, wanted.bottom, longer, below + 1, beat)
     fraction.between_is_nearer(longer, shutter, wanted)
-    fraction.order_carries_over(
-      longer.top, longer.bottom, shutter.top, shutter.bottom, rate.bottom, rate.top,
-    )
   } else {
     fraction.reducing_keeps_order(shutter, beats, beat, shorter, below, beat)
-    fraction.reducing_keeps_order(shorter, below, beat, shutter, beats, beat)
-    fraction.reducing_keeps_order(shorter, below, beat, wanted, wanted.top, wanted.bottom)
     fraction.between_is_nearer(shorter, shutter, wanted)
-    fraction.order_carries_over(
-      shorter.top, shorter.bottom, shutter.top, shutter.bottom, rate.bottom, rate.top,
-    )
-    fraction.order_carries_over(
-      shorter.top, shorter.bottom, wanted.top, wanted.bottom, rate.bottom, rate.top,
-    )
   }
 }

@@ -32,7 +32,6 @@ pub proof fn multiples_of_gcd(top: Int, bottom: Int, p: Int, q: Int) {
   decreases q
 
   if q == 0 { return }
-  remainder_is_multiple(p, q, 1, q.gcd(p % q))
   multiples_of_gcd(top, bottom, q, p % q)
   if (top * q) % bottom == 0 { remainder_is_multiple(p, q, top, bottom) }
 }

@@ -23,7 +23,6 @@ pub fn offered(shot: Shot) -> List<Fix> {
   lamp_fixes = List.filled_by(shot.lamps.size, at => Fix.replace_lamp(at))
   for_lamps = smallest_that_help(shot, lamp_fixes, :replace_all_lamps)
   for_camera = smallest_that_help(shot, [:free_shutter, :free_rates], :free_camera)
-  prove every fix in for_lamps { fix is :replace_lamp(_) | :replace_all_lamps }
   prove if obstacles.find(shot) == :lamps {
     for_lamps.size > 0 and (for_lamps + for_camera)[0] == for_lamps[0]
   }
@@ -126,7 +125,6 @@ fn freed_top_rate(camera: Camera) -> TopRate {
   var top: TopRate = max(camera.top_rate, 120)
   if camera.rate_control == :any_whole { return top }
   for at, rate in camera.rates {
-    invariant top >= 120 and top >= camera.top_rate
     invariant every done in camera.rates[..at] { done.frames <= top * done.seconds }
 
     top = max(top, rate.frames.ceil_div(rate.seconds))

@@ -2,9 +2,10 @@
 // only to be shown.
 import json { Json }
 import ./divisors
-import ./reading { Places, last_place, read_decimal }
+import ./reading { last_place, read_decimal }
 
 pub type Positive = Int where it > 0
+pub type Places = Int where 0 <= it <= 4
 
 // A fraction is always in its lowest terms, so `==` compares two by their values.
 pub type Fraction { pub readonly top: Positive, pub readonly bottom: Positive }
@@ -75,31 +76,13 @@ pub fn Fraction.gap_to(self, other: Fraction) -> Fraction {
 pub fn Fraction.is_within(self, factor: Fraction, other: Fraction) -> Bool {
   claim result == (larger_of(self, other) * factor.bottom <= factor.top * smaller_of(self, other))
 
-  gap = @gap_to(other)
-  proof reducing_keeps_order(
-    gap,
-    larger_of(self, other),
-    smaller_of(self, other),
-    factor,
-    factor.top,
-    factor.bottom,
-  )
-  gap.is_at_most(factor)
+  @gap_to(other).is_at_most(factor)
 }
 
 pub fn Fraction.is_nearer_than(self, other: Fraction, target: Fraction) -> Bool {
   claim result == not is_as_near(other, self, target)
 
-  (own_gap, other_gap) = (@gap_to(target), other.gap_to(target))
-  proof reducing_keeps_order(
-    other_gap,
-    larger_of(other, target),
-    smaller_of(other, target),
-    own_gap,
-    larger_of(self, target),
-    smaller_of(self, target),
-  )
-  own_gap.is_below(other_gap)
+  @gap_to(target).is_below(other.gap_to(target))
 }
 
 // Whether `a` is at least as near to the target as `b` is, by ratio.
@@ -161,12 +144,7 @@ pub fn nearest<T: Copy + Equal + Owned>(
       nearness_is_an_order(measure(best), measure(item), measure(done), target)
     }
 
-    proof nearness_is_an_order(measure(item), measure(item), measure(item), target)
     if measure(item).is_nearer_than(measure(best), target) {
-      prove every done in items[..at] { not is_as_near(measure(done), measure(item), target) } by {
-        nearness_is_an_order(measure(done), measure(best), measure(item), target)
-      }
-
       best = item
       spec best_at = at
     }
@@ -182,19 +160,19 @@ pub fn Fraction.text(self) -> Text {
   if @is_whole() { "{@top}" } else { "{@top}/{@bottom}" }
 }
 
+// The nearest number of tenths, hundredths and so on.
+pub fn Fraction.rounded(self, places: Places) -> Int {
+  claim result >= 0 and reading.is_nearest(result * last_place(places), self, places)
+
+  (2 * @top * scale_of(places) + @bottom) / (2 * @bottom)
+}
+
 // Writes the nearest decimal of at most so many places, such as "172.8" or "180".
 pub fn Fraction.decimal(self, places: Places) -> Text {
   claim reading.is_rounded(result, self, places)
   claim read_decimal(result) == @rounded(places) * last_place(places)
 
   decimal_text(@rounded(places), places)
-}
-
-// The nearest number of tenths, hundredths and so on.
-pub fn Fraction.rounded(self, places: Places) -> Int {
-  claim result >= 0 and reading.is_nearest(result * last_place(places), self, places)
-
-  (2 * @top * scale_of(places) + @bottom) / (2 * @bottom)
 }
 
 // The same, but rounded up, so that a figure that's over a limit never looks as if it meets it.
@@ -248,26 +226,15 @@ pub proof fn reducing_keeps_order(left: Fraction, a: Int, b: Int, right: Fractio
 pub proof fn product_of(product: Fraction, part: Fraction, a: Int, b: Int, c: Int, d: Int) {
   require part.equals(a, b), product.equals(part.top * c, part.bottom * d)
   claim product.equals(a * c, b * d)
-
-  prove part.bottom * (product.top * (b * d)) == part.bottom * (a * c * product.bottom)
 }
 
-pub proof fn nearness_is_an_order(a: Fraction, b: Fraction, c: Fraction, target: Fraction) {
+proof fn nearness_is_an_order(a: Fraction, b: Fraction, c: Fraction, target: Fraction) {
   claim is_as_near(a, b, target) or is_as_near(b, a, target)
   claim if is_as_near(b, a, target) and is_as_near(a, c, target) { is_as_near(b, c, target) }
-
-  order_carries_over(
-    larger_of(b, target),
-    smaller_of(b, target),
-    larger_of(a, target),
-    smaller_of(a, target),
-    larger_of(c, target),
-    smaller_of(c, target),
-  )
 }
 
 // If a/b is at most c/d, which is at most e/f, then a/b is at most e/f.
-pub proof fn order_carries_over(a: Int, b: Int, c: Int, d: Int, e: Int, f: Int) {
+proof fn order_carries_over(a: Int, b: Int, c: Int, d: Int, e: Int, f: Int) {
   require b > 0, d > 0, f > 0
   claim if a * d <= c * b and c * f <= e * d { a * f <= e * b }
 }
@@ -279,21 +246,4 @@ pub proof fn between_is_nearer(near: Fraction, far: Fraction, target: Fraction) 
   claim is_as_near(near, far, target)
 
   order_carries_over(far.top, far.bottom, near.top, near.bottom, target.top, target.bottom)
-  order_carries_over(target.top, target.bottom, near.top, near.bottom, far.top, far.bottom)
-  scale = target.top * target.bottom
-  if is_no_more(far, near) and is_no_more(near, target) {
-    prove scale * (far.top * near.bottom) <= scale * (near.top * far.bottom)
-    prove larger_of(near, target) * smaller_of(far, target) == scale * (far.top * near.bottom)
-    prove larger_of(far, target) * smaller_of(near, target) == scale * (near.top * far.bottom)
-  } else {
-    prove scale * (near.top * far.bottom) <= scale * (far.top * near.bottom)
-    prove larger_of(near, target) * smaller_of(far, target) == scale * (near.top * far.bottom)
-    prove larger_of(far, target) * smaller_of(near, target) == scale * (far.top * near.bottom)
-  }
-}
-
-pub proof fn target_is_nearest(target: Fraction, other: Fraction) {
-  claim is_as_near(target, other, target)
-
-  between_is_nearer(target, other, target)
 }

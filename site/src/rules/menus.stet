@@ -140,14 +140,5 @@ pub proof fn rates_are_listed_slowest_first(earlier: FrameRate, later: FrameRate
   require Int(earlier) < Int(later)
   claim not fraction.is_no_more(later.fps(), earlier.fps())
 
-  prove earlier.frames * later.seconds < later.frames * earlier.seconds by { cases earlier }
-
-  fraction.reducing_keeps_order(
-    later.fps(),
-    later.frames,
-    later.seconds,
-    earlier.fps(),
-    earlier.frames,
-    earlier.seconds,
-  )
+  prove earlier.frames * later.seconds < later.frames * earlier.seconds
 }

@@ -37,6 +37,7 @@ pub fn find(shot: Shot) -> Obstacle? {
   claim if shot.camera.shutter_control == :any_time { result != :shutter }
 
   if adviser.settings(shot).first() is some(setting) {
+    // This setting shows that nothing is at fault.
     prove allows(shot, setting.rate, setting.shutter) and could_be_steady(shot, setting.rate)
     return none
   }
@@ -62,7 +63,6 @@ fn lamps_allow_slow_motion(shot: Shot) -> Bool {
     return true
   }
 
-  prove leave_time_for(shot, whole(beat)) and has_steady_time(shot, whole(beat))
   prove every rate: Fraction {
     if could_be_steady(shot, rate) { is_slow_motion(shot, whole(beat)) }
   } by {

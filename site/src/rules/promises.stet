@@ -43,7 +43,6 @@ proof fn the_dials_are_sound(shot: Shot, setting: Setting, entries: [Entry]) {
   prove final.equals(shot.final_rate.frames, shot.final_rate.seconds)
   prove final.bottom * (speed.top * rate.bottom * shot.final_rate.frames)
     == final.bottom * (speed.bottom * rate.top * shot.final_rate.seconds)
-  prove can_shoot(shot.camera, rate) and gives_rate(entries[0].figure, rate)
 }
 
 // The playback is exactly the camera speed that's written, divided by the video's rate.
@@ -92,7 +91,6 @@ proof fn the_angle_is_exact(gear: Camera, setting: Setting, text: [u8]) {
   claim any angle in gear.angles { read_decimal(text) == angle.degrees.units * last_place(1) }
 
   prove setting.rate.top <= 240_000 and setting.rate.bottom <= 1001
-  prove every angle in gear.angles { angle.seconds_at(setting.rate) returns _ }
   prove every angle in gear.angles {
     if angle.seconds_at(setting.rate) == setting.shutter {
       read_decimal(text) == angle.degrees.units * last_place(1)
@@ -123,7 +121,6 @@ proof fn tenths_are_written_exactly(
   prove (shutter.bottom * rate.bottom) * (10 * degrees.top)
     == (shutter.bottom * rate.bottom) * (tenths * degrees.bottom)
   prove 10 * degrees.top == tenths * degrees.bottom
-  prove (10.power(1) * degrees.top) % degrees.bottom == 0
 }
 
 // A line looks as if it's within her limit just when it is, however it's rounded.

@@ -1,11 +1,9 @@
 // How someone reads a figure, for the claims about what's written. None of this is built into the
 // page, and it shares nothing with the code that writes the figures.
-import ./fraction { Fraction }
+import ./fraction { Fraction, Places }
 
 // Decimals are read in ten-thousandths, so this is what "1" comes to.
 pub const one = 10_000
-
-pub type Places = Int where 0 <= it <= 4
 
 pub spec data Ratio { top: Int, bottom: Int }
 
@@ -51,7 +49,7 @@ pub spec fn between(text: [u8], before: [u8], after: [u8]) -> [u8] {
   text[before.size..text.size - after.size]
 }
 
-pub proof fn finds_the_middle(before: [u8], middle: [u8], after: [u8]) {
+proof fn finds_the_middle(before: [u8], middle: [u8], after: [u8]) {
   claim between(before + middle + after, before, after) == middle
 }
 
@@ -114,14 +112,7 @@ pub proof fn rounding_loses_nothing(value: Fraction, places: Places, units: Int)
   scale = 10.power(places)
   if scale % value.bottom != 0 { return }
   exact = value.top * (scale / value.bottom)
-  prove scale * last_place(places) == one by { cases places }
   prove exact * value.bottom == value.top * scale
-  prove (2 * units - 1) * value.bottom
-      <= 2 * scale * value.top
-      < (2 * units + 1) * value.bottom by {
-    cases places
-  }
-
   prove units == exact
 }
 
@@ -131,9 +122,7 @@ pub proof fn reads_minutes_and_seconds(minutes: Int, seconds: Int, tenths: Int) 
     == ((minutes * 60 + seconds) * 10 + tenths) * 1000
 
   rest = "{seconds}.{tenths}"
-  finds_the_middle("", "{minutes} min {rest}", " s")
   finds_the_middle("min ", rest, "")
   prove read_decimal(rest) == (seconds * 10 + tenths) * 1000
   prove "{minutes} min {rest}".bytes.cut(' ') == ("{minutes}".bytes, some("min {rest}".bytes))
-  prove "{minutes} min {seconds}.{tenths} s"[0] != 'u'
 }
