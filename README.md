@@ -22,38 +22,83 @@ server. The tests and `stet run` need Node 22.15 or later.
 
 These hold for any answers that the page accepts. The claims are in site/src/rules/.
 
+The advice:
+
 - **Playback speed is exactly the shooting rate divided by the final rate,** as a fraction in its
-  lowest terms (setting.stet, fraction.stet).
+  lowest terms. Each rate is what its name says, so 29.97 fps is 30000/1001 (setting.stet,
+  fraction.stet, menus.stet).
 - **No advised setting exceeds the singer's stated pace,** for the syllables and beats that were
   given. That includes a rate that the director picked (adviser.stet, song.stet).
 - **Every advised shutter time spans whole pulses of every listed lamp,** and fits in a frame. The
-  camera has that rate and that shutter setting (adviser.stet, camera.stet, lamps.stet).
+  camera has that rate and that shutter setting. A mains lamp pulses twice in each cycle, and fairy
+  lights once (adviser.stet, camera.stet, lamps.stet).
 - **The adviser misses no rate that would work,** so it gives up only when none does.
+- **The card has the picked rate if that works, or else the nearest to the feel,** and the slower of
+  two that tie. No steady shutter that the camera has at that rate is nearer to the blur
+  (adviser.stet).
+
+The card's words, read back by a reader that shares no code with what writes them (reading.stet):
+
+- **A crew that follows the card keeps the rules.** The playback that's written is exact, she can
+  sing at it, and the shutter time that's written spans whole pulses. A camera that's set by angles
+  is given one from its menu, exactly (promises.stet).
+- **Each figure of its six entries, apart from the stops, is the true one,** under the right label:
+  the rates, the shutter, the playback, the times as much light, the take, the time on screen, the
+  tempo and her pace. Each is exact or rounded to its last place (card.stet, card_reading.stet). The
+  formulas behind them have their own claims, so the light needed is measured against the final rate
+  (setting.stet, song.stet).
+- **A pace looks within her limit just when it is,** however it's rounded (promises.stet).
+
+When nothing works:
+
 - **The lamps or the camera are blamed just when they allow no steady slow motion.** It's the lamps
   just when no camera at all could manage it. Otherwise it's the camera's frame rates if no shutter
   could be steady at any of them, or else its shutter (obstacles.stet).
-- **A suggested change leaves the song, the lyric and her pace alone** (fixes.stet).
+- **Whichever of those is blamed has a suggested change,** and every suggested change gets the shot
+  past its obstacle, though there may be a later one (fixes.stet).
+- **A change alters only the lamp or the part of the camera that it's about,** so never the song, the
+  lyric or her pace. It never lowers the camera's top rate, even one that was ticked (fixes.stet).
 
-The proofs are about calls that return. That the arithmetic never overflows is only tested, with
-generated shots and one at the limits.
+### Where the proofs stop
+
+- They end at the text that the rules hand to the page. No claim says what a view draws, or that a
+  question changes the right answer.
+- They're about calls that return. That the arithmetic never overflows is only tested, with generated
+  shots and with the largest fractions.
+- They take the sizes of the feels, the blurs, and the shutter menus' times and angles from the same
+  tables as the code. Tests check those against separate figures.
+
+## What's checked as the page runs
+
+An answer that's typed, saved or in a link is checked against its limits as it comes in, and refused
+if it's outside them. A sum that overflowed would stop with an error, and not give a wrong figure.
 
 ## What's only tested
 
-- That the best match is the nearest to the feel, and its shutter the nearest to the blur.
-- The light lost, the length of a take, the tempo on set, and the values in the camera's menus.
-- That there's a suggested change whenever the lamps or the camera are blamed, and that it helps.
-- All that's drawn or worded: the card, the verdicts, the map, the table, the pulses and the
-  monitors. Page tests read these back, and also cover saving, links, printing and Undo.
+site/src/model.tests is a slow, plain adviser that tries every rate with every shutter and writes its
+own card. On generated shots, the page's card, its copy, the table's first page and the verdict have
+to match it word for word. It's what checks the light lost in stops, which is a logarithm.
+
+- The order of the table, the map, the pulses and the monitors.
+- The card's line of conditions, and the wording of its warnings, the reasons and the changes. That a
+  change gives what it promised, and that a sweeping one comes only when no smaller one helps.
+- The questions, saving, two tabs at once, links, printing and Undo.
 - The guess at a lyric's syllables, which knows only English spelling and can be wrong.
-- The click track's timing and the player's speed. No test listens to the sound itself.
+- The times of the click track's notes at a given speed, and the song player's speed.
+
+Nothing checks the sound itself: that the click track is started at the card's speed, or that the
+player keeps the song's key. Nor is the message for a browser that won't copy tested.
 
 ## What the page decides, where the brief is silent
 
 - Slow motion starts at a tenth slower than life, so 25 fps isn't advised for a 24 fps video.
 - The nearest speed comes first, and then the nearest shutter at that speed. Nearness goes by ratio,
-  and of two speeds that tie, the slower playback wins. The card says so if its speed is more than a
-  tenth from the feel, or its shutter more than half again from the blur.
+  and of two speeds that tie, the slower playback wins. Of two shutters that tie, it's the one that
+  was ticked first. The card says so if the best match is more than a tenth from the feel, or its
+  shutter more than half again from the blur.
 - A picked rate is used while it works. Choosing another feel drops it.
+- The suggested camera that takes any whole rate goes up to 120 fps, or to the old camera's top rate
+  if that's higher. It no longer has rates such as 59.94.
 - Her pace is compared with the line's average, in syllables a second. A pace is shown rounded up,
   so one that's over her limit never looks as if it meets it.
 - Light lost is measured against a shot at the final rate with a 180° shutter.
@@ -71,6 +116,8 @@ generated shots and one at the limits.
 - site/src/rules/ has plain functions and their claims, with no vars or views. Start at adviser.stet.
 - site/src/views/ has each part of the page, with its styles and page tests.
 - site/src/app.stet holds the shot, and saved/ records its saved layout.
+- site/src/model.tests and likely.tests are the tests' plain adviser and their generated shots. Keep
+  the model and rules/reading.stet apart from the code that they check.
 
 It uses Stet's look, icons, tabs, toasts, extra/data_table and the file button from uploads. These
 parts might have fitted, and were left:
