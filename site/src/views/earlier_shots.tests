@@ -1,5 +1,7 @@
 import test_tabs { BrowserTab, css, open_tab }
 import ../helpers { address_of }
+import ../rules/bodies { Body }
+import ../rules/examples { Example }
 import ../rules/shot { Shot }
 
 with test_tabs
@@ -17,11 +19,10 @@ fn make_own(tab: BrowserTab, tempo: Int) -> Marks {
 }
 
 fn marks_in(tab: BrowserTab) -> Marks {
-  tab.click("Song")
-  tempo = tab.value("Tempo in BPM")
   tab.click("Camera")
-  is_listed = tab.value("Its frame rates") == "listed"
-  Marks { tempo, has_72_fps: is_listed and tab.is_checked("72") }
+  has_72_fps = tab.value("Its frame rates") == "listed" and tab.is_checked("72")
+  tab.click("Song")
+  Marks { tempo: tab.value("Tempo in BPM"), has_72_fps }
 }
 
 // Every shot that she can get to on her next visit.
@@ -69,4 +70,48 @@ test "trying a typical camera doesn't lose the one that was ticked from its manu
   tab.click("Camera")
   tab.click("Phone")
   expect shots_within_reach().has(own)
+}
+
+type Step =
+  | make
+  | load(Example)
+  | try_camera(Body)
+  | open_link
+  | undo
+  | go_back
+  | reload
+  | switch_tab
+
+type Session = List<Step> where it.size <= 6
+
+// Only an edit of that very shot, by hand, may take the place of one that she made.
+test "whatever she does in two tabs, each shot that she made stays within reach" (steps: Session) {
+  set_time_limit(3m)
+  var (tab, other) = (open_tab("/"), open_tab("/"))
+  var made: List<Marks> = [make_own(tab, 50)]
+  for at, step in steps {
+    match step {
+      :make => {
+        edited = marks_in(tab)
+        made.retain(marks => marks != edited)
+        made.push(make_own(tab, 51 + at))
+      }
+      :load(example) => tab.click(example.label)
+      :try_camera(body) => {
+        tab.click("Camera")
+        tab.click(body.label)
+      }
+      :open_link => tab.visit(address_of(Shot { feel: :breath }))
+      :undo => if tab.is_visible("Undo") { tab.click("Undo") }
+      :go_back => if tab.is_visible("Earlier shots") {
+        tab.click("Earlier shots")
+        tab.click(css("[role=menuitem]:first-child"))
+      }
+      :reload => tab.reload()
+      :switch_tab => (tab, other) = (other, tab)
+    }
+  }
+
+  within_reach = shots_within_reach()
+  for marks in made { expect within_reach.has(marks) }
 }
