@@ -8,7 +8,8 @@ Answer the five tabs (feel, song, lyric, camera and lights), or start from an ex
 card** gives the settings, the light lost and the length of each take, to copy, link to or print.
 Two monitors show the shot as it's sung and as it's seen, with a click track. Below them you can pick
 any other rate that works, see the shutter against the lamps' pulses, and play your own recording at
-the card's speed. If nothing works, the page says what must change and offers changes to try.
+the card's speed. If nothing works, the page says what must change and offers changes to try. When a
+whole shot is replaced, **Earlier shots** can bring it back.
 
 It's written in Stet, whose pages are experimental, and has only been tried in Chromium. It has no
 server. The tests and `stet run` need Node 22.15 or later.
@@ -82,7 +83,8 @@ to match it word for word. It's what checks the light lost in stops, which is a 
 - The order of the table, the map, the pulses and the monitors.
 - The card's line of conditions, and the wording of its warnings, the reasons and the changes. That a
   change gives what it promised, and that a sweeping one comes only when no smaller one helps.
-- The questions, saving, two tabs at once, links, printing and Undo.
+- The questions, saving, two tabs at once, links, printing and Undo, and that a shot that's replaced
+  goes under Earlier shots.
 - The guess at a lyric's syllables, which knows only English spelling and can be wrong.
 - The times of the click track's notes at a given speed, and the song player's speed.
 
@@ -110,6 +112,9 @@ player keeps the song's key. Nor is the message for a browser that won't copy te
   rounded, so shoot a test.
 - The shot is saved in the browser, and with several tabs the last edit wins. A link holds the whole
   shot, lyric included. Opening one leaves your saved shot alone until you edit something.
+- A shot goes under Earlier shots when it's replaced by an example, a suggested change, an edited
+  link, another tab's shot or an earlier one, or when a typical camera replaces one that you set up.
+  The last 20 are kept, apart from examples that weren't changed.
 
 ## The code
 
@@ -125,4 +130,5 @@ parts might have fitted, and were left:
 - **combobox's MultiSelect,** since a camera's menus are short enough to show whole, and are easier
   to check against a manual that way.
 - **uploads' queue and list,** since the song is never sent anywhere.
-- **dialog and extra/undo,** since the one step that needs taking back has a toast with Undo.
+- **dialog and extra/undo,** since a step that replaces several answers has a toast with Undo, and
+  what it replaced is kept.

@@ -4,6 +4,8 @@ import router
 import storage
 import widgets/toasts
 import ./rules/adviser
+import ./rules/bodies { Body }
+import ./rules/earlier { Earlier }
 import ./rules/fixes { Fix }
 import ./rules/obstacles
 import ./rules/phrase { Phrase }
@@ -11,6 +13,7 @@ import ./rules/reasons
 import ./rules/shot { Shot }
 import ./views/alternatives { Alternatives }
 import ./views/blocked { Blocked }
+import ./views/earlier_shots { EarlierShots }
 import ./views/masthead { Masthead }
 import ./views/preview { Preview }
 import ./views/pulses { Pulses }
@@ -23,10 +26,14 @@ import ./views/verdict_bar { VerdictBar }
 data Replacement { before: Shot, after: Shot, message: Text }
 
 live saved = storage.slot("shot", Shot {})
+live kept = storage.slot("earlier", Earlier {})
 live link = router.query("shot")
 live linked_shot = json.try_decode<Shot>(@link else "")
 
 var shot = @linked_shot else @saved.value
+
+// What this tab last opened or saved. A saved shot that differs from it isn't the one being edited.
+var edited_from = @shot
 var topic = Topic.feel
 var replacement: Replacement? = none
 
@@ -37,19 +44,39 @@ live obstacle = obstacles.find(@shot)
 task save_edits {
   restart on @shot
 
-  if @shot == (@linked_shot else @saved.value) { return }
+  if @shot == @edited_from { return }
+  @saved.read_again()
+  if @saved.value != @edited_from and earlier.is_worth_keeping(@saved.value) {
+    set_aside(@saved.value)
+    toasts.show("The shot that was saved before is now under “Earlier shots”.")
+  }
+
   @saved.set(@shot)
+  @edited_from = @shot
   if @link is not none { router.replace("/") }
 }
 
+fn set_aside(take replaced: Shot) { @kept.change(it => it.keep(replaced)) }
+
 fn replace_shot(after: Shot, message: Str) {
   if after == @shot { return }
+  set_aside(@shot)
   @replacement = Replacement { before: @shot, after, message }
   @shot = after
 }
 
 fn apply_fix(fix: Fix) {
   replace_shot(fix.applied_to(@shot), reasons.describe_fix(@shot, fix))
+}
+
+// Going from one typical camera to another loses nothing.
+fn use_camera(body: Body) {
+  after = Shot { ..@shot, camera: bodies.typical_camera(body) }
+  if Body.all.any(other => bodies.typical_camera(other) == @shot.camera) {
+    @shot = after
+  } else {
+    replace_shot(after, "Replaced your camera with “{body.label}”.")
+  }
 }
 
 // Undo is withdrawn at the next edit, which it would otherwise erase.
@@ -66,14 +93,19 @@ task offer_undo {
 
 view Page() {
   <div class="page dark">
-    <Masthead on.example={replace_shot(value.shot(), "Loaded the example “{value.label}”.")}/>
+    <Masthead on.example={replace_shot(value.shot(), "Loaded the example “{value.label}”.")}>
+      <EarlierShots
+        shots={@kept.value.shots.filter(other => other != @shot)}
+        on.choose={replace_shot(value, "Brought back an earlier shot.")}
+      />
+    </Masthead>
     if @link is not none and @linked_shot is none {
       <p class="alert warning" role="alert">
         "That link couldn't be read, so this isn't the shot that was shared."
       </p>
     }
     <main class="desk" tabindex="-1">
-      <Questions plan={edit @shot} topic={edit @topic}/>
+      <Questions plan={edit @shot} topic={edit @topic} on.typical_camera={use_camera(value)}/>
       <div class="answers">
         if @setting is some(setting) {
           <Preview phrase={Phrase { song: @shot.song, lyric: @shot.lyric }} setting={setting}/>

@@ -3,7 +3,7 @@ import ../rules/bodies { Body, typical_camera }
 import ../rules/camera { Camera, RateControl, ShutterControl }
 import ../rules/menus { FrameRate, ShutterAngle, ShutterTime }
 
-pub view CameraQuestions(edit gear: Camera) {
+pub view CameraQuestions(edit gear: Camera, on.typical: Body) {
   <fieldset>
     <legend>"Start from a typical camera"</legend>
     <div class="tiles">
@@ -14,7 +14,7 @@ pub view CameraQuestions(edit gear: Camera) {
             name="body"
             aria-label={body.label}
             checked={@gear == typical_camera(body)}
-            on.change={@gear = typical_camera(body)}
+            on.change={on.typical(body)}
           />
           <b>{body.label}</b>
           <small>{body.description}</small>

@@ -72,6 +72,43 @@ test "trying a typical camera doesn't lose the one that was ticked from its manu
   expect shots_within_reach().has(own)
 }
 
+test "Undo takes back a typical camera that replaced her own" {
+  tab = open_tab("/")
+  tab.click("Camera")
+  tab.click("Phone")
+  expect not tab.is_visible("Undo") and not tab.is_visible("Earlier shots")
+  tab.click("72")
+  tab.click("Cinema")
+  tab.click("Undo")
+  expect tab.is_checked("72") and tab.is_checked("240")
+}
+
+test "she's told when her saved shot is set aside, and ordinary edits set nothing aside" {
+  notice = "The shot that was saved before is now under “Earlier shots”."
+  tab = open_tab("/")
+  _ = make_own(tab, 61)
+  tab.reload()
+  tab.click("Graceful")
+  expect not tab.is_visible(notice) and not tab.is_visible("Earlier shots")
+  tab.visit(address_of(Shot { feel: :breath }))
+  tab.click("Crisp")
+  expect tab.is_visible(notice)
+  tab.click("Smeared")
+  tab.click("Earlier shots")
+  expect tab.texts(css("[role=menuitem]"))
+    == ["Graceful at 61 BPM: “I keep falling through the light”"]
+}
+
+test "a browser that can't save still answers, and sets nothing aside for that" {
+  tab = open_tab("/")
+  tab.click("A breath")
+  tab.set_storage_full(true)
+  tab.click("Crisp")
+  tab.click("Graceful")
+  expect tab.is_checked("Crisp") and tab.is_checked("Graceful")
+  expect not tab.has_text(css("body"), "Earlier shots")
+}
+
 type Step =
   | make
   | load(Example)
@@ -86,7 +123,6 @@ type Session = List<Step> where it.size <= 6
 
 // Only an edit of that very shot, by hand, may take the place of one that she made.
 test "whatever she does in two tabs, each shot that she made stays within reach" (steps: Session) {
-  set_time_limit(3m)
   var (tab, other) = (open_tab("/"), open_tab("/"))
   var made: List<Marks> = [make_own(tab, 50)]
   for at, step in steps {

@@ -1,6 +1,7 @@
 // The questions about a shot, a topic at a time.
 import icons { Icon }
 import widgets/tabs
+import ../rules/bodies { Body }
 import ../rules/shot { Shot }
 import ./camera_questions { CameraQuestions }
 import ./feel_questions { FeelQuestions }
@@ -15,7 +16,7 @@ pub table Topic | label: Str {
   lights        | "Lights"
 }
 
-pub view Questions(edit plan: Shot, edit topic: Topic) {
+pub view Questions(edit plan: Shot, edit topic: Topic, on.typical_camera: Body) {
   <section class="questions panel" aria-label="Your shot">
     <tabs.Tabs
       id="topics"
@@ -34,7 +35,7 @@ pub view Questions(edit plan: Shot, edit topic: Topic) {
         :feel => <FeelQuestions plan={edit @plan}/>
         :song => <SongQuestions track={edit @plan.song}/>
         :lyric => <LyricQuestions lyric={edit @plan.lyric} track={@plan.song}/>
-        :camera => <CameraQuestions gear={edit @plan.camera}/>
+        :camera => <CameraQuestions gear={edit @plan.camera} on.typical={on.typical_camera(value)}/>
         :lights => <LampQuestions lights={edit @plan.lamps}/>
       }
       if Topic.all.get(Int(@topic) + 1) is some(next) {
