@@ -66,6 +66,20 @@ test "a wordier lyric is counted, and slows the camera until the count is correc
   expect dials(tab)[0] == "50 fps"
 }
 
+// At 50 fps, thirteen syllables in four beats would come at 9.5 a second, and her limit is 7.
+test "a corrected count outlasts a small edit of its line" {
+  line = each("dime que me quiere de verdad mañana", "きみのなまえをよんでいるよ")
+  tab = open_tab("/")
+  tab.click("Lyric")
+  tab.type("The fastest line", line)
+  tab.type("Its syllables", "13")
+  expect dials(tab)[0] == "30 fps"
+  tab.press_in("The fastest line", "end")
+  tab.press("!")
+  expect tab.value("The fastest line") == "{line}!"
+  expect tab.value("Its syllables") == "13" and dials(tab)[0] == "30 fps"
+}
+
 // Twelve syllables in five beats at 175 BPM come at exactly 7 a second.
 test "a setting at exactly her pace is advised, and one just over it isn't" {
   tab = open_tab("/")
