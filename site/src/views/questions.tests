@@ -1,5 +1,6 @@
 import test_tabs { css, open_tab, wait }
 import ../helpers { dials }
+import ../rules/syllables
 
 with test_tabs
 
@@ -78,6 +79,32 @@ test "a corrected count outlasts a small edit of its line" {
   tab.press("!")
   expect tab.value("The fastest line") == "{line}!"
   expect tab.value("Its syllables") == "13" and dials(tab)[0] == "30 fps"
+}
+
+table Key   | code: Str {
+  consonant | "t"
+  vowel     | "o"
+  space     | "space"
+  comma     | ","
+  backspace | "backspace"
+}
+
+type Typing = List<Key> where it.size <= 6
+
+test "whatever is typed into a line, its count stays as far from the guess as she set it" (
+  keys: Typing,
+  extra: u8,
+) {
+  correction = Int(extra) % 8 - 2
+  tab = open_tab("/")
+  tab.click("Lyric")
+  tab.type("Its syllables", "{7 + correction}")
+  tab.press_in("The fastest line", "end")
+  for key in keys {
+    tab.press(key.code)
+    guess = syllables.count(tab.value("The fastest line"))
+    expect tab.value("Its syllables") == "{guess + correction}"
+  }
 }
 
 // Twelve syllables in five beats at 175 BPM come at exactly 7 a second.
