@@ -101,6 +101,8 @@ player keeps the song's key. Nor is the message for a browser that won't copy te
 - A picked rate is used while it works. Choosing another feel drops it.
 - The suggested camera that takes any whole rate goes up to 120 fps, or to the old camera's top rate
   if that's higher. It no longer has rates such as 59.94.
+- A correction to the syllables is carried through edits of the line. A change that takes away more
+  than half of the line at once makes it a new one, which is guessed afresh.
 - Her pace is compared with the line's average, in syllables a second. A pace is shown rounded up,
   so one that's over her limit never looks as if it meets it.
 - Light lost is measured against a shot at the final rate with a 180° shutter.

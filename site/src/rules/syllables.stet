@@ -1,9 +1,35 @@
 // Guesses a lyric's syllables from its English spelling. The person can correct the total.
+import ./song { Lyric }
 
 const vowels = ascii_set("aeiouy")
 
 pub fn count(line: Str) -> Int {
   line.lower_ascii().replace("-", " ").words().list().sum(word => count_in_word(word))
+}
+
+// An edit of the line keeps any correction to its count, and a new line is guessed afresh.
+pub fn reworded(lyric: Lyric, words: Str) -> Lyric {
+  (before, after) = (count(lyric.words), count(words))
+  if after == 0 { return Lyric { ..lyric, words } }
+
+  correction = if before > 0 and is_edit_of(lyric.words, words) {
+    lyric.syllables - before
+  } else {
+    0
+  }
+
+  Lyric { ..lyric, words, syllables: (after + correction).clamp(1, 200) }
+}
+
+// Whether at least half of the line is still there, at its start and its end.
+fn is_edit_of(line: [u8], edited: [u8]) -> Bool {
+  2 * (shared_start(line, edited) + shared_start(line.reversed(), edited.reversed())) >= line.size
+}
+
+fn shared_start(a: [u8], b: [u8]) -> Int {
+  var size = 0
+  while size < min(a.size, b.size) and a[size] == b[size] { size += 1 }
+  size
 }
 
 fn count_in_word(word: Str) -> Int {

@@ -1,6 +1,6 @@
 // Asks about the song, and about its fastest lyric.
 import ../rules/fraction { whole }
-import ../rules/song { Lyric, Song, Syllables }
+import ../rules/song { Lyric, Song }
 import ../rules/syllables
 import ../rules/tapping { Taps }
 
@@ -34,13 +34,13 @@ pub view SongQuestions(edit track: Song) {
 }
 
 pub view LyricQuestions(edit lyric: Lyric, track: Song) {
-  fn recount() {
-    if Syllables.of(syllables.count(@lyric.words)) is some(count) { @lyric.syllables = count }
-  }
-
   <label>
     "The fastest line"
-    <input maxlength="200" value={edit @lyric.words} on.input={recount()}/>
+    <input
+      maxlength="200"
+      value={@lyric.words}
+      on.input={@lyric = syllables.reworded(@lyric, value)}
+    />
   </label>
   <div class="fields">
     <label>
