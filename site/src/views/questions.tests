@@ -145,6 +145,19 @@ test "only the ticked rates, times and angles are advised" {
   expect dials(tab) == ["40 fps", "144°", "5/3×"]
 }
 
+// 1/80 and 1/125 are equally near the 1/100 that a natural blur asks for at 50 fps.
+test "the same ticks give the same card, whichever was ticked last" {
+  tab = open_tab("/")
+  tab.click("Lights")
+  tab.click("Remove lamp 1")
+  tab.click("Camera")
+  tab.click("1/100")
+  time = each("1/80", "1/125")
+  tab.click(time)
+  tab.click(time)
+  expect dials(tab) == ["50 fps", "1/125 s", "25/12×"]
+}
+
 test "each lamp that's added has to be steady too" {
   tab = open_tab("/")
   tab.click("Lights")
