@@ -61,6 +61,18 @@ pub fn Camera.steady_shutter(self, lights: [Lamp], rate: Fraction, wanted: Fract
     }
   }
 
+  // The shorter of two on a menu that tie wins, so the order in which they were ticked can't
+  // matter.
+  claim if result is some(shutter) and @shutter_control != :any_time {
+    every other: Fraction {
+      if can_expose(self, rate, other)
+          and spans_whole_pulses(lights, other)
+          and is_as_near(other, shutter, wanted) {
+        is_no_more(shutter, other)
+      }
+    }
+  }
+
   claim if result is none {
     every shutter: Fraction {
       not (can_expose(self, rate, shutter) and spans_whole_pulses(lights, shutter))
