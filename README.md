@@ -95,9 +95,9 @@ player keeps the song's key. Nor is the message for a browser that won't copy te
 
 - Slow motion starts at a tenth slower than life, so 25 fps isn't advised for a 24 fps video.
 - The nearest speed comes first, and then the nearest shutter at that speed. Nearness goes by ratio,
-  and of two speeds that tie, the slower playback wins. Of two shutters that tie, it's the one that
-  was ticked first, or the shorter on a shutter that takes any time. The card says so if the best
-  match is more than a tenth from the feel, or its shutter more than half again from the blur.
+  and of two speeds that tie, the slower playback wins. Of two shutters that tie, the shorter does. The
+  card says so if the best match is more than a tenth from the feel, or its shutter more than half
+  again from the blur.
 - A picked rate is used while it works. Choosing another feel drops it.
 - The suggested camera that takes any whole rate goes up to 120 fps, or to the old camera's top rate
   if that's higher. It no longer has rates such as 59.94.

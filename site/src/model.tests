@@ -100,7 +100,9 @@ fn steady_plans(shot: Shot) -> List<Plan> {
   slow_motion_rates(shot).filter_map(rate => {
     var times = camera_times(shot, rate).filter(time => is_steady(shot, rate, time))
     wanted = wanted_shutter(shot, rate)
-    times.sort_with((a, b) => a.distance_to(wanted) < b.distance_to(wanted))
+    times.sort_with(
+      (a, b) => (a.distance_to(wanted), a.value()) < (b.distance_to(wanted), b.value())
+    )
     Plan { rate, shutter: try times.first(), speed: speed_at(shot, rate) }
   })
 }

@@ -86,7 +86,7 @@ pub fn Camera.steady_shutter(self, lights: [Lamp], rate: Fraction, wanted: Fract
   }
 
   steady = choices.filter(time => fits_in_frame(time, rate) and lamps.are_steady(lights, time))
-  best = try fraction.nearest(steady, wanted, time => time)
+  best = try fraction.smallest_of_nearest(steady, wanted)
   prove every other: Fraction {
     every choice in steady {
       if is_as_near(choice, other, wanted) { is_as_near(best, other, wanted) }

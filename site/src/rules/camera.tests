@@ -42,3 +42,12 @@ test "a free shutter rounds up or down to a whole pulse" {
   expect Camera {}.steady_shutter(leds, whole(51), Fraction(1, 102)) == Fraction(10, 1000)
   expect Camera {}.steady_shutter(europe, whole(101), Fraction(1, 202)) is none
 }
+
+test "the shorter of two that tie wins, on a menu of times or of angles" {
+  camera = each(
+    Camera { shutter_control: :times, times: [:one_over_50, :one_over_200] },
+    Camera { shutter_control: :angles, angles: [:degrees_360, :degrees_90] },
+  )
+
+  expect camera.steady_shutter([], whole(50), Fraction(1, 100)) == Fraction(1, 200)
+}

@@ -153,6 +153,42 @@ pub fn nearest<T: Copy + Equal + Owned>(
   best
 }
 
+// The nearest to the target, and the smaller of two that are equally near, in any order of items.
+pub fn smallest_of_nearest(items: [Fraction], target: Fraction) -> Fraction? {
+  claim (result is none) == items.is_empty()
+  claim if result is some(found) {
+    items.has(found) and every item in items {
+      is_as_near(found, item, target)
+        and (is_no_more(found, item) or not is_as_near(item, found, target))
+    }
+  }
+
+  var best = try nearest(items, target, item => item)
+  for at, item in items {
+    invariant items.has(best) and every other in items { is_as_near(best, other, target) }
+    invariant every done in items[..at] {
+      is_no_more(best, done) or not is_as_near(done, best, target)
+    }
+
+    if item.is_below(best) and not best.is_nearer_than(item, target) {
+      prove every other in items { is_as_near(item, other, target) } by {
+        nearness_is_an_order(best, item, other, target)
+      }
+
+      prove every done in items[..at] {
+        is_no_more(item, done) or not is_as_near(done, item, target)
+      } by {
+        nearness_is_an_order(item, done, best, target)
+        order_carries_over(item.top, item.bottom, best.top, best.bottom, done.top, done.bottom)
+      }
+
+      best = item
+    }
+  }
+
+  best
+}
+
 // Writes "25/12", or "2" for a whole number.
 pub fn Fraction.text(self) -> Text {
   claim reading.is_exact(result, self)
