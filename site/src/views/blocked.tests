@@ -50,6 +50,15 @@ test "a camera is blamed for its shutter, or for its rates" {
   expect tab.texts(css(".fix small")) == ["The camera must change as well"]
 }
 
+test "a camera that already takes any whole rate is told how far it has to go" {
+  tab = open_tab("/")
+  tab.type("Final rate of the video", "60 fps")
+  tab.click("Camera")
+  tab.click("Cinema")
+  tab.type("Its top rate", "60")
+  expect tab.texts(css(".fix b")) == ["Use a camera that takes any whole rate up to 120 fps"]
+}
+
 // Seventeen syllables in four beats run at 5.95 a second, which is 7.44 at 30 fps and 6.94 at 28.
 test "a lyric that's too fast gets no card, and a finer camera may help" {
   tab = open_tab("/")
