@@ -1,3 +1,4 @@
+import ../likely { likely_shot }
 import ./camera { Camera }
 import ./song { Lyric }
 
@@ -8,6 +9,34 @@ test "any shot can be explained, with each of its fixes" (shot: Shot) {
     fixed = fix.applied_to(shot)
     expect not describe_fix(shot, fix).is_empty()
     expect outcome(fixed).starts_with("Gives") == (obstacles.find(fixed) is none)
+  }
+}
+
+// Changes a shot as a director would who had only the words to go by.
+fn as_told(take shot: Shot, words: Str) -> Shot {
+  if words.strip_prefix("Go flicker-free: ") is some(name) {
+    if shot.lamps.find_where(lamp => lamp.label() == name) is some(at) { _ = shot.lamps.remove(at) }
+    if name == "every lamp" { shot.lamps.clear() }
+  }
+
+  if words.contains("any time") or words.contains("any shutter time") {
+    shot.camera.shutter_control = :any_time
+  }
+
+  if words.contains("any whole rate") { shot.camera.rate_control = :any_whole }
+  if words.cut_text("up to ").1 is some(rest) {
+    shot.camera.top_rate = rest.cut(' ').0.to_int() else panic("{rest} has no rate")
+  }
+
+  shot
+}
+
+test "doing just what a change says has the same effect as its button" (any_shot: Shot, seed: u64) {
+  for shot in [any_shot, likely_shot(seed)] {
+    for fix in fixes.offered(shot) {
+      (told, pressed) = (as_told(shot, describe_fix(shot, fix)), fix.applied_to(shot))
+      expect told.camera == pressed.camera and outcome(told) == outcome(pressed)
+    }
   }
 }
 
