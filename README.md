@@ -99,8 +99,8 @@ player keeps the song's key. Nor is the message for a browser that won't copy te
   card says so if the best match is more than a tenth from the feel, or its shutter more than half
   again from the blur.
 - A picked rate is used while it works. Choosing another feel drops it.
-- The suggested camera that takes any whole rate goes up to 120 fps, or to the old camera's top rate
-  if that's higher. It no longer has rates such as 59.94.
+- The suggested camera that takes any whole rate says how high it goes: to 120 fps, or to the
+  highest rate that's ticked or was given as its top rate. It has no rates such as 59.94.
 - A correction to the syllables is carried through edits of the line. A change that takes away more
   than half of the line at once makes it a new one, which is guessed afresh.
 - Her pace is compared with the line's average, in syllables a second. A pace is shown rounded up,

@@ -41,12 +41,13 @@ fn explain_pace(shot: Shot) -> Text {
 }
 
 pub fn describe_fix(shot: Shot, fix: Fix) -> Text {
+  rates = "any whole rate up to {fix.applied_to(shot).camera.top_rate} fps"
   match fix {
     :replace_lamp(at) => "Go flicker-free: {shot.lamps[at].label()}"
     :replace_all_lamps => "Go flicker-free: every lamp"
     :free_shutter => "Use a shutter that takes any time"
-    :free_rates => "Use a camera that takes any whole rate"
-    :free_camera => "Use a camera that takes any whole rate and any shutter time"
+    :free_rates => "Use a camera that takes {rates}"
+    :free_camera => "Use a camera that takes {rates} and any shutter time"
   }
 }
 

@@ -60,7 +60,7 @@ test "a shutter that must change is told what the lamps need, if there are any" 
 test "a fix says what it changes, and what will still be in the way" {
   expect describe_fix(Shot {}, :replace_all_lamps) == "Go flicker-free: every lamp"
   expect describe_fix(Shot {}, :free_camera)
-    == "Use a camera that takes any whole rate and any shutter time"
+    == "Use a camera that takes any whole rate up to 120 fps and any shutter time"
   expect outcome(Shot { lyric: Lyric { ..Shot {}.lyric, syllables: 20 } })
     == "Steady, but the lyric is too fast"
   expect outcome(Shot { camera: Camera { rates: [] } }) == "The camera must change as well"

@@ -69,7 +69,7 @@ test "a lyric that's too fast gets no card, and a finer camera may help" {
     css("#reason"),
     "30 fps. There the line runs at 7.5 syllables a second, and she can sing 7.",
   )
-  tab.click("Use a camera that takes any whole rate")
+  tab.click("Use a camera that takes any whole rate up to 120 fps")
   expect dials(tab) == ["28 fps", "1/50 s", "7/6×"]
 }
 
