@@ -179,7 +179,6 @@ pub fn smallest_of_nearest(items: [Fraction], target: Fraction) -> Fraction? {
         is_no_more(item, done) or not is_as_near(done, item, target)
       } by {
         nearness_is_an_order(item, done, best, target)
-        order_carries_over(item.top, item.bottom, best.top, best.bottom, done.top, done.bottom)
       }
 
       best = item
