@@ -19,6 +19,19 @@ server. The tests and `stet run` need Node 22.15 or later.
     stet prove          # proves the claims
     stet release        # writes the site to site/dist
 
+## Open questions for the owner
+
+- **Should a line that isn't English get a guess at its syllables?** Today it does, under a hint to
+  correct it. A Japanese line of 13 is guessed at 1, and if that's left, the card may be too fast to
+  sing. The page could ask for the count instead.
+- **Should a very fast lamp count as steady?** Today it has to fit whole pulses like any other, so
+  LEDs at 25,000 Hz beside 60 Hz mains rule out every rate above 40 fps. The page could allow a part
+  of a pulse once the shutter spans a hundred or so.
+- **Should a lamp's pulses take decimals?** Today they're whole, so a video wall that's locked to
+  59.94 fps, at about 3,836.16 Hz, can't be entered.
+- **Should the page look for the fewest lamps to replace?** Today it suggests one lamp or else every
+  lamp, even where two of four would do.
+
 ## What's proved
 
 These hold for any answers that the page accepts. The claims are in site/src/rules/.
@@ -36,7 +49,7 @@ The advice:
 - **The adviser misses no rate that would work,** so it gives up only when none does.
 - **The card has the picked rate if that works, or else the nearest to the feel,** and the slower of
   two that tie. No steady shutter that the camera has at that rate is nearer to the blur
-  (adviser.stet).
+  (adviser.stet). The search of a camera's menu takes the shorter of two that tie (camera.stet).
 
 The card's words, read back by a reader that shares no code with what writes them (reading.stet):
 
@@ -60,10 +73,16 @@ When nothing works:
 - **A change alters only the lamp or the part of the camera that it's about,** so never the song, the
   lyric or her pace. It never lowers the camera's top rate, even one that was ticked (fixes.stet).
 
+Earlier shots:
+
+- **A shot that's set aside comes first in the list, and pushes out only the oldest of 20.** That the
+  page sets a shot aside whenever it should is only tested (earlier.stet).
+
 ### Where the proofs stop
 
 - They end at the text that the rules hand to the page. No claim says what a view draws, or that a
   question changes the right answer.
+- A time such as 3/100 s is exact, but its reading for the dial, 1/≈33.333, is rounded.
 - They're about calls that return. That the arithmetic never overflows is only tested, with generated
   shots and with the largest fractions.
 - They take the sizes of the feels, the blurs, and the shutter menus' times and angles from the same
@@ -72,7 +91,8 @@ When nothing works:
 ## What's checked as the page runs
 
 An answer that's typed, saved or in a link is checked against its limits as it comes in, and refused
-if it's outside them. A sum that overflowed would stop with an error, and not give a wrong figure.
+if it's outside them. The page says so, except for a saved shot that can't be read, which just gives
+way to the first example. A sum that overflowed would stop with an error, and not give a wrong figure.
 
 ## What's only tested
 
@@ -82,10 +102,11 @@ to match it word for word. It's what checks the light lost in stops, which is a 
 
 - The order of the table, the map, the pulses and the monitors.
 - The card's line of conditions, and the wording of its warnings, the reasons and the changes. That a
-  change gives what it promised, and that a sweeping one comes only when no smaller one helps.
-- The questions, saving, two tabs at once, links, printing and Undo, and that a shot that's replaced
-  goes under Earlier shots.
-- The guess at a lyric's syllables, which knows only English spelling and can be wrong.
+  change does what its words say and gives what it promised, and that a sweeping one comes only when
+  no single lamp or part of the camera is enough.
+- The questions, saving, two tabs at once, links, printing and Undo.
+- The guess at a lyric's syllables, which knows only English spelling and can be wrong, and how
+  a correction to it is kept.
 - The times of the click track's notes at a given speed, and the song player's speed.
 
 Nothing checks the sound itself: that the click track is started at the card's speed, or that the
@@ -122,12 +143,12 @@ player keeps the song's key. Nor is the message for a browser that won't copy te
 
 - site/src/rules/ has plain functions and their claims, with no vars or views. Start at adviser.stet.
 - site/src/views/ has each part of the page, with its styles and page tests.
-- site/src/app.stet holds the shot, and saved/ records its saved layout.
+- site/src/app.stet holds the shot and the earlier ones, and saved/ records their saved layout.
 - site/src/model.tests and likely.tests are the tests' plain adviser and their generated shots. Keep
   the model and rules/reading.stet apart from the code that they check.
 
-It uses Stet's look, icons, tabs, toasts, extra/data_table and the file button from uploads. These
-parts might have fitted, and were left:
+It uses Stet's look, icons, tabs, toasts, menus, extra/data_table and the file button from uploads.
+These parts might have fitted, and were left:
 
 - **combobox's MultiSelect,** since a camera's menus are short enough to show whole, and are easier
   to check against a manual that way.
