@@ -1,0 +1,54 @@
+import test_tabs { BrowserTab, css, open_tab }
+import ../helpers { dials }
+
+with test_tabs
+
+const japanese = "きみのなまえをよんでいるよ"
+
+fn open_with_line(line: Str) -> BrowserTab {
+  tab = open_tab("/")
+  tab.click("Lyric")
+  tab.type("The fastest line", line)
+  tab
+}
+
+fn add_to_line(tab: BrowserTab, text: Str) {
+  tab.press_in("The fastest line", "end")
+  tab.paste("The fastest line", text)
+}
+
+fn expect_to_be_asked(tab: BrowserTab) {
+  expect tab.value("Its syllables") == "" and dials(tab).is_empty()
+  expect tab.texts(css("#obstacle")) == ["How many syllables has the line?"]
+  expect tab.texts(css("#verdict")) == ["How many syllables has the line?"]
+  expect tab.count(css(`[aria-label^="Pick "], [data-verdict=works], #headroom`)) == 0
+}
+
+// At 50 fps, thirteen syllables in four beats would come at 9.5 a second, and her limit is 7.
+test "a Japanese line gets no card until it's counted, and is asked about again if it grows" {
+  tab = open_with_line(japanese)
+  expect_to_be_asked(tab)
+  tab.reload()
+  tab.click("Lyric")
+  expect_to_be_asked(tab)
+  tab.type("Its syllables", "13")
+  expect dials(tab) == ["30 fps", "1/50 s", "5/4×"]
+  expect tab.count(css(`[aria-label^="Pick "], [data-verdict=works], #headroom`)) == 4
+  add_to_line(tab, "!")
+  expect tab.value("The fastest line") == "{japanese}!" and tab.value("Its syllables") == "13"
+  add_to_line(tab, "ね")
+  expect_to_be_asked(tab)
+}
+
+test "a line with a number is asked about, its lamps are still judged, and a plain one is guessed" {
+  tab = open_with_line("Party like it's 1999")
+  expect_to_be_asked(tab)
+  tab.click("Lights")
+  tab.click("Add Video wall")
+  expect tab.texts(css("#obstacle")) == ["The lamps must change"]
+  tab.click("Remove lamp 2")
+  tab.click("Lyric")
+  tab.type("The fastest line", "I’m falling — through the light")
+  expect tab.value("Its syllables") == "6"
+  expect dials(tab) == ["50 fps", "1/100 s", "25/12×"]
+}
