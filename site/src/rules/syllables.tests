@@ -1,3 +1,6 @@
+import ./adviser
+import ./shot { Shot }
+
 test "common lyrics are counted" {
   expect count("I keep falling through the light") == 7
   expect count("Twinkle, twinkle, little star") == 7
@@ -40,4 +43,64 @@ test "a line with nothing to sing leaves the count, and an edit keeps it within 
   expect count_after(9, ["..."]) == 9
   expect count_after(1, ["Twinkle twinkle little"]) == 1
   expect count_after(200, ["Twinkle twinkle little star oh"]) == 200
+}
+
+type Kind = letter | silent | other
+
+table Key         | text: Str  | kind: Kind {
+  vowel           | "a"        | :letter
+  capital         | "Z"        | :letter
+  space           | " "        | :silent
+  wide_space      | "\u{3000}" | :silent
+  comma           | ","        | :silent
+  curly_quote     | "’"        | :silent
+  dash            | "—"        | :silent
+  ellipsis        | "…"        | :silent
+  japanese_stop   | "。"       | :silent
+  digit           | "9"        | :other
+  accented        | "é"        | :other
+  loose_accent    | "\u{301}"  | :other
+  kana            | "ね"       | :other
+  long_vowel_mark | "ー"       | :other
+  cyrillic        | "я"        | :other
+  ampersand       | "&"        | :other
+  heart           | "♥"        | :other
+}
+
+// An edit types a key, or nothing, over as many as two others.
+type Step = retype(at: u8, over: u8, key: Key?) | give(count: u8)
+
+fn sung(line: [Key]) -> List<Key> { line.filter(key => key.kind != :silent) }
+
+fn is_plain(line: [Key]) -> Bool { line.all(key => key.kind != :other) }
+
+// The line is given so long that any count of it can be sung.
+test "whatever is typed, there's advice just when the count was guessed or given" (
+  steps: List<Step>,
+) {
+  var line: List<Key> = [:vowel]
+  var lyric = Lyric { words: "a", syllables: 1, beats: 64, singer_pace: 20 }
+  var has_count = true
+  for step in steps {
+    match step {
+      :give(count) => (lyric.syllables, has_count) = (1 + Int(count) % 200, true)
+      :retype(at, over, key) => {
+        (before, old_count) = (copy line, copy lyric.syllables)
+        from = Int(at) % (line.size + 1)
+        line.remove_range(from, min(line.size, from + Int(over) % 3))
+        if key is some(typed) { line.insert(from, typed) }
+        lyric = reworded(lyric, line.map(typed => Text(typed.text)).join(""))
+        if is_plain(line) and not sung(line).is_empty() {
+          has_count = true
+          if not is_plain(before) { expect lyric.syllables == count(lyric.words) }
+        } else if sung(line) == sung(before) or (is_plain(line) and is_plain(before)) {
+          expect lyric.syllables == old_count
+        } else {
+          has_count = false
+        }
+      }
+    }
+
+    expect adviser.settings(Shot { lyric }).size == if has_count { 4 } else { 0 }
+  }
 }
