@@ -21,9 +21,6 @@ server. The tests and `stet run` need Node 22.15 or later.
 
 ## Open questions for the owner
 
-- **Should a line that isn't English get a guess at its syllables?** Today it does, under a hint to
-  correct it. A Japanese line of 13 is guessed at 1, and if that's left, the card may be too fast to
-  sing. The page could ask for the count instead.
 - **Should a very fast lamp count as steady?** Today it has to fit whole pulses like any other, so
   LEDs at 25,000 Hz beside 60 Hz mains rule out every rate above 40 fps. The page could allow a part
   of a pulse once the shutter spans a hundred or so.
@@ -31,6 +28,11 @@ server. The tests and `stet run` need Node 22.15 or later.
   59.94 fps, at about 3,836.16 Hz, can't be entered.
 - **Should the page look for the fewest lamps to replace?** Today it suggests one lamp or else every
   lamp, even where two of four would do.
+
+## Limits
+
+- The guess at a line's syllables knows only English spelling, and can be wrong. A foreign line in
+  plain letters is still guessed as English, so correct its count.
 
 ## What's proved
 
@@ -43,6 +45,8 @@ The advice:
   fraction.stet, menus.stet).
 - **No advised setting exceeds the singer's stated pace,** for the syllables and beats that were
   given. That includes a rate that the director picked (adviser.stet, song.stet).
+- **A line with no count gets no setting,** on the card or in the table (promises.stet). Which lines
+  lose their count as they're typed is only tested.
 - **Every advised shutter time spans whole pulses of every listed lamp,** and fits in a frame. The
   camera has that rate and that shutter setting. A mains lamp pulses twice in each cycle, and fairy
   lights once (adviser.stet, camera.stet, lamps.stet).
@@ -105,8 +109,9 @@ to match it word for word. It's what checks the light lost in stops, which is a 
   change does what its words say and gives what it promised, and that a sweeping one comes only when
   no single lamp or part of the camera is enough.
 - The questions, saving, two tabs at once, links, printing and Undo.
-- The guess at a lyric's syllables, which knows only English spelling and can be wrong, and how
-  a correction to it is kept.
+- The guess at a lyric's syllables, which lines get one, and how a correction or a given count is
+  kept.
+- That a shot which an earlier version saved or linked gives the same card.
 - The times of the click track's notes at a given speed, and the song player's speed.
 
 Nothing checks the sound itself: that the click track is started at the card's speed, or that the
@@ -122,8 +127,15 @@ player keeps the song's key. Nor is the message for a browser that won't copy te
 - A picked rate is used while it works. Choosing another feel drops it.
 - The suggested camera that takes any whole rate says how high it goes: to 120 fps, or to the
   highest rate that's ticked or was given as its top rate. It has no rates such as 59.94.
-- A correction to the syllables is carried through edits of the line. A change that takes away more
-  than half of the line at once makes it a new one, which is guessed afresh.
+- Syllables are guessed only for a line of the letters A to Z, spaces and punctuation. For any other,
+  the page asks for the count, and advises nothing until it's given. It still reports lamps or a
+  camera that must change. A shot that's saved or linked keeps its count, whatever its line.
+- The spaces and punctuation of any script count for nothing, and a dash or an ellipsis parts two
+  words. Signs that may be sung, such as &, %, @, # and $, aren't punctuation.
+- A count that was asked for is kept through changes to spaces and punctuation. Any other change asks
+  again, or guesses afresh if the line can now be guessed. Emptying such a line asks again.
+- A correction to a guess is carried through edits of the line. A change that takes away more than
+  half of the line at once makes it a new one, which is guessed afresh.
 - Her pace is compared with the line's average, in syllables a second. A pace is shown rounded up,
   so one that's over her limit never looks as if it meets it.
 - Light lost is measured against a shot at the final rate with a 180° shutter.

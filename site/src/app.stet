@@ -79,6 +79,11 @@ fn use_camera(body: Body) {
   }
 }
 
+fn go_to_count() {
+  @topic = :lyric
+  Window.focus("count")
+}
+
 // Undo is withdrawn at the next edit, which it would otherwise erase.
 task offer_undo {
   restart on @replacement, @shot
@@ -112,7 +117,12 @@ view Page() {
           <SetCard shot={@shot} setting={setting} on.unpick={@shot.picked_rate = none}/>
         }
         if @obstacle is some(obstacle) {
-          <Blocked shot={@shot} obstacle={obstacle} on.fix={apply_fix(value)}/>
+          <Blocked
+            shot={@shot}
+            obstacle={obstacle}
+            on.fix={apply_fix(value)}
+            on.count={go_to_count()}
+          />
         }
         <Alternatives shot={@shot} chosen={@setting} on.pick={@shot.picked_rate = value}/>
         if not @shot.lamps.is_empty() { <Pulses shot={@shot} chosen={@setting}/> }

@@ -110,11 +110,13 @@ fn steady_plans(shot: Shot) -> List<Plan> {
 fn beats_a_minute(shot: Shot, speed: Ratio) -> Ratio { speed.times(shot.song.tempo.units, 10) }
 
 fn syllables_a_second(shot: Shot, speed: Ratio) -> Ratio {
-  beats_a_minute(shot, speed).times(shot.lyric.syllables, 60 * shot.lyric.beats)
+  syllables = shot.lyric.syllables else panic("a line with no count has no plans")
+  beats_a_minute(shot, speed).times(syllables, 60 * shot.lyric.beats)
 }
 
 // The plans that work, with the nearest to the feel first.
 pub fn plans(shot: Shot) -> List<Plan> {
+  if shot.lyric.syllables is none { return [] }
   var found = steady_plans(shot).filter(plan => {
     syllables_a_second(shot, plan.speed).times(10, shot.lyric.singer_pace.units).value() <= 1.0
   })
@@ -136,7 +138,11 @@ pub fn verdict(shot: Shot) -> Text {
     return "{rounded(plan.rate, 3)} fps · {exact(plan.shutter)} s · song at {exact(plan.speed)}×"
   }
 
-  if not steady_plans(shot).is_empty() { return "The lyric is too fast to sing" }
+  if not steady_plans(shot).is_empty() {
+    if shot.lyric.syllables is none { return "How many syllables are in the line?" }
+    return "The lyric is too fast to sing"
+  }
+
   if slow_motion_rates(shot).any(rate => could_be_steady(shot, rate)) {
     return "The camera's shutter must change"
   }

@@ -75,7 +75,7 @@ test "the advice holds up with a stopwatch" (shot: Shot) {
   speed = rate * F64(shot.final_rate.seconds) / F64(shot.final_rate.frames)
   lyric_seconds = F64(shot.lyric.beats) * 60.0 / F64(shot.song.tempo) / speed
   expect setting.speed.to_float().is_near(speed, 1e-9)
-  expect F64(shot.lyric.syllables) / lyric_seconds <= F64(shot.lyric.singer_pace) + 1e-9
+  expect F64(shot.lyric.count()) / lyric_seconds <= F64(shot.lyric.singer_pace) + 1e-9
   expect shutter <= 1.0 / rate + 1e-12
   for lamp in shot.lamps {
     pulses = shutter * F64(lamp.pulses)

@@ -139,8 +139,8 @@ pub spec fn gets_further(before: Obstacle?, after: Obstacle?) -> Bool {
   match before {
     none => false
     some(:lamps) => after != :lamps
-    some(:frame_rates) => after is none | some(:shutter | :singer)
-    some(:shutter) => after is none | some(:singer)
-    some(:singer) => after is none
+    some(:frame_rates) => after is none | some(:shutter | :uncounted | :singer)
+    some(:shutter) => after is none | some(:uncounted | :singer)
+    some(:uncounted | :singer) => after is none
   }
 }

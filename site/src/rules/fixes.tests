@@ -17,7 +17,7 @@ test "all the lamps go only if no one of them is enough" {
 test "whatever blames the lamps or the camera comes with a fix for that very thing" (shot: Shot) {
   fixes = offered(shot)
   match obstacles.find(shot) {
-    none => expect fixes.is_empty()
+    none | some(:uncounted) => expect fixes.is_empty()
     some(:lamps) => expect fixes.any(fix => fix is :replace_lamp(_) | :replace_all_lamps)
     some(:frame_rates) => expect fixes.has(:free_rates)
     some(:shutter) => expect fixes.has(:free_shutter)

@@ -11,6 +11,7 @@ pub type Obstacle =
   | lamps        // No camera could shoot steady slow motion under them.
   | frame_rates  // Some camera could, but not at any of this one's rates.
   | shutter      // One of its rates would do, but its shutter has no steady time there.
+  | uncounted    // There are steady settings, but the line's syllables aren't known.
   | singer       // There are steady settings, and they're all too fast to sing.
 
 pub fn find(shot: Shot) -> Obstacle? {
@@ -33,6 +34,7 @@ pub fn find(shot: Shot) -> Obstacle? {
   }
 
   // What can't be at fault is never blamed.
+  claim result != if shot.lyric.is_counted() { Obstacle.uncounted } else { :singer }
   claim if shot.lamps.is_empty() { result != :lamps }
   claim if shot.camera.shutter_control == :any_time { result != :shutter }
 
@@ -45,7 +47,7 @@ pub fn find(shot: Shot) -> Obstacle? {
   if adviser.steady_settings(shot).first() is some(setting) {
     // This setting shows that neither the lamps nor the camera is at fault.
     prove allows(shot, setting.rate, setting.shutter) and could_be_steady(shot, setting.rate)
-    return :singer
+    return if shot.lyric.is_counted() { :singer } else { :uncounted }
   }
 
   if adviser.slow_motion_rates(shot).any(rate => leave_time_for(shot, rate)) { return :shutter }

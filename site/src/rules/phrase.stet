@@ -18,7 +18,7 @@ pub fn Phrase.beat_at(self, song_seconds: F64) -> F64 {
 // This is 0 when her mouth is shut, and 1 in the middle of a syllable.
 pub fn Phrase.mouth_at(self, beat: F64) -> F64 {
   if beat >= F64(@lyric.beats) { return 0.0 }
-  (180.0 * beat * F64(@lyric.syllables) / F64(@lyric.beats)).to_radians().sin().abs()
+  (180.0 * beat * F64(@lyric.count()) / F64(@lyric.beats)).to_radians().sin().abs()
 }
 
 // Each word takes its guessed share of the line, even if the total has been corrected.
@@ -57,7 +57,7 @@ fn Phrase.cues_of_one_loop(self, speed: F64) -> List<Cue> {
     sound: if beat % @song.beats_per_bar == 0 { :downbeat } else { :beat },
   })
 
-  clicks + List.filled_by(@lyric.syllables, number => Cue {
+  clicks + List.filled_by(@lyric.count(), number => Cue {
     seconds: F64(number) * @syllable_seconds(speed),
     sound: :syllable(number),
   })
@@ -66,5 +66,5 @@ fn Phrase.cues_of_one_loop(self, speed: F64) -> List<Cue> {
 fn Phrase.beat_seconds(self, speed: F64) -> F64 { 60.0 / F64(@song.tempo) / speed }
 
 pub fn Phrase.syllable_seconds(self, speed: F64) -> F64 {
-  @beat_seconds(speed) * F64(@lyric.beats) / F64(@lyric.syllables)
+  @beat_seconds(speed) * F64(@lyric.beats) / F64(@lyric.count())
 }

@@ -59,7 +59,8 @@ spec fn lips_match(shot: Shot, entries: [Entry]) -> Bool {
 spec fn she_can_sing(shot: Shot, entries: [Entry]) -> Bool {
   lyric = shot.lyric
   read_fraction(between(entries[2].figure, "", "×")) is some(speed)
-    and lyric.syllables * shot.song.tempo.units * speed.top
+    and lyric.syllables is some(syllables)
+    and syllables * shot.song.tempo.units * speed.top
       <= lyric.singer_pace.units * lyric.beats * 60 * speed.bottom
 }
 
@@ -123,6 +124,14 @@ proof fn tenths_are_written_exactly(
   prove 10 * degrees.top == tenths * degrees.bottom
 }
 
+// Whatever else has been answered or picked, a line with no count has no card and no other rate.
+pub proof fn an_uncounted_line_gets_no_advice(shot: Shot) {
+  claim if shot.lyric.syllables is none {
+    (if adviser.choose(shot) returns chosen { chosen is none })
+      and (if adviser.nearest_first(shot) returns others { others.is_empty() })
+  }
+}
+
 // A line looks as if it's within her limit just when it is, however it's rounded.
 pub proof fn a_pace_looks_as_it_is(shot: Shot, speed: Fraction) {
   claim if card.pace(shot, speed) returns pace {
@@ -138,7 +147,7 @@ pub proof fn a_pace_looks_as_it_is(shot: Shot, speed: Fraction) {
     rounding_up_keeps_order(read_decimal(pace) else 0, exact, lyric.singer_pace.units)
     fraction.reducing_keeps_order(
       exact,
-      lyric.syllables * shot.song.tempo.units * speed.top,
+      lyric.count() * shot.song.tempo.units * speed.top,
       lyric.beats * 600 * speed.bottom,
       Fraction(lyric.singer_pace.units, 10),
       lyric.singer_pace.units,

@@ -12,6 +12,7 @@ pub table headline(obstacle: Obstacle) -> Str {
   :lamps       => "The lamps must change"
   :frame_rates => "The camera's frame rates must change"
   :shutter     => "The camera's shutter must change"
+  :uncounted   => "How many syllables are in the line?"
   :singer      => "The lyric is too fast to sing"
 }
 
@@ -25,6 +26,7 @@ pub fn explain(shot: Shot, obstacle: Obstacle) -> Text {
     :shutter if shot.lamps.is_empty() => "None of its shutter settings fits in a slow-motion frame."
     :shutter =>
       "{lamps_need(shot.lamps)} This camera has no such setting that fits in a slow-motion frame."
+    :uncounted => "They can be guessed only for words in the letters A to Z. Without them there's no telling how fast she can sing it."
     :singer => explain_pace(shot)
   }
 }
@@ -57,10 +59,10 @@ pub fn outcome(fixed: Shot) -> Text {
     return "Gives {card.fps(setting.rate)} at {card.shutter_time(setting.shutter)}"
   }
 
-  if obstacles.find(fixed) == :singer {
-    "Steady, but the lyric is too fast"
-  } else {
-    "The camera must change as well"
+  match obstacles.find(fixed) {
+    some(:uncounted) => "Steady, but the line needs its count"
+    some(:singer) => "Steady, but the lyric is too fast"
+    else => "The camera must change as well"
   }
 }
 

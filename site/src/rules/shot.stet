@@ -42,18 +42,21 @@ pub const final_rates: List<FrameRate> = [
 
 pub type FinalRate = FrameRate where final_rates.has(it)
 
+// This stands apart because Stet can't compare saved types if a default is a record of many lines.
+const ballad_lyric = Lyric {
+  words: "I keep falling through the light",
+  syllables: 7,
+  beats: 4,
+  singer_pace: 7,
+}
+
 // `lamps` has only those that pulse, and `picked_rate` is a rate chosen over the best match.
 pub data Shot is Json {
   feel: Feel = :drifting,
   blur: Blur = :natural,
   final_rate: FinalRate = :fps_24,
   song: Song = Song { tempo: 84, beats_per_bar: 4, bars: 8, count_in_bars: 2 },
-  lyric: Lyric = Lyric {
-    words: "I keep falling through the light",
-    syllables: 7,
-    beats: 4,
-    singer_pace: 7,
-  },
+  lyric: Lyric = ballad_lyric,
   camera: Camera = bodies.typical_camera(:mirrorless),
   lamps: List<Lamp> = [Lamp(:mains_50)],
   picked_rate: Fraction? = none,

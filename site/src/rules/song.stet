@@ -19,8 +19,9 @@ pub data Song is Json {
   count_in_bars: CountInBars,
 }
 
-// The singer's pace is the most syllables that she can sing in a second.
-pub data Lyric is Json { words: Text, syllables: Syllables, beats: LyricBeats, singer_pace: Pace }
+// The singer's pace is the most syllables that she can sing in a second. `syllables` is none while
+// they've been neither guessed nor given.
+pub data Lyric is Json { words: Text, syllables: Syllables?, beats: LyricBeats, singer_pace: Pace }
 
 pub fn Song.tempo_at(self, speed: Fraction) -> Fraction {
   claim result.equals(@tempo.units * speed.top, 10 * speed.bottom)
@@ -47,18 +48,24 @@ fn Song.seconds_for(self, bars: fraction.Positive) -> Fraction {
   Fraction(bars * @beats_per_bar * 600, @tempo.units)
 }
 
+pub fn Lyric.is_counted(self) -> Bool { @syllables is not none }
+
+// Only a counted line has a pace, a top speed or a rhythm.
+pub fn Lyric.count(self) -> Syllables { @syllables else panic("the line hasn't been counted") }
+
 // The syllables a second that the lyric takes when the song is played at this speed.
 pub fn Lyric.pace_at(self, song: Song, speed: Fraction) -> Fraction {
-  Fraction(@syllables * song.tempo.units * speed.top, @beats * 600 * speed.bottom)
+  Fraction(@count() * song.tempo.units * speed.top, @beats * 600 * speed.bottom)
 }
 
 pub fn Lyric.is_singable_at(self, song: Song, speed: Fraction) -> Bool {
   claim result == keeps_to_pace(self, song, speed)
 
+  if not @is_counted() { return false }
   (needed, limit) = (@pace_at(song, speed), Fraction(@singer_pace.units, 10))
   proof fraction.reducing_keeps_order(
     needed,
-    @syllables * song.tempo.units * speed.top,
+    @count() * song.tempo.units * speed.top,
     @beats * 600 * speed.bottom,
     limit,
     @singer_pace.units,
@@ -69,7 +76,7 @@ pub fn Lyric.is_singable_at(self, song: Song, speed: Fraction) -> Bool {
 
 // The fastest playback at which she can still sing the lyric.
 pub fn Lyric.top_speed(self, song: Song) -> Fraction {
-  claim result.equals(@singer_pace.units * @beats * 60, @syllables * song.tempo.units)
+  claim result.equals(@singer_pace.units * @beats * 60, @count() * song.tempo.units)
 
   Fraction(@singer_pace.units, 10).over(@pace_at(song, whole(1)))
 }
@@ -77,6 +84,7 @@ pub fn Lyric.top_speed(self, song: Song) -> Fraction {
 // On set the lyric lasts beats × 60 ÷ (tempo × speed) seconds, and at her pace she has to fit all
 // of its syllables into that time. The tempo and the pace are both in tenths, which cancel.
 pub spec fn keeps_to_pace(lyric: Lyric, song: Song, speed: Fraction) -> Bool {
-  lyric.syllables * song.tempo.units * speed.top
-    <= lyric.singer_pace.units * lyric.beats * 60 * speed.bottom
+  lyric.syllables is some(syllables)
+    and syllables * song.tempo.units * speed.top
+      <= lyric.singer_pace.units * lyric.beats * 60 * speed.bottom
 }

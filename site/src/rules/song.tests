@@ -19,6 +19,11 @@ test "she can sing at exactly her pace, and no faster" {
 }
 
 test "the top speed is the last that's singable" (song: Song, lyric: Lyric) {
+  if not lyric.is_counted() {
+    expect not lyric.is_singable_at(song, Fraction(1, 1000))
+    return
+  }
+
   top = lyric.top_speed(song)
   expect lyric.is_singable_at(song, top)
   expect not lyric.is_singable_at(song, top.times(Fraction(1001, 1000)))

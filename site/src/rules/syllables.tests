@@ -10,7 +10,19 @@ test "common lyrics are counted" {
 
 test "a hyphen splits a word as it's sung" { expect count("fi-i-ire") == 3 }
 
-test "punctuation isn't sung" { expect count("  ... ! ") == 0 }
+test "a dash or an ellipsis splits words too" {
+  expect count("go{each("—", "–", "…", "...", "\u{a0}")}on") == 2
+}
+
+test "punctuation isn't sung" { expect count(each("  ... ! ", "“ … ” — ‘ ’")) == 0 }
+
+test can_guess {
+  "“I’m falling” — (through) the light…?!" => true
+  "Party like it's 1999"                   => false
+  "dime que me quiere de verdad mañana"    => false
+  "You & me"                               => false
+  "…"                                      => false
+}
 
 test "any text can be counted" (line: Text) { expect 0 <= count(line) <= line.size }
 
@@ -24,7 +36,7 @@ fn count_after(corrected: Int, lines: [Str]) -> Int {
   }
 
   for line in lines { lyric = reworded(lyric, line) }
-  lyric.syllables
+  lyric.count()
 }
 
 test "an edit at either end or in the middle keeps the correction" {
@@ -43,6 +55,13 @@ test "a line with nothing to sing leaves the count, and an edit keeps it within 
   expect count_after(9, ["..."]) == 9
   expect count_after(1, ["Twinkle twinkle little"]) == 1
   expect count_after(200, ["Twinkle twinkle little star oh"]) == 200
+}
+
+test "a count that was given isn't carried into a line that can be guessed, or an empty one" {
+  lyric = Lyric { ..Shot {}.lyric, words: "Party like it's 1999", syllables: 9 }
+  expect reworded(lyric, "Party, like it’s 1999…").syllables == 9
+  expect reworded(lyric, "Party like it's").syllables == 4
+  expect reworded(lyric, each("party like it's 1999", "Party like it's 199", "")).syllables is none
 }
 
 type Kind = letter | silent | other
@@ -72,7 +91,7 @@ type Step = retype(at: u8, over: u8, key: Key?) | give(count: u8)
 
 fn sung(line: [Key]) -> List<Key> { line.filter(key => key.kind != :silent) }
 
-fn is_plain(line: [Key]) -> Bool { line.all(key => key.kind != :other) }
+fn has_only_english(line: [Key]) -> Bool { line.all(key => key.kind != :other) }
 
 // The line is given so long that any count of it can be sung.
 test "whatever is typed, there's advice just when the count was guessed or given" (
@@ -90,10 +109,11 @@ test "whatever is typed, there's advice just when the count was guessed or given
         line.remove_range(from, min(line.size, from + Int(over) % 3))
         if key is some(typed) { line.insert(from, typed) }
         lyric = reworded(lyric, line.map(typed => Text(typed.text)).join(""))
-        if is_plain(line) and not sung(line).is_empty() {
+        if has_only_english(line) and not sung(line).is_empty() {
           has_count = true
-          if not is_plain(before) { expect lyric.syllables == count(lyric.words) }
-        } else if sung(line) == sung(before) or (is_plain(line) and is_plain(before)) {
+          if not has_only_english(before) { expect lyric.syllables == count(lyric.words) }
+        } else if sung(line) == sung(before)
+            or (has_only_english(line) and has_only_english(before)) {
           expect lyric.syllables == old_count
         } else {
           has_count = false

@@ -14,11 +14,17 @@ pub Row is fields.Fields
 
 pub view Alternatives(shot: Shot, chosen: Setting?, on.pick: Fraction) {
   live settings = adviser.nearest_first(shot)
+  live rate_count =
+    adviser.slow_motion_rates(shot).size.with_noun("slow-motion rate", "slow-motion rates")
 
   <section class="panel" aria-labelledby="alternatives">
     <h2 id="alternatives">"The rates that work"</h2>
     <p class="hint" id="tally">
-      "Steady and singable: {@settings.size} of this camera's {adviser.slow_motion_rates(shot).size.with_noun("slow-motion rate", "slow-motion rates")}."
+      if shot.lyric.is_counted() {
+        "Steady and singable: {@settings.size} of this camera's {@rate_count}."
+      } else {
+        "None of this camera's {@rate_count} can be advised until the line is counted."
+      }
       if @settings.size > 1 {
         " The nearest to your feel is listed first. Pick any to put it on the card."
       }

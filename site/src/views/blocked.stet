@@ -5,7 +5,7 @@ import ../rules/obstacles { Obstacle }
 import ../rules/reasons
 import ../rules/shot { Shot }
 
-pub view Blocked(shot: Shot, obstacle: Obstacle, on.fix: fixes.Fix) {
+pub view Blocked(shot: Shot, obstacle: Obstacle, on.fix: fixes.Fix, on.count) {
   live offered = fixes.offered(shot)
 
   <section id="answer" class="blocked panel" aria-labelledby="obstacle">
@@ -29,6 +29,12 @@ pub view Blocked(shot: Shot, obstacle: Obstacle, on.fix: fixes.Fix) {
           </li>
         }
       </ul>
+    }
+    if not shot.lyric.is_counted() {
+      <p class="ask">
+        if obstacle != :uncounted { "The line's syllables need counting too." }
+        <button type="button" on.click={on.count()}>"Give the count"</button>
+      </p>
     }
   </section>
 }

@@ -16,6 +16,7 @@ text { fill: var(--muted-foreground); font-size: 0.75rem; }
 .crowded { --dot: 8px; }
 .works { background: var(--steady); }
 .too_fast { border: 1.5px solid var(--trouble); background: var(--surface); }
+.uncounted { border: 1.5px solid #9a93b0; background: var(--surface); }
 .flickers { border-radius: 0; background: #9a93b0; clip-path: polygon(15% 0, 50% 35%, 85% 0, 100% 15%, 65% 50%, 100% 85%, 85% 100%, 50% 65%, 15% 100%, 0 85%, 35% 50%, 0 15%); scale: 0.8; }
 button.dot { cursor: pointer; }
 button.dot:hover { background: #fff; }

@@ -36,8 +36,12 @@ pub view RateChart(shot: Shot, chosen: Setting?, on.pick: Fraction) {
     }
   </div>
   <ul class="legend">
-    <li><span class="dot works"></span>"Works"</li>
-    <li><span class="dot too_fast"></span>"Too fast to sing"</li>
+    if shot.lyric.is_counted() {
+      <li><span class="dot works"></span>"Works"</li>
+      <li><span class="dot too_fast"></span>"Too fast to sing"</li>
+    } else {
+      <li><span class="dot uncounted"></span>"Steady, but may be too fast"</li>
+    }
     <li><span class="dot flickers"></span>"No steady shutter"</li>
     <li><span class="ring"></span>"What you asked for"</li>
     if not @map.steady_lines().is_empty() { <li><span class="dash"></span>"Whole pulses"</li> }

@@ -44,6 +44,17 @@ test "the card, the table and the verdict are the plain model's, before and afte
   })
 }
 
+test "a line with no count gets the plain model's verdict, and no rate" {
+  shot = likely_shot(u64(each(0..20)))
+  tab = open_tab(address_of(shot))
+  tab.click("Lyric")
+  tab.type("The fastest line", "9")
+  verdict = model.verdict(Shot { ..shot, lyric: Lyric { ..shot.lyric, syllables: none } })
+  expect tab.texts(css("#verdict")) == [verdict] and tab.texts(css("#obstacle")) == [verdict]
+  expect drawn_card(tab).is_empty() and tab.is_visible("Give the count")
+  expect tab.count(css(".settings, .wall, [data-verdict=works], [data-verdict=too_fast]")) == 0
+}
+
 // A lamp whose pulses are a large prime cancels with nothing, and nor does a rate's 1001.
 test "the shots with the largest fractions are exact in the page's own arithmetic" {
   shot = Shot {

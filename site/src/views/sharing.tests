@@ -14,6 +14,7 @@ fn shared_address() -> Text {
   tab.click("Pick 60 fps")
   tab.click("Lyric")
   tab.type("The fastest line", "Salt & 100% \"sea\" #1?")
+  tab.type("Its syllables", "4")
   tab.click("Link")
   link = tab.copied() else panic("nothing was copied")
   tab.close()
@@ -121,4 +122,27 @@ test "with two tabs open, each keeps its own card and the last edit is saved" {
   first.click("Crisp")
   second.reload()
   expect dials(second) == ["30 fps", "1/100 s", "5/4×"]
+}
+
+// The page wrote this when every line had a count, and this one's was guessed. Don't regenerate it.
+const old_shot = `{"feel":"drifting","blur":"natural","final_rate":"fps_24","song":{"tempo":84.0,"beats_per_bar":4,"bars":8,"count_in_bars":2},"lyric":{"words":"きみのなまえをよんでいるよ","syllables":1,"beats":4,"singer_pace":7.0},"camera":{"rate_control":"listed","rates":["fps_24","fps_25","fps_30","fps_50","fps_60","fps_100","fps_120"],"top_rate":120,"shutter_control":"times","times":["one_over_30","one_over_40","one_over_50","one_over_60","one_over_80","one_over_100","one_over_125","one_over_160","one_over_200","one_over_250","one_over_320","one_over_400","one_over_500","one_over_640","one_over_800","one_over_1000","one_over_2000"],"angles":["degrees_45","degrees_90","degrees_144","degrees_172_8","degrees_180","degrees_270","degrees_360"]},"lamps":[{"kind":"mains_50","pulses":100}]}`
+
+test "a shot that an earlier page linked, saved or set aside keeps its count and its card" {
+  tab = open_tab("/")
+  match each("linked", "saved", "set aside") {
+    "linked" => tab.visit("/?shot={old_shot.percent_encode()}")
+    "saved" => {
+      tab.store(:local, "shot", old_shot)
+      tab.reload()
+    }
+    else => {
+      tab.store(:local, "earlier", `{"shots":[` + old_shot + "]\}")
+      tab.click("Earlier shots")
+      tab.click(css("[role=menuitem]"))
+    }
+  }
+
+  tab.click("Lyric")
+  expect tab.value("The fastest line") == "きみのなまえをよんでいるよ"
+  expect tab.value("Its syllables") == "1" and dials(tab) == ["50 fps", "1/100 s", "25/12×"]
 }

@@ -44,21 +44,34 @@ pub view LyricQuestions(edit lyric: Lyric, track: Song) {
   </label>
   <div class="fields">
     <label>
-      "Its syllables" <input type="number" min="1" max="200" value={edit @lyric.syllables}/>
+      "Its syllables"
+      // A line that's guessed keeps its count if the field is cleared, and any other loses it.
+      if syllables.can_guess(@lyric.words) and @lyric.syllables is some(count) {
+        <input type="number" min="1" max="200" value={edit count}/>
+      } else {
+        <input id="count" type="number" min="1" max="200" value={edit @lyric.syllables}/>
+      }
     </label>
     <label>
       "Beats that it spans" <input type="number" min="1" max="64" value={edit @lyric.beats}/>
     </label>
   </div>
   <p class="hint">
-    "The syllables are guessed from English spelling, so correct them to what she sings. If the line rushes in one place, give just that part."
+    if syllables.can_guess(@lyric.words) {
+      "The syllables are guessed from English spelling, so correct them to what she sings."
+    } else {
+      "This line's syllables can't be guessed, so give what she sings."
+    }
+    " If the line rushes in one place, give just that part."
   </p>
   <label>
     "Her top pace, in syllables a second"
     <input inputmode="decimal" value={edit @lyric.singer_pace}/>
   </label>
   <p class="hint">"Talk runs at about 4 or 5, and fast rap at 8 or more."</p>
-  <p class="readout" id="headroom">
-    "On the record this line runs at {@lyric.pace_at(track, whole(1)).decimal_rounded_up(1)} syllables a second. She can sing it at up to {@lyric.top_speed(track).decimal_rounded_down(2)}× speed."
-  </p>
+  if @lyric.is_counted() {
+    <p class="readout" id="headroom">
+      "On the record this line runs at {@lyric.pace_at(track, whole(1)).decimal_rounded_up(1)} syllables a second. She can sing it at up to {@lyric.top_speed(track).decimal_rounded_down(2)}× speed."
+    </p>
+  }
 }

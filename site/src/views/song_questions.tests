@@ -19,8 +19,8 @@ fn add_to_line(tab: BrowserTab, text: Str) {
 
 fn expect_to_be_asked(tab: BrowserTab) {
   expect tab.value("Its syllables") == "" and dials(tab).is_empty()
-  expect tab.texts(css("#obstacle")) == ["How many syllables has the line?"]
-  expect tab.texts(css("#verdict")) == ["How many syllables has the line?"]
+  expect tab.texts(css("#obstacle")) == ["How many syllables are in the line?"]
+  expect tab.texts(css("#verdict")) == ["How many syllables are in the line?"]
   expect tab.count(css(`[aria-label^="Pick "], [data-verdict=works], #headroom`)) == 0
 }
 
@@ -46,9 +46,38 @@ test "a line with a number is asked about, its lamps are still judged, and a pla
   tab.click("Lights")
   tab.click("Add Video wall")
   expect tab.texts(css("#obstacle")) == ["The lamps must change"]
+  expect tab.has_text(css(".blocked"), "The line's syllables need counting too.")
+  expect tab.texts(css(".fix small"))
+    == List.filled(2, Text("Steady, but the line needs its count"))
   tab.click("Remove lamp 2")
   tab.click("Lyric")
   tab.type("The fastest line", "I’m falling — through the light")
   expect tab.value("Its syllables") == "6"
   expect dials(tab) == ["50 fps", "1/100 s", "25/12×"]
+}
+
+test "the request leads to the count's field, and the map shows only which rates are steady" {
+  tab = open_with_line(japanese)
+  tab.reload()
+  expect tab.texts(css("#tally"))
+    == ["None of this camera's 5 slow-motion rates can be advised until the line is counted."]
+  expect tab.texts(css("[data-verdict=uncounted]")) == ["30 fps", "50 fps", "60 fps", "100 fps"]
+  tab.click("Give the count")
+  expect tab.is_focused("Its syllables")
+}
+
+test "clearing the count takes the card away only if the line can't be guessed" {
+  (line, figures) = each((japanese, 0), ("Twinkle twinkle", 3))
+  tab = open_with_line(line)
+  tab.type("Its syllables", "4")
+  tab.type("Its syllables", each("", "0"))
+  expect dials(tab).size == figures
+}
+
+test "a line can lose its count while its click track is playing" {
+  tab = open_tab("/")
+  tab.click("Listen on set")
+  tab.click("Lyric")
+  add_to_line(tab, "9")
+  expect_to_be_asked(tab)
 }
