@@ -3,6 +3,7 @@ import ../helpers { address_of, dials }
 import ../likely { likely_shot }
 import ../model
 import ../rules/fraction
+import ../rules/lamps { Lamp }
 
 with test_tabs
 
@@ -31,6 +32,40 @@ test "Undo goes away once something else is changed, so that it can't erase that
   expect tab.is_visible("Undo")
   tab.click("Add Video wall")
   expect not tab.is_visible("Undo")
+}
+
+fn ways_forward(tab: BrowserTab) -> List<Text> {
+  (changes, outcomes) = (tab.texts(css(".fix b")), tab.texts(css(".fix small")))
+  List.filled_by(changes.size, at => "{changes[at]} | {outcomes[at]}")
+}
+
+test "each pair of lamps that's enough is offered, in the order of the list" {
+  tab = open_tab("/")
+  tab.click("Lights")
+  for kind in ["Fairy lights on 60 Hz", "Video wall", "Dimmed LEDs"] { tab.click("Add {kind}") }
+  expect ways_forward(tab) == [
+    "Go flicker-free: Lamps on 50 Hz mains and Fairy lights on 60 Hz | Gives 30 fps at 1/40 s",
+    "Go flicker-free: Lamps on 50 Hz mains and Dimmed LEDs at 1000 Hz | Gives 50 fps at 1/60 s",
+    "Go flicker-free: Fairy lights on 60 Hz and Video wall at 3840 Hz | Gives 50 fps at 1/100 s",
+  ]
+  tab.click("Go flicker-free: Fairy lights on 60 Hz and Video wall at 3840 Hz")
+  expect tab.texts(css(".lamps b")) == ["Lamps on 50 Hz mains", "Dimmed LEDs"]
+  expect dials(tab) == ["50 fps", "1/100 s", "25/12×"]
+  tab.click("Undo")
+  expect tab.texts(css(".lamps b"))
+    == ["Lamps on 50 Hz mains", "Fairy lights on 60 Hz", "Video wall", "Dimmed LEDs"]
+}
+
+fn open_with_leds(rates: [Int]) -> BrowserTab {
+  open_tab(address_of(Shot { lamps: rates.map(pulses => Lamp { kind: :dimmed_led, pulses }) }))
+}
+
+test "three lamps of thirty are found, and every lamp goes only when nothing less will do" {
+  expect ways_forward(open_with_leds(List.filled_by(27, at => 1000 * (at + 1)) + [997, 991, 983]))
+    == [
+      "Go flicker-free: Dimmed LEDs at 997 Hz, Dimmed LEDs at 991 Hz and Dimmed LEDs at 983 Hz | Gives 50 fps at 1/100 s",
+    ]
+  expect open_with_leds([23, 19]).texts(css(".fix b")) == ["Go flicker-free: every lamp"]
 }
 
 test "a camera is blamed for its shutter, or for its rates" {
