@@ -43,6 +43,22 @@ pub fn likely_shot(seed: u64) -> Shot {
   }
 }
 
+// Up to six lamps, some of which share a beat that the others don't.
+pub fn crowded_shot(seed: u64) -> Shot {
+  var dice = random.new(seed ^ 1)
+  lamps = List.filled_by(2 + dice.below(5), _ => Lamp {
+    kind: :dimmed_led,
+    pulses: one_of(edit dice, [19, 27, 33, 40, 50, 60, 96, 125]) * (1 + dice.below(4)),
+  })
+
+  var shot = Shot { ..likely_shot(seed), lamps }
+  if dice.below(2) == 0 { shot.camera.rates.truncate(2) }
+  if dice.below(2) == 0 { shot.camera.times.truncate(3) }
+  if dice.below(2) == 0 { shot.camera.angles.truncate(2) }
+  if dice.below(8) == 0 { shot.lyric.syllables = none }
+  shot
+}
+
 fn likely_lamp(edit dice: random.Rng) -> Lamp {
   kind = one_of(edit dice, LampKind.all)
   if kind.is_adjustable {

@@ -1,6 +1,7 @@
 // A slow, plain adviser, written from the brief and the README. It tries every rate with every
 // shutter, and writes its own figures. It takes only a shot's answers from the real code, and gets
 // the menus' values from their names.
+import ./rules/lamps { Lamp }
 import ./rules/shot { Shot }
 
 pub data Ratio { top: Int, bottom: Int }
@@ -157,6 +158,27 @@ pub fn verdict(shot: Shot) -> Text {
 
 fn could_be_steady(shot: Shot, rate: Ratio) -> Bool {
   free_times(shot, rate).any(time => is_steady(shot, rate, time))
+}
+
+table progress(answer: Str) -> Int {
+  "The lamps must change"                => 0
+  "The camera's frame rates must change" => 1
+  "The camera's shutter must change"     => 2
+  "How many syllables are in the line?" or "The lyric is too fast to sing" => 3
+  else                                   => 4
+}
+
+// The lamps that are left by each of the smallest replacements that get the shot further. It tries
+// every set of lamps, and those that replace earlier ones come first.
+pub fn best_lamps_left(shot: Shot) -> List<List<Lamp>> {
+  var choices: List<List<Lamp>> = [[]]
+  for lamp in shot.lamps {
+    choices = choices.flat_map(left => [copy left, left + [lamp]])
+  }
+
+  before = progress(verdict(shot))
+  helpful = choices.filter(left => progress(verdict(Shot { ..shot, lamps: left })) > before)
+  helpful.filter(left => helpful.all(other => other.size <= left.size))
 }
 
 // Each entry of the card, as it's copied.

@@ -1,3 +1,5 @@
+import ../likely { crowded_shot }
+import ../model
 import ./camera { Camera }
 import ./lamps { Lamp }
 import ./song { Lyric }
@@ -12,6 +14,12 @@ test "either of two clashing lamps can go, but not one that's no trouble" {
 test "all the lamps go only if no one of them is enough" {
   slow = Lamp { kind: :dimmed_led, pulses: 20 }
   expect offered(Shot { lamps: [slow, slow] }) == [:replace_all_lamps]
+}
+
+test "the lamps to replace are those that trying every set of them finds" (seed: u64) {
+  shot = crowded_shot(seed)
+  left = offered(shot).map(fix => fix.applied_to(shot).lamps).filter(lamps => lamps != shot.lamps)
+  expect left == model.best_lamps_left(shot)
 }
 
 test "whatever blames the lamps or the camera comes with a fix for that very thing" (shot: Shot) {
