@@ -26,8 +26,6 @@ server. The tests and `stet run` need Node 22.15 or later.
   of a pulse once the shutter spans a hundred or so.
 - **Should a lamp's pulses take decimals?** Today they're whole, so a video wall that's locked to
   59.94 fps, at about 3,836.16 Hz, can't be entered.
-- **Should the page look for the fewest lamps to replace?** Today it suggests one lamp or else every
-  lamp, even where two of four would do.
 
 ## Limits
 
@@ -74,8 +72,10 @@ When nothing works:
   could be steady at any of them, or else its shutter (obstacles.stet).
 - **Whichever of those is blamed has a suggested change,** and every suggested change gets the shot
   past its obstacle, though there may be a later one (fixes.stet).
-- **A change alters only the lamp or the part of the camera that it's about,** so never the song, the
-  lyric or her pace. It never lowers the camera's top rate, even one that was ticked (fixes.stet).
+- **The fewest lamps are suggested.** No smaller set would get the shot past its obstacle, and every
+  set of that size that would is offered (fixes.stet).
+- **A change alters only the lamps or the part of the camera that it's about,** so never the song,
+  the lyric or her pace. It never lowers the camera's top rate, even one that was ticked (fixes.stet).
 
 Earlier shots:
 
@@ -106,8 +106,9 @@ to match it word for word. It's what checks the light lost in stops, which is a 
 
 - The order of the table, the map, the pulses and the monitors.
 - The card's line of conditions, and the wording of its warnings, the reasons and the changes. That a
-  change does what its words say and gives what it promised, and that a sweeping one comes only when
-  no single lamp or part of the camera is enough.
+  change does what its words say and gives what it promised, and that a whole new camera is
+  suggested only when no part of one is enough.
+- That each set of lamps comes once and in order, for which the model tries every set of up to six.
 - The questions, saving, two tabs at once, links, printing and Undo.
 - The guess at a lyric's syllables, which lines get one, and how a correction or a given count is
   kept.
@@ -125,6 +126,8 @@ player keeps the song's key. Nor is the message for a browser that won't copy te
   card says so if the best match is more than a tenth from the feel, or its shutter more than half
   again from the blur.
 - A picked rate is used while it works. Choosing another feel drops it.
+- Sets of lamps to replace come in the order of the list, and each names its lamps. "Every lamp" is
+  said only of two or more, when nothing less will do.
 - The suggested camera that takes any whole rate says how high it goes: to 120 fps, or to the
   highest rate that's ticked or was given as its top rate. It has no rates such as 59.94.
 - Syllables are guessed only for a line of the letters A to Z, spaces and punctuation. For any other,

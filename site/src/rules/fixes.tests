@@ -6,14 +6,27 @@ import ./song { Lyric }
 
 test "either of two clashing lamps can go, but not one that's no trouble" {
   shot = Shot { camera: Camera {}, lamps: [Lamp(:mains_50), Lamp(:dimmed_led), Lamp(:mains_60)] }
-  expect offered(shot) == [:replace_lamp(0), :replace_lamp(2)]
+  expect offered(shot) == [:replace_lamps([0]), :replace_lamps([2])]
   expect offered(Shot { lamps: [Lamp(:mains_50), Lamp(:mains_60)] })
-    == [:replace_lamp(0), :replace_lamp(1)]
+    == [:replace_lamps([0]), :replace_lamps([1])]
 }
 
 test "all the lamps go only if no one of them is enough" {
   slow = Lamp { kind: :dimmed_led, pulses: 20 }
-  expect offered(Shot { lamps: [slow, slow] }) == [:replace_all_lamps]
+  expect offered(Shot { lamps: [slow, slow] }) == [:replace_lamps([0, 1])]
+}
+
+// No two of these share a beat that's fast enough, so a search of the sets would try a billion.
+test "of thirty lamps that all clash, each can be the one that's left" {
+  lights = List.filled_by(30, at => Lamp { kind: :dimmed_led, pulses: 40_000 + at })
+  shot = Shot {
+    final_rate: :fps_30,
+    camera: Camera { rate_control: :any_whole, top_rate: 1000 },
+    lamps: lights,
+  }
+
+  expect offered(shot).map(fix => fix.applied_to(shot).lamps)
+    == lights.reversed().map(lamp => List.filled(1, lamp))
 }
 
 test "the lamps to replace are those that trying every set of them finds" (seed: u64) {
@@ -26,7 +39,7 @@ test "whatever blames the lamps or the camera comes with a fix for that very thi
   fixes = offered(shot)
   match obstacles.find(shot) {
     none | some(:uncounted) => expect fixes.is_empty()
-    some(:lamps) => expect fixes.any(fix => fix is :replace_lamp(_) | :replace_all_lamps)
+    some(:lamps) => expect fixes.any(fix => fix is :replace_lamps(_))
     some(:frame_rates) => expect fixes.has(:free_rates)
     some(:shutter) => expect fixes.has(:free_shutter)
     some(:singer) => expect fixes.all(fix => obstacles.find(fix.applied_to(shot)) is none)

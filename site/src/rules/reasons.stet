@@ -45,12 +45,18 @@ fn explain_pace(shot: Shot) -> Text {
 pub fn describe_fix(shot: Shot, fix: Fix) -> Text {
   rates = "any whole rate up to {fix.applied_to(shot).camera.top_rate} fps"
   match fix {
-    :replace_lamp(at) => "Go flicker-free: {shot.lamps[at].label()}"
-    :replace_all_lamps => "Go flicker-free: every lamp"
+    :replace_lamps(at) => "Go flicker-free: {name_lamps(shot.lamps, at)}"
     :free_shutter => "Use a shutter that takes any time"
     :free_rates => "Use a camera that takes {rates}"
     :free_camera => "Use a camera that takes {rates} and any shutter time"
   }
+}
+
+fn name_lamps(lights: [Lamp], places: [Int]) -> Text {
+  var names = places.map(at => lights[at].label())
+  last = names.pop() else panic("a change replaces at least one lamp")
+  if names.is_empty() { return last }
+  if places.size == lights.size { "every lamp" } else { "{names.join(", ")} and {last}" }
 }
 
 // What the page will say once a fix is made.

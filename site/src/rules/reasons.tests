@@ -1,4 +1,4 @@
-import ../likely { likely_shot }
+import ../likely { crowded_shot, likely_shot }
 import ./camera { Camera }
 import ./song { Lyric }
 
@@ -14,9 +14,14 @@ test "any shot can be explained, with each of its fixes" (shot: Shot) {
 
 // Changes a shot as a director would who had only the words to go by.
 fn as_told(take shot: Shot, words: Str) -> Shot {
-  if words.strip_prefix("Go flicker-free: ") is some(name) {
-    if shot.lamps.find_where(lamp => lamp.label() == name) is some(at) { _ = shot.lamps.remove(at) }
-    if name == "every lamp" { shot.lamps.clear() }
+  if words.strip_prefix("Go flicker-free: ") is some(names) {
+    for name in names.replace(" and ", ", ").split_text(", ") {
+      if shot.lamps.find_where(lamp => lamp.label() == name) is some(at) {
+        _ = shot.lamps.remove(at)
+      }
+    }
+
+    if names == "every lamp" { shot.lamps.clear() }
   }
 
   if words.contains("any time") or words.contains("any shutter time") {
@@ -32,10 +37,10 @@ fn as_told(take shot: Shot, words: Str) -> Shot {
 }
 
 test "doing just what a change says has the same effect as its button" (any_shot: Shot, seed: u64) {
-  for shot in [any_shot, likely_shot(seed)] {
+  for shot in [any_shot, likely_shot(seed), crowded_shot(seed)] {
     for fix in fixes.offered(shot) {
       (told, pressed) = (as_told(shot, describe_fix(shot, fix)), fix.applied_to(shot))
-      expect told.camera == pressed.camera and outcome(told) == outcome(pressed)
+      expect told == pressed
     }
   }
 }
@@ -58,7 +63,8 @@ test "a shutter that must change is told what the lamps need, if there are any" 
 }
 
 test "a fix says what it changes, and what will still be in the way" {
-  expect describe_fix(Shot {}, :replace_all_lamps) == "Go flicker-free: every lamp"
+  expect describe_fix(Shot { lamps: [Lamp(:mains_50), Lamp(:mains_60)] }, :replace_lamps([0, 1]))
+    == "Go flicker-free: every lamp"
   expect describe_fix(Shot {}, :free_camera)
     == "Use a camera that takes any whole rate up to 120 fps and any shutter time"
   expect outcome(Shot { lyric: Lyric { ..Shot {}.lyric, syllables: 20 } })
