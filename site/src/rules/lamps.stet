@@ -129,7 +129,6 @@ fn divisors_of(pulses: Pulses) -> List<fraction.Positive> {
 
   var found = List<fraction.Positive>(), small = 1
   while small * small <= pulses {
-    invariant small >= 1
     invariant every divisor: fraction.Positive {
       if pulses % divisor == 0 and min(divisor, pulses / divisor) < small { found.has(divisor) }
     }
