@@ -43,15 +43,23 @@ pub fn likely_shot(seed: u64) -> Shot {
   }
 }
 
-// Up to six lamps, some of which share a beat that the others don't.
+// Up to six lamps, some of which share a faster beat than the others. If they all share one that
+// allows slow motion, it's the camera or the lyric that's in the way.
 pub fn crowded_shot(seed: u64) -> Shot {
   var dice = random.new(seed ^ 1)
+  shared = one_of(edit dice, [0, 0, 28, 30, 33, 36, 40, 50])
   lamps = List.filled_by(2 + dice.below(5), _ => Lamp {
     kind: :dimmed_led,
-    pulses: one_of(edit dice, [19, 27, 33, 40, 50, 60, 96, 125]) * (1 + dice.below(4)),
+    pulses: if shared == 0 {
+      one_of(edit dice, [19, 27, 33, 40, 50, 60, 96, 125]) * (1 + dice.below(4))
+    } else {
+      shared * (1 + dice.below(10))
+    },
   })
 
   var shot = Shot { ..likely_shot(seed), lamps }
+  if shared > 0 { shot.final_rate = one_of(edit dice, final_rates[..3]) }
+  if dice.below(2) == 0 { shot.lyric.singer_pace = Tenths.units(10 + dice.below(20)) }
   if dice.below(2) == 0 { shot.camera.rates.truncate(2) }
   if dice.below(2) == 0 { shot.camera.times.truncate(3) }
   if dice.below(2) == 0 { shot.camera.angles.truncate(2) }
