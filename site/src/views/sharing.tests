@@ -77,6 +77,16 @@ test "a link that's cut short or out of range is reported" {
   expect tab.count(css(".alert")) == 0
 }
 
+test "a link whose lamps were cut out is reported, and the whole link isn't" {
+  tab = open_tab("/")
+  tab.click("Link")
+  address = "/?{tab.copied()?.cut('?').1 else panic("no link was copied")}"
+  tab.visit(address.replace(`,"lamps":[{"kind":"mains_50","pulses":100}]`.percent_encode(), ""))
+  expect tab.has_text(css(".alert"), "That link couldn't be read")
+  tab.visit(address)
+  expect tab.count(css(".alert")) == 0 and dials(tab) == ["50 fps", "1/100 s", "25/12×"]
+}
+
 test "a link holds every answer, and a copy has the whole card" {
   shot = likely_shot(u64(each(0..20)))
   plan = model.advice(shot) else return
