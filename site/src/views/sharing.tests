@@ -87,6 +87,43 @@ test "a link whose lamps were cut out is reported, and the whole link isn't" {
   expect tab.count(css(".alert")) == 0 and dials(tab) == ["50 fps", "1/100 s", "25/12×"]
 }
 
+// Each way to leave one member out of an object, at any depth.
+fn with_one_cut(tree: json.Tree) -> List<json.Tree> {
+  var cuts = List<json.Tree>()
+  for member in tree.root().as_object() else json.no_members {
+    var without = copy tree
+    inner = without.remove(member.name) else panic("{member.name} is a member")
+    cuts.push(without)
+    for part in with_one_cut(inner) {
+      var changed = copy tree
+      _ = changed.put(member.name, part)
+      cuts.push(changed)
+    }
+  }
+
+  if tree is :list(items) {
+    for at, item in items {
+      for part in with_one_cut(item) { cuts.push(:list(items[..at] + [part] + items[at + 1..])) }
+    }
+  }
+
+  cuts
+}
+
+// A shot with no picked rate has never had one in its link.
+test "a link that lacks any answer is reported, and one that has them all opens" {
+  shot = Shot { ..likely_shot(u64(each(0..3))), picked_rate: none }
+  whole = json.parse(json.encode(shot)).tree()
+  tab = open_tab(address_of(shot))
+  expect tab.count(css(".alert")) == 0 and tab.texts(css("#verdict")) == [model.verdict(shot)]
+  cuts = with_one_cut(whole)
+  expect cuts.size == 21 + 2 * shot.lamps.size
+  for cut in cuts {
+    tab.visit("/?shot={cut.json().percent_encode()}")
+    expect tab.has_text(css(".alert"), "That link couldn't be read")
+  }
+}
+
 test "a link holds every answer, and a copy has the whole card" {
   shot = likely_shot(u64(each(0..20)))
   plan = model.advice(shot) else return
