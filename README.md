@@ -31,6 +31,8 @@ server. The tests and `stet run` need Node 22.15 or later.
 
 - The guess at a line's syllables knows only English spelling, and can be wrong. A foreign line in
   plain letters is still guessed as English, so correct its count.
+- A link that has lost just its picked rate, or one item of a list, is the link of another shot, and
+  opens as that.
 
 ## What's proved
 
@@ -95,8 +97,9 @@ Earlier shots:
 ## What's checked as the page runs
 
 An answer that's typed, saved or in a link is checked against its limits as it comes in, and refused
-if it's outside them. The page says so, except for a saved shot that can't be read, which just gives
-way to the first example. A sum that overflowed would stop with an error, and not give a wrong figure.
+if it's outside them. So is a link that lacks an answer. The page says so, except for a saved shot that
+can't be read, which just gives way to the first example. A sum that overflowed would stop with an
+error, and not give a wrong figure.
 
 ## What's only tested
 

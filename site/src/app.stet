@@ -1,5 +1,4 @@
 // The page, which holds the one shot that's being planned. All else is worked out from that.
-import json
 import router
 import storage
 import widgets/toasts
@@ -7,6 +6,7 @@ import ./rules/adviser
 import ./rules/bodies { Body }
 import ./rules/earlier { Earlier }
 import ./rules/fixes { Fix }
+import ./rules/links
 import ./rules/obstacles
 import ./rules/phrase { Phrase }
 import ./rules/reasons
@@ -28,7 +28,7 @@ data Replacement { before: Shot, after: Shot, message: Text }
 live saved = storage.slot("shot", Shot {})
 live kept = storage.slot("earlier", Earlier {})
 live link = router.query("shot")
-live linked_shot = json.try_decode<Shot>(@link else "")
+live linked_shot = links.read_shot(@link else "")
 
 var shot = @linked_shot else @saved.value
 
