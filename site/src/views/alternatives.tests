@@ -93,3 +93,14 @@ test "each column sorts by its own figure" {
   tab.click(css("th button", text: column))
   expect tab.texts(css(".row-link")).join(" ").replace(" fps", "") == order
 }
+
+const nearest_hint = "The nearest to your feel is listed first."
+
+test "the hint that the nearest is first goes when a sort puts another rate there" {
+  tab = open_tab("/")
+  expect tab.has_text(css("#tally"), nearest_hint)
+  tab.click(css("th button", text: "Rate"))
+  expect tab.texts(css(".row-link"))[0] == "30 fps"
+  expect not tab.has_text(css("#tally"), nearest_hint)
+  expect tab.has_text(css("#tally"), "Pick any to put it on the card.")
+}
