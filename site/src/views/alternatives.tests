@@ -1,5 +1,8 @@
 import test_tabs { css, open_tab }
-import ../helpers { dials }
+import ../helpers { address_of, dials }
+import ../model
+import ../rules/camera { Camera }
+import ../rules/shot { Feel }
 
 with test_tabs
 
@@ -103,4 +106,30 @@ test "the hint that the nearest is first goes when a sort puts another rate ther
   expect tab.texts(css(".row-link"))[0] == "30 fps"
   expect not tab.has_text(css("#tally"), nearest_hint)
   expect tab.has_text(css("#tally"), "Pick any to put it on the card.")
+}
+
+type Step = sort(column: u8) | turn_page | pick | ask_for(Feel)
+type Session = List<Step> where it.size <= 4
+
+// The camera has fourteen rates that work, on two pages.
+test "whatever is done to the table, the hint shows just when its top row is the nearest" (
+  steps: Session,
+) {
+  var shot = Shot { camera: Camera { rate_control: :any_whole, top_rate: 40 }, feel: :graceful }
+  tab = open_tab(address_of(shot))
+  for step in steps {
+    match step {
+      :sort(column) => tab.click(css(".settings th:nth-child({1 + column % 6}) button"))
+      :turn_page =>
+        tab.click(if tab.is_disabled("Next page") { "Previous page" } else { "Next page" })
+      :pick => tab.click("Pick {tab.texts(css(".row-link"))[1]}")
+      :ask_for(feel) => {
+        tab.click(feel.label)
+        shot.feel = feel
+      }
+    }
+
+    nearest = model.row(shot, model.plans(shot)[0])[0]
+    expect tab.has_text(css("#tally"), nearest_hint) == (tab.texts(css(".row-link"))[0] == nearest)
+  }
 }
