@@ -133,3 +133,11 @@ test "whatever is done to the table, the hint shows just when its top row is the
     expect tab.has_text(css("#tally"), nearest_hint) == (tab.texts(css(".row-link"))[0] == nearest)
   }
 }
+
+test "a table that comes back after the card has gone has the nearest first again" {
+  tab = open_tab("/")
+  tab.click(css("th button", text: "Rate"))
+  tab.click("Touring rig")
+  tab.click("Ballad")
+  expect tab.texts(css(".row-link"))[0] == "50 fps" and tab.has_text(css("#tally"), nearest_hint)
+}
