@@ -19,8 +19,11 @@ import ./views/preview { Preview }
 import ./views/pulses { Pulses }
 import ./views/questions { Questions, Topic }
 import ./views/set_card { SetCard }
+import ./views/sharing { BrowserCopier, Copier }
 import ./views/song_player { SongPlayer }
 import ./views/verdict_bar { VerdictBar }
+
+with Copier = BrowserCopier {}
 
 // A change that the page made to several answers at once.
 data Replacement { before: Shot, after: Shot, message: Text }

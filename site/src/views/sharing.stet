@@ -6,6 +6,19 @@ import ../rules/card
 import ../rules/setting { Setting }
 import ../rules/shot { Shot }
 
+// The clipboard, behind a port so that a test can have it refuse.
+pub port Copier {
+  write(text: Str) within forever -> copied | refused
+}
+
+pub data BrowserCopier {}
+
+pub BrowserCopier is Copier {
+  fn write(self, text: Str) -> Copier.write {
+    if await Clipboard.write(text) { :copied } else { :refused }
+  }
+}
+
 pub view Sharing(shot: Shot, setting: Setting) {
   <div class="sharing">
     <button
@@ -39,7 +52,7 @@ fn link_to(shot: Shot) -> Text {
 action copy_text(text: Text, confirmation: Text) {
   skip if running
 
-  if await Clipboard.write(text) {
+  if await Copier.write(text) == :copied {
     toasts.show(confirmation, kind: :success)
   } else {
     toasts.show("This browser wouldn't copy it.", kind: :error)

@@ -35,6 +35,31 @@ test "the card is copied as text" {
     """
 }
 
+type RefusingClipboard {}
+
+RefusingClipboard is Copier {
+  fn write(self, _text: Str) -> Copier.write { :refused }
+}
+
+test "a browser that won't copy is reported, and the page never says that it copied"
+    with Copier = RefusingClipboard {} {
+  tab = open_tab("/")
+  for button in ["Copy", "Link"] {
+    always(() => not tab.screen().contains("Copied"), () => tab.click(button))
+    expect tab.is_visible("This browser wouldn't copy it.") and tab.copied() is none
+    tab.click("Dismiss")
+    expect not tab.is_visible("This browser wouldn't copy it.")
+  }
+}
+
+test "a copy that worked is confirmed" {
+  (button, confirmation) =
+    each(("Copy", "Copied the card."), ("Link", "Copied a link to this shot."))
+  tab = open_tab("/")
+  tab.click(button)
+  expect tab.is_visible(confirmation) and not tab.is_visible("This browser wouldn't copy it.")
+}
+
 test "a printout has the card and its conditions, and no questions" {
   tab = open_tab("/")
   expect tab.is_visible("Drifting") and not tab.is_visible(css(".conditions"))
