@@ -13,6 +13,7 @@ import ./rules/reasons
 import ./rules/shot { Shot }
 import ./views/alternatives { Alternatives }
 import ./views/blocked { Blocked }
+import ./views/click_track { BrowserSpeaker, Speaker }
 import ./views/earlier_shots { EarlierShots }
 import ./views/masthead { Masthead }
 import ./views/preview { Preview }
@@ -23,7 +24,7 @@ import ./views/sharing { BrowserCopier, Copier }
 import ./views/song_player { SongPlayer }
 import ./views/verdict_bar { VerdictBar }
 
-with Copier = BrowserCopier {}
+with Copier = BrowserCopier {}, Speaker = BrowserSpeaker {}
 
 // A change that the page made to several answers at once.
 data Replacement { before: Shot, after: Shot, message: Text }
