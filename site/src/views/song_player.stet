@@ -46,6 +46,7 @@ view Deck(file: File, setting: Setting) {
   var deck: HTMLAudioElement? = none
   var name = ""
   var actual_speed = 1.0
+  var actually_keeps_pitch = true
   var is_unplayable = false
 
   task follow_file {
@@ -63,11 +64,15 @@ view Deck(file: File, setting: Setting) {
     audio.default_playback_rate = setting.speed.to_float()
     audio.playback_rate = setting.speed.to_float()
     audio.preserves_pitch = @keeps_pitch
+
+    // A test can't listen, so it's shown what the player says that it's doing.
+    @actually_keeps_pitch = audio.preserves_pitch
   }
 
   <audio
     controls
     file={file}
+    data-key={if @actually_keeps_pitch { "own" } else { "raised" }}
     on.mount={@deck = element}
     on.ratechange={@actual_speed = @deck?.playback_rate else 1.0}
     on.error={@is_unplayable = true}

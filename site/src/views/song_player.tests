@@ -34,6 +34,24 @@ test "the player follows the card, and keeps its song while there's no card" {
   expect becomes_true(2s, () => tab.is_visible("ballad.wav plays at 250.00% of normal speed."))
 }
 
+test "the player keeps the song's key just when its switch is on" {
+  switch = "Keep the song's key, or it rises 12.7 semitones"
+  tab = open_tab("/")
+  tab.add_file("ballad.wav", "audio/wav", wave_file())
+  tab.type(css("input[type=file]"), "ballad.wav")
+  expect becomes_true(2s, () => tab.is_visible("ballad.wav plays at 208.33% of normal speed."))
+  expect tab.attribute(css("audio"), "data-key") == "own"
+  tab.click(switch)
+  expect tab.attribute(css("audio"), "data-key") == "raised"
+
+  // The player that comes back with the card is a new one.
+  tab.click("Touring rig")
+  tab.click("Ballad")
+  expect tab.attribute(css("audio"), "data-key") == "raised"
+  tab.click(switch)
+  expect tab.attribute(css("audio"), "data-key") == "own"
+}
+
 test "a file that isn't a song is reported, until a song is opened" {
   tab = open_tab("/")
   tab.add_file("notes.wav", "audio/wav", "not a song".bytes)
