@@ -19,18 +19,13 @@ server. The tests and `stet run` need Node 22.15 or later.
     stet prove          # proves the claims
     stet release        # writes the site to site/dist
 
-## Open questions for the owner
-
-- **Should a very fast lamp count as steady?** Today it has to fit whole pulses like any other, so
-  LEDs at 25,000 Hz beside 60 Hz mains rule out every rate above 40 fps. The page could allow a part
-  of a pulse once the shutter spans a hundred or so.
-- **Should a lamp's pulses take decimals?** Today they're whole, so a video wall that's locked to
-  59.94 fps, at about 3,836.16 Hz, can't be entered.
-
 ## Limits
 
 - The guess at a line's syllables knows only English spelling, and can be wrong. A foreign line in
   plain letters is still guessed as English, so correct its count.
+- "Whole pulses" is strict however fast the lamp, even where a part of a pulse wouldn't show. So LEDs
+  at 25,000 Hz beside 60 Hz mains rule out every rate above 40 fps.
+- A lamp's pulses are a whole number, so a video wall at 3,836.16 Hz can't be entered.
 - A link that has lost just its picked rate, or one item of a list, is the link of another shot, and
   opens as that.
 
@@ -97,9 +92,9 @@ Earlier shots:
 ## What's checked as the page runs
 
 An answer that's typed, saved or in a link is checked against its limits as it comes in, and refused
-if it's outside them. So is a link that lacks an answer. The page says so, except for a saved shot that
-can't be read, which just gives way to the first example. A sum that overflowed would stop with an
-error, and not give a wrong figure.
+if it's outside them. So is a link that lacks an answer. The page says so, except for a saved shot
+that can't be read, which just gives way to the first example. A sum that overflowed would stop with
+an error, and not give a wrong figure. So would working out the pace of a line that has no count.
 
 ## What's only tested
 
@@ -107,7 +102,7 @@ site/src/model.tests is a slow, plain adviser that tries every rate with every s
 own card. On generated shots, the page's card, its copy, the table's first page and the verdict have
 to match it word for word. It's what checks the light lost in stops, which is a logarithm.
 
-- The order of the table, the map, the pulses and the monitors.
+- The order of the table and the hint about it, the map, the pulses and the monitors.
 - The card's line of conditions, and the wording of its warnings, the reasons and the changes. That a
   change does what its words say and gives what it promised, and that a whole new camera is
   suggested only when no part of one is enough.
@@ -116,10 +111,14 @@ to match it word for word. It's what checks the light lost in stops, which is a 
 - The guess at a lyric's syllables, which lines get one, and how a correction or a given count is
   kept.
 - That a shot which an earlier version saved or linked gives the same card.
-- The times of the click track's notes at a given speed, and the song player's speed.
+- When each beat of the click track is to start, on both monitors. The song player's speed, and that
+  it keeps the song's key just when its switch is on.
+- What the page says when the browser won't copy.
 
-Nothing checks the sound itself: that the click track is started at the card's speed, or that the
-player keeps the song's key. Nor is the message for a browser that won't copy tested.
+No test can listen, or make a real browser refuse to copy. So the click track is read from a fake
+speaker, the key from the player's own setting, and the refusal comes from a fake clipboard. That
+leaves the sound itself, and the few lines that pass a beep or a refusal between the page and the
+browser (`BrowserSpeaker` and `BrowserCopier`), which were only checked by hand.
 
 ## What the page decides, where the brief is silent
 
@@ -129,6 +128,7 @@ player keeps the song's key. Nor is the message for a browser that won't copy te
   card says so if the best match is more than a tenth from the feel, or its shutter more than half
   again from the blur.
 - A picked rate is used while it works. Choosing another feel drops it.
+- The table is said to list the nearest first only while that's the top row in sight.
 - Sets of lamps to replace come in the order of the list, and each names its lamps. "Every lamp" is
   said only of two or more, when nothing less will do.
 - The suggested camera that takes any whole rate says how high it goes: to 120 fps, or to the
@@ -147,8 +147,6 @@ player keeps the song's key. Nor is the message for a browser that won't copy te
 - Light lost is measured against a shot at the final rate with a 180° shutter.
 - A take includes the count-in, and its length on screen doesn't.
 - Rates such as 23.976 and 59.94 are exactly 1000/1001 of 24 and 60.
-- A lamp pulses a whole number of times a second. "Whole pulses" is strict, even for a lamp so fast
-  that a part of a pulse wouldn't show.
 - Lamps and cameras are taken at their word. Real mains drifts, and a shutter's label may be
   rounded, so shoot a test.
 - The shot is saved in the browser, and with several tabs the last edit wins. A link holds the whole

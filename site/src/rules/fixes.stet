@@ -55,6 +55,7 @@ pub fn offered(shot: Shot) -> List<Fix> {
   for_lamps + for_camera
 }
 
+// The whole camera is changed only if neither its shutter nor its rates is enough.
 fn least_of_camera(shot: Shot, obstacle: Obstacle) -> List<Fix> {
   proved require obstacles.find(shot) == obstacle
   claim every fix in result { helps(shot, obstacle, fix) and fix is not :replace_lamps(_) }
