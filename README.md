@@ -21,6 +21,8 @@ server. The tests and `stet run` need Node 22.15 or later.
 
 ## Limits
 
+- The cues assume one steady tempo, and one number of beats in a bar, from bar 1 to the end. In a
+  song that drifts, pauses or changes either, they're wrong from there on.
 - The guess at a line's syllables knows only English spelling, and can be wrong. A foreign line in
   plain letters is still guessed as English, so correct its count.
 - "Whole pulses" is strict however fast the lamp, even where a part of a pulse wouldn't show. So LEDs
@@ -28,6 +30,38 @@ server. The tests and `stet run` need Node 22.15 or later.
 - A lamp's pulses are a whole number, so a video wall at 3,836.16 Hz can't be entered.
 - A link that has lost just its picked rate, or one item of a list, is the link of another shot, and
   opens as that.
+
+## The shot list
+
+These must always hold:
+
+- Any wait, plus the time from cue to out at the card's speed, is exactly the take's length.
+- Each shot gets just the advice that it would get alone, wherever it's shown.
+- Editing, adding, moving or removing one shot never changes another's own answers.
+
+The rest of its rules:
+
+- The list holds 1 to 30 shots, which may overlap. They share the final rate, the tempo, the beats in
+  a bar, her pace, the camera, and when bar 1 starts in the recording (0 to 600 s, to the
+  millisecond). Each has its own of the rest, and a name (up to 40 characters), a start bar (1 to
+  999) and takes (1 to 99).
+- A new shot follows the open one, and opens. It copies that one's feel, blur, lamps, bars, count-in
+  and takes, and starts on the bar after it ends, or on 999. It has no name, picked rate, line or
+  count, and its line's beats start as one bar.
+- The total is the time that the camera rolls for all takes, rounded once. It leaves out the shots
+  that have no card, and says how many.
+- A suggested change of camera names each other shot whose camera speed or shutter it would change,
+  or whose card it would take away. A change of lamps touches only the open shot.
+- The cue is where the count-in starts in the recording, and the out is where the last bar ends. If
+  the count-in starts before the recording, the cue is 0:00.000, after a wait in seconds on set.
+- Play the take clicks the count-in, through any wait, and plays from the cue to the out. Opening
+  another shot, or a change to its speed or cues, stops it. The page says beforehand if the recording
+  ends before the out.
+- The list's Copy and Print give every shot in order, with its takes and its whole card or what stops
+  it, and then the total. Its link holds the whole list, and opens from a host that refuses long
+  requests. The card's own three cover just its shot.
+- Whatever replaces answers sets the whole list aside under Earlier shots, and so does removing a
+  shot. Examples, and old links, saved shots and earlier shots, open as lists of one.
 
 ## What's proved
 
