@@ -186,6 +186,7 @@ pub fn card(shot: Shot, plan: Plan) -> List<Text> {
   (song, speed) = (shot.song, plan.speed)
   count_in = if song.count_in_bars == 0 { "" } else { "with the count-in, " }
   on_screen = length_of(shot, song.bars, ratio(1, 1))
+  syllables = if pace(shot, plan) == "1" { "syllable" } else { "syllables" }
   limit = rounded(ratio(shot.lyric.singer_pace.units, 10), 1)
   [
     "Camera speed: {rounded(plan.rate, 3)} fps (for a {number_in(shot.final_rate.name, "fps_")} fps video)",
@@ -193,7 +194,7 @@ pub fn card(shot: Shot, plan: Plan) -> List<Text> {
     "Song playback: {exact(speed)}× ({marked(speed.times(100, 1), 4)}% of normal speed)",
     "Light lost: {stops(shot, plan)} (needs {marked(light(shot, plan), 2)}× a normal shot's light)",
     "Each take: {take_length(shot, plan)} ({count_in}for {on_screen} on screen)",
-    "Tempo on set: {marked(beats_a_minute(shot, speed), 1)} BPM ({pace(shot, plan)} syllables a second; her limit is {limit})",
+    "Tempo on set: {marked(beats_a_minute(shot, speed), 1)} BPM ({pace(shot, plan)} {syllables} a second; her limit is {limit})",
   ]
 }
 

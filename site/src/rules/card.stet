@@ -90,7 +90,7 @@ fn singer_entry(shot: Shot, setting: Setting) -> Entry {
   Entry {
     label: "Tempo on set",
     figure: "{shot.song.tempo_at(setting.speed).marked_decimal(1)} BPM",
-    detail: "{pace(shot, setting.speed)} syllables a second; her limit is {pace_limit(shot)}",
+    detail: "{syllables_a_second(pace(shot, setting.speed))}; her limit is {pace_limit(shot)}",
   }
 }
 
@@ -116,6 +116,10 @@ pub fn pace(shot: Shot, speed: Fraction) -> Text {
   claim is_rounded_up(result, shot.lyric.pace_at(shot.song, speed), 1)
 
   shot.lyric.pace_at(shot.song, speed).decimal_rounded_up(1)
+}
+
+pub fn syllables_a_second(figure: Str) -> Text {
+  if figure == "1" { "1 syllable a second" } else { "{figure} syllables a second" }
 }
 
 pub fn pace_limit(shot: Shot) -> Text {

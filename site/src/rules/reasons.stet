@@ -39,7 +39,7 @@ pub fn lamps_need(lights: [Lamp]) -> Text {
 fn explain_pace(shot: Shot) -> Text {
   steady = adviser.steady_settings(shot)
   slowest = steady.first() else panic("the singer is only blamed when something is steady")
-  "The slowest steady setting is {card.fps(slowest.rate)}. There the line runs at {card.pace(shot, slowest.speed)} syllables a second, and she can sing {card.pace_limit(shot)}. Cut away for this line, or put the shot over a slower one."
+  "The slowest steady setting is {card.fps(slowest.rate)}. There the line runs at {card.syllables_a_second(card.pace(shot, slowest.speed))}, and she can sing {card.pace_limit(shot)}. Cut away for this line, or put the shot over a slower one."
 }
 
 pub fn describe_fix(shot: Shot, fix: Fix) -> Text {
@@ -75,7 +75,7 @@ pub fn outcome(fixed: Shot) -> Text {
 pub fn explain_limit(shot: Shot, limit: Limit) -> Text {
   wanted = shot.feel.speed()
   match limit {
-    :singer => "At {wanted.decimal(2)}× the line would run at {card.pace(shot, wanted)} syllables a second, and she can sing {card.pace_limit(shot)}."
+    :singer => "At {wanted.decimal(2)}× the line would run at {card.syllables_a_second(card.pace(shot, wanted))}, and she can sing {card.pace_limit(shot)}."
     :lamps =>
       "A frame at {card.fps(shot.wanted_rate())} is too short for whole pulses of the lamps."
     :camera => "This camera has no nearer rate that's steady and singable."

@@ -1,4 +1,5 @@
 // Asks about the song, and about its fastest lyric.
+import ../rules/card
 import ../rules/fraction { whole }
 import ../rules/song { Lyric, Song }
 import ../rules/syllables
@@ -71,7 +72,7 @@ pub view LyricQuestions(edit lyric: Lyric, track: Song) {
   <p class="hint">"Talk runs at about 4 or 5, and fast rap at 8 or more."</p>
   if @lyric.is_counted() {
     <p class="readout" id="headroom">
-      "On the record this line runs at {@lyric.pace_at(track, whole(1)).decimal_rounded_up(1)} syllables a second. She can sing it at up to {@lyric.top_speed(track).decimal_rounded_down(2)}× speed."
+      "On the record this line runs at {card.syllables_a_second(@lyric.pace_at(track, whole(1)).decimal_rounded_up(1))}. She can sing it at up to {@lyric.top_speed(track).decimal_rounded_down(2)}× speed."
     </p>
   }
 }

@@ -81,3 +81,14 @@ test "a line can lose its count while its click track is playing" {
   add_to_line(tab, "9")
   expect_to_be_asked(tab)
 }
+
+// At 96 fps, one syllable in five beats at 72 BPM comes at 0.96 a second.
+test "a pace of one is a syllable a second, on the record and on the card" {
+  tab = open_tab("/")
+  tab.click("Confetti drop")
+  tab.click("Lyric")
+  expect tab.has_text(css("#headroom"), "this line runs at 1 syllable a second.")
+  tab.type("Its syllables", "1")
+  tab.type("Beats that it spans", "5")
+  expect tab.is_visible("1 syllable a second; her limit is 6")
+}
