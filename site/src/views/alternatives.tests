@@ -28,6 +28,15 @@ test "the map puts each rate, the feel and the singer's limit in their places" {
   expect tab.attribute(css(".wall"), "x") == "46.43%"
 }
 
+// The Ballad has 120 fps in the bottom corner. For a 25 fps video, 120 fps can be in the top one.
+test "no rate's label covers the words for the singer's limit" {
+  tab = open_tab(address_of(each(Shot {}, Shot { final_rate: :fps_25, blur: :smeared, lamps: [] })))
+  tab.resize(each(700, 1280), 800)
+  words = tab.bounding_box(css(".wall-label"))
+  expect tab.is_visible("120 fps")
+  expect not tab.bounding_boxes(css(".mark .rate, #tally")).any(label => label.overlaps(words))
+}
+
 // One pulse is 86.4° at 24 fps, and fills the frame at 100 fps.
 test "the map has a line for each whole number of pulses" {
   tab = open_tab("/")

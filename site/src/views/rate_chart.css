@@ -1,4 +1,4 @@
-.chart { position: relative; height: 14rem; margin: 3.3rem 0.9rem 3.4rem 2.4rem; }
+.chart { position: relative; height: 14rem; margin: 3.8rem 0.9rem 3.4rem 2.4rem; }
 svg { width: 100%; height: 100%; overflow: visible; }
 text { fill: var(--muted-foreground); font-size: 0.75rem; }
 .angle { text-anchor: end; }

@@ -26,7 +26,8 @@ pub view RateChart(shot: Shot, chosen: Setting?, on.pick: Fraction) {
       }
       if @map.singer_limit() is some(x) {
         <rect class="wall" x={percent(x)} y="0" width={percent(100.0 - x)} height="100%"/>
-        <text class="wall-label" x="100%" y="87.5%" dx="-8">"Too fast to sing"</text>
+        // A mark can be anywhere on the map, so this is above the label of the highest.
+        <text class="wall-label" x="100%" y="-38">"Too fast to sing"</text>
         <line class="wall-edge" x1={percent(x)} x2={percent(x)} y1="0" y2="100%"/>
       }
       <circle class="wanted" cx={percent(@map.wanted().x)} cy={percent(@map.wanted().y)} r="14"/>
@@ -49,7 +50,7 @@ pub view RateChart(shot: Shot, chosen: Setting?, on.pick: Fraction) {
 }
 
 view Axes(map: RateMap) {
-  <text x="-36" y="-28">"Shutter angle"</text>
+  <text x="-36" y="-38">"Shutter angle"</text>
   <text class="speed" x="50%" y="100%" dy="42">"Times slower than life"</text>
   for degrees in 0..=360 by 90 {
     y = percent(rate_map.y(F64(degrees)))
