@@ -11,8 +11,10 @@ with test_tabs
 // 84 take 22.9 s. Seven syllables in four beats at 175 come at 5.104 a second.
 test "the first card has every figure" {
   tab = open_tab("/")
-  expect tab.texts(css(".figure"))
-    == ["50 fps", "1/100 s", "25/12×", "1.1 stops", "13.7 s", "175 BPM"]
+  expect tab.texts(css(".figure")) == [
+    "50 fps", "1/100 s", "25/12×", "1.1 stops", "13.7 s", "175 BPM", "0:00.000", "0:00.000",
+    "0:22.857",
+  ]
   expect tab.texts(css(".detail")) == [
     "for a 24 fps video",
     "an angle of 180°",
@@ -20,6 +22,9 @@ test "the first card has every figure" {
     "needs ≈2.08× a normal shot's light",
     "with the count-in, for 22.9 s on screen",
     "5.2 syllables a second; her limit is 7",
+    "after a wait of 2.743 s",
+    "where bar 1 starts",
+    "where bar 8 ends",
   ]
 }
 

@@ -10,3 +10,6 @@ pub fn dials(tab: BrowserTab) -> List<Text> {
 }
 
 pub fn address_of(shot: Shot) -> Text { "/?shot={json.encode(shot).percent_encode()}" }
+
+// The card's cue, first bar and out.
+pub fn cue_times(tab: BrowserTab) -> List<Text> { tab.texts(css(".figure"))[6..] }

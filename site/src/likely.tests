@@ -6,7 +6,7 @@ import ./rules/fraction
 import ./rules/lamps { Lamp, LampKind }
 import ./rules/menus { FrameRate, ShutterAngle, ShutterTime }
 import ./rules/shot { Blur, Feel, Shot, final_rates }
-import ./rules/song { Lyric, Song, Tenths }
+import ./rules/song { Lyric, Song, Tenths, Thousandths }
 
 pub fn likely_shot(seed: u64) -> Shot {
   var dice = random.new(seed)
@@ -40,6 +40,8 @@ pub fn likely_shot(seed: u64) -> Shot {
     } else {
       none
     },
+    bar_one_at: Thousandths.units(dice.below(2) * dice.below(9000)),
+    start_bar: 1 + dice.below(one_of(edit dice, [3, 120])),
   }
 }
 

@@ -195,7 +195,39 @@ pub fn card(shot: Shot, plan: Plan) -> List<Text> {
     "Light lost: {stops(shot, plan)} (needs {marked(light(shot, plan), 2)}× a normal shot's light)",
     "Each take: {take_length(shot, plan)} ({count_in}for {on_screen} on screen)",
     "Tempo on set: {marked(beats_a_minute(shot, speed), 1)} BPM ({pace(shot, plan)} {syllables} a second; her limit is {limit})",
+    "Cue: {cue(shot, plan)}",
+    "First bar: {clock(seconds_to(shot, shot.start_bar))} (where bar {shot.start_bar} starts)",
+    "Out: {clock(seconds_to(shot, last_bar(shot) + 1))} (where bar {last_bar(shot)} ends)",
   ]
+}
+
+fn last_bar(shot: Shot) -> Int { shot.start_bar - 1 + shot.song.bars }
+
+fn Ratio.plus(self, other: Ratio) -> Ratio {
+  ratio(@top * other.bottom + other.top * @bottom, @bottom * other.bottom)
+}
+
+// From the start of the recording to the start of a bar, which is negative if the bar comes first.
+fn seconds_to(shot: Shot, bar: Int) -> Ratio {
+  beat = ratio(60, 1).over(beats_a_minute(shot, ratio(1, 1)))
+  ratio(shot.bar_one_at.units, 1000).plus(beat.times((bar - 1) * shot.song.beats_per_bar, 1))
+}
+
+fn cue(shot: Shot, plan: Plan) -> Text {
+  start = seconds_to(shot, shot.start_bar - shot.song.count_in_bars)
+  if start.top < 0 {
+    wait = nearest_whole(start.times(-1000, 1).over(plan.speed))
+    return "0:00.000 (after a wait of {(F64(wait) / 1000.0).to_fixed(3)} s)"
+  }
+
+  if shot.song.count_in_bars == 0 { return "{clock(start)} (with no count-in)" }
+  "{clock(start)} (where the count-in starts)"
+}
+
+fn clock(seconds: Ratio) -> Text {
+  milliseconds = nearest_whole(seconds.times(1000, 1))
+  rest = (F64(milliseconds % 60_000) / 1000.0).to_fixed(3)
+  "{milliseconds / 60_000}:{rest.pad_start(6, fill: '0')}"
 }
 
 // The cells of a plan's row in the table.

@@ -1,21 +1,26 @@
 // The figures on a set card, in words.
 import ./card_reading
+import ./cues { Cues, Ticks }
 import ./fraction { Fraction, whole }
-import ./reading { is_rounded_up, read_decimal }
+import ./reading { is_rounded, is_rounded_up, read_decimal }
 import ./setting { Setting }
 import ./shot { Shot }
 
 pub data Entry { key label: Text, figure: Text, detail: Text }
 
-// The first three are what the crew sets, and the rest are what follows from them.
+// The first three are what the crew sets, the next three are what follows from them, and the last
+// three are times in the recording.
 pub fn entries(shot: Shot, setting: Setting) -> List<Entry> {
-  claim result.size == 6
+  claim result.size == 9
   claim card_reading.states_rate(result[0], setting)
   claim card_reading.states_shutter(result[1], shot, setting)
   claim card_reading.states_playback(result[2], setting)
   claim card_reading.states_light(result[3], setting)
   claim card_reading.states_take(result[4], shot, setting)
   claim card_reading.states_tempo(result[5], shot, setting)
+  claim card_reading.states_cue(result[6], shot, setting)
+  claim card_reading.states_first_bar(result[7], shot)
+  claim card_reading.states_out(result[8], shot)
 
   [
     rate_entry(setting),
@@ -24,6 +29,9 @@ pub fn entries(shot: Shot, setting: Setting) -> List<Entry> {
     light_entry(setting),
     take_entry(shot, setting),
     singer_entry(shot, setting),
+    cue_entry(shot, setting),
+    first_bar_entry(shot, setting),
+    out_entry(shot, setting),
   ]
 }
 
@@ -92,6 +100,59 @@ fn singer_entry(shot: Shot, setting: Setting) -> Entry {
     figure: "{shot.song.tempo_at(setting.speed).marked_decimal(1)} BPM",
     detail: "{syllables_a_second(pace(shot, setting.speed))}; her limit is {pace_limit(shot)}",
   }
+}
+
+pub fn cue_entry(shot: Shot, setting: Setting) -> Entry {
+  claim card_reading.states_cue(result, shot, setting)
+
+  times = Cues(shot, setting.speed)
+  detail = if times.wait is some(wait) {
+    "after a wait of {precise_seconds(wait)}"
+  } else if shot.song.count_in_bars == 0 {
+    "with no count-in"
+  } else {
+    "where the count-in starts"
+  }
+
+  Entry { label: "Cue", figure: clock_time(times.milliseconds(times.cue)), detail }
+}
+
+fn first_bar_entry(shot: Shot, setting: Setting) -> Entry {
+  claim card_reading.states_first_bar(result, shot)
+
+  times = Cues(shot, setting.speed)
+  Entry {
+    label: "First bar",
+    figure: clock_time(times.milliseconds(times.first_bar)),
+    detail: "where bar {shot.start_bar} starts",
+  }
+}
+
+fn out_entry(shot: Shot, setting: Setting) -> Entry {
+  claim card_reading.states_out(result, shot)
+
+  times = Cues(shot, setting.speed)
+  Entry {
+    label: "Out",
+    figure: clock_time(times.milliseconds(times.out)),
+    detail: "where bar {shot.last_bar()} ends",
+  }
+}
+
+// Writes "1:09.071".
+pub fn clock_time(milliseconds: Ticks) -> Text {
+  claim reading.read_clock(result) == milliseconds
+
+  (seconds, thousandths) = (milliseconds / 1000, milliseconds % 1000)
+  "{seconds / 60}:{(seconds % 60).zero_pad(2)}.{thousandths.zero_pad(3)}"
+}
+
+// Writes "2.743 s", always with three places.
+fn precise_seconds(seconds: Fraction) -> Text {
+  claim is_rounded(reading.between(result, "", " s"), seconds, 3)
+
+  thousandths = seconds.rounded(3)
+  "{thousandths / 1000}.{(thousandths % 1000).zero_pad(3)} s"
 }
 
 pub fn fps(rate: Fraction) -> Text {

@@ -13,6 +13,13 @@ test "a duration is rounded before it's split into minutes" {
   expect duration(Fraction(1, 100)) == "under 0.1 s"
 }
 
+test clock_time {
+  0          => "0:00.000"
+  59_999     => "0:59.999"
+  69_071     => "1:09.071"
+  36_552_000 => "609:12.000"
+}
+
 test "a long shutter loses no light, or gains some" {
   expect light_lost(Setting(whole(24), whole(48), Fraction(1, 96))) == "1 stop"
   expect light_lost(Setting(whole(24), whole(48), Fraction(1, 48))) == "None"
@@ -49,7 +56,7 @@ test "the conditions give the song and every lamp as they were entered" {
 }
 
 test "any shot's card can be written" (shot: Shot) {
-  for setting in adviser.settings(shot) { expect entries(shot, setting).size == 6 }
+  for setting in adviser.settings(shot) { expect entries(shot, setting).size == 9 }
 }
 
 fn copied_entries(shot: Shot) -> List<Text>? {

@@ -1,5 +1,6 @@
 // What the words on a set card have to say, to a crew that reads them. This is only for claims.
 import ./card { Entry }
+import ./cues { is_nearest_millisecond, true_start }
 import ./fraction { Fraction, whole }
 import ./reading {
   between, is_exact, is_marked, is_nearest, is_rounded, is_rounded_up, read_decimal, read_duration,
@@ -91,4 +92,34 @@ pub spec fn states_tempo(entry: Entry, shot: Shot, setting: Setting) -> Bool {
           and read_decimal(limit) == shot.lyric.singer_pace.units * reading.last_place(1)
       }
     }
+}
+
+// `ticks` is a time as `true_start` gives it.
+spec fn gives_clock_time(text: [u8], shot: Shot, ticks: Int) -> Bool {
+  reading.read_clock(text) is some(shown)
+    and is_nearest_millisecond(shown, ticks, 1000 * shot.song.tempo.units)
+}
+
+pub spec fn states_cue(entry: Entry, shot: Shot, setting: Setting) -> Bool {
+  start = true_start(shot, shot.start_bar - shot.song.count_in_bars)
+  entry.label == "Cue"
+    and gives_clock_time(entry.figure, shot, max(0, start))
+    and if start >= 0 {
+      entry.detail == "where the count-in starts" or entry.detail == "with no count-in"
+    } else {
+      any wait: Fraction {
+        wait.equals(-start * setting.speed.bottom, 1000 * shot.song.tempo.units * setting.speed.top)
+          and is_rounded(between(between(entry.detail, "after a wait of ", ""), "", " s"), wait, 3)
+      }
+    }
+}
+
+pub spec fn states_first_bar(entry: Entry, shot: Shot) -> Bool {
+  entry.label == "First bar"
+    and gives_clock_time(entry.figure, shot, true_start(shot, shot.start_bar))
+}
+
+pub spec fn states_out(entry: Entry, shot: Shot) -> Bool {
+  entry.label == "Out"
+    and gives_clock_time(entry.figure, shot, true_start(shot, shot.start_bar + shot.song.bars))
 }

@@ -4,7 +4,7 @@ import ./camera { RateControl, ShutterControl, TopRate }
 import ./lamps { Lamp }
 import ./menus { FrameRate, ShutterAngle, ShutterTime }
 import ./shot { Blur, Feel, FinalRate, Shot }
-import ./song { Lyric, Song }
+import ./song { BarOneTime, Lyric, Song, StartBar }
 
 // What every link has had. Unlike a Shot's and a Camera's, these fields have no defaults to stand
 // in for one that's missing.
@@ -16,7 +16,11 @@ data Answers is Json {
   lyric: Lyric,
   camera: CameraAnswers,
   lamps: List<Lamp>,
-}
+
+  // A link from before there were cues has none of these, and any other has them all.
+  bar_one_at: BarOneTime?,
+  start_bar: StartBar?,
+} where (bar_one_at is none) == (start_bar is none)
 
 data CameraAnswers is Json {
   rate_control: RateControl,

@@ -31,7 +31,7 @@ pub proof fn a_crew_can_follow_the_card(shot: Shot) {
 }
 
 proof fn the_dials_are_sound(shot: Shot, setting: Setting, entries: [Entry]) {
-  require adviser.is_sound(shot, setting), entries.size == 6
+  require adviser.is_sound(shot, setting), entries.size == 9
   require card_reading.states_rate(entries[0], setting)
   require card_reading.states_shutter(entries[1], shot, setting)
   require card_reading.states_playback(entries[2], setting)

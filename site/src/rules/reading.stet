@@ -35,6 +35,16 @@ pub spec fn read_duration(text: [u8]) -> Int? {
   (try first.parse_digits(10)) * 60 * one + seconds
 }
 
+// Reads "1:09.071", as milliseconds.
+pub spec fn read_clock(text: [u8]) -> Int? {
+  (minutes, some(rest)) = text.cut(':') else return none
+  (seconds, some(thousandths)) = rest.cut('.') else return none
+  if seconds.size != 2 or thousandths.size != 3 { return none }
+  within_minute = (try seconds.parse_digits(10)) * 1000 + (try thousandths.parse_digits(10))
+  if within_minute >= 60_000 { return none }
+  (try minutes.parse_digits(10)) * 60_000 + within_minute
+}
+
 // What stands between two known wordings. If either is missing, that's nothing, which no reader
 // takes.
 pub spec fn between(text: [u8], before: [u8], after: [u8]) -> [u8] {

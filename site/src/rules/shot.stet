@@ -6,7 +6,7 @@ import ./fraction { Fraction, Positive }
 import ./lamps { Lamp }
 import ./menus { FrameRate }
 import ./setting { Setting }
-import ./song { Lyric, Song }
+import ./song { BarOneTime, Lyric, Song, StartBar }
 
 pub table Feel | label: Str   | quarters: Positive | description: Str {
   breath       | "A breath"   | 5                  | "Only just unreal"
@@ -51,6 +51,7 @@ const ballad_lyric = Lyric {
 }
 
 // `lamps` has only those that pulse, and `picked_rate` is a rate chosen over the best match.
+// `bar_one_at` is the second of the recording at which the song's first bar starts.
 pub data Shot is Json {
   feel: Feel = :drifting,
   blur: Blur = :natural,
@@ -60,7 +61,11 @@ pub data Shot is Json {
   camera: Camera = bodies.typical_camera(:mirrorless),
   lamps: List<Lamp> = [Lamp(:mains_50)],
   picked_rate: Fraction? = none,
+  bar_one_at: BarOneTime = 0,
+  start_bar: StartBar = 1,
 }
+
+pub fn Shot.last_bar(self) -> Int { @start_bar + @song.bars - 1 }
 
 // The rate that would give exactly the feel, which the camera may not have.
 pub fn Shot.wanted_rate(self) -> Fraction { @final_rate.fps().times(@feel.speed()) }

@@ -10,6 +10,9 @@ pub type Bars = Int where 1 <= it <= 500, "Give from 1 to 500 bars."
 pub type CountInBars = Int where 0 <= it <= 8, "Give from 0 to 8 bars."
 pub type Syllables = Int where 1 <= it <= 200, "Give from 1 to 200 syllables."
 pub type LyricBeats = Int where 1 <= it <= 64, "Give from 1 to 64 beats."
+pub type Thousandths = Decimal(3)
+pub type BarOneTime = Thousandths where 0 <= it <= 600, "Give from 0 to 600 seconds."
+pub type StartBar = Int where 1 <= it <= 999, "Give a bar from 1 to 999."
 
 // The tempo is in beats a minute, and `bars` is how much of the song the shot covers.
 pub data Song is Json {

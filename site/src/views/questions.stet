@@ -33,7 +33,7 @@ pub view Questions(edit plan: Shot, edit topic: Topic, on.typical_camera: Body) 
     <tabs.Panel id="topics" class="topic">
       match @topic {
         :feel => <FeelQuestions plan={edit @plan}/>
-        :song => <SongQuestions track={edit @plan.song}/>
+        :song => <SongQuestions plan={edit @plan}/>
         :lyric => <LyricQuestions lyric={edit @plan.lyric} track={@plan.song}/>
         :camera => <CameraQuestions gear={edit @plan.camera} on.typical={on.typical_camera(value)}/>
         :lights => <LampQuestions lights={edit @plan.lamps}/>

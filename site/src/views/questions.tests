@@ -23,7 +23,7 @@ test "the song sets the length of a take" {
   tab.type("Bars in the shot", "48")
   tab.type("Beats in a bar", "3")
   tab.type("Bars of count-in", "0")
-  expect tab.texts(css(".figure"))[4..] == ["1 min 9.1 s", "125 BPM"]
+  expect tab.texts(css(".figure"))[4..6] == ["1 min 9.1 s", "125 BPM"]
   expect tab.texts(css(".detail"))[4] == "for 2 min 24.0 s on screen"
 }
 

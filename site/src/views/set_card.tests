@@ -65,6 +65,8 @@ test "the shots with the largest fractions are exact in the page's own arithmeti
     camera: Camera { rates: FrameRate.all },
     lamps: [Lamp { kind: :dimmed_led, pulses: 49_999 }],
     picked_rate: FrameRate.fps_239_76.fps(),
+    bar_one_at: each(0.001, 599.999),
+    start_bar: each(1, 999),
   }
 
   expect_the_models_answers(open_tab(address_of(shot)), shot)

@@ -31,6 +31,9 @@ test "the card is copied as text" {
     Light lost: 1.1 stops (needs ≈2.08× a normal shot's light)
     Each take: 13.7 s (with the count-in, for 22.9 s on screen)
     Tempo on set: 175 BPM (5.2 syllables a second; her limit is 7)
+    Cue: 0:00.000 (after a wait of 2.743 s)
+    First bar: 0:00.000 (where bar 1 starts)
+    Out: 0:22.857 (where bar 8 ends)
     For 8 bars at 84 BPM, after 2 bars of count-in. Lamps that pulse: Lamps on 50 Hz mains.
     """
 }
@@ -142,7 +145,7 @@ test "a link that lacks any answer is reported, and one that has them all opens"
   tab = open_tab(address_of(shot))
   expect tab.count(css(".alert")) == 0 and tab.texts(css("#verdict")) == [model.verdict(shot)]
   cuts = with_one_cut(whole)
-  expect cuts.size == 21 + 2 * shot.lamps.size
+  expect cuts.size == 23 + 2 * shot.lamps.size
   for cut in cuts {
     tab.visit("/?shot={cut.json().percent_encode()}")
     expect tab.has_text(css(".alert"), "That link couldn't be read")

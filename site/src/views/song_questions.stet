@@ -1,34 +1,53 @@
 // Asks about the song, and about its fastest lyric.
 import ../rules/card
 import ../rules/fraction { whole }
+import ../rules/shot { Shot }
 import ../rules/song { Lyric, Song }
 import ../rules/syllables
 import ../rules/tapping { Taps }
 
-pub view SongQuestions(edit track: Song) {
+pub view SongQuestions(edit plan: Shot) {
   var taps = Taps()
 
   fn tap() {
     @taps.add(Clock.now())
-    if @taps.tempo() is some(tempo) { @track.tempo = tempo }
+    if @taps.tempo() is some(tempo) { @plan.song.tempo = tempo }
   }
 
   <div class="fields">
-    <label>"Tempo in BPM" <input inputmode="decimal" value={edit @track.tempo}/></label>
+    <label>"Tempo in BPM" <input inputmode="decimal" value={edit @plan.song.tempo}/></label>
     <button type="button" on.click={tap()}>"Tap the beat"</button>
   </div>
   <p class="hint">"Give the tempo of the record, or tap along to a few of its beats."</p>
   <div class="fields">
     <label>
-      "Bars in the shot" <input type="number" min="1" max="500" value={edit @track.bars}/>
+      <span>"Bar 1 starts at " <small>"0 to 600 s"</small></span>
+      <input
+        type="number"
+        min="0"
+        max="600"
+        step="0.001"
+        aria-label="Bar 1 starts at, in seconds"
+        value={edit @plan.bar_one_at}
+      />
     </label>
     <label>
-      "Beats in a bar" <input type="number" min="1" max="12" value={edit @track.beats_per_bar}/>
+      <span>"Start bar " <small>"1 to 999"</small></span>
+      <input type="number" min="1" max="999" aria-label="Start bar" value={edit @plan.start_bar}/>
     </label>
   </div>
   <div class="fields">
     <label>
-      "Bars of count-in" <input type="number" min="0" max="8" value={edit @track.count_in_bars}/>
+      "Bars in the shot" <input type="number" min="1" max="500" value={edit @plan.song.bars}/>
+    </label>
+    <label>
+      "Beats in a bar" <input type="number" min="1" max="12" value={edit @plan.song.beats_per_bar}/>
+    </label>
+  </div>
+  <div class="fields">
+    <label>
+      "Bars of count-in"
+      <input type="number" min="0" max="8" value={edit @plan.song.count_in_bars}/>
     </label>
   </div>
   <p class="hint">"The camera rolls through the count-in, so it's part of each take."</p>

@@ -1,5 +1,5 @@
 import test_tabs { BrowserTab, css, open_tab }
-import ../helpers { dials }
+import ../helpers { cue_times, dials }
 
 with test_tabs
 
@@ -91,4 +91,37 @@ test "a pace of one is a syllable a second, on the record and on the card" {
   tab.type("Its syllables", "1")
   tab.type("Beats that it spans", "5")
   expect tab.is_visible("1 syllable a second; her limit is 6")
+}
+
+test "the cues follow the start bar, and when bar 1 starts" {
+  tab = open_tab("/")
+  tab.click("Song")
+  tab.type("Bar 1 starts at, in seconds", "0.5")
+  tab.type("Start bar", "2")
+  expect cue_times(tab) == ["0:00.000", "0:03.357", "0:26.214"]
+  expect tab.texts(css(".detail"))[6] == "after a wait of 1.131 s"
+  tab.type("Start bar", "17")
+  expect cue_times(tab) == ["0:40.500", "0:46.214", "1:09.071"]
+  expect tab.texts(css(".detail"))[6..]
+    == ["where the count-in starts", "where bar 17 starts", "where bar 24 ends"]
+  expect tab.texts(css(".figure"))[4] == "13.7 s"
+  tab.type("Bar 1 starts at, in seconds", "1.250")
+  expect cue_times(tab)[0] == "0:41.250"
+}
+
+test "a start that's out of range is refused with its limits" {
+  (field, typed, kept, limits, notice) = each(
+    ("Start bar", "0", "1", "1 to 999", "greater than or equal to 1."),
+    ("Start bar", "1000", "1", "1 to 999", "less than or equal to 999."),
+    ("Bar 1 starts at, in seconds", "600.001", "0.000", "0 to 600 s", "less than or equal to 600."),
+    ("Bar 1 starts at, in seconds", "-1", "0.000", "0 to 600 s", "greater than or equal to 0."),
+  )
+
+  tab = open_tab("/")
+  tab.click("Song")
+  tab.type(field, typed)
+  tab.press("tab")
+  expect tab.value(field) == kept and tab.is_visible(limits)
+  expect tab.screen().contains("{field}: Value must be {notice}")
+  expect cue_times(tab) == ["0:00.000", "0:00.000", "0:22.857"]
 }
