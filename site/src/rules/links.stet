@@ -3,7 +3,7 @@ import json { Json }
 import ./camera { RateControl, ShutterControl, TopRate }
 import ./lamps { Lamp }
 import ./menus { FrameRate, ShutterAngle, ShutterTime }
-import ./shot { Blur, Feel, FinalRate, Shot }
+import ./shot { Blur, Feel, FinalRate, Name, Shot, Takes }
 import ./song { BarOneTime, Lyric, Song, StartBar }
 
 // What every link has had. Unlike a Shot's and a Camera's, these fields have no defaults to stand
@@ -20,7 +20,9 @@ data Answers is Json {
   // A link from before there were cues has none of these, and any other has them all.
   bar_one_at: BarOneTime?,
   start_bar: StartBar?,
-} where (bar_one_at is none) == (start_bar is none)
+  name: Name?,
+  takes: Takes?,
+} where [start_bar is none, name is none, takes is none].all(lacks => lacks == (bar_one_at is none))
 
 data CameraAnswers is Json {
   rate_control: RateControl,

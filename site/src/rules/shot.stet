@@ -1,4 +1,4 @@
-// Everything that the page asks about one shot.
+// Everything that the page asks about one shot, as it would be if it stood alone.
 import json { Json }
 import ./bodies
 import ./camera { Camera, is_within_frame }
@@ -41,6 +41,8 @@ pub const final_rates: List<FrameRate> = [
 ]
 
 pub type FinalRate = FrameRate where final_rates.has(it)
+pub type Name = Text where it.char_count() <= 40, "Give up to 40 characters."
+pub type Takes = Int where 1 <= it <= 99, "Give from 1 to 99 takes."
 
 // This stands apart because Stet can't compare saved types if a default is a record of many lines.
 const ballad_lyric = Lyric {
@@ -63,6 +65,8 @@ pub data Shot is Json {
   picked_rate: Fraction? = none,
   bar_one_at: BarOneTime = 0,
   start_bar: StartBar = 1,
+  name: Name = "",
+  takes: Takes = 3,
 }
 
 pub fn Shot.last_bar(self) -> Int { @start_bar + @song.bars - 1 }

@@ -145,7 +145,7 @@ test "a link that lacks any answer is reported, and one that has them all opens"
   tab = open_tab(address_of(shot))
   expect tab.count(css(".alert")) == 0 and tab.texts(css("#verdict")) == [model.verdict(shot)]
   cuts = with_one_cut(whole)
-  expect cuts.size == 23 + 2 * shot.lamps.size
+  expect cuts.size == 25 + 2 * shot.lamps.size
   for cut in cuts {
     tab.visit("/?shot={cut.json().percent_encode()}")
     expect tab.has_text(css(".alert"), "That link couldn't be read")
