@@ -4,7 +4,7 @@
   .questions { position: sticky; top: 1rem; max-height: calc(100dvh - 2rem); overflow-y: auto; }
 }
 
-.questions [role="tablist"] { display: flex; gap: 0; margin: -0.5rem -0.5rem 0; }
+.questions [role="tablist"] { display: flex; gap: 0; margin: 0.6rem -0.5rem 0; }
 .questions [role="tab"] { flex: 1; flex-direction: column; gap: 0.2rem; height: auto; padding: 0.5rem 0; font-size: 0.85rem; }
 .questions [role="tab"] svg { width: 1.25rem; height: 1.25rem; }
 .questions [role="tab"][aria-selected="true"] { color: var(--lamp); }
@@ -12,13 +12,16 @@
 .topic { display: grid; grid-template-columns: minmax(0, 1fr); gap: 1rem; padding-top: 1rem; }
 .topic fieldset { display: grid; gap: 0.6rem; min-width: 0; margin: 0; padding: 0; border: 0; }
 .topic legend { margin-bottom: 0.5rem; padding: 0; }
-.topic input, .topic select { min-width: 0; background-color: var(--night); }
-.topic input:invalid { border-color: var(--trouble); outline-color: var(--trouble); }
+.topic .shared { gap: 0.85rem; margin-inline: -0.65rem; padding: 0.35rem 0.6rem 0.7rem; border: 1px dashed #6fe0c666; border-radius: var(--radius); }
+.topic .shared > legend { display: flex; align-items: center; gap: 0.35rem; margin: 0; padding-inline: 0.35rem; color: var(--steady); font-size: 0.78rem; }
+.questions input, .questions select { min-width: 0; background-color: var(--night); }
+.questions input:invalid { border-color: var(--trouble); outline-color: var(--trouble); }
 .topic .next { justify-self: end; }
 
 .fields { display: grid; grid-template-columns: repeat(2, minmax(0, 1fr)); gap: 0.75rem; align-items: end; }
+.fields.naming { grid-template-columns: minmax(0, 1fr) 6.5rem; }
 .hint { margin: 0; color: var(--muted-foreground); font-size: 0.85rem; line-height: 1.4; }
-.topic > .hint { margin-top: -0.55rem; }
+.topic > .hint, .shared > .hint { margin-top: -0.55rem; }
 .readout { margin: 0; padding: 0.6rem 0.8rem; border-radius: var(--radius); background: #6fe0c614; color: #bdf2e5; font-size: 0.9rem; }
 
 /* A tile is a label whose radio button or checkbox covers it unseen. */

@@ -1,4 +1,4 @@
-// The page, which holds the one shot that's being planned. All else is worked out from that.
+// The page, which holds the list of shots, and which is open. All else is worked out from those.
 import router
 import storage
 import widgets/toasts
@@ -11,6 +11,7 @@ import ./rules/obstacles
 import ./rules/phrase { Phrase }
 import ./rules/reasons
 import ./rules/shot { Shot }
+import ./rules/shot_list { ShotId, ShotList, list_of_one }
 import ./views/alternatives { Alternatives }
 import ./views/blocked { Blocked }
 import ./views/click_track { BrowserSpeaker, Speaker }
@@ -27,46 +28,66 @@ import ./views/verdict_bar { VerdictBar }
 with Copier = BrowserCopier {}, Speaker = BrowserSpeaker {}
 
 // A change that the page made to several answers at once.
-data Replacement { before: Shot, after: Shot, message: Text }
+data Replacement { before: ShotList, was_open: ShotId, after: ShotList, message: Text }
 
-live saved = storage.slot("shot", Shot {})
-live kept = storage.slot("earlier", Earlier {})
+// What the page saved when it planned one shot stands in until a list is saved. Those keys are only
+// read, since a tab that still has that page would take a list for an example and save over it.
+live old_saved = storage.slot("shot", Shot {})
+live old_kept = storage.slot("earlier", Earlier {})
+live saved = storage.slot("list", list_of_one(@old_saved.value))
+live kept = storage.slot("earlier lists", @old_kept.value.as_lists())
 live link = router.query("shot")
-live linked_shot = links.read_shot(@link else "")
+live linked_list = links.read_shot(@link else "").map(list_of_one)
 
-var shot = @linked_shot else @saved.value
+var list = @linked_list else @saved.value
 
-// What this tab last opened or saved. A saved shot that differs from it isn't the one being edited.
-var edited_from = @shot
+// What this tab last opened or saved. A saved list that differs from it isn't the one being edited.
+var edited_from = @list
+var open_id = @list.shots[0].id
 var topic = Topic.feel
 var replacement: Replacement? = none
 
+live open = @list.shots.find_where(own => own.id == @open_id) else panic("the open shot is listed")
+live shot = @list.shot(@open)
 live setting = adviser.choose(@shot)
 live obstacle = obstacles.find(@shot)
 
-// Opening a link doesn't overwrite the saved shot. The first edit does, and drops the stale link.
+// Opening a link doesn't overwrite the saved list. The first edit does, and drops the stale link.
 task save_edits {
-  restart on @shot
+  restart on @list
 
-  if @shot == @edited_from { return }
+  if @list == @edited_from { return }
   @saved.read_again()
   if @saved.value != @edited_from and earlier.is_worth_keeping(@saved.value) {
     set_aside(@saved.value)
-    toasts.show("The shot that was saved before is now under “Earlier shots”.")
+    toasts.show("The {noun_for(@saved.value)} that was saved before is now under “Earlier shots”.")
   }
 
-  @saved.set(@shot)
-  @edited_from = @shot
+  @saved.set(@list)
+  @edited_from = @list
   if @link is not none { router.replace("/") }
 }
 
-fn set_aside(take replaced: Shot) { @kept.change(it => it.keep(replaced)) }
+fn set_aside(take replaced: ShotList) { @kept.change(it => it.keep(replaced)) }
+
+// `at` is the place of the shot to open.
+fn replace_list(after: ShotList, message: Str, at: Int = 0) {
+  if after == @list { return }
+  set_aside(@list)
+  @replacement = Replacement { before: @list, was_open: @open_id, after, message }
+  (@list, @open_id) = (after, after.shots[at].id)
+}
 
 fn replace_shot(after: Shot, message: Str) {
-  if after == @shot { return }
-  set_aside(@shot)
-  @replacement = Replacement { before: @shot, after, message }
-  @shot = after
+  replace_list(@list.with_shot(@open, after), message, at: @open)
+}
+
+fn bring_back(list: ShotList) {
+  replace_list(list, "Brought back an earlier {noun_for(list)}.")
+}
+
+fn noun_for(list: ShotList) -> Str {
+  if list.shots.size == 1 { "shot" } else { "list" }
 }
 
 fn apply_fix(fix: Fix) {
@@ -75,11 +96,11 @@ fn apply_fix(fix: Fix) {
 
 // Going from one typical camera to another loses nothing.
 fn use_camera(body: Body) {
-  after = Shot { ..@shot, camera: bodies.typical_camera(body) }
+  camera = bodies.typical_camera(body)
   if Body.all.any(other => bodies.typical_camera(other) == @shot.camera) {
-    @shot = after
+    @list.shared.camera = camera
   } else {
-    replace_shot(after, "Replaced your camera with “{body.label}”.")
+    replace_shot(Shot { ..@shot, camera }, "Replaced your camera with “{body.label}”.")
   }
 }
 
@@ -90,11 +111,11 @@ fn go_to_count() {
 
 // Undo is withdrawn at the next edit, which it would otherwise erase.
 task offer_undo {
-  restart on @replacement, @shot
+  restart on @replacement, @list
 
   offer = copy (@replacement else return)
-  if offer.after == @shot and await toasts.show_with_button(offer.message, "Undo") {
-    @shot = offer.before
+  if offer.after == @list and await toasts.show_with_button(offer.message, "Undo") {
+    (@list, @open_id) = (offer.before, offer.was_open)
   }
 
   @replacement = none
@@ -102,23 +123,36 @@ task offer_undo {
 
 view Page() {
   <div class="page dark">
-    <Masthead on.example={replace_shot(value.shot(), "Loaded the example “{value.label}”.")}>
+    <Masthead
+      on.example={replace_list(list_of_one(value.shot()), "Loaded the example “{value.label}”.")}
+    >
       <EarlierShots
-        shots={@kept.value.shots.filter(other => other != @shot)}
-        on.choose={replace_shot(value, "Brought back an earlier shot.")}
+        lists={@kept.value.lists.filter(other => other != @list)}
+        on.choose={bring_back(value)}
       />
     </Masthead>
-    if @link is not none and @linked_shot is none {
+    if @link is not none and @linked_list is none {
       <p class="alert warning" role="alert">
         "That link couldn't be read, so this isn't the shot that was shared."
       </p>
     }
     <main class="desk" tabindex="-1">
-      <Questions plan={edit @shot} topic={edit @topic} on.typical_camera={use_camera(value)}/>
+      <Questions
+        key={@open_id}
+        own={edit @list.shots[@open]}
+        common={edit @list.shared}
+        title={@list.title(@open)}
+        topic={edit @topic}
+        on.typical_camera={use_camera(value)}
+      />
       <div class="answers">
         if @setting is some(setting) {
           <Preview phrase={Phrase { song: @shot.song, lyric: @shot.lyric }} setting={setting}/>
-          <SetCard shot={@shot} setting={setting} on.unpick={@shot.picked_rate = none}/>
+          <SetCard
+            shot={@shot}
+            setting={setting}
+            on.unpick={@list.shots[@open].picked_rate = none}
+          />
         }
         if @obstacle is some(obstacle) {
           <Blocked
@@ -128,7 +162,12 @@ view Page() {
             on.count={go_to_count()}
           />
         }
-        <Alternatives shot={@shot} chosen={@setting} on.pick={@shot.picked_rate = value}/>
+        <Alternatives
+          key={@open_id}
+          shot={@shot}
+          chosen={@setting}
+          on.pick={@list.shots[@open].picked_rate = value}
+        />
         if not @shot.lamps.is_empty() { <Pulses shot={@shot} chosen={@setting}/> }
         if @setting is some(setting) { <SongPlayer setting={setting}/> }
       </div>

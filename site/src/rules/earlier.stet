@@ -1,25 +1,31 @@
-// The shots that were replaced as a whole, which are kept so that nobody's answers are lost.
+// The lists that were replaced as a whole, which are kept so that nobody's answers are lost.
 import json { Json }
 import ./examples { Example }
 import ./shot { Shot }
+import ./shot_list { ShotList, list_of_one }
 
 const most_kept = 20
 
 // The newest is first.
+pub data EarlierLists is Json { lists: List<ShotList> = [] }
+
+// What the page kept when it planned only one shot.
 pub data Earlier is Json { shots: List<Shot> = [] }
 
-// An example can be loaded again at any time, so it never takes the room of someone's own shot.
-pub fn is_worth_keeping(shot: Shot) -> Bool {
-  not Example.all.any(example => example.shot() == shot)
+pub fn Earlier.as_lists(self) -> EarlierLists { EarlierLists { lists: @shots.map(list_of_one) } }
+
+// An example can be loaded again at any time, so it never takes the room of someone's own list.
+pub fn is_worth_keeping(list: ShotList) -> Bool {
+  not Example.all.any(example => list_of_one(example.shot()) == list)
 }
 
-pub fn Earlier.keep(edit self, shot: Shot) {
-  claim if is_worth_keeping(shot) { @shots.first() == shot } else { self == old self }
+pub fn EarlierLists.keep(edit self, list: ShotList) {
+  claim if is_worth_keeping(list) { @lists.first() == list } else { self == old self }
 
   // Only the oldest of twenty ever makes way.
-  claim every at, other in old @shots { at >= 19 or @shots.has(other) }
+  claim every at, other in old @lists { at >= 19 or @lists.has(other) }
 
-  if not is_worth_keeping(shot) { return }
-  @shots = [shot] + @shots.filter(other => other != shot)
-  @shots.truncate(most_kept)
+  if not is_worth_keeping(list) { return }
+  @lists = [list] + @lists.filter(other => other != list)
+  @lists.truncate(most_kept)
 }

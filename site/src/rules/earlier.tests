@@ -3,9 +3,9 @@ import ./song { Song }
 fn shot_of(bars: Int) -> Shot { Shot { song: Song { ..Shot {}.song, tempo: 61, bars } } }
 
 fn bars_kept(shots: [Shot]) -> List<Int> {
-  var earlier = Earlier {}
-  for shot in shots { earlier.keep(shot) }
-  earlier.shots.map(shot => Int(shot.song.bars))
+  var earlier = EarlierLists {}
+  for shot in shots { earlier.keep(list_of_one(shot)) }
+  earlier.lists.map(list => Int(list.shots[0].bars))
 }
 
 test "a shot is kept once, with the newest first, and an example isn't kept" {

@@ -74,14 +74,6 @@ pub fn Shot.last_bar(self) -> Int { @start_bar + @song.bars - 1 }
 // The rate that would give exactly the feel, which the camera may not have.
 pub fn Shot.wanted_rate(self) -> Fraction { @final_rate.fps().times(@feel.speed()) }
 
-// A rate that was picked for one feel would hide the best match for the next.
-pub fn Shot.set_feel(edit self, feel: Feel) {
-  claim self == Shot { ..old self, feel, picked_rate: none }
-
-  @feel = feel
-  @picked_rate = none
-}
-
 // The exact feel and blur, with no thought for the camera, the lamps or the singer.
 pub fn Shot.as_asked(self) -> Setting {
   Setting(@final_rate.fps(), @wanted_rate(), @blur.shutter_at(@wanted_rate()))

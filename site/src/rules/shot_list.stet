@@ -42,6 +42,14 @@ pub data Own {
   picked_rate: Fraction?,
 }
 
+// A rate that was picked for one feel would hide the best match for the next.
+pub fn Own.set_feel(edit self, feel: Feel) {
+  claim self == Own { ..old self, feel, picked_rate: none }
+
+  @feel = feel
+  @picked_rate = none
+}
+
 pub type Shots = List<Own> where 1 <= it.size <= most_shots and have_distinct_ids(it)
 
 fn have_distinct_ids(shots: [Own]) -> Bool {

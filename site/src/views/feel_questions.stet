@@ -1,8 +1,10 @@
 // Asks how the shot should look.
 import ../rules/card
-import ../rules/shot { Blur, Feel, Shot, final_rates }
+import ../rules/shot { Blur, Feel, final_rates }
+import ../rules/shot_list { Own, Shared }
+import ./shared_answers { SharedAnswers }
 
-pub view FeelQuestions(edit plan: Shot) {
+pub view FeelQuestions(edit own: Own, edit common: Shared) {
   <fieldset>
     <legend>"How slowly should she move?"</legend>
     <div class="tiles">
@@ -12,8 +14,8 @@ pub view FeelQuestions(edit plan: Shot) {
             type="radio"
             name="feel"
             aria-label={feel.label}
-            checked={@plan.feel == feel}
-            on.change={@plan.set_feel(feel)}
+            checked={@own.feel == feel}
+            on.change={@own.set_feel(feel)}
           />
           <b>{feel.label} <span>"{feel.speed().decimal(2)}×"</span></b>
           <small>{feel.description}</small>
@@ -30,8 +32,8 @@ pub view FeelQuestions(edit plan: Shot) {
             type="radio"
             name="blur"
             aria-label={blur.label}
-            checked={@plan.blur == blur}
-            on.change={@plan.blur = blur}
+            checked={@own.blur == blur}
+            on.change={@own.blur = blur}
           />
           <b>{blur.label}</b>
           <small>"Near {blur.degrees}°"</small>
@@ -39,12 +41,14 @@ pub view FeelQuestions(edit plan: Shot) {
       }
     </div>
   </fieldset>
-  <label>
-    "Final rate of the video"
-    <select value={edit @plan.final_rate}>
-      for rate in final_rates {
-        <option value={rate.name}>{card.fps(rate.fps())}</option>
-      }
-    </select>
-  </label>
+  <SharedAnswers>
+    <label>
+      "Final rate of the video"
+      <select value={edit @common.final_rate}>
+        for rate in final_rates {
+          <option value={rate.name}>{card.fps(rate.fps())}</option>
+        }
+      </select>
+    </label>
+  </SharedAnswers>
 }

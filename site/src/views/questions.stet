@@ -2,10 +2,11 @@
 import icons { Icon }
 import widgets/tabs
 import ../rules/bodies { Body }
-import ../rules/shot { Shot }
+import ../rules/shot_list { Own, Shared }
 import ./camera_questions { CameraQuestions }
 import ./feel_questions { FeelQuestions }
 import ./lamp_questions { LampQuestions }
+import ./shared_answers { SharedAnswers }
 import ./song_questions { LyricQuestions, SongQuestions }
 
 pub table Topic | label: Str {
@@ -16,8 +17,24 @@ pub table Topic | label: Str {
   lights        | "Lights"
 }
 
-pub view Questions(edit plan: Shot, edit topic: Topic, on.typical_camera: Body) {
+pub view Questions(
+  edit own: Own,
+  edit common: Shared,
+  title: Str,
+  edit topic: Topic,
+  on.typical_camera: Body,
+) {
   <section class="questions panel" aria-label="Your shot">
+    <div class="fields naming">
+      <label>
+        <span>"This shot's name " <small>"up to 40 characters"</small></span>
+        <input aria-label="This shot's name" placeholder={title} value={edit @own.name}/>
+      </label>
+      <label>
+        <span>"Takes " <small>"1 to 99"</small></span>
+        <input type="number" min="1" max="99" aria-label="Takes" value={edit @own.takes}/>
+      </label>
+    </div>
     <tabs.Tabs
       id="topics"
       aria-label="Topics"
@@ -32,11 +49,13 @@ pub view Questions(edit plan: Shot, edit topic: Topic, on.typical_camera: Body) 
     </tabs.Tabs>
     <tabs.Panel id="topics" class="topic">
       match @topic {
-        :feel => <FeelQuestions plan={edit @plan}/>
-        :song => <SongQuestions plan={edit @plan}/>
-        :lyric => <LyricQuestions lyric={edit @plan.lyric} track={@plan.song}/>
-        :camera => <CameraQuestions gear={edit @plan.camera} on.typical={on.typical_camera(value)}/>
-        :lights => <LampQuestions lights={edit @plan.lamps}/>
+        :feel => <FeelQuestions own={edit @own} common={edit @common}/>
+        :song => <SongQuestions own={edit @own} common={edit @common}/>
+        :lyric => <LyricQuestions own={edit @own} common={edit @common}/>
+        :camera => <SharedAnswers>
+          <CameraQuestions gear={edit @common.camera} on.typical={on.typical_camera(value)}/>
+        </SharedAnswers>
+        :lights => <LampQuestions lights={edit @own.lamps}/>
       }
       if Topic.all.get(Int(@topic) + 1) is some(next) {
         <button type="button" class="next" on.click={@topic = next}>

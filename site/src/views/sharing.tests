@@ -221,3 +221,20 @@ test "a shot that an earlier page linked, saved or set aside keeps its count and
   expect tab.value("The fastest line") == "きみのなまえをよんでいるよ"
   expect tab.value("Its syllables") == "1" and dials(tab) == ["50 fps", "1/100 s", "25/12×"]
 }
+
+test "what an earlier page saved and set aside outlasts the first edit, and isn't written over" {
+  earlier = `{"shots":[` + old_shot.replace("84.0", "61.0") + "]\}"
+  tab = open_tab("/")
+  tab.store(:local, "shot", old_shot)
+  tab.store(:local, "earlier", earlier)
+  tab.reload()
+  tab.click("Graceful")
+  tab.click("Rap verse")
+  tab.reload()
+  tab.click("Earlier shots")
+  expect tab.texts(css("[role=menuitem]")) == [
+    "Graceful at 84 BPM: “きみのなまえをよんでいるよ”",
+    "Drifting at 61 BPM: “きみのなまえをよんでいるよ”",
+  ]
+  expect tab.stored(:local, "shot") == old_shot and tab.stored(:local, "earlier") == earlier
+}
