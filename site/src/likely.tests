@@ -6,6 +6,7 @@ import ./rules/fraction
 import ./rules/lamps { Lamp, LampKind }
 import ./rules/menus { FrameRate, ShutterAngle, ShutterTime }
 import ./rules/shot { Blur, Feel, Shot, final_rates }
+import ./rules/shot_list { Own, ShotList, list_of_one }
 import ./rules/song { Lyric, Song, Tenths, Thousandths }
 
 pub fn likely_shot(seed: u64) -> Shot {
@@ -67,6 +68,23 @@ pub fn crowded_shot(seed: u64) -> Shot {
   if dice.below(2) == 0 { shot.camera.angles.truncate(2) }
   if dice.below(8) == 0 { shot.lyric.syllables = none }
   shot
+}
+
+// Up to five shots, which share the first one's song and camera.
+pub fn likely_list(seed: u64) -> ShotList {
+  var dice = random.new(seed ^ 2)
+  var list = list_of_one(likely_shot(seed))
+  list.shots = List.filled_by(1 + dice.below(5), id => Own {
+    ..list_of_one(likely_shot(seed +% u64(id))).shots[0],
+    id,
+    takes: 1 + dice.below(9),
+  })
+
+  for at in 1..list.shots.size {
+    if dice.below(6) == 0 { list.shots[at].syllables = none }
+  }
+
+  list
 }
 
 fn likely_lamp(edit dice: random.Rng) -> Lamp {

@@ -156,6 +156,34 @@ pub fn verdict(shot: Shot) -> Text {
   }
 }
 
+// What a shot's row in the list says, after its name and its bars.
+pub fn summary(shot: Shot) -> Text {
+  plan = advice(shot) else return verdict(shot)
+  (dial, at) = (shutter(shot, plan), cue(shot, plan))
+  "{rounded(plan.rate, 3)} fps · {dial.cut_text(" (").0} · song at {exact(plan.speed)}× · cue {at.cut(' ').0}"
+}
+
+// This adds floats, and takes a sum that's all but a tie for one.
+pub fn total(shots: [Shot]) -> Text {
+  var seconds = 0.0, left_out = 0
+  for shot in shots {
+    if advice(shot) is some(plan) {
+      beats = shot.takes * (shot.song.count_in_bars + shot.song.bars) * shot.song.beats_per_bar
+      seconds += F64(beats) * 60.0 / beats_a_minute(shot, plan.speed).value()
+    } else {
+      left_out += 1
+    }
+  }
+
+  tenths = (seconds * 10.0 + 0.500_000_001).floor().to_int_clamped()
+  time = if seconds == 0.0 { "0.0 s" } else { minutes_and_seconds(tenths) }
+  "The camera rolls for {time} in all." + match left_out {
+    0 => ""
+    1 => " That leaves out 1 shot with no card."
+    else => " That leaves out {left_out} shots with no card."
+  }
+}
+
 fn could_be_steady(shot: Shot, rate: Ratio) -> Bool {
   free_times(shot, rate).any(time => is_steady(shot, rate, time))
 }
@@ -279,6 +307,10 @@ fn take_length(shot: Shot, plan: Plan) -> Text {
 fn length_of(shot: Shot, bars: Int, speed: Ratio) -> Text {
   tenths =
     nearest_whole(ratio(600 * bars * shot.song.beats_per_bar, 1).over(beats_a_minute(shot, speed)))
+  minutes_and_seconds(tenths)
+}
+
+fn minutes_and_seconds(tenths: Int) -> Text {
   if tenths == 0 { return "under 0.1 s" }
   seconds = "{(F64(tenths % 600) / 10.0).to_fixed(1)} s"
   if tenths >= 600 { "{tenths / 600} min {seconds}" } else { seconds }

@@ -204,7 +204,14 @@ pub fn light_lost(setting: Setting) -> Text {
 pub fn duration(seconds: Fraction) -> Text {
   claim card_reading.gives_duration(result, seconds)
 
-  tenths = seconds.rounded(1)
+  tenths_of_seconds(seconds.rounded(1))
+}
+
+// Writes a time that isn't nothing, once it has been rounded.
+pub fn tenths_of_seconds(tenths: Int) -> Text {
+  require tenths >= 0
+  claim reading.read_duration(result) == tenths * reading.last_place(1)
+
   if tenths == 0 { return "under 0.1 s" }
   proof reading.reads_minutes_and_seconds(tenths / 600, tenths % 600 / 10, tenths % 10)
   rest = "{tenths % 600 / 10}.{tenths % 10} s"
