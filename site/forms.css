@@ -19,6 +19,7 @@
 .topic .next { justify-self: end; }
 
 .fields { display: grid; grid-template-columns: repeat(2, minmax(0, 1fr)); gap: 0.75rem; align-items: end; }
+.fields label small { color: var(--muted-foreground); font-size: 0.72rem; font-weight: 400; white-space: nowrap; }
 .fields.naming { grid-template-columns: minmax(0, 1fr) 6.5rem; }
 .hint { margin: 0; color: var(--muted-foreground); font-size: 0.85rem; line-height: 1.4; }
 .topic > .hint, .shared > .hint { margin-top: -0.55rem; }

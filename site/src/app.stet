@@ -2,12 +2,11 @@
 import router
 import storage
 import widgets/toasts
-import ./rules/adviser
 import ./rules/bodies { Body }
+import ./rules/call_sheet
 import ./rules/earlier { Earlier }
 import ./rules/fixes { Fix }
 import ./rules/links
-import ./rules/obstacles
 import ./rules/phrase { Phrase }
 import ./rules/reasons
 import ./rules/shot { Shot }
@@ -22,6 +21,7 @@ import ./views/pulses { Pulses }
 import ./views/questions { Questions, Topic }
 import ./views/set_card { SetCard }
 import ./views/sharing { BrowserCopier, Copier }
+import ./views/shot_rows { ShotRows }
 import ./views/song_player { SongPlayer }
 import ./views/verdict_bar { VerdictBar }
 
@@ -47,10 +47,11 @@ var open_id = @list.shots[0].id
 var topic = Topic.feel
 var replacement: Replacement? = none
 
-live open = @list.shots.find_where(own => own.id == @open_id) else panic("the open shot is listed")
+live open = @list.place_of(@open_id)
 live shot = @list.shot(@open)
-live setting = adviser.choose(@shot)
-live obstacle = obstacles.find(@shot)
+live sheet = call_sheet.rows(@list)
+live setting = @sheet[@open].setting()
+live obstacle = @sheet[@open].obstacle()
 
 // Opening a link doesn't overwrite the saved list. The first edit does, and drops the stale link.
 task save_edits {
@@ -104,6 +105,22 @@ fn use_camera(body: Body) {
   }
 }
 
+fn add_shot() {
+  at = @open
+  @list.add_after(at)
+  @open_id = @list.shots[at + 1].id
+  Window.scroll_into_view("shot-{@open_id}")
+}
+
+// If it's the open shot that goes, the next one opens, or else the last.
+fn remove_shot(id: ShotId) {
+  at = @list.place_of(id)
+  var after = copy @list
+  after.remove(at)
+  to_open = if id == @open_id { min(at, after.shots.size - 1) } else { after.place_of(@open_id) }
+  replace_list(after, "Removed “{@list.title(at)}”.", at: to_open)
+}
+
 fn go_to_count() {
   @topic = :lyric
   Window.focus("count")
@@ -137,6 +154,14 @@ view Page() {
       </p>
     }
     <main class="desk" tabindex="-1">
+      <ShotRows
+        sheet={@sheet}
+        open_id={@open_id}
+        on.open={@open_id = value}
+        on.add={add_shot()}
+        on.remove={remove_shot(value)}
+        on.move={@list.move(value.from.index, value.to.index)}
+      />
       <Questions
         key={@open_id}
         own={edit @list.shots[@open]}

@@ -45,6 +45,10 @@ pub fn Row.setting(self) -> Setting? {
   if @advice is :card(setting) { setting } else { none }
 }
 
+pub fn Row.obstacle(self) -> Obstacle? {
+  if @advice is :stopped(found) { found } else { none }
+}
+
 pub fn Row.bars(self) -> Text {
   (first, last) = (@shot.start_bar, @shot.last_bar())
   if first == last { "bar {first}" } else { "bars {first} to {last}" }

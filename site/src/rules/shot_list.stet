@@ -124,6 +124,10 @@ pub fn list_of_one(shot: Shot) -> ShotList {
 
 pub fn ShotList.shot(self, at: Int) -> Shot { whole_shot(@shared, @shots[at]) }
 
+pub fn ShotList.place_of(self, id: ShotId) -> Int {
+  @shots.find_where(own => own.id == id) else panic("the list has no such shot")
+}
+
 pub fn ShotList.title(self, at: Int) -> Text {
   name = unicode.trim(@shots[at].name)
   if name.is_empty() { "Shot {at + 1}" } else { name }

@@ -27,8 +27,8 @@ pub view Questions(
   <section class="questions panel" aria-label="Your shot">
     <div class="fields naming">
       <label>
-        <span>"This shot's name " <small>"up to 40 characters"</small></span>
-        <input aria-label="This shot's name" placeholder={title} value={edit @own.name}/>
+        <span>"Name " <small>"up to 40 characters"</small></span>
+        <input aria-label="Name" placeholder={title} value={edit @own.name}/>
       </label>
       <label>
         <span>"Takes " <small>"1 to 99"</small></span>

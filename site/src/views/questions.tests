@@ -250,10 +250,10 @@ test "takes and names are kept to their limits" {
   tab.press("tab")
   expect tab.value("Takes") == "3" and tab.is_visible("1 to 99")
   expect tab.screen().contains("Takes: Value must be less than or equal to 99.")
-  tab.paste("This shot's name", "🎬".repeat(40))
+  tab.paste("Name", "🎬".repeat(40))
   tab.press("tab")
-  tab.paste("This shot's name", "a")
+  tab.paste("Name", "a")
   tab.press("tab")
   tab.reload()
-  expect tab.value("This shot's name") == "🎬".repeat(40)
+  expect tab.value("Name") == "🎬".repeat(40)
 }

@@ -1,0 +1,102 @@
+import test_tabs { BrowserTab, css, open_tab }
+import ../helpers {
+  chorus_row, cue_times, dials, make_chorus, open_verse, open_verse_and_chorus, rows, total,
+  verse_row,
+}
+
+with test_tabs
+
+const ballad_row = "Shot 1 | bars 1 to 8 | 50 fps · 1/100 s · song at 25/12× · cue 0:00.000"
+
+fn open_title(tab: BrowserTab) -> Text { tab.texts(css(".opener[aria-current] b")).join(", ") }
+
+test "the Ballad is a list of one, which can't be removed" {
+  tab = open_tab("/")
+  expect rows(tab) == [ballad_row] and tab.is_disabled("Remove Shot 1")
+  expect total(tab) == "The camera rolls for 41.1 s in all."
+}
+
+test "a new shot has no card until it has a line, and leaves the one before as it was" {
+  tab = open_verse()
+  tab.click("Add a shot")
+  expect rows(tab) == [verse_row, "Shot 2 | bars 25 to 32 | How many syllables are in the line?"]
+  expect open_title(tab) == "Shot 2" and dials(tab).is_empty()
+  expect total(tab) == "The camera rolls for 41.1 s in all. That leaves out 1 shot with no card."
+  make_chorus(tab)
+  expect tab.value("Its syllables") == "5"
+  expect dials(tab) == ["100 fps", "1/100 s", "25/6×"]
+  expect cue_times(tab) == ["1:03.357", "1:09.071", "1:20.500"]
+  expect rows(tab) == [verse_row, chorus_row]
+  expect total(tab) == "The camera rolls for 1 min 1.7 s in all."
+  tab.click("Open Verse")
+  expect tab.value("The fastest line") == "I keep falling through the light"
+  expect tab.value("Takes") == "3" and cue_times(tab) == ["0:40.500", "0:46.214", "1:09.071"]
+  expect tab.has_text(css(".preview"), "She races through the song at 25/12×")
+  tab.click("Add a shot")
+  expect tab.texts(css(".opener b")) == ["Verse", "Shot 2", "Chorus"]
+}
+
+test "her pace changes every row, and the total leaves out a shot that she can't sing" {
+  tab = open_verse_and_chorus()
+  tab.type("Her top pace, in syllables a second", "3.5")
+  expect rows(tab) == [
+    "Verse | bars 17 to 24 | 30 fps · 1/50 s · song at 5/4× · cue 0:40.500",
+    "Chorus | bars 25 to 28 | 60 fps · 1/100 s · song at 5/2× · cue 1:03.357",
+  ]
+  expect total(tab) == "The camera rolls for 1 min 42.9 s in all."
+  tab.type("Her top pace, in syllables a second", "3")
+  expect rows(tab)[0] == "Verse | bars 17 to 24 | The lyric is too fast to sing"
+  expect total(tab) == "The camera rolls for 34.3 s in all. That leaves out 1 shot with no card."
+}
+
+fn move_up(tab: BrowserTab, title: Str) {
+  tab.press_in("Move {title}", "space")
+  tab.press("up")
+  tab.press("space")
+}
+
+test "a move is saved, a removal can be undone, and an example sets the whole list aside" {
+  tab = open_verse_and_chorus()
+  move_up(tab, "Chorus")
+  expect open_title(tab) == "Chorus"
+  tab.reload()
+  expect rows(tab) == [chorus_row, verse_row]
+  expect cue_times(tab) == ["1:03.357", "1:09.071", "1:20.500"]
+  tab.click("Remove Chorus")
+  expect rows(tab) == [verse_row] and cue_times(tab) == ["0:40.500", "0:46.214", "1:09.071"]
+  tab.click("Undo")
+  expect rows(tab) == [chorus_row, verse_row] and open_title(tab) == "Chorus"
+  tab.click("Rap verse")
+  expect rows(tab).size == 1
+  tab.click("Earlier shots")
+  tab.click("2 shots at 84 BPM: Chorus, Verse")
+  tab.click("Song")
+  expect rows(tab) == [chorus_row, verse_row]
+  expect tab.value("Bar 1 starts at, in seconds") == "0.500"
+}
+
+test "removing a shot keeps the open one open, and sets the list aside for a later visit" {
+  tab = open_verse_and_chorus()
+  tab.click("Add a shot")
+  tab.click("Remove Verse")
+  expect open_title(tab) == "Shot 2"
+  tab.click("Remove Shot 2")
+  expect open_title(tab) == "Chorus"
+  tab.reload()
+  tab.click("Earlier shots")
+  expect tab.texts(css("[role=menuitem]"))
+    == ["2 shots at 84 BPM: Chorus, Shot 2", "3 shots at 84 BPM: Verse, Chorus, Shot 3"]
+}
+
+test "a list that was made in one tab isn't lost to an edit in another" {
+  left_open = open_tab("/")
+  tab = open_verse_and_chorus()
+  left_open.click("Crisp")
+  expect left_open.is_visible("The list that was saved before is now under “Earlier shots”.")
+  tab.click("Open Verse")
+  left_open.reload()
+  expect left_open.is_checked("Crisp")
+  left_open.click("Earlier shots")
+  left_open.click("2 shots at 84 BPM: Verse, Chorus")
+  expect rows(left_open) == [verse_row, chorus_row]
+}
