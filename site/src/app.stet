@@ -121,9 +121,9 @@ fn remove_shot(id: ShotId) {
   replace_list(after, "Removed “{@list.title(at)}”.", at: to_open)
 }
 
-fn go_to_count() {
+fn go_to_lyric(field: Str) {
   @topic = :lyric
-  Window.focus("count")
+  Window.focus(field)
 }
 
 // Undo is withdrawn at the next edit, which it would otherwise erase.
@@ -184,7 +184,7 @@ view Page() {
             shot={@shot}
             obstacle={obstacle}
             on.fix={apply_fix(value)}
-            on.count={go_to_count()}
+            on.go_to={go_to_lyric(value)}
           />
         }
         <Alternatives
@@ -197,7 +197,7 @@ view Page() {
         if @setting is some(setting) { <SongPlayer setting={setting}/> }
       </div>
     </main>
-    <VerdictBar setting={@setting} obstacle={@obstacle}/>
+    <VerdictBar shot={@shot} setting={@setting} obstacle={@obstacle}/>
     <toasts.ToastList/>
   </div>
 }

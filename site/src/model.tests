@@ -140,8 +140,9 @@ pub fn verdict(shot: Shot) -> Text {
   }
 
   if not steady_plans(shot).is_empty() {
-    if shot.lyric.syllables is none { return "How many syllables are in the line?" }
-    return "The lyric is too fast to sing"
+    if shot.lyric.syllables is not none { return "The lyric is too fast to sing" }
+    if shot.lyric.words.trim() == "" { return "What's the fastest line?" }
+    return "How many syllables are in the line?"
   }
 
   if slow_motion_rates(shot).any(rate => could_be_steady(shot, rate)) {
@@ -192,6 +193,7 @@ table progress(answer: Str) -> Int {
   "The lamps must change"                => 0
   "The camera's frame rates must change" => 1
   "The camera's shutter must change"     => 2
+  "What's the fastest line?"             => 3
   "How many syllables are in the line?" or "The lyric is too fast to sing" => 3
   else                                   => 4
 }

@@ -61,7 +61,7 @@ pub fn Row.summary(self) -> Text {
       entries = card.entries(@shot, setting)
       "{entries[0].figure} · {entries[1].figure} · song at {entries[2].figure} · cue {entries[6].figure}"
     }
-    :stopped(obstacle) => reasons.headline(obstacle)
+    :stopped(obstacle) => reasons.headline(@shot, obstacle)
   }
 }
 

@@ -53,6 +53,8 @@ fn Song.seconds_for(self, bars: fraction.Positive) -> Fraction {
 
 pub fn Lyric.is_counted(self) -> Bool { @syllables is not none }
 
+pub fn Lyric.is_blank(self) -> Bool { @words.is_blank() }
+
 // Only a counted line has a pace, a top speed or a rhythm.
 pub fn Lyric.count(self) -> Syllables { @syllables else panic("the line hasn't been counted") }
 

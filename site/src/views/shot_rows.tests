@@ -19,7 +19,7 @@ test "the Ballad is a list of one, which can't be removed" {
 test "a new shot has no card until it has a line, and leaves the one before as it was" {
   tab = open_verse()
   tab.click("Add a shot")
-  expect rows(tab) == [verse_row, "Shot 2 | bars 25 to 32 | How many syllables are in the line?"]
+  expect rows(tab) == [verse_row, "Shot 2 | bars 25 to 32 | What's the fastest line?"]
   expect open_title(tab) == "Shot 2" and dials(tab).is_empty()
   expect total(tab) == "The camera rolls for 41.1 s in all. That leaves out 1 shot with no card."
   make_chorus(tab)
@@ -34,6 +34,18 @@ test "a new shot has no card until it has a line, and leaves the one before as i
   expect tab.has_text(css(".preview"), "She races through the song at 25/12×")
   tab.click("Add a shot")
   expect tab.texts(css(".opener b")) == ["Verse", "Shot 2", "Chorus"]
+}
+
+test "a new shot's line is asked for, even while its lamps clash" {
+  tab = open_tab("/")
+  tab.click("Add a shot")
+  expect tab.texts(css("#obstacle, #verdict")) == List.filled(2, Text("What's the fastest line?"))
+  tab.click("Lights")
+  tab.click("Add Video wall")
+  expect tab.has_text(css(".blocked"), "The shot needs its fastest line too.")
+  expect tab.texts(css(".fix small"))[0] == "Steady, but the shot needs its line"
+  tab.click("Give the line")
+  expect tab.is_focused("The fastest line") and tab.value("Beats that it spans") == "4"
 }
 
 test "her pace changes every row, and the total leaves out a shot that she can't sing" {

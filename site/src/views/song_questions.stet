@@ -63,7 +63,7 @@ pub view LyricQuestions(edit own: Own, edit common: Shared) {
 
   <label>
     "The fastest line"
-    <input maxlength="200" value={@own.words} on.input={reword(value)}/>
+    <input id="line" maxlength="200" value={@own.words} on.input={reword(value)}/>
   </label>
   <div class="fields">
     <label>
@@ -80,7 +80,7 @@ pub view LyricQuestions(edit own: Own, edit common: Shared) {
     </label>
   </div>
   <p class="hint">
-    if syllables.can_guess(@own.words) {
+    if syllables.can_guess(@own.words) or @shot.lyric.is_blank() {
       "The syllables are guessed from English spelling, so correct them to what she sings."
     } else {
       "This line's syllables can't be guessed, so give what she sings."

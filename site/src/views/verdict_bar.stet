@@ -5,14 +5,15 @@ import ../rules/card
 import ../rules/obstacles { Obstacle }
 import ../rules/reasons
 import ../rules/setting { Setting }
+import ../rules/shot { Shot }
 
-pub view VerdictBar(setting: Setting?, obstacle: Obstacle?) {
+pub view VerdictBar(shot: Shot, setting: Setting?, obstacle: Obstacle?) {
   <div class="verdict-bar" class.is-blocked={obstacle is not none}>
     <p role="status" id="verdict">
       if setting is some(found) {
         "{card.fps(found.rate)} · {card.shutter_time(found.shutter)} · song at {found.speed.text()}×"
       }
-      if obstacle is some(found) { {reasons.headline(found)} }
+      if obstacle is some(found) { {reasons.headline(shot, found)} }
     </p>
     <button
       type="button"
