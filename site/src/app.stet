@@ -181,7 +181,8 @@ view Page() {
         }
         if @obstacle is some(obstacle) {
           <Blocked
-            shot={@shot}
+            sheet={@sheet}
+            open={@open}
             obstacle={obstacle}
             on.fix={apply_fix(value)}
             on.go_to={go_to_lyric(value)}

@@ -2,7 +2,7 @@
 import big { Integer }
 import ./adviser
 import ./card
-import ./fraction { Fraction }
+import ./fixes { Fix }
 import ./obstacles { Obstacle }
 import ./reasons
 import ./setting { Setting }
@@ -63,6 +63,61 @@ pub fn Row.summary(self) -> Text {
     }
     :stopped(obstacle) => reasons.headline(@shot, obstacle)
   }
+}
+
+// The places of the other shots that have a card, and that a change to one shot would give another
+// camera speed or shutter, or would leave with none.
+pub data Upset { changed: List<Int>, stopped: List<Int> }
+
+pub fn upset_by(sheet: [Row], open: Int, fix: Fix) -> Upset {
+  claim every at, row in sheet {
+    if adviser.choose(Shot {
+      ..row.shot,
+      camera: fix.applied_to(sheet[open].shot).camera,
+    }) returns after {
+      is_other = at != open and fix is not :replace_lamps(_) and row.setting() is not none
+      result.stopped.has(at) == (is_other and after is none)
+        and result.changed.has(at)
+          == (is_other
+            and after is some(now)
+            and (now.rate != row.setting()?.rate or now.shutter != row.setting()?.shutter))
+    }
+  }
+
+  var upset = Upset { changed: [], stopped: [] }
+  if fix is :replace_lamps(_) { return upset }
+  camera = fix.applied_to(sheet[open].shot).camera
+  for at, row in sheet {
+    if at == open { continue }
+    before = row.setting() else continue
+    after = adviser.choose(Shot { ..copy row.shot, camera })
+    if after is none {
+      upset.stopped.push(at)
+    } else if after?.rate != before.rate or after?.shutter != before.shutter {
+      upset.changed.push(at)
+    }
+  }
+
+  upset
+}
+
+// What a change would do to the other shots, which is nothing if this is empty.
+pub fn side_effects(sheet: [Row], open: Int, fix: Fix) -> Text {
+  upset = upset_by(sheet, open, fix)
+  var sentences = List<Text>()
+  if not upset.changed.is_empty() {
+    sentences.push("Also changes the settings of {name_shots(sheet, upset.changed)}.")
+  }
+
+  if not upset.stopped.is_empty() {
+    sentences.push("Takes the card away from {name_shots(sheet, upset.stopped)}.")
+  }
+
+  sentences.join(" ")
+}
+
+fn name_shots(sheet: [Row], places: [Int]) -> Text {
+  reasons.in_a_list(places.map(at => sheet[at].title))
 }
 
 pub fn total(sheet: [Row]) -> Text {

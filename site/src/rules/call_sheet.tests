@@ -1,7 +1,9 @@
 import ../likely { likely_list }
 import ../model
 import ./bodies
+import ./camera { Camera }
 import ./fraction { whole }
+import ./lamps { Lamp }
 import ./shot_list { list_of_one }
 import ./song { Lyric, Song }
 
@@ -10,6 +12,39 @@ test "each row is the plain model's for that shot alone, and so is the total" (s
   shots = List.filled_by(list.shots.size, at => list.shot(at))
   expect rows(list).map(row => row.summary()) == shots.map(model.summary)
   expect total(rows(list)) == model.total(shots)
+}
+
+test "a change names just the other shots that the plain model sees it upset" (seed: u64) {
+  list = likely_list(seed)
+  for fix in [Fix.free_shutter, :free_rates, :free_camera, :replace_lamps([0])] {
+    fixed = list.with_shot(0, fix.applied_to(list.shot(0)))
+    var expected = Upset { changed: [], stopped: [] }
+    for at in 1..list.shots.size {
+      expect fixed.shots[at] == list.shots[at]
+      (before, after) = (model.advice(list.shot(at)), model.advice(fixed.shot(at)))
+      if before is not none and after is none { expected.stopped.push(at) }
+      if before is not none and after is not none and after != before { expected.changed.push(at) }
+    }
+
+    expect upset_by(rows(list), 0, fix) == expected
+  }
+}
+
+// Under these LEDs a whole frame is steady at 29.97 and 30 fps, and she can sing only the first.
+test "a camera that loses a shot's only rate is said to take its card away" {
+  var list = list_of_one(Shot {
+    song: Song { ..Shot {}.song, tempo: 120.1 },
+    lyric: Lyric { words: "", syllables: 8, beats: 1, singer_pace: 20 },
+    camera: Camera { rates: [:fps_29_97], shutter_control: :angles, angles: [:degrees_360] },
+    lamps: [Lamp { kind: :dimmed_led, pulses: 30_000 }],
+  })
+
+  list.shots = List.filled_by(4, id => shot_list.Own { ..list.shots[0], id })
+  list.shots[0].lamps = [Lamp { kind: :dimmed_led, pulses: 27 }]
+  list.shots[2].lamps = []
+  expect fixes.offered(list.shot(0)).has(:free_rates)
+  expect side_effects(rows(list), 0, :free_rates)
+    == "Also changes the settings of Shot 3. Takes the card away from Shot 2 and Shot 4."
 }
 
 fn total_of(shot: Shot) -> Text { total(rows(list_of_one(shot))) }

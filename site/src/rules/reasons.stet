@@ -57,10 +57,14 @@ pub fn describe_fix(shot: Shot, fix: Fix) -> Text {
 }
 
 fn name_lamps(lights: [Lamp], places: [Int]) -> Text {
-  var names = places.map(at => lights[at].label())
-  last = names.pop() else panic("a change replaces at least one lamp")
-  if names.is_empty() { return last }
-  if places.size == lights.size { "every lamp" } else { "{names.join(", ")} and {last}" }
+  if 1 < places.size and places.size == lights.size { return "every lamp" }
+  in_a_list(places.map(at => lights[at].label()))
+}
+
+// Writes "A, B and C".
+pub fn in_a_list(take names: List<Text>) -> Text {
+  last = names.pop() else panic("there's at least one name")
+  if names.is_empty() { last } else { "{names.join(", ")} and {last}" }
 }
 
 // What the page will say once a fix is made.

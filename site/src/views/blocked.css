@@ -8,4 +8,5 @@ li { display: grid; margin: 0; }
 .fix:hover { border-color: var(--steady); background: #ffffff0c; }
 .fix b { font-weight: 600; }
 .fix small { color: var(--muted-foreground); font-size: 0.85rem; }
+.others { color: var(--lamp); font-size: 0.85rem; overflow-wrap: anywhere; }
 .ask { display: flex; flex-wrap: wrap; align-items: center; gap: 0.5rem 0.85rem; margin-top: 1rem; }

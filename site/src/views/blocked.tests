@@ -1,9 +1,10 @@
 import test_tabs { BrowserTab, css, open_tab }
-import ../helpers { address_of, dials }
+import ../helpers { address_of, dials, open_verse_and_chorus, rows, verse_row }
 import ../likely { likely_shot }
 import ../model
 import ../rules/fraction
 import ../rules/lamps { Lamp }
+import ../rules/shot { Shot }
 
 with test_tabs
 
@@ -152,4 +153,40 @@ test "each fix for a likely shot gives what it promised, and Undo takes it back"
     tab.click("Undo")
     expect tab.texts(css("#verdict")) == [model.verdict(shot)]
   }
+}
+
+// Chorus's lamps are in step 40 times a second, and the camera has no such slow-motion rate.
+fn open_with_chorus_stopped() -> BrowserTab {
+  tab = open_verse_and_chorus()
+  tab.click("Camera")
+  tab.click("30")
+  tab.click("Lights")
+  tab.click("Remove lamp 1")
+  tab.click("Add Lamps on 60 Hz mains")
+  tab.click("Add Dimmed LEDs")
+  tab
+}
+
+test "a change of camera names the other shot that it changes, and Undo brings both back" {
+  tab = open_with_chorus_stopped()
+  before: List<Text> = [verse_row, "Chorus | bars 25 to 28 | The camera's frame rates must change"]
+  expect rows(tab) == before
+  expect tab.texts(css(".others")) == ["Also changes the settings of Verse."]
+  expect tab.has_text(css(".fix", showing: "any whole rate"), "Verse")
+  tab.click("Use a camera that takes any whole rate up to 120 fps")
+  expect rows(tab) == [
+    "Verse | bars 17 to 24 | 48 fps · 1/100 s · song at 2× · cue 0:40.500",
+    "Chorus | bars 25 to 28 | 40 fps · 1/40 s · song at 5/3× · cue 1:03.357",
+  ]
+  expect dials(tab)[0] == "40 fps"
+  tab.click("Undo")
+  expect rows(tab) == before
+}
+
+test "a change of lamps touches only the open shot" {
+  tab = open_with_chorus_stopped()
+  tab.click("Go flicker-free: Lamps on 60 Hz mains")
+  expect rows(tab)[0] == verse_row and dials(tab)[0] == "100 fps"
+  tab.click("Open Verse")
+  expect tab.texts(css(".lamps b")) == ["Lamps on 50 Hz mains"]
 }
