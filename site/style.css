@@ -46,9 +46,10 @@ h2 { font-size: 1.35rem; }
 
 .page > .alert { margin-bottom: 1.1rem; }
 
-/* A printout is just the card, or what must change. */
+/* A printout is just the card, or what must change, unless it's of the whole list. */
 @media print {
   .page { color: #000; }
   .questions, .answers > :not(.slate, .blocked) { display: none; }
   .desk { display: block; }
+  .desk:has(+ .printed-list) { display: none; }
 }

@@ -17,10 +17,11 @@ import ./views/click_track { BrowserSpeaker, Speaker }
 import ./views/earlier_shots { EarlierShots }
 import ./views/masthead { Masthead }
 import ./views/preview { Preview }
+import ./views/printed_list { PrintedList }
 import ./views/pulses { Pulses }
 import ./views/questions { Questions, Topic }
 import ./views/set_card { SetCard }
-import ./views/sharing { BrowserCopier, Copier }
+import ./views/sharing { BrowserCopier, Copier, ListSharing }
 import ./views/shot_rows { ShotRows }
 import ./views/song_player { SongPlayer }
 import ./views/verdict_bar { VerdictBar }
@@ -36,13 +37,20 @@ live old_saved = storage.slot("shot", Shot {})
 live old_kept = storage.slot("earlier", Earlier {})
 live saved = storage.slot("list", list_of_one(@old_saved.value))
 live kept = storage.slot("earlier lists", @old_kept.value.as_lists())
-live link = router.query("shot")
-live linked_list = links.read_shot(@link else "").map(list_of_one)
+
+live link = if links.is_for_list(router.fragment()) {
+  router.fragment()
+} else {
+  router.query("shot")
+}
+
+live linked_list = links.read(@link else "")
 
 var list = @linked_list else @saved.value
 
 // What this tab last opened or saved. A saved list that differs from it isn't the one being edited.
 var edited_from = @list
+var opened_link = @link
 var open_id = @list.shots[0].id
 var topic = Topic.feel
 var replacement: Replacement? = none
@@ -66,7 +74,18 @@ task save_edits {
 
   @saved.set(@list)
   @edited_from = @list
+  @opened_link = none
   if @link is not none { router.replace("/") }
+}
+
+// Going to a list's link, or back from one, doesn't load the page again, so this does as much.
+task follow_link {
+  restart on @link
+
+  if @link == @opened_link { return }
+  opened = @linked_list else @saved.value
+  (@list, @edited_from, @open_id) = (opened, opened, opened.shots[0].id)
+  @opened_link = @link
 }
 
 fn set_aside(take replaced: ShotList) { @kept.change(it => it.keep(replaced)) }
@@ -161,7 +180,9 @@ view Page() {
         on.add={add_shot()}
         on.remove={remove_shot(value)}
         on.move={@list.move(value.from.index, value.to.index)}
-      />
+      >
+        <ListSharing list={@list} sheet={@sheet}/>
+      </ShotRows>
       <Questions
         key={@open_id}
         own={edit @list.shots[@open]}
@@ -174,6 +195,7 @@ view Page() {
         if @setting is some(setting) {
           <Preview phrase={Phrase { song: @shot.song, lyric: @shot.lyric }} setting={setting}/>
           <SetCard
+            title={@list.title(@open)}
             shot={@shot}
             setting={setting}
             on.unpick={@list.shots[@open].picked_rate = none}
@@ -198,6 +220,7 @@ view Page() {
         if @setting is some(setting) { <SongPlayer setting={setting}/> }
       </div>
     </main>
+    if sharing.is_printing_list { <PrintedList sheet={@sheet}/> }
     <VerdictBar shot={@shot} setting={@setting} obstacle={@obstacle}/>
     <toasts.ToastList/>
   </div>

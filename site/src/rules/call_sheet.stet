@@ -54,6 +54,10 @@ pub fn Row.bars(self) -> Text {
   if first == last { "bar {first}" } else { "bars {first} to {last}" }
 }
 
+pub fn Row.heading(self) -> Text {
+  "{@title}: {@bars()}, {@shot.takes.with_noun("take", "takes")}"
+}
+
 // The camera speed, the shutter, the playback and the cue as the card has them, or what stops it.
 pub fn Row.summary(self) -> Text {
   match @advice {
@@ -118,6 +122,16 @@ pub fn side_effects(sheet: [Row], open: Int, fix: Fix) -> Text {
 
 fn name_shots(sheet: [Row], places: [Int]) -> Text {
   reasons.in_a_list(places.map(at => sheet[at].title))
+}
+
+// Every shot in order, and then the total, for a message.
+pub fn plain_text(sheet: [Row]) -> Text {
+  parts = sheet.map(row => match row.advice {
+    :card(setting) => "{row.heading()}\n{card.plain_text(row.shot, setting)}"
+    :stopped(_) => "{row.heading()}\nNo card: {row.summary()}"
+  })
+
+  "{parts.join("\n\n")}\n\n{total(sheet)}"
 }
 
 pub fn total(sheet: [Row]) -> Text {

@@ -1,9 +1,11 @@
-// Reads the shot that a link holds.
+// Reads the shot or the list that a link holds.
+import crc
 import json { Json }
 import ./camera { RateControl, ShutterControl, TopRate }
 import ./lamps { Lamp }
 import ./menus { FrameRate, ShutterAngle, ShutterTime }
 import ./shot { Blur, Feel, FinalRate, Name, Shot, Takes }
+import ./shot_list { ShotList, list_of_one }
 import ./song { BarOneTime, Lyric, Song, StartBar }
 
 // What every link has had. Unlike a Shot's and a Camera's, these fields have no defaults to stand
@@ -37,4 +39,25 @@ data CameraAnswers is Json {
 pub fn read_shot(text: Str) -> Shot? {
   answers = try json.try_decode<Answers>(text)
   if answers.lyric.is_counted() { json.try_decode<Shot>(text) } else { none }
+}
+
+const list_mark = "list-"
+
+// A list may have shots with no count, and any number of shots and lamps, so only a checksum can
+// show that nothing is missing.
+pub fn write_list(list: ShotList) -> Text {
+  answers = json.encode(list)
+  "{list_mark}{crc.crc32(0, answers)}-{answers}"
+}
+
+// Whether this was meant for a list, even if it can't be read.
+pub fn is_for_list(text: Str) -> Bool { text.starts_with(list_mark) }
+
+pub fn read_list(text: Str) -> ShotList? {
+  (checksum, some(answers)) = (try text.strip_prefix(list_mark)).cut('-') else return none
+  if checksum == "{crc.crc32(0, answers)}" { json.try_decode<ShotList>(answers) } else { none }
+}
+
+pub fn read(text: Str) -> ShotList? {
+  if is_for_list(text) { read_list(text) } else { read_shot(text).map(list_of_one) }
 }

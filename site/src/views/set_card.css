@@ -37,6 +37,8 @@ header {
   background: var(--paper);
 }
 
+.title { min-width: 0; color: #5a5366; overflow-wrap: anywhere; }
+
 dl {
   display: grid;
   grid-template-columns: repeat(3, minmax(0, 1fr));

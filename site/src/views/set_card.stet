@@ -4,20 +4,24 @@ import ../rules/obstacles
 import ../rules/reasons
 import ../rules/setting { Setting }
 import ../rules/shot { Shot }
-import ./sharing { Sharing }
+import ./sharing { CardSharing }
 
-pub view SetCard(shot: Shot, setting: Setting, on.unpick) {
-  live is_picked = shot.picked_rate == setting.rate
+pub view SetCard(shot: Shot, setting: Setting, title: Str, on.unpick) {
+  <Slate id="answer" aria-labelledby="set-card" shot={shot} setting={setting}>
+    <h2 id="set-card">"Set card"</h2>
+    <span class="title">{title}</span>
+    if shot.picked_rate == setting.rate {
+      <button type="button" class="link" on.click={on.unpick()}>"Back to the best match"</button>
+    }
+    <CardSharing shot={shot} setting={setting}/>
+  </Slate>
+}
 
-  <section id="answer" class="slate light" aria-labelledby="set-card">
+// The children are its heading.
+pub view Slate(shot: Shot, setting: Setting, children: view(), ...section) {
+  <section class="slate light" ...>
     <div class="sticks" key={setting.rate.text()}><div class="clapper"></div><div></div></div>
-    <header>
-      <h2 id="set-card">"Set card"</h2>
-      if @is_picked {
-        <button type="button" class="link" on.click={on.unpick()}>"Back to the best match"</button>
-      }
-      <Sharing shot={shot} setting={setting}/>
-    </header>
+    <header>children()</header>
     <p class="conditions">{card.conditions(shot)}</p>
     <dl>
       for entry in card.entries(shot, setting) {
@@ -28,7 +32,7 @@ pub view SetCard(shot: Shot, setting: Setting, on.unpick) {
         </div>
       }
     </dl>
-    if not @is_picked { <Shortfall shot={shot} setting={setting}/> }
+    if shot.picked_rate != setting.rate { <Shortfall shot={shot} setting={setting}/> }
     if reasons.explain_blur(shot, setting) is some(note) { <p class="blur-note">{note}</p> }
   </section>
 }

@@ -1,10 +1,14 @@
-// The ways to hand a set card to the crew.
+// The ways to hand a set card, or the whole list, to the crew.
+import browser
 import icons { Icon }
 import json
 import widgets/toasts
+import ../rules/call_sheet { Row }
 import ../rules/card
+import ../rules/links
 import ../rules/setting { Setting }
 import ../rules/shot { Shot }
+import ../rules/shot_list { ShotList }
 
 // The clipboard, behind a port so that a test can have it refuse.
 pub port Copier {
@@ -19,34 +23,67 @@ pub BrowserCopier is Copier {
   }
 }
 
-pub view Sharing(shot: Shot, setting: Setting) {
+// A printout has the open shot's card, unless the list's own button asked for it.
+pub var is_printing_list = false
+
+pub view CardSharing(shot: Shot, setting: Setting) {
+  <Buttons
+    of=""
+    on.copy_words={copy_text(card.plain_text(shot, setting), "Copied the card.")}
+    on.link={copy_text(link_to(shot), "Copied a link to this shot.")}
+    on.print={print(is_list: false)}
+  />
+}
+
+pub view ListSharing(list: ShotList, sheet: List<Row>) {
+  <Buttons
+    of=" the list"
+    on.copy_words={copy_text(call_sheet.plain_text(sheet), "Copied the list.")}
+    on.link={copy_text(link_to_list(list), "Copied a link to the list.")}
+    on.print={print(is_list: true)}
+  />
+}
+
+// `of` follows each button's word, for someone who can't see which panel it's in.
+view Buttons(of: Str, on.copy_words, on.link, on.print) {
   <div class="sharing">
-    <button
-      type="button"
-      class="ghost small"
-      on.click={copy_text(card.plain_text(shot, setting), "Copied the card.")}
-    >
+    <button type="button" class="ghost small" aria-label="Copy{of}" on.click={on.copy_words()}>
       <Icon name={icons.clipboard}/>
       "Copy"
     </button>
-    <button
-      type="button"
-      class="ghost small"
-      on.click={copy_text(link_to(shot), "Copied a link to this shot.")}
-    >
+    <button type="button" class="ghost small" aria-label="Link{of}" on.click={on.link()}>
       <Icon name={icons.link}/>
       "Link"
     </button>
-    <button type="button" class="ghost small" on.click={Window.print()}>
+    <button type="button" class="ghost small" aria-label="Print{of}" on.click={on.print()}>
       <Icon name={icons.printer}/>
       "Print"
     </button>
   </div>
 }
 
-fn link_to(shot: Shot) -> Text {
-  address = Window.address()
-  "{address.cut('#').0.cut('?').0}?shot={json.encode(shot).percent_encode()}"
+action print(is_list: Bool) {
+  restart if running
+
+  @is_printing_list = is_list
+  await next_draw()
+  Window.print()
+}
+
+task end_printing {
+  run while @is_printing_list
+
+  await Window.wait_for(["afterprint"])
+  @is_printing_list = false
+}
+
+fn page_address() -> Text { "{window.origin}{Window.address().cut('#').0.cut('?').0}" }
+
+fn link_to(shot: Shot) -> Text { "{page_address()}?shot={json.encode(shot).percent_encode()}" }
+
+// A browser never sends what follows the # to the host, so this can be as long as it needs to be.
+fn link_to_list(list: ShotList) -> Text {
+  "{page_address()}#{links.write_list(list).percent_encode()}"
 }
 
 action copy_text(text: Text, confirmation: Text) {

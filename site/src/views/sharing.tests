@@ -1,6 +1,8 @@
 import json
 import test_tabs { BrowserTab, css, open_tab }
-import ../helpers { address_of, dials }
+import ../helpers {
+  address_of, chorus_row, cue_times, dials, open_verse_and_chorus, rows, total, verse_row,
+}
 import ../likely { likely_shot }
 import ../model
 import ../rules/fraction
@@ -47,7 +49,7 @@ RefusingClipboard is Copier {
 test "a browser that won't copy is reported, and the page never says that it copied"
     with Copier = RefusingClipboard {} {
   tab = open_tab("/")
-  for button in ["Copy", "Link"] {
+  for button in ["Copy", "Link", "Copy the list", "Link the list"] {
     always(() => not tab.screen().contains("Copied"), () => tab.click(button))
     expect tab.is_visible("This browser wouldn't copy it.") and tab.copied() is none
     tab.click("Dismiss")
@@ -56,8 +58,12 @@ test "a browser that won't copy is reported, and the page never says that it cop
 }
 
 test "a copy that worked is confirmed" {
-  (button, confirmation) =
-    each(("Copy", "Copied the card."), ("Link", "Copied a link to this shot."))
+  (button, confirmation) = each(
+    ("Copy", "Copied the card."),
+    ("Link", "Copied a link to this shot."),
+    ("Copy the list", "Copied the list."),
+    ("Link the list", "Copied a link to the list."),
+  )
   tab = open_tab("/")
   tab.click(button)
   expect tab.is_visible(confirmation) and not tab.is_visible("This browser wouldn't copy it.")
@@ -237,4 +243,97 @@ test "what an earlier page saved and set aside outlasts the first edit, and isn'
     "Drifting at 61 BPM: “きみのなまえをよんでいるよ”",
   ]
   expect tab.stored(:local, "shot") == old_shot and tab.stored(:local, "earlier") == earlier
+}
+
+fn copy_link(tab: BrowserTab, button: Str) -> Text {
+  tab.click(button)
+  link = tab.copied() else panic("nothing was copied")
+  expect link.starts_with("http")
+  "/{link.cut_text("//").1?.cut('/').1 else panic("{link} has no host")}"
+}
+
+test "a link that the old page made of the Ballad is the Ballad" {
+  ballad = old_shot.replace(
+    `きみのなまえをよんでいるよ","syllables":1`,
+    `I keep falling through the light","syllables":7`,
+  )
+  tab = open_tab("/?shot={ballad.percent_encode()}")
+  expect tab.count(css(".alert")) == 0
+  expect tab.screen().cut('\n').1 == open_tab("/").screen().cut('\n').1
+  expect cue_times(tab) == ["0:00.000", "0:00.000", "0:22.857"]
+  expect total(tab) == "The camera rolls for 41.1 s in all."
+}
+
+test "the list is copied and linked whole, from a shot that has no card" {
+  tab = open_verse_and_chorus()
+  tab.type("Her top pace, in syllables a second", "3")
+  tab.click("Open Verse")
+  tab.click("Copy the list")
+  expect tab.copied() == """
+    Verse: bars 17 to 24, 3 takes
+    No card: The lyric is too fast to sing
+
+    Chorus: bars 25 to 28, 5 takes
+    Camera speed: 60 fps (for a 24 fps video)
+    Shutter: 1/100 s (an angle of 216°)
+    Song playback: 5/2× (250% of normal speed)
+    Light lost: 1.1 stops (needs ≈2.08× a normal shot's light)
+    Each take: 6.9 s (with the count-in, for 11.4 s on screen)
+    Tempo on set: 210 BPM (2.2 syllables a second; her limit is 3)
+    Cue: 1:03.357 (where the count-in starts)
+    First bar: 1:09.071 (where bar 25 starts)
+    Out: 1:20.500 (where bar 28 ends)
+    For 4 bars at 84 BPM, after 2 bars of count-in. Lamps that pulse: Lamps on 50 Hz mains.
+
+    The camera rolls for 34.3 s in all. That leaves out 1 shot with no card.
+    """
+
+  crew = open_tab(copy_link(tab, "Link the list"), browser: "crew")
+  expect rows(crew).size == 2 and rows(crew) == rows(tab) and crew.count(css(".alert")) == 0
+}
+
+test "the card's own Copy and Link cover just its shot" {
+  tab = open_verse_and_chorus()
+  tab.click("Copy")
+  expect (tab.copied() else "").starts_with("Camera speed: 100 fps")
+  expect tab.copied()?.lines().size == 10
+  crew = open_tab(copy_link(tab, "Link"), browser: "crew")
+  expect rows(crew) == [chorus_row] and total(crew) == "The camera rolls for 20.6 s in all."
+}
+
+test "a list's link opens in a tab that already has the page, and only an edit saves it" {
+  address = copy_link(open_verse_and_chorus(), "Link the list")
+  tab = open_tab("/", browser: "crew")
+  tab.click("A breath")
+  own = rows(tab)
+  tab.visit(address)
+  tab.click("Open Chorus")
+  expect rows(tab) == [verse_row, chorus_row] and tab.address() == address
+  tab.back()
+  expect rows(tab) == own
+  tab.forward()
+  tab.type("Takes", "4")
+  expect tab.address() == "/"
+  tab.reload()
+  expect rows(tab) == [verse_row, chorus_row] and tab.value("Takes") == "4"
+  tab.click("Earlier shots")
+  tab.click(css("[role=menuitem]"))
+  expect rows(tab) == own
+}
+
+test "a list's link that lacks an answer is reported, and one with a new shot isn't" {
+  tab = open_verse_and_chorus()
+  tab.click("Add a shot")
+  address = copy_link(tab, "Link the list")
+  crew = open_tab(address, browser: "crew")
+  expect rows(crew).size == 3 and crew.count(css(".alert")) == 0
+  for answer in [
+    `"syllables":5,`,
+    `"takes":3,`,
+    `"top_rate":120,`,
+    `{"kind":"mains_50","pulses":100}`,
+  ] {
+    crew.visit(address.replace(answer.percent_encode(), ""))
+    expect crew.has_text(css(".alert"), "That link couldn't be read") and rows(crew).size == 1
+  }
 }

@@ -1,5 +1,6 @@
 .shot-list { grid-column: 1 / -1; order: -2; padding-block: 0.7rem; outline: none; }
 header { display: flex; flex-wrap: wrap; align-items: center; gap: 0.25rem 0.85rem; }
+header :global(.sharing) { display: flex; margin-inline: auto -0.5rem; }
 
 /* A long list scrolls, so that the open shot's card stays near. */
 .shots { position: relative; gap: 0.2rem; max-height: min(17rem, 45dvh); margin-block: 0.5rem; overflow-y: auto; }

@@ -11,6 +11,7 @@ pub view ShotRows(
   on.add,
   on.remove: ShotId,
   on.move: Move<ShotId>,
+  children: view(),
 ) {
   <section class="shot-list panel" aria-labelledby="shot-list" tabindex="-1">
     <header>
@@ -20,6 +21,7 @@ pub view ShotRows(
         "Add a shot"
       </button>
       if sheet.size == most_shots { <small>"A list holds up to {most_shots} shots."</small> }
+      children()
     </header>
     <Sortable
       class="shots"
