@@ -24,9 +24,10 @@ import ./views/set_card { SetCard }
 import ./views/sharing { BrowserCopier, Copier, ListSharing }
 import ./views/shot_rows { ShotRows }
 import ./views/song_player { SongPlayer }
+import ./views/take_player { BrowserTurntable, Turntable }
 import ./views/verdict_bar { VerdictBar }
 
-with Copier = BrowserCopier {}, Speaker = BrowserSpeaker {}
+with Copier = BrowserCopier {}, Speaker = BrowserSpeaker {}, Turntable = BrowserTurntable {}
 
 // A change that the page made to several answers at once.
 data Replacement { before: ShotList, was_open: ShotId, after: ShotList, message: Text }
@@ -217,7 +218,7 @@ view Page() {
           on.pick={@list.shots[@open].picked_rate = value}
         />
         if not @shot.lamps.is_empty() { <Pulses shot={@shot} chosen={@setting}/> }
-        if @setting is some(setting) { <SongPlayer setting={setting}/> }
+        if @setting is some(setting) { <SongPlayer row={@sheet[@open]} setting={setting}/> }
       </div>
     </main>
     if sharing.is_printing_list { <PrintedList sheet={@sheet}/> }

@@ -1,6 +1,7 @@
 import json
 import test_tabs { BrowserTab, css, open_tab }
 import ./rules/shot { Shot }
+import ./views/click_track { Speaker }
 
 // The card's camera speed, shutter and playback speed, or nothing if there's no card.
 pub fn dials(tab: BrowserTab) -> List<Text> {
@@ -52,4 +53,32 @@ pub fn open_verse_and_chorus() -> BrowserTab {
   tab.click("Add a shot")
   make_chorus(tab)
   tab
+}
+
+// A WAV file.
+pub fn silence(length: Duration) -> List<u8> {
+  samples = 8 * length.ms()
+  var bytes = concat(["RIFF"])
+  bytes.put_le32(u32(36 + samples))
+  bytes.extend("WAVEfmt ")
+  for word in [16, 0x0001_0001, 8000, 8000, 0x0008_0001] { bytes.put_le32(u32(word)) }
+  bytes.extend("data")
+  bytes.put_le32(u32(samples))
+  bytes.grow_by(samples, 128)
+  bytes
+}
+
+pub fn seconds_now() -> F64 { F64(Clock.now().ms() % 86_400_000) / 1000.0 }
+
+pub data FakeSpeaker {}
+
+pub FakeSpeaker is Speaker {
+  fn now(self) -> Speaker.now { :seconds(seconds_now()) }
+  fn beep(self, _hertz: F64, _start: F64, _seconds: F64) -> Speaker.beep { :queued }
+}
+
+pub fn open_song(tab: BrowserTab, length: Duration = 75s) {
+  tab.set_frame_rate(1)
+  tab.add_file("{length.ms()}.wav", "audio/wav", silence(length))
+  tab.type(css("input[type=file]"), "{length.ms()}.wav")
 }

@@ -3,7 +3,7 @@ import browser
 import ../rules/phrase { Phrase, Sound }
 
 // Sounds are handed to the browser this many seconds early, which keeps them evenly spaced.
-const lead_seconds = 0.15
+pub const lead_seconds = 0.15
 const tune_hertz = [392.0, 440.0, 523.3, 440.0, 392.0, 329.6, 293.7, 329.6]
 
 // The browser's sound, behind a port so that a test can listen.
@@ -31,7 +31,7 @@ pub fn play(phrase: Phrase, speed: F64) {
 }
 
 // A sound's pitch in hertz, and its length in seconds.
-fn note_for(sound: Sound, syllable_seconds: F64) -> (F64, F64) {
+pub fn note_for(sound: Sound, syllable_seconds: F64) -> (F64, F64) {
   match sound {
     :downbeat => (1760.0, 0.05)
     :beat => (1320.0, 0.03)
@@ -42,7 +42,7 @@ fn note_for(sound: Sound, syllable_seconds: F64) -> (F64, F64) {
 // A browser allows sound only after a click or a key press, so this is made for the first note.
 var audio: AudioContext? = none
 
-fn open_audio() -> AudioContext? {
+pub fn open_audio() -> AudioContext? {
   if @audio is none and window.supports("AudioContext") { @audio = AudioContext() }
   @audio
 }

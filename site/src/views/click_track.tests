@@ -1,13 +1,7 @@
 import test_tabs { open_tab, wait }
+import ../helpers { FakeSpeaker }
 
 with test_tabs, Speaker = FakeSpeaker {}
-
-type FakeSpeaker {}
-
-FakeSpeaker is Speaker {
-  fn now(self) -> Speaker.now { :seconds(F64(Clock.now().ms() % 86_400_000) / 1000.0) }
-  fn beep(self, _hertz: F64, _start: F64, _seconds: F64) -> Speaker.beep { :queued }
-}
 
 // The beats a minute from each click to the next, over three seconds. The clicks are the high
 // notes.

@@ -1,27 +1,14 @@
-import test_tabs { becomes_true, css, open_tab }
-import ../helpers { address_of }
+import test_tabs { becomes_true, css, open_tab, wait }
+import ../helpers { address_of, open_song, open_verse_and_chorus, silence }
 import ../rules/camera { Camera }
 import ../rules/shot { Shot }
 import ../rules/song { Lyric }
 
 with test_tabs
 
-// A tenth of a second of silence.
-fn wave_file() -> List<u8> {
-  samples = 800
-  var bytes = concat(["RIFF"])
-  bytes.put_le32(u32(36 + samples))
-  bytes.extend("WAVEfmt ")
-  for word in [16, 0x0001_0001, 8000, 8000, 0x0008_0001] { bytes.put_le32(u32(word)) }
-  bytes.extend("data")
-  bytes.put_le32(u32(samples))
-  bytes.grow_by(samples, 128)
-  bytes
-}
-
 test "the player follows the card, and keeps its song while there's no card" {
   tab = open_tab("/")
-  tab.add_file("ballad.wav", "audio/wav", wave_file())
+  tab.add_file("ballad.wav", "audio/wav", silence(100ms))
   tab.type(css("input[type=file]"), "ballad.wav")
   expect becomes_true(2s, () => tab.is_visible("ballad.wav plays at 208.33% of normal speed."))
   expect tab.is_checked("Keep the song's key, or it rises 12.7 semitones")
@@ -37,7 +24,7 @@ test "the player follows the card, and keeps its song while there's no card" {
 test "the player keeps the song's key just when its switch is on" {
   switch = "Keep the song's key, or it rises 12.7 semitones"
   tab = open_tab("/")
-  tab.add_file("ballad.wav", "audio/wav", wave_file())
+  tab.add_file("ballad.wav", "audio/wav", silence(100ms))
   tab.type(css("input[type=file]"), "ballad.wav")
   expect becomes_true(2s, () => tab.is_visible("ballad.wav plays at 208.33% of normal speed."))
   expect tab.attribute(css("audio"), "data-key") == "own"
@@ -55,7 +42,7 @@ test "the player keeps the song's key just when its switch is on" {
 test "a file that isn't a song is reported, until a song is opened" {
   tab = open_tab("/")
   tab.add_file("notes.wav", "audio/wav", "not a song".bytes)
-  tab.add_file("ballad.wav", "audio/wav", wave_file())
+  tab.add_file("ballad.wav", "audio/wav", silence(100ms))
   tab.type(css("input[type=file]"), "notes.wav")
   expect becomes_true(2s, () => tab.is_visible("This browser can't play notes.wav."))
   tab.type(css("input[type=file]"), "ballad.wav")
@@ -66,10 +53,29 @@ test "the player goes up to exactly eight times the speed" {
   lyric = Lyric { ..Shot {}.lyric, syllables: 1 }
   camera = Camera { rates: [:fps_200] }
   tab = open_tab(address_of(Shot { final_rate: :fps_25, lyric, camera, lamps: [] }))
-  tab.add_file("ballad.wav", "audio/wav", wave_file())
+  tab.add_file("ballad.wav", "audio/wav", silence(100ms))
   tab.type(css("input[type=file]"), "ballad.wav")
   expect becomes_true(2s, () => tab.is_visible("ballad.wav plays at 800.00% of normal speed."))
   tab.type("Final rate of the video", "24 fps")
   expect tab.count(css("audio")) == 0
   expect tab.is_visible("Play a recording at 25/3×. The file stays on this device.")
+}
+
+test "the page says beforehand if the recording ends before the out" {
+  tab = open_verse_and_chorus()
+  open_song(tab)
+  warning = "The recording ends at 1:15.000, before the out of Chorus at 1:20.500."
+  expect becomes_true(2s, () => tab.is_visible(warning))
+  tab.click("Open Verse")
+  expect tab.count(css("#too-short")) == 0
+
+  // The player that comes back with the card is a new one.
+  tab.click("Add a shot")
+  tab.click("Open Chorus")
+  expect becomes_true(2s, () => tab.is_visible(warning))
+  open_song(tab, length: 80_499ms)
+  expect becomes_true(2s, () => tab.is_visible(warning.replace("1:15.000", "1:20.499")))
+  open_song(tab, length: 80_500ms)
+  wait(2s)
+  expect tab.count(css("#too-short")) == 0
 }
