@@ -1,8 +1,9 @@
 import test_tabs { BrowserTab, css, open_blank_tab, open_tab }
-import ./helpers { address_of, dials }
+import ./helpers { address_of, dials, rows }
 import ./rules/bodies
 import ./rules/fraction
 import ./rules/lamps { Lamp }
+import ./rules/shot_list { Own }
 import ./rules/song { Lyric, Song }
 
 with test_tabs
@@ -91,6 +92,42 @@ test "the largest shot has every rate up to 1,000" {
   expect tab.is_visible(
     "Browsers can't be relied on above 8×, so speed the song up in an audio editor."
   )
+}
+
+// Each has the longest name and line, and thirty lamps that no other shot has.
+fn address_of_largest(count: Int) -> Text {
+  var largest = list_of_one(Shot { camera: bodies.typical_camera(:high_speed) })
+  largest.shots = List.filled_by(count, id => Own {
+    ..largest.shots[0],
+    id,
+    name: "{"W".repeat(38)}{id.zero_pad(2)}",
+    words: "き".repeat(200),
+    lamps: List.filled_by(30, at => Lamp { kind: :dimmed_led, pulses: (1000 + id) * (at + 1) }),
+  })
+
+  "/#{links.write_list(largest).percent_encode()}"
+}
+
+test "the largest list takes no more shots, fits a phone, and has a link that no host would refuse" {
+  set_time_limit(120s)
+  tab = open_still(address_of_largest(29))
+  tab.resize(360, 740)
+  tab.click("Open {"W".repeat(38)}28")
+  tab.click("Add a shot")
+  expect tab.is_disabled("Add a shot") and tab.is_visible("A list holds up to 30 shots.")
+  expect tab.bounding_box(css(".opener[aria-current]")).overlaps(tab.bounding_box(css(".shots")))
+  tab.visit(address_of_largest(30))
+  expect not tab.overflows_horizontally(css("html, .shots"))
+  tab.click("Song")
+  tab.type("Tempo in BPM", "120")
+  expect rows(tab).size == 30 and rows(tab).all(row => row.contains("| 48 fps ·"))
+  tab.click("Link the list")
+  (request, some(fragment)) = (tab.copied() else "").cut('#') else panic("the link has no #")
+  expect request.size < 100
+  crew = open_blank_tab(browser: "crew")
+  crew.set_reduced_motion(true)
+  crew.visit("/#{fragment}")
+  expect rows(crew) == rows(tab) and crew.count(css(".alert")) == 0
 }
 
 test "random steps don't break the page" {
