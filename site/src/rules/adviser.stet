@@ -38,7 +38,47 @@ pub fn steady_settings(shot: Shot) -> List<Setting> {
 
   claim is_slowest_first(result)
 
+  steady_among(shot, slow_motion_rates(shot))
+}
+
+// The first of those, without the work of finding the rest.
+pub fn slowest_steady(shot: Shot) -> Setting? {
+  claim if result is some(setting) { is_steady(shot, setting) }
+  claim if result is none {
+    every rate: Fraction {
+      every shutter: Fraction { not allows(shot, rate, shutter) }
+    }
+  }
+
   rates = slow_motion_rates(shot)
+  for at, rate in rates {
+    invariant every done in rates[..at] {
+      every shutter: Fraction { not allows(shot, done, shutter) }
+    }
+
+    if steady_setting_at(shot, rate) is some(setting) { return setting }
+  }
+
+  none
+}
+
+fn steady_among(shot: Shot, rates: [Fraction]) -> List<Setting> {
+  proved require every rate in rates { can_shoot(shot.camera, rate) and is_slow_motion(shot, rate) }
+  proved require fraction.is_ascending(rates)
+  claim every setting in result {
+    rates.has(setting.rate) and is_steady(shot, setting) and has_nearest_shutter(shot, setting)
+  }
+
+  claim every rate in rates {
+    every shutter: Fraction {
+      if allows(shot, rate, shutter) {
+        any setting in result { setting.rate == rate }
+      }
+    }
+  }
+
+  claim is_slowest_first(result)
+
   var found = List<Setting>()
   for at, rate in rates {
     invariant every setting in found {
@@ -91,7 +131,11 @@ pub fn settings(shot: Shot) -> List<Setting> {
 
   claim is_slowest_first(result)
 
-  steady_settings(shot).filter(setting => shot.lyric.is_singable_at(shot.song, setting.speed))
+  // Finding a shutter is the slow part, so the rates that she can't sing go first.
+  final_rate = shot.final_rate.fps()
+  singable = slow_motion_rates(shot)
+    .filter(rate => shot.lyric.is_singable_at(shot.song, rate.over(final_rate)))
+  steady_among(shot, singable)
 }
 
 // The setting at the rate that the director picked, if that works, or else the nearest to the feel.

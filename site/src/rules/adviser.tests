@@ -1,3 +1,4 @@
+import ../likely { likely_shot }
 import ./camera { Camera }
 import ./fraction { whole }
 import ./lamps { Lamp }
@@ -55,6 +56,12 @@ test "of two speeds that are equally near, the slower wins" {
 test "slow motion begins at a tenth slower than life" {
   shot = Shot { final_rate: :fps_30, camera: Camera { rate_control: :any_whole, top_rate: 34 } }
   expect slow_motion_rates(shot) == [whole(33), whole(34)]
+}
+
+test "the slowest steady setting is the first of them" (shot: Shot, seed: u64) {
+  for tried in [shot, likely_shot(seed)] {
+    expect slowest_steady(tried) == steady_settings(tried).first()
+  }
 }
 
 test "lamps from two countries leave nothing" {

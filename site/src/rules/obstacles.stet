@@ -38,20 +38,26 @@ pub fn find(shot: Shot) -> Obstacle? {
   claim if shot.lamps.is_empty() { result != :lamps }
   claim if shot.camera.shutter_control == :any_time { result != :shutter }
 
+  // This is much the quickest to find out.
+  if not lamps_allow_slow_motion(shot) { return :lamps }
+
   if adviser.settings(shot).first() is some(setting) {
     // This setting shows that nothing is at fault.
     prove allows(shot, setting.rate, setting.shutter) and could_be_steady(shot, setting.rate)
     return none
   }
 
-  if adviser.steady_settings(shot).first() is some(setting) {
+  if adviser.slowest_steady(shot) is some(setting) {
     // This setting shows that neither the lamps nor the camera is at fault.
     prove allows(shot, setting.rate, setting.shutter) and could_be_steady(shot, setting.rate)
     return if shot.lyric.is_counted() { :singer } else { :uncounted }
   }
 
-  if adviser.slow_motion_rates(shot).any(rate => leave_time_for(shot, rate)) { return :shutter }
-  if lamps_allow_slow_motion(shot) { :frame_rates } else { :lamps }
+  if adviser.slow_motion_rates(shot).any(rate => leave_time_for(shot, rate)) {
+    :shutter
+  } else {
+    :frame_rates
+  }
 }
 
 // The best that any camera could do is to shoot one frame in each beat of the lamps.

@@ -41,8 +41,8 @@ pub fn lamps_need(lights: [Lamp]) -> Text {
 }
 
 fn explain_pace(shot: Shot) -> Text {
-  steady = adviser.steady_settings(shot)
-  slowest = steady.first() else panic("the singer is only blamed when something is steady")
+  slowest =
+    adviser.slowest_steady(shot) else panic("the singer is only blamed when something is steady")
   "The slowest steady setting is {card.fps(slowest.rate)}. There the line runs at {card.syllables_a_second(card.pace(shot, slowest.speed))}, and she can sing {card.pace_limit(shot)}. Cut away for this line, or put the shot over a slower one."
 }
 
