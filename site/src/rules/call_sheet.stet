@@ -1,6 +1,7 @@
 // The advice for every shot in the list, and the time that they take together.
 import big { Integer }
 import ./adviser
+import ./camera { Camera }
 import ./card
 import ./fixes { Fix }
 import ./obstacles { Obstacle }
@@ -74,35 +75,59 @@ pub fn Row.summary(self) -> Text {
 pub data Upset { changed: List<Int>, stopped: List<Int> }
 
 pub fn upset_by(sheet: [Row], open: Int, fix: Fix) -> Upset {
-  claim every at, row in sheet {
-    if adviser.choose(Shot {
-      ..row.shot,
-      camera: fix.applied_to(sheet[open].shot).camera,
-    }) returns after {
-      is_other = at != open and fix is not :replace_lamps(_) and row.setting() is not none
-      result.stopped.has(at) == (is_other and after is none)
-        and result.changed.has(at)
-          == (is_other
-            and after is some(now)
-            and (now.rate != row.setting()?.rate or now.shutter != row.setting()?.shutter))
+  require 0 <= open < sheet.size
+  claim every at in result.changed + result.stopped { 0 <= at < sheet.size and at != open }
+  claim if fix is :replace_lamps(_) { result.changed.is_empty() and result.stopped.is_empty() }
+  claim if fix is not :replace_lamps(_) and fix.applied_to(sheet[open].shot) returns fixed {
+    every at, row in sheet {
+      at == open
+        or (result.changed.has(at) == (effect_on(row, fixed.camera) == :changed)
+          and result.stopped.has(at) == (effect_on(row, fixed.camera) == :stopped))
     }
   }
 
-  var upset = Upset { changed: [], stopped: [] }
-  if fix is :replace_lamps(_) { return upset }
+  if fix is :replace_lamps(_) { return Upset { changed: [], stopped: [] } }
   camera = fix.applied_to(sheet[open].shot).camera
-  for at, row in sheet {
-    if at == open { continue }
-    before = row.setting() else continue
-    after = adviser.choose(Shot { ..copy row.shot, camera })
-    if after is none {
-      upset.stopped.push(at)
-    } else if after?.rate != before.rate or after?.shutter != before.shutter {
-      upset.changed.push(at)
-    }
+  effects = sheet.map(row => effect_on(row, camera))
+  Upset {
+    changed: others_with(effects, :changed, open),
+    stopped: others_with(effects, :stopped, open),
+  }
+}
+
+fn others_with(effects: [Effect], wanted: Effect, open: Int) -> List<Int> {
+  claim every at: Int {
+    result.has(at) == (0 <= at < effects.size and at != open and effects[at] == wanted)
   }
 
-  upset
+  var places = List<Int>()
+  for at, effect in effects {
+    invariant every done: Int {
+      places.has(done) == (0 <= done < at and done != open and effects[done] == wanted)
+    }
+
+    if at != open and effect == wanted { places.push(at) }
+  }
+
+  places
+}
+
+type Effect = unharmed | changed | stopped
+
+fn effect_on(row: Row, camera: Camera) -> Effect {
+  claim if row.advice is :card(before) {
+    match adviser.choose(Shot { ..row.shot, camera }) {
+      none => result == :stopped
+      some(after) => result != :stopped
+        and (result == :unharmed) == ((after.rate, after.shutter) == (before.rate, before.shutter))
+    }
+  } else {
+    result == :unharmed
+  }
+
+  before = row.setting() else return :unharmed
+  after = adviser.choose(Shot { ..row.shot, camera }) else return :stopped
+  if after.rate == before.rate and after.shutter == before.shutter { :unharmed } else { :changed }
 }
 
 // What a change would do to the other shots, which is nothing if this is empty.

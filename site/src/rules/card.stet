@@ -95,10 +95,13 @@ fn take_entry(shot: Shot, setting: Setting) -> Entry {
 fn singer_entry(shot: Shot, setting: Setting) -> Entry {
   claim card_reading.states_tempo(result, shot, setting)
 
+  (needed, limit) = (pace(shot, setting.speed), pace_limit(shot))
+  detail = "{syllables_a_second(needed)}; her limit is {limit}"
+  prove card_reading.words_pace(detail, needed, limit)
   Entry {
     label: "Tempo on set",
     figure: "{shot.song.tempo_at(setting.speed).marked_decimal(1)} BPM",
-    detail: "{syllables_a_second(pace(shot, setting.speed))}; her limit is {pace_limit(shot)}",
+    detail,
   }
 }
 

@@ -83,15 +83,21 @@ pub spec fn states_tempo(entry: Entry, shot: Shot, setting: Setting) -> Bool {
     and is_marked(between(entry.figure, "", " BPM"), shot.song.tempo_at(setting.speed), 1)
     and any needed: Text {
       any limit: Text {
-        (if needed == "1" {
-          entry.detail == "1 syllable a second; her limit is {limit}"
-        } else {
-          entry.detail == "{needed} syllables a second; her limit is {limit}"
-        })
+        words_pace(entry.detail, needed, limit)
           and is_rounded_up(needed, shot.lyric.pace_at(shot.song, setting.speed), 1)
           and read_decimal(limit) == shot.lyric.singer_pace.units * reading.last_place(1)
       }
     }
+}
+
+pub spec fn words_pace(text: Text, needed: Text, limit: Text) -> Bool {
+  opaque
+
+  if needed == "1" {
+    text == "1 syllable a second; her limit is {limit}"
+  } else {
+    text == "{needed} syllables a second; her limit is {limit}"
+  }
 }
 
 // `ticks` is a time as `true_start` gives it.

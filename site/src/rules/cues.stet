@@ -75,4 +75,22 @@ pub proof fn the_cues_span_the_take(shot: Shot, speed: Fraction) {
       }
     }
   }
+
+  if Cues(shot, speed) returns cues {
+    if shot.song.take_seconds(speed) returns length {
+      beats = (shot.song.count_in_bars + shot.song.bars) * shot.song.beats_per_bar
+      early = max(0, -true_start(shot, shot.start_bar - shot.song.count_in_bars))
+      (played, bottom) = (cues.out - cues.cue, cues.ticks_a_second * speed.top)
+      prove early + played == beats * 600_000
+      prove length.equals((early + played) * speed.bottom, bottom)
+      if cues.wait is some(wait) {
+        parts_add_up(length, wait, early * speed.bottom, played * speed.bottom, bottom)
+      }
+    }
+  }
+}
+
+proof fn parts_add_up(sum: Fraction, first: Fraction, a: Int, b: Int, bottom: Int) {
+  require first.equals(a, bottom), sum.equals(a + b, bottom)
+  claim sum.equals(first.top * bottom + b * first.bottom, first.bottom * bottom)
 }

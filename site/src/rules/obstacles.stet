@@ -39,7 +39,10 @@ pub fn find(shot: Shot) -> Obstacle? {
   claim if shot.camera.shutter_control == :any_time { result != :shutter }
 
   // This is much the quickest to find out.
-  if not lamps_allow_slow_motion(shot) { return :lamps }
+  if not lamps_allow_slow_motion(shot) {
+    prove every setting in adviser.settings(shot) { could_be_steady(shot, setting.rate) }
+    return :lamps
+  }
 
   if adviser.settings(shot).first() is some(setting) {
     // This setting shows that nothing is at fault.

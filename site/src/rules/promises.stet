@@ -3,10 +3,12 @@ import ./adviser
 import ./camera { Camera, can_expose, can_shoot }
 import ./card { Entry }
 import ./card_reading { gives_rate }
+import ./fixes { Fix }
 import ./fraction { Fraction }
 import ./reading { between, last_place, read_decimal, read_fraction }
 import ./setting { Setting }
 import ./shot { Shot }
+import ./shot_list { ShotList }
 import ./song
 
 // This covers a rate that the director picked, as well as the best match.
@@ -129,6 +131,18 @@ pub proof fn an_uncounted_line_gets_no_advice(shot: Shot) {
   claim if shot.lyric.syllables is none {
     (if adviser.choose(shot) returns chosen { chosen is none })
       and (if adviser.nearest_first(shot) returns others { others.is_empty() })
+  }
+}
+
+// A suggested change of lamps leaves every other shot as it was, and one of the camera changes only
+// their camera.
+pub proof fn a_change_reaches_no_further(list: ShotList, open: Int, other: Int, fix: Fix) {
+  require 0 <= open < list.shots.size, 0 <= other < list.shots.size, other != open
+  claim if fix.applied_to(list.shot(open)) returns fixed {
+    if list.with_shot(open, fixed) returns after {
+      after.shot(other) == Shot { ..list.shot(other), camera: fixed.camera }
+        and (fix is not :replace_lamps(_) or after.shot(other) == list.shot(other))
+    }
   }
 }
 
