@@ -337,3 +337,17 @@ test "a list's link that lacks an answer is reported, and one with a new shot is
     expect crew.has_text(css(".alert"), "That link couldn't be read") and rows(crew).size == 1
   }
 }
+
+test "a list's link keeps any name, and is reported wherever it's cut short" {
+  name = "1+1 = 100% \"き\" #1?&"
+  tab = open_tab("/")
+  tab.type("Name", name)
+  address = copy_link(tab, "Link the list")
+  crew = open_tab(address, browser: "crew")
+  expect crew.value("Name") == name
+  inside_a_letter = address.cut_text("%81").0.size
+  for size in [7, inside_a_letter, inside_a_letter + 1, address.size - 1] {
+    crew.visit(address.first_bytes(size))
+    expect crew.has_text(css(".alert"), "That link couldn't be read")
+  }
+}

@@ -1,8 +1,15 @@
+import json
+import random
 import test_tabs { BrowserTab, css, open_tab }
 import ../helpers {
   chorus_row, cue_times, dials, make_chorus, open_verse, open_verse_and_chorus, rows, total,
   verse_row,
 }
+import ../likely { likely_list }
+import ../model
+import ../rules/links
+import ../rules/shot { Blur, Feel }
+import ../rules/shot_list { ShotList }
 
 with test_tabs
 
@@ -111,4 +118,56 @@ test "a list that was made in one tab isn't lost to an edit in another" {
   left_open.click("Earlier shots")
   left_open.click("2 shots at 84 BPM: Verse, Chorus")
   expect rows(left_open) == [verse_row, chorus_row]
+}
+
+// Adds, removes, moves or edits the open shot, which is at this place.
+fn change_open_shot(tab: BrowserTab, list: ShotList, at: Int, edit dice: random.Rng) {
+  match dice.below(8) {
+    0 => tab.click("Add a shot")
+    1 => if list.shots.size > 1 { tab.click("Remove {list.title(at)}") }
+    2 => move_up(tab, list.title(at))
+    3 => {
+      tab.click("Feel")
+      tab.click(Feel.all[dice.below(6)].label)
+      tab.click(Blur.all[dice.below(3)].label)
+    }
+    4 => {
+      tab.click("Song")
+      for field in ["Start bar", "Bars in the shot", "Bars of count-in", "Takes"] {
+        tab.type(field, "{1 + dice.below(8)}")
+      }
+    }
+    5 => {
+      tab.click("Lyric")
+      tab.type("The fastest line", "Oh")
+      tab.type("Beats that it spans", "{1 + dice.below(8)}")
+    }
+    6 => {
+      tab.click("Lights")
+      tab.click("Add Dimmed LEDs")
+    }
+    else => if tab.texts(css(".row-link")).last() is some(rate) { tab.click("Pick {rate}") }
+  }
+}
+
+test "whatever is done to one shot, the rest keep their answers, and each is advised as if alone" {
+  set_time_limit(120s)
+  seed = u64(each(0..12))
+  var dice = random.new(seed), list = likely_list(seed)
+  tab = open_tab("/#{links.write_list(list).percent_encode()}")
+  for _ in 0..10 {
+    at = dice.below(list.shots.size)
+    tab.click("Open {list.title(at)}")
+    expect tab.texts(css("#verdict")) == [model.verdict(list.shot(at))]
+    change_open_shot(tab, list, at, edit dice)
+    saved = tab.stored(:local, "list") else continue
+    after = json.decode<ShotList>(saved)
+    others = list.shots[..at] + list.shots[at + 1..]
+    expect after.shared == list.shared
+    expect after.shots.filter(own => others.any(other => other.id == own.id)) == others
+    list = after
+    shots = List.filled_by(list.shots.size, place => list.shot(place))
+    expect tab.texts(css(".summary")) == shots.map(model.summary)
+      and total(tab) == model.total(shots)
+  }
 }
