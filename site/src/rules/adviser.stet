@@ -85,6 +85,7 @@ fn steady_among(shot: Shot, rates: [Fraction]) -> List<Setting> {
       every later in at..rates.size { not is_no_more(rates[later], setting.rate) }
     }
 
+    // No rate so far that could be steady has been missed.
     invariant every done in rates[..at] {
       every shutter: Fraction {
         if allows(shot, done, shutter) {

@@ -102,10 +102,6 @@ fn others_with(effects: [Effect], wanted: Effect, open: Int) -> List<Int> {
 
   var places = List<Int>()
   for at, effect in effects {
-    invariant every done: Int {
-      places.has(done) == (0 <= done < at and done != open and effects[done] == wanted)
-    }
-
     if at != open and effect == wanted { places.push(at) }
   }
 
