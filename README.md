@@ -4,12 +4,14 @@ A shot adviser for music videos. To make a singer drift in slow motion with her 
 song, you shoot fast and play the song faster on set. This page finds a camera speed, a shutter time
 and a playback speed at which she can still sing the words and the lamps don't flicker.
 
-Answer the five tabs (feel, song, lyric, camera and lights), or start from an example. The **set
-card** gives the settings, the light lost and the length of each take, to copy, link to or print.
-Two monitors show the shot as it's sung and as it's seen, with a click track. Below them you can pick
-any other rate that works, see the shutter against the lamps' pulses, and play your own recording at
-the card's speed. If nothing works, the page says what must change and offers changes to try. When a
-whole shot is replaced, **Earlier shots** can bring it back.
+The **shot list** holds a video's shots, and is its call sheet, to copy, link to or print. Move a shot
+by its handle, with the pointer or the keys. For the open shot, answer the five tabs (feel, song,
+lyric, camera and lights), or start from an example. The **set card** gives the settings, the light
+lost, the length of each take and its cues in the recording. Two monitors show the shot as it's sung
+and as it's seen, with a click track. Below them you can pick any other rate that works, see the
+shutter against the lamps' pulses, and play your own recording, or just the take, at the card's speed.
+If nothing works, the page says what must change and offers changes to try. When a list is replaced,
+**Earlier shots** can bring it back.
 
 It's written in Stet, whose pages are experimental, and has only been tried in Chromium. It has no
 server. The tests and `stet run` need Node 22.15 or later.
@@ -28,8 +30,13 @@ server. The tests and `stet run` need Node 22.15 or later.
 - "Whole pulses" is strict however fast the lamp, even where a part of a pulse wouldn't show. So LEDs
   at 25,000 Hz beside 60 Hz mains rule out every rate above 40 fps.
 - A lamp's pulses are a whole number, so a video wall at 3,836.16 Hz can't be entered.
-- A link that has lost just its picked rate, or one item of a list, is the link of another shot, and
-  opens as that.
+- A card's link that has lost just its picked rate, or one of its lamps or ticks, is the link of
+  another shot, and opens as that. So is one that has lost all four of its name, takes, start bar and
+  time of bar 1, as the old page's links do. The list's link has a checksum, and can lose nothing.
+- A list's link is long: about 130,000 characters for 30 shots of 30 lamps. No host sees it, but a
+  messaging app may cut it, and then it's reported as unreadable.
+- Play the take uses the song player, so there's none above 8×, or for a shot with no card.
+- Once a list has been saved, the page doesn't see what a tab with the old, one-shot page saves.
 
 ## The shot list
 
@@ -89,11 +96,11 @@ The card's words, read back by a reader that shares no code with what writes the
 - **A crew that follows the card keeps the rules.** The playback that's written is exact, she can
   sing at it, and the shutter time that's written spans whole pulses. A camera that's set by angles
   is given one from its menu, exactly (promises.stet).
-- **Each figure of its six entries, apart from the stops, is the true one,** under the right label:
-  the rates, the shutter, the playback, the times as much light, the take, the time on screen, the
-  tempo and her pace. Each is exact or rounded to its last place (card.stet, card_reading.stet). The
-  formulas behind them have their own claims, so the light needed is measured against the final rate
-  (setting.stet, song.stet).
+- **Each figure of its nine entries, apart from the stops and the bars' numbers, is the true one,**
+  under the right label: the rates, the shutter, the playback, the times as much light, the take, the
+  time on screen, the tempo, her pace, the cue, any wait, the first bar and the out. Each is exact or
+  rounded to its last place (card.stet, card_reading.stet). The formulas behind them have their own
+  claims, so the light needed is measured against the final rate (setting.stet, song.stet).
 - **A pace looks within her limit just when it is,** however it's rounded (promises.stet).
 
 When nothing works:
@@ -108,10 +115,23 @@ When nothing works:
 - **A change alters only the lamps or the part of the camera that it's about,** so never the song,
   the lyric or her pace. It never lowers the camera's top rate, even one that was ticked (fixes.stet).
 
+The list:
+
+- **Any wait, plus the time from cue to out at the card's speed, is exactly the take's length,**
+  before they're rounded to be written (cues.stet). Playing the take is only tested.
+- **Each shot is given the setting, or the obstacle, that it would get alone** (call_sheet.stet).
+  Showing that in its row and on the call sheet is only tested.
+- **Adding, moving or removing a shot leaves the others' answers and their order as they were,** and a
+  new shot has the answers that are listed above (shot_list.stet). That a question edits only the open
+  shot is only tested.
+- **A suggested change of lamps leaves the other shots as they were, and one of the camera changes
+  only their camera** (promises.stet). **It's found to upset just the shots whose camera speed or
+  shutter time would change, or whose card would go** (call_sheet.stet). Naming them is only tested.
+
 Earlier shots:
 
-- **A shot that's set aside comes first in the list, and pushes out only the oldest of 20.** That the
-  page sets a shot aside whenever it should is only tested (earlier.stet).
+- **A list that's set aside comes first, and pushes out only the oldest of 20.** That the page sets a
+  list aside whenever it should is only tested (earlier.stet).
 
 ### Where the proofs stop
 
@@ -126,33 +146,43 @@ Earlier shots:
 ## What's checked as the page runs
 
 An answer that's typed, saved or in a link is checked against its limits as it comes in, and refused
-if it's outside them. So is a link that lacks an answer. The page says so, except for a saved shot
-that can't be read, which just gives way to the first example. A sum that overflowed would stop with
-an error, and not give a wrong figure. So would working out the pace of a line that has no count.
+if it's outside them. So is a link that lacks an answer. The page says so, except for a saved list
+that can't be read, which just gives way to the old page's shot, or else to the first example. That
+a list has 1 to 30 shots, none of them twice, is checked whenever it's read or changed. A sum that
+overflowed would stop with an error, and not give a wrong figure. So would working out the pace of a
+line that has no count.
 
 ## What's only tested
 
-site/src/model.tests is a slow, plain adviser that tries every rate with every shutter and writes its
-own card. On generated shots, the page's card, its copy, the table's first page and the verdict have
-to match it word for word. It's what checks the light lost in stops, which is a logarithm.
+site/src/model.tests is a slow, plain adviser that tries every rate with every shutter and writes
+its own card. On generated shots, the page's card, its copy, the table's first page, the verdict,
+the list's rows and the total have to match it word for word. It's what checks the light lost in
+stops, which is a logarithm.
 
 - The order of the table and the hint about it, the map, the pulses and the monitors.
 - The card's line of conditions, and the wording of its warnings, the reasons and the changes. That a
   change does what its words say and gives what it promised, and that a whole new camera is
   suggested only when no part of one is enough.
 - That each set of lamps comes once and in order, for which the model tries every set of up to six.
+- The total, which is also checked against an exact sum of 30 rates that have no factor in common.
 - The questions, saving, two tabs at once, links, printing and Undo.
 - The guess at a lyric's syllables, which lines get one, and how a correction or a given count is
   kept.
 - That a shot which an earlier version saved or linked gives the same card.
 - When each beat of the click track is to start, on both monitors. The song player's speed, and that
   it keeps the song's key just when its switch is on.
-- What the page says when the browser won't copy.
+- When a take's clicks sound and its recording starts and stops, what stops it sooner, and the warning
+  of a short recording.
+- What the page says when the browser won't copy or play.
 
 No test can listen, or make a real browser refuse to copy. So the click track is read from a fake
-speaker, the key from the player's own setting, and the refusal comes from a fake clipboard. That
-leaves the sound itself, and the few lines that pass a beep or a refusal between the page and the
-browser (`BrowserSpeaker` and `BrowserCopier`), which were only checked by hand.
+speaker, a take from a fake player, the key from the player's own setting, and the refusal comes from
+a fake clipboard. That leaves the sound itself, and the lines between the page and the browser
+(`BrowserSpeaker`, `BrowserTurntable` and `BrowserCopier`), which were only checked by hand. In
+Chromium a take's recording ran about 20 ms behind its clicks, and stopped within 10 ms of the out.
+
+Speed was measured by hand too. With 30 shots of 30 lamps on the High speed camera, a key in the tempo
+took about 35 ms in Chromium, and up to 150 ms when she could sing every one of its rates.
 
 ## What the page decides, where the brief is silent
 
@@ -183,23 +213,35 @@ browser (`BrowserSpeaker` and `BrowserCopier`), which were only checked by hand.
 - Rates such as 23.976 and 59.94 are exactly 1000/1001 of 24 and 60.
 - Lamps and cameras are taken at their word. Real mains drifts, and a shutter's label may be
   rounded, so shoot a test.
-- The shot is saved in the browser, and with several tabs the last edit wins. A link holds the whole
-  shot, lyric included. Opening one leaves your saved shot alone until you edit something.
-- A shot goes under Earlier shots when it's replaced by an example, a suggested change, an edited
-  link, another tab's shot or an earlier one, or when a typical camera replaces one that you set up.
-  The last 20 are kept, apart from examples that weren't changed.
+- A shot with a blank line and no count is asked for its line, and not for the count.
+- A row and the call sheet give what stops a shot in one line, without the reasons, which may name a
+  rate that mustn't be taken for a setting.
+- A suggested camera doesn't name a shot that would gain a card, or whose shutter would stay open for
+  the same time.
+- A list opens at its first shot, and opening another isn't an edit. When the open shot is removed,
+  the next one opens, or else the last.
+- If the recording ends early, a take runs on in silence until its out. Pausing the player ends it.
+- Printing from the browser's menu gives the open shot's card.
+- The list is saved in the browser, and with several tabs the last edit wins. A link holds the whole
+  shot or list, lyrics included. Opening one leaves your saved list alone until you edit something.
+- A list goes under Earlier shots when it's replaced by an example, a suggested change, an edited
+  link, another tab's list or an earlier one, when a typical camera replaces one that you set up, or
+  when a shot is removed. The last 20 are kept, apart from examples that weren't changed.
 
 ## The code
 
-- site/src/rules/ has plain functions and their claims, with no vars or views. Start at adviser.stet.
+- site/src/rules/ has plain functions and their claims, with no vars or views. Start at adviser.stet
+  for one shot, and at shot_list.stet and call_sheet.stet for the list.
 - site/src/views/ has each part of the page, with its styles and page tests.
-- site/src/app.stet holds the shot and the earlier ones, and saved/ records their saved layout.
+- site/src/app.stet holds the list and the earlier ones, and saved/ records their saved layout.
 - site/src/model.tests and likely.tests are the tests' plain adviser and their generated shots. Keep
   the model and rules/reading.stet apart from the code that they check.
 
-It uses Stet's look, icons, tabs, toasts, menus, extra/data_table and the file button from uploads.
-These parts might have fitted, and were left:
+It uses Stet's look, icons, tabs, toasts, menus, extra/data_table, extra/sortable and the file button
+from uploads. These parts might have fitted, and were left:
 
+- **extra/data_table for the shot list,** since its order is the director's own, and extra/sortable
+  doesn't suit a table.
 - **combobox's MultiSelect,** since a camera's menus are short enough to show whole, and are easier
   to check against a manual that way.
 - **uploads' queue and list,** since the song is never sent anywhere.
