@@ -44,6 +44,9 @@ h2 { font-size: 1.35rem; }
   .toasts { --toasts-inset: auto 0.75rem 4rem auto; }
 }
 
+/* A toast may quote a shot's name, which mustn't push Undo out of sight. */
+.toast { overflow-wrap: anywhere; }
+
 .page > .alert { margin-bottom: 1.1rem; }
 
 /* A printout is just the card, or what must change, unless it's of the whole list. */

@@ -128,6 +128,9 @@ test "the largest list takes no more shots, fits a phone, and has a link that no
   crew.set_reduced_motion(true)
   crew.visit("/#{fragment}")
   expect rows(crew) == rows(tab) and crew.count(css(".alert")) == 0
+  tab.click("Remove {"W".repeat(38)}00")
+  expect tab.is_visible("Undo") and not tab.overflows_horizontally(css(".toast"))
+  expect tab.bounding_box("Undo").height < 50.0
 }
 
 test "random steps don't break the page" {
