@@ -45,6 +45,8 @@ These must always hold:
 - Any wait, plus the time from cue to out at the card's speed, is exactly the take's length.
 - Each shot gets just the advice that it would get alone, wherever it's shown.
 - Editing, adding, moving or removing one shot never changes another's own answers.
+- A joined shot covers exactly the bars that the two did.
+- A join changes no shared answer, and no shot but those two.
 
 The rest of its rules:
 
@@ -55,6 +57,12 @@ The rest of its rules:
 - A new shot follows the open one, and opens. It copies that one's feel, blur, lamps, bars, count-in
   and takes, and starts on the bar after it ends, or on 999. It has no name, picked rate, line or
   count, and its line's beats start as one bar.
+- The number of shots is beside the list's heading. A row never parts "cue" from its time.
+- Join with next makes the open shot run from the earlier first bar to the later last bar of itself
+  and the one below, which leaves the list. It stays open and in its place, and keeps its name, feel,
+  blur, picked rate, count-in and takes. The join is announced with both names, and has Undo.
+- The two must touch or overlap, and cover 500 bars at most. If they don't, or there's no next shot,
+  nothing changes, and the page says why.
 - The total is the time that the camera rolls for all takes, rounded once. It leaves out the shots
   that have no card, and says how many.
 - A suggested change of camera names each other shot whose camera speed or shutter it would change,
@@ -67,8 +75,8 @@ The rest of its rules:
 - The list's Copy and Print give every shot in order, with its takes and its whole card or what stops
   it, and then the total. Its link holds the whole list, and opens from a host that refuses long
   requests. The card's own three cover just its shot.
-- Whatever replaces answers sets the whole list aside under Earlier shots, and so does removing a
-  shot. Examples, and old links, saved shots and earlier shots, open as lists of one.
+- Whatever replaces answers sets the whole list aside under Earlier shots, and so does removing or
+  joining a shot. Examples, and old links, saved shots and earlier shots, open as lists of one.
 
 ## What's proved
 
@@ -220,13 +228,19 @@ took about 35 ms in Chromium, and up to 150 ms when she could sing every one of 
   the same time.
 - A list opens at its first shot, and opening another isn't an edit. When the open shot is removed,
   the next one opens, or else the last.
+- A joined shot is lit by both sets and has both lines sung in it. So it gains each of the other's
+  lamps that it lacks, and has the faster line, by syllables to a beat, or its own if they tie. That
+  can change its card or take it away, so the announcement says when it gained lamps or a line.
+- A line with no count, even a blank one, may be the faster. So a joined shot takes that line, and has
+  no card until it's answered. If neither has a count, it keeps its own, unless that's blank.
+- Shots that touch can be joined whichever comes first in the song.
 - If the recording ends early, a take runs on in silence until its out. Pausing the player ends it.
 - Printing from the browser's menu gives the open shot's card.
 - The list is saved in the browser, and with several tabs the last edit wins. A link holds the whole
   shot or list, lyrics included. Opening one leaves your saved list alone until you edit something.
 - A list goes under Earlier shots when it's replaced by an example, a suggested change, an edited
   link, another tab's list or an earlier one, when a typical camera replaces one that you set up, or
-  when a shot is removed. The last 20 are kept, apart from examples that weren't changed.
+  when a shot is removed or joined. The last 20 are kept, apart from examples that weren't changed.
 
 ## The code
 
