@@ -20,6 +20,8 @@ pub fn rows(tab: BrowserTab) -> List<Text> {
   tab.texts(css(".opener > *")).chunks(3).map(parts => parts.join(" | "))
 }
 
+pub fn shot_count(tab: BrowserTab) -> Text { tab.texts(css("#shot-list + small"))[0] }
+
 pub fn total(tab: BrowserTab) -> Text { tab.texts(css("#total"))[0] }
 
 pub const verse_row = "Verse | bars 17 to 24 | 50 fps · 1/100 s · song at 25/12× · cue 0:40.500"

@@ -16,6 +16,7 @@ pub view ShotRows(
   <section class="shot-list panel" aria-labelledby="shot-list" tabindex="-1">
     <header>
       <h2 id="shot-list">"Shot list"</h2>
+      <small>{sheet.size.with_noun("shot", "shots")}</small>
       <button type="button" class="small" disabled={sheet.size == most_shots} on.click={on.add()}>
         <Icon name={icons.plus}/>
         "Add a shot"

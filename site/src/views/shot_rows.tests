@@ -2,8 +2,8 @@ import json
 import random
 import test_tabs { BrowserTab, css, open_tab }
 import ../helpers {
-  chorus_row, cue_times, dials, make_chorus, open_verse, open_verse_and_chorus, rows, total,
-  verse_row,
+  chorus_row, cue_times, dials, make_chorus, open_verse, open_verse_and_chorus, rows, shot_count,
+  total, verse_row,
 }
 import ../likely { likely_list }
 import ../model
@@ -21,6 +21,15 @@ test "the Ballad is a list of one, which can't be removed" {
   tab = open_tab("/")
   expect rows(tab) == [ballad_row] and tab.is_disabled("Remove Shot 1")
   expect total(tab) == "The camera rolls for 41.1 s in all."
+}
+
+test "the number of shots is beside the heading, and counts those with no card" {
+  tab = open_tab("/")
+  expect shot_count(tab) == "1 shot"
+  for _ in 1..10 { tab.click("Add a shot") }
+  expect shot_count(tab) == "10 shots"
+  tab.click("Remove Shot 4")
+  expect shot_count(tab) == "9 shots"
 }
 
 test "a new shot has no card until it has a line, and leaves the one before as it was" {
