@@ -59,14 +59,21 @@ pub fn Row.heading(self) -> Text {
   "{@title}: {@bars()}, {@shot.takes.with_noun("take", "takes")}"
 }
 
+pub fn Row.summary(self) -> Text { @summary_parts().join(" · ") }
+
 // The camera speed, the shutter, the playback and the cue as the card has them, or what stops it.
-pub fn Row.summary(self) -> Text {
+pub fn Row.summary_parts(self) -> List<Text> {
   match @advice {
     :card(setting) => {
       entries = card.entries(@shot, setting)
-      "{entries[0].figure} · {entries[1].figure} · song at {entries[2].figure} · cue {entries[6].figure}"
+      [
+        entries[0].figure,
+        entries[1].figure,
+        "song at {entries[2].figure}",
+        "cue {entries[6].figure}",
+      ]
     }
-    :stopped(obstacle) => reasons.headline(@shot, obstacle)
+    :stopped(obstacle) => [reasons.headline(@shot, obstacle)]
   }
 }
 

@@ -14,6 +14,7 @@ header :global(.sharing) { display: flex; margin-inline: auto -0.5rem; }
 [aria-current] b { color: var(--lamp); }
 small { color: var(--muted-foreground); font-size: 0.85rem; }
 .stopped { color: var(--trouble); }
+.summary:not(.stopped) > span { white-space: nowrap; }
 
 @media (width < 48rem) {
   .shot-list { padding-inline: 0.75rem; }

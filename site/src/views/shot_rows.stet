@@ -60,7 +60,10 @@ view ShotRow(row: Row, is_open: Bool, is_only: Bool, on.open, on.remove) {
       <b>{row.title}</b>
       <small id="bars-{row.id}">{row.bars()}</small>
       <span class="summary" class.stopped={row.setting() is none} id="summary-{row.id}">
-        {row.summary()}
+        for at, part in row.summary_parts() key at {
+          if at > 0 { " · " }
+          <span>{part}</span>
+        }
       </span>
     </button>
     <button

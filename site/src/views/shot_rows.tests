@@ -180,3 +180,16 @@ test "whatever is done to one shot, the rest keep their answers, and each is adv
       and total(tab) == model.total(shots)
   }
 }
+
+// Where the line breaks depends on the width, so this tries those of most phones.
+test "on a phone, a row keeps its cue and its time on one line" {
+  set_time_limit(120s)
+  tab = open_verse()
+  cue = css(".summary > span", text: "cue 0:40.500")
+  one_line = tab.bounding_box(cue).height
+  for width in 320..=430 by 10 {
+    tab.resize(width, 800)
+    expect tab.bounding_box(cue).height <= one_line and rows(tab) == [verse_row]
+    expect not tab.overflows_horizontally(css("html, .shots"))
+  }
+}
