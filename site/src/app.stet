@@ -6,6 +6,7 @@ import ./rules/bodies { Body }
 import ./rules/call_sheet
 import ./rules/earlier { Earlier }
 import ./rules/fixes { Fix }
+import ./rules/joining
 import ./rules/links
 import ./rules/phrase { Phrase }
 import ./rules/reasons
@@ -141,6 +142,14 @@ fn remove_shot(id: ShotId) {
   replace_list(after, "Removed “{@list.title(at)}”.", at: to_open)
 }
 
+fn join_shots() {
+  after = joining.join_next(@list, @open) catch refusal {
+    return toasts.show(joining.explain(@list, @open, refusal), kind: :warning)
+  }
+
+  replace_list(after, joining.announce(@list, @open, after), at: @open)
+}
+
 fn go_to_lyric(field: Str) {
   @topic = :lyric
   Window.focus(field)
@@ -179,6 +188,7 @@ view Page() {
         open_id={@open_id}
         on.open={@open_id = value}
         on.add={add_shot()}
+        on.join={join_shots()}
         on.remove={remove_shot(value)}
         on.move={@list.move(value.from.index, value.to.index)}
       >

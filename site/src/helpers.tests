@@ -20,6 +20,8 @@ pub fn rows(tab: BrowserTab) -> List<Text> {
   tab.texts(css(".opener > *")).chunks(3).map(parts => parts.join(" | "))
 }
 
+pub fn open_title(tab: BrowserTab) -> Text { tab.texts(css(".opener[aria-current] b")).join(", ") }
+
 pub fn shot_count(tab: BrowserTab) -> Text { tab.texts(css("#shot-list + small"))[0] }
 
 pub fn total(tab: BrowserTab) -> Text { tab.texts(css("#total"))[0] }

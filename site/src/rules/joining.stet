@@ -43,3 +43,37 @@ fn needs_line_of(open: Own, next: Own) -> Bool {
     (none, none) => open.words.is_blank() and not next.words.is_blank()
   }
 }
+
+pub fn explain(list: ShotList, at: Int, refusal: Refusal) -> Text {
+  match refusal {
+    :no_next => "There's no next shot to join “{list.title(at)}” with."
+    :apart => "{name_both(list, at)} don't touch or overlap, so they can't be joined."
+    :too_long(bars) => "{name_both(list, at)} cover {bars} bars, and a shot can have 500 at most."
+  }
+}
+
+fn name_both(list: ShotList, at: Int) -> Text { "“{list.title(at)}” and “{list.title(at + 1)}”" }
+
+// Names the two as they were, and says what else may have changed the open shot's card.
+pub fn announce(before: ShotList, at: Int, after: ShotList) -> Text {
+  (open, next, both) = (before.shots[at], before.shots[at + 1], after.shots[at])
+  var text = "Joined {name_both(before, at)}."
+  gained = both.lamps.size - open.lamps.size
+  if gained > 0 {
+    text.add(" It gained {gained.with_noun("lamp", "lamps")} from the other set.")
+  }
+
+  if both.syllables is none {
+    text.add(" A line had no count, so give the faster of the two.")
+    dropped = if needs_line_of(open, next) { open } else { next }
+    if dropped.syllables is some(count) {
+      text.add(
+        " The other had {count.with_noun("syllable", "syllables")} in {dropped.beats.with_noun("beat", "beats")}."
+      )
+    }
+  } else if needs_line_of(open, next) {
+    text.add(" It took the line of “{before.title(at + 1)}”, which is faster.")
+  }
+
+  text
+}

@@ -1,4 +1,4 @@
-// The list of shots, where one is opened, added, removed or moved.
+// The list of shots, where one is opened, added, joined, removed or moved.
 import icons { Icon }
 import extra/sortable { Move, Sortable }
 import ../rules/call_sheet { Row }
@@ -9,6 +9,7 @@ pub view ShotRows(
   open_id: ShotId,
   on.open: ShotId,
   on.add,
+  on.join,
   on.remove: ShotId,
   on.move: Move<ShotId>,
   children: view(),
@@ -22,6 +23,10 @@ pub view ShotRows(
         "Add a shot"
       </button>
       if sheet.size == most_shots { <small>"A list holds up to {most_shots} shots."</small> }
+      <button type="button" class="small" on.click={on.join()}>
+        <Icon name={icons.merge}/>
+        "Join with next"
+      </button>
       children()
     </header>
     <Sortable

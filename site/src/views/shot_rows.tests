@@ -2,8 +2,8 @@ import json
 import random
 import test_tabs { BrowserTab, css, open_tab }
 import ../helpers {
-  chorus_row, cue_times, dials, make_chorus, open_verse, open_verse_and_chorus, rows, shot_count,
-  total, verse_row,
+  chorus_row, cue_times, dials, make_chorus, open_title, open_verse, open_verse_and_chorus, rows,
+  shot_count, total, verse_row,
 }
 import ../likely { likely_list }
 import ../model
@@ -14,8 +14,6 @@ import ../rules/shot_list { ShotList }
 with test_tabs
 
 const ballad_row = "Shot 1 | bars 1 to 8 | 50 fps · 1/100 s · song at 25/12× · cue 0:00.000"
-
-fn open_title(tab: BrowserTab) -> Text { tab.texts(css(".opener[aria-current] b")).join(", ") }
 
 test "the Ballad is a list of one, which can't be removed" {
   tab = open_tab("/")
