@@ -1,5 +1,6 @@
 // Runs a shot together with the next in the list. She sings both lines and passes under both sets'
 // lamps, so the joined shot's card has to suit them all.
+import ./lamps { Lamp }
 import ./shot_list { Own, ShotList }
 import ./song { Bars }
 
@@ -7,6 +8,12 @@ pub type Refusal = no_next | apart | too_long(bars: Int)
 
 pub fn join_next(list: ShotList, at: Int) -> ShotList {
   require 0 <= at < list.shots.size
+  claim succeeds == (at + 1 < list.shots.size and can_join(list.shots[at], list.shots[at + 1]))
+  claim if succeeds {
+    result.shared == list.shared
+      and result.shots == list.shots[..at] + [result.shots[at]] + list.shots[at + 2..]
+      and is_join_of(result.shots[at], list.shots[at], list.shots[at + 1])
+  }
 
   next = list.shots.get(at + 1) else fail Refusal.no_next
   both = join(list.shots[at], next)
@@ -14,6 +21,9 @@ pub fn join_next(list: ShotList, at: Int) -> ShotList {
 }
 
 fn join(open: Own, next: Own) -> Own {
+  claim succeeds == can_join(open, next)
+  claim if succeeds { is_join_of(result, open, next) }
+
   if end_of(open) < next.start_bar or end_of(next) < open.start_bar { fail Refusal.apart }
   start_bar = min(open.start_bar, next.start_bar)
   length = max(end_of(open), end_of(next)) - start_bar
@@ -42,6 +52,43 @@ fn needs_line_of(open: Own, next: Own) -> Bool {
     (none, some(_)) => false
     (none, none) => open.words.is_blank() and not next.words.is_blank()
   }
+}
+
+spec fn covers(own: Own, bar: Int) -> Bool { 0 <= bar - own.start_bar < own.bars }
+
+// One starts within the other or just after it, and neither ends over 500 bars from the other's
+// start.
+spec fn can_join(a: Own, b: Own) -> Bool {
+  -b.bars <= b.start_bar - a.start_bar <= a.bars
+    and a.start_bar + a.bars - b.start_bar <= 500
+    and b.start_bar + b.bars - a.start_bar <= 500
+}
+
+spec fn is_join_of(both: Own, open: Own, next: Own) -> Bool {
+  (every bar: Int {
+    covers(both, bar) == (covers(open, bar) or covers(next, bar))
+  })
+    and (both.id, both.name, both.feel, both.blur) == (open.id, open.name, open.feel, open.blur)
+    and both.picked_rate == open.picked_rate
+    and (both.count_in_bars, both.takes) == (open.count_in_bars, open.takes)
+    and (every lamp: Lamp {
+      both.lamps.has(lamp) == (open.lamps.has(lamp) or next.lamps.has(lamp))
+    })
+    and (has_line_of(both, open) or has_line_of(both, next))
+    and is_as_fast(both, open)
+    and is_as_fast(both, next)
+}
+
+spec fn has_line_of(a: Own, b: Own) -> Bool {
+  a.words == b.words and a.syllables == b.syllables and a.beats == b.beats
+}
+
+// A line with no count is taken for faster than any that has one.
+spec fn is_as_fast(a: Own, b: Own) -> Bool {
+  a.syllables is none
+    or (a.syllables is some(more)
+      and b.syllables is some(fewer)
+      and more * b.beats >= fewer * a.beats)
 }
 
 pub fn explain(list: ShotList, at: Int, refusal: Refusal) -> Text {

@@ -1,6 +1,5 @@
 import ../likely { likely_list }
 import ../model
-import ./lamps { Lamp }
 import ./shot { Shot }
 import ./shot_list { list_of_one }
 import ./song { LyricBeats, StartBar, Syllables }
@@ -76,10 +75,10 @@ test "a joined shot gains just the lamps that it lacks" {
   expect join_next(pair(open, next), 0).shots[0].lamps == [leds, mains, faster]
 }
 
-fn covers(shot: Shot, bar: Int) -> Bool { shot.start_bar <= bar <= shot.last_bar() }
+fn has_bar(shot: Shot, bar: Int) -> Bool { shot.start_bar <= bar <= shot.last_bar() }
 
 fn bars_in(shots: [Shot]) -> List<Int> {
-  List.filled_by(1500, bar => bar).filter(bar => shots.any(shot => covers(shot, bar)))
+  List.filled_by(1500, bar => bar).filter(bar => shots.any(shot => has_bar(shot, bar)))
 }
 
 test "a join covers the bars of both, and the plain model gives it no rate that either lacks" (

@@ -5,6 +5,8 @@ import ./card { Entry }
 import ./card_reading { gives_rate }
 import ./fixes { Fix }
 import ./fraction { Fraction }
+import ./joining
+import ./lamps
 import ./reading { between, last_place, read_decimal, read_fraction }
 import ./setting { Setting }
 import ./shot { Shot }
@@ -144,6 +146,35 @@ pub proof fn a_change_reaches_no_further(list: ShotList, open: Int, other: Int, 
         and (fix is not :replace_lamps(_) or after.shot(other) == list.shot(other))
     }
   }
+}
+
+// A joined shot's card never outruns her on either shot's line, or flickers under either's lamps.
+pub proof fn a_joined_card_suits_both(list: ShotList, at: Int, part: Int) {
+  require 0 <= at <= part <= at + 1, part < list.shots.size
+  claim if joining.join_next(list, at) returns after {
+    if adviser.choose(after.shot(at)) returns some(setting) {
+      song.keeps_to_pace(list.shot(part).lyric, list.shot(part).song, setting.speed)
+        and lamps.spans_whole_pulses(list.shot(part).lamps, setting.shutter)
+    }
+  }
+
+  if joining.join_next(list, at) returns after {
+    if adviser.choose(after.shot(at)) returns some(setting) {
+      (both, alone) = (after.shot(at), list.shot(part))
+      prove adviser.is_sound(both, setting)
+      prove every lamp in alone.lamps { both.lamps.has(lamp) }
+      a_slower_line_keeps_to_pace(both, alone, setting.speed)
+    }
+  }
+}
+
+proof fn a_slower_line_keeps_to_pace(fast: Shot, slow: Shot, speed: Fraction) {
+  require fast.song.tempo == slow.song.tempo, fast.lyric.singer_pace == slow.lyric.singer_pace
+  require fast.lyric.syllables is some(more)
+    and slow.lyric.syllables is some(fewer)
+    and more * slow.lyric.beats >= fewer * fast.lyric.beats
+  require song.keeps_to_pace(fast.lyric, fast.song, speed)
+  claim song.keeps_to_pace(slow.lyric, slow.song, speed)
 }
 
 // A line looks as if it's within her limit just when it is, however it's rounded.
