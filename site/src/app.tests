@@ -133,6 +133,18 @@ test "the largest list takes no more shots, fits a phone, and has a link that no
   expect tab.bounding_box("Undo").height < 50.0
 }
 
+test "a join in the largest list makes room for a shot, and keeps Undo in sight on a phone" {
+  set_time_limit(120s)
+  tab = open_still(address_of_largest(30))
+  tab.resize(360, 740)
+  tab.click("Join with next")
+  expect rows(tab).size == 29 and not tab.is_disabled("Add a shot")
+  expect tab.has_text(css(".toast"), "It gained 30 lamps from the other set.")
+  expect not tab.overflows_horizontally(css("html, .toast"))
+  tab.click("Undo")
+  expect rows(tab).size == 30
+}
+
 test "random steps don't break the page" {
   set_time_limit(120s)
   open_still("/").run_random_steps(150)

@@ -107,7 +107,7 @@ test "a take stops when it's told to, or when its shot, its speed, its cues or i
   tab.click("Play the take")
   wait(1s)
   expect not has_stopped()
-  match each(0..8) {
+  match each(0..9) {
     0 => tab.click("Stop the take")
     1 => tab.click("Open Chorus")
     2 => tab.click("Pick 60 fps")
@@ -115,6 +115,7 @@ test "a take stops when it's told to, or when its shot, its speed, its cues or i
     4 => tab.type("Bars in the shot", "7")
     5 => tab.type("Bars of count-in", "1")
     6 => tab.click("Add a shot")
+    7 => tab.click("Join with next")
     else => open_song(tab, length: 74s)
   }
 
