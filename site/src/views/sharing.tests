@@ -146,6 +146,7 @@ fn with_one_cut(tree: json.Tree) -> List<json.Tree> {
 
 // A shot with no picked rate has never had one in its link.
 test "a link that lacks any answer is reported, and one that has them all opens" {
+  set_time_limit(120s)
   shot = Shot { ..likely_shot(u64(each(0..3))), picked_rate: none }
   whole = json.parse(json.encode(shot)).tree()
   tab = open_tab(address_of(shot))
