@@ -5,13 +5,14 @@ song, you shoot fast and play the song faster on set. This page finds a camera s
 and a playback speed at which she can still sing the words and the lamps don't flicker.
 
 The **shot list** holds a video's shots, and is its call sheet, to copy, link to or print. Move a shot
-by its handle, with the pointer or the keys. For the open shot, answer the five tabs (feel, song,
-lyric, camera and lights), or start from an example. The **set card** gives the settings, the light
-lost, the length of each take and its cues in the recording. Two monitors show the shot as it's sung
-and as it's seen, with a click track. Below them you can pick any other rate that works, see the
-shutter against the lamps' pulses, and play your own recording, or just the take, at the card's speed.
-If nothing works, the page says what must change and offers changes to try. When a list is replaced,
-**Earlier shots** can bring it back.
+by its handle, with the pointer or the keys, or join it with the next to run them as one.
+
+For the open shot, answer the five tabs (feel, song, lyric, camera and lights), or start from an
+example. The **set card** gives the settings, the light lost, the length of each take and its cues in
+the recording. Two monitors show the shot as it's sung and as it's seen, with a click track. Below
+them you can pick any other rate that works, see the shutter against the lamps' pulses, and play your
+own recording, or just the take, at the card's speed. If nothing works, the page says what must change
+and offers changes to try. When a list is replaced, **Earlier shots** can bring it back.
 
 It's written in Stet, whose pages are experimental, and has only been tried in Chromium. It has no
 server. The tests and `stet run` need Node 22.15 or later.
@@ -35,6 +36,8 @@ server. The tests and `stet run` need Node 22.15 or later.
   time of bar 1, as the old page's links do. The list's link has a checksum, and can lose nothing.
 - A list's link is long: about 130,000 characters for 30 shots of 30 lamps. No host sees it, but a
   messaging app may cut it, and then it's reported as unreadable.
+- A shot has one line. If a join meets a line with no count, the page asks for the faster of the two,
+  and can't check the answer against the line that it dropped.
 - Play the take uses the song player, so there's none above 8×, or for a shot with no card.
 - Once a list has been saved, the page doesn't see what a tab with the old, one-shot page saves.
 
@@ -132,6 +135,12 @@ The list:
 - **Adding, moving or removing a shot leaves the others' answers and their order as they were,** and a
   new shot has the answers that are listed above (shot_list.stet). That a question edits only the open
   shot is only tested.
+- **Two shots are joined just when they touch or overlap, and cover 500 bars at most.** The joined
+  shot covers exactly the bars that they did, in the open one's place and with its name, feel, blur,
+  picked rate, count-in and takes. No shared answer or other shot changes. It has just the lamps of
+  both, and one of their lines: the faster, or one with no count (joining.stet).
+- **A joined shot's card keeps to her pace on both shots' lines, and is steady under both's lamps,**
+  until it's edited (promises.stet). The button, its Undo and what it says are only tested.
 - **A suggested change of lamps leaves the other shots as they were, and one of the camera changes
   only their camera** (promises.stet). **It's found to upset just the shots whose camera speed or
   shutter time would change, or whose card would go** (call_sheet.stet). Naming them is only tested.
@@ -190,7 +199,8 @@ a fake clipboard. That leaves the sound itself, and the lines between the page a
 Chromium a take's recording ran about 20 ms behind its clicks, and stopped within 10 ms of the out.
 
 Speed was measured by hand too. With 30 shots of 30 lamps on the High speed camera, a key in the tempo
-took about 35 ms in Chromium, and up to 150 ms when she could sing every one of its rates.
+took about 35 ms in Chromium, and up to 150 ms when she could sing every one of its rates. Joining
+all 30 can make one shot of 900 different lamps, and then a key took about 2 s in a page test.
 
 ## What the page decides, where the brief is silent
 
@@ -245,7 +255,7 @@ took about 35 ms in Chromium, and up to 150 ms when she could sing every one of 
 ## The code
 
 - site/src/rules/ has plain functions and their claims, with no vars or views. Start at adviser.stet
-  for one shot, and at shot_list.stet and call_sheet.stet for the list.
+  for one shot, and at shot_list.stet, joining.stet and call_sheet.stet for the list.
 - site/src/views/ has each part of the page, with its styles and page tests.
 - site/src/app.stet holds the list and the earlier ones, and saved/ records their saved layout.
 - site/src/model.tests and likely.tests are the tests' plain adviser and their generated shots. Keep
