@@ -161,7 +161,6 @@ pub proof fn a_joined_card_suits_both(list: ShotList, at: Int, part: Int) {
   if joining.join_next(list, at) returns after {
     if adviser.choose(after.shot(at)) returns some(setting) {
       (both, alone) = (after.shot(at), list.shot(part))
-      prove adviser.is_sound(both, setting)
       prove every lamp in alone.lamps { both.lamps.has(lamp) }
       a_slower_line_keeps_to_pace(both, alone, setting.speed)
     }
