@@ -83,36 +83,38 @@ The rest of its rules:
 
 ## What's proved
 
-These hold for any answers that the page accepts. The claims are in site/src/rules/.
+These hold for any answers that the page accepts. The proofs cover the rules, in site/src/rules/. The
+page around them is only tested: that each field and button changes the right answer, and that the
+result is shown or played correctly.
 
 The advice:
 
 - **Playback speed is exactly the shooting rate divided by the final rate,** as a fraction in its
   lowest terms. Each rate is what its name says, so 29.97 fps is 30000/1001 (setting.stet,
   fraction.stet, menus.stet).
-- **No advised setting exceeds the singer's stated pace,** for the syllables and beats that were
-  given. That includes a rate that the director picked (adviser.stet, song.stet).
-- **A line with no count gets no setting,** on the card or in the table (promises.stet). Which lines
-  lose their count as they're typed is only tested.
+- **No advised setting exceeds the singer's stated pace,** even at a rate that the director picked
+  (adviser.stet, song.stet). That goes by the count of syllables that the Lyric tab shows now.
+  Guessing it, and keeping a correction while the line is edited, are only tested, so check it after
+  an edit.
+- **A line with no count gets no setting,** on the card or in the table (promises.stet).
 - **Every advised shutter time spans whole pulses of every listed lamp,** and fits in a frame. The
   camera has that rate and that shutter setting. A mains lamp pulses twice in each cycle, and fairy
   lights once (adviser.stet, camera.stet, lamps.stet).
 - **The adviser misses no rate that would work,** so it gives up only when none does.
 - **The card has the picked rate if that works, or else the nearest to the feel,** and the slower of
-  two that tie. No steady shutter that the camera has at that rate is nearer to the blur
-  (adviser.stet). The search of a camera's menu takes the shorter of two that tie (camera.stet).
+  two that tie. Its shutter is the steady one at that rate that's nearest to the blur (adviser.stet).
+  Of two on a camera's menu that tie, the search takes the shorter (camera.stet).
 
-The card's words, read back by a reader that shares no code with what writes them (reading.stet):
+The card's words, which the proofs read back as a crew would (reading.stet):
 
 - **A crew that follows the card keeps the rules.** The playback that's written is exact, she can
   sing at it, and the shutter time that's written spans whole pulses. A camera that's set by angles
   is given one from its menu, exactly (promises.stet).
-- **Each figure of its nine entries, apart from the stops and the bars' numbers, is the true one,**
-  under the right label: the rates, the shutter, the playback, the times as much light, the take, the
-  time on screen, the tempo, her pace, the cue, any wait, the first bar and the out. Each is exact or
-  rounded to its last place (card.stet, card_reading.stet). The formulas behind them have their own
-  claims, so the light needed is measured against the final rate (setting.stet, song.stet).
-- **A pace looks within her limit just when it is,** however it's rounded (promises.stet).
+- **The card's figures are true, and under the right labels:** the rates, the shutter, the playback,
+  how many times as much light it needs, the take, the time on screen, the tempo, her pace, the cue,
+  any wait, the first bar and the out. Each is exact or rounded to its last place (card.stet,
+  card_reading.stet, setting.stet, song.stet). The stops of light and the bars' numbers are only tested.
+- **Rounding never puts a pace on the wrong side of her limit** (promises.stet).
 
 When nothing works:
 
@@ -129,36 +131,34 @@ When nothing works:
 The list:
 
 - **Any wait, plus the time from cue to out at the card's speed, is exactly the take's length,**
-  before they're rounded to be written (cues.stet). Playing the take is only tested.
+  before they're rounded to be written (cues.stet).
 - **Each shot is given the setting, or the obstacle, that it would get alone** (call_sheet.stet).
-  Showing that in its row and on the call sheet is only tested.
 - **Adding, moving or removing a shot leaves the others' answers and their order as they were,** and a
-  new shot has the answers that are listed above (shot_list.stet). That a question edits only the open
-  shot is only tested.
+  new shot has the answers that are listed above (shot_list.stet).
 - **Two shots are joined just when they touch or overlap, and cover 500 bars at most.** The joined
   shot covers exactly the bars that they did, in the open one's place and with its name, feel, blur,
   picked rate, count-in and takes. No shared answer or other shot changes. It has just the lamps of
   both, and one of their lines: the faster, or one with no count (joining.stet).
-- **A joined shot's card keeps to her pace on both shots' lines, and is steady under both's lamps,**
-  until it's edited (promises.stet). The button, its Undo and what it says are only tested.
+- **Straight after a join, any card keeps to her pace on both lines, and is steady under both sets'
+  lamps** (promises.stet). If either line had no count, there's no card yet, and the one that you get
+  by answering is checked only against your answer.
 - **A suggested change of lamps leaves the other shots as they were, and one of the camera changes
-  only their camera** (promises.stet). **It's found to upset just the shots whose camera speed or
-  shutter time would change, or whose card would go** (call_sheet.stet). Naming them is only tested.
+  only their camera** (promises.stet).
+- **For a suggested camera, the page finds just the other shots that would lose their card,** or get
+  another camera speed or shutter time (call_sheet.stet). Naming them is only tested.
 
 Earlier shots:
 
-- **A list that's set aside comes first, and pushes out only the oldest of 20.** That the page sets a
-  list aside whenever it should is only tested (earlier.stet).
+- **A list that's kept comes first, and pushes out only the oldest of 20** (earlier.stet). Which lists
+  are kept is only tested: every one that's replaced should be, except an unchanged example.
 
 ### Where the proofs stop
 
-- They end at the text that the rules hand to the page. No claim says what a view draws, or that a
-  question changes the right answer.
 - A time such as 3/100 s is exact, but its reading for the dial, 1/≈33.333, is rounded.
-- They're about calls that return. That the arithmetic never overflows is only tested, with generated
-  shots and with the largest fractions.
-- They take the sizes of the feels, the blurs, and the shutter menus' times and angles from the same
-  tables as the code. Tests check those against separate figures.
+- That the arithmetic never overflows is only tested, with generated shots and with the largest
+  fractions. An overflow would give an error, and no figure.
+- The proofs take the sizes of the feels, the blurs, and the shutter menus' times and angles from the
+  same tables as the code. Tests check those against separate figures.
 
 ## What's checked as the page runs
 
