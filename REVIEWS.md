@@ -58,3 +58,53 @@ README.md allows each of these, but they could hurt.
    nearest that works is 2.5×", but the list's Copy leaves that out.
 8. **Should the tempo take two decimals?** "120.00" and "127.98", as music software writes them, get
    only "This isn't valid", and nothing on the page says that one decimal is the limit.
+
+## 2027-01-09, of 7dbdf71
+
+A second review of the same code, in Chromium, of what the first didn't try.
+
+- I recorded what the page sends to the speaker, with a song that has a note on each beat. At 25/12×
+  and 8×, in its own key and raised, the song stayed within about 45 ms of the beat through a take. It
+  kept time after a stop, a second file, a change in the player's own menu, and a spell with no card.
+- 4,560 random clicks and keys, among them half-finished moves, Undo, links and Back, gave no error,
+  and the rows and fields agreed with what was saved.
+- I found nothing wrong in leaving a refused number by a click or a touch, a reload while typing in a
+  later shot, Ctrl+Z after opening another, a Japanese input method, links cut inside an escape,
+  blocked storage, or a full Earlier shots menu on a phone.
+- With 30 shots of 30 lamps and no card, typing a tempo took about 0.3 s at most.
+
+### Bug
+
+**Cutting a repeated line down to one phrase keeps the whole line's correction, and the card then
+outruns her.**
+
+- Input: in the Ballad, choose Weightless. Give "Every day, every day, every day" over 6 beats, and
+  correct the guess of 12 to 9, which gives 60 fps. Select all but the first "Every day", delete it
+  with one Backspace, and give it 2 beats. The Lyric tab invites this: "give just that part".
+- Right: 4 syllables and 60 fps. One change took away 22 of 31 characters, and README.md says that a
+  line which loses more than half at once is guessed afresh. That's what happens if the line ended in
+  "every way". Her true 3 syllables would give 60 fps too.
+- Seen: 1 syllable, with no notice, and that's saved. The card is 100 fps and 25/6×, and says "3
+  syllables a second; her limit is 7". Her 3 syllables come at 8.75 a second there.
+- "Somebody, somebody, somebody", corrected to 9 and cut to "Somebody", gets 1 as well.
+
+### For the owner to decide
+
+README.md allows each of these, or is silent, but they could hurt.
+
+1. **Should a list be replaced when it can't be set aside?** With the browser's storage full, I opened
+   a link and changed its feel. The page said that my saved list of ten shots "is now under Earlier
+   shots", and also "Your changes couldn't be saved". In fact the link's list had been saved over mine,
+   which was gone after a reload. Loading an example loses it too.
+2. **Should a correction outlast the word that it was for?** Correct "Somewhere I keep falling down"
+   from 8 to 7, and type "Tonight" over "Somewhere". The line has 7 syllables, and gets 6.
+3. **Should a picked rate outlast a change of final rate?** In the Ballad, choose Weightless, pick 60
+   fps, and make the final rate 50. The shot goes from 2.5× to 1.2×, though 2× works. Its card and its
+   printout don't say that it's far from the 4× that was asked for.
+4. **Should tapping round the tempo, and replace a typed one with no Undo?** Type 92.5, and tap along
+   at just that. It became 93, which puts bar 65 at 2:45.161 in place of 2:46.054, over a beat early.
+   The cues still show milliseconds, and nothing says that taps give only whole tempos.
+5. **Should a double click on Join with next join three shots?** It does, the toast names just the
+   first and the third, and Undo takes back only the second join. Earlier shots has the whole list.
+6. **Should Play the take silence Listen?** With Listen on, its clicks and notes go on through the
+   take, out of step with the count-in that she has to come in on.
