@@ -74,6 +74,75 @@ test "clearing the count takes the card away only if the line can't be guessed" 
   expect dials(tab).size == figures
 }
 
+fn expect_guess_shown(tab: BrowserTab, guess: Int) {
+  expect_to_be_asked(tab)
+  expect tab.has_text(css("#reason"), "The guess for these words is {guess}.")
+  expect tab.has_text(css(".topic"), "The guess for these words is {guess}.")
+}
+
+fn erase(tab: BrowserTab, keys: Int) {
+  tab.press_in("The fastest line", "end")
+  for _ in 0..keys { tab.press("backspace") }
+}
+
+test "a corrected count comes back with its words after a stray key, even across a reload" {
+  tab = open_tab("/")
+  tab.click("Lyric")
+  tab.type("Its syllables", "12")
+  add_to_line(tab, "1")
+  expect_to_be_asked(tab)
+  if each(false, true) {
+    tab.reload()
+    tab.click("Lyric")
+  }
+
+  erase(tab, 1)
+  expect tab.value("Its syllables") == "12" and dials(tab) == ["30 fps", "1/50 s", "5/4×"]
+  add_to_line(tab, " oh")
+  expect_guess_shown(tab, 8)
+  erase(tab, 3)
+  add_to_line(tab, "!")
+  expect tab.value("Its syllables") == "12"
+}
+
+test "a repeated line that's cut to one phrase is asked about" {
+  tab = open_with_line("Every day, every day, every day")
+  tab.type("Beats that it spans", "6")
+  tab.type("Its syllables", "9")
+  tab.click("Feel")
+  tab.click("Weightless")
+  expect dials(tab)[0] == "60 fps"
+  tab.click("Lyric")
+  tab.press_in("The fastest line", "ctrl+a")
+  tab.paste("The fastest line", "Every day")
+  tab.type("Beats that it spans", "2")
+  expect tab.value("The fastest line") == "Every day"
+  expect_guess_shown(tab, 4)
+  tab.type("Its syllables", "3")
+  expect dials(tab) == ["60 fps", "1/100 s", "5/2×"]
+}
+
+test "a count outlasts retyping its line, and giving the guess goes back to guessing" {
+  tab = open_with_line("Somewhere someone lonely")
+  tab.type("Beats that it spans", "3")
+  expect tab.value("Its syllables") == "8"
+  tab.type("Its syllables", "6")
+  erase(tab, 20)
+  expect tab.value("The fastest line") == "Some"
+  for key in "where someone lonely".chars {
+    tab.press(if key == ' ' { "space" } else { "{key}" })
+  }
+
+  expect tab.value("Its syllables") == "6" and dials(tab)[0] == "50 fps"
+  tab.type("The fastest line", "Hold me")
+  expect_guess_shown(tab, 2)
+  tab.type("Its syllables", "2")
+  add_to_line(tab, " close")
+  expect tab.value("Its syllables") == "3" and dials(tab)[0] == "50 fps"
+  erase(tab, 13)
+  expect dials(tab).is_empty() and tab.texts(css("#obstacle")) == ["What's the fastest line?"]
+}
+
 test "a line can lose its count while its click track is playing" {
   tab = open_tab("/")
   tab.click("Listen on set")
