@@ -1,5 +1,7 @@
+import json
 import ./adviser
 import ./shot { Shot }
+import ./shot_list { ShotList, list_of_one }
 
 test "common lyrics are counted" {
   expect count("I keep falling through the light") == 7
@@ -122,5 +124,49 @@ test "whatever is typed, there's advice just when the count was guessed or given
     }
 
     expect adviser.settings(Shot { lyric }).size == if has_count { 4 } else { 0 }
+  }
+}
+
+// So few that a session often comes back to one. Those with the same `sung` differ only in their
+// spaces and punctuation, which can still change the guess.
+table Line     | text: Str    | sung: Str  | guess: Int? {
+  word         | "fire"       | "fire"     | 1
+  exclaimed    | " fire!"     | "fire"     | 1
+  split        | "fi-re"      | "fire"     | 2
+  capital      | "Fire"       | "Fire"     | 1
+  repeated     | "fire, fire" | "firefire" | 2
+  stray_key    | "fire1"      | "fire1"    | none
+  kana         | "ね"         | "ね"       | none
+  kana_stopped | "ね。"       | "ね"       | none
+  dots         | "…"          | ""         | none
+  empty        | ""           | ""         | none
+}
+
+type SmallCount = Int where 1 <= it <= 3
+type Move = write(Line) | give(SmallCount) | reload
+
+test "whatever came before, a line has the count given for its words, or else the guess or none" (
+  moves: List<Move>,
+) {
+  var line = Line.word
+  var lyric = Lyric { words: "fire", syllables: 1, beats: 4, singer_pace: 7 }
+  var hers: (Line, Int)? = none
+  for move in moves {
+    match move {
+      :write(next) => (line, lyric) = (next, reworded(lyric, next.text))
+      :give(count) => {
+        hers = if line.guess == count { none } else { (line, count) }
+        lyric.syllables = count
+      }
+      :reload =>
+        lyric = json.decode<ShotList>(json.encode(list_of_one(Shot { lyric }))).shot(0).lyric
+    }
+
+    expected: Int? = match hers {
+      some((counted, count)) => if counted.sung == line.sung { count } else { none }
+      none => line.guess
+    }
+
+    expect lyric.words == line.text and lyric.syllables == expected
   }
 }
