@@ -41,6 +41,19 @@ server. The tests and `stet run` need Node 22.15 or later.
 - Play the take uses the song player, so there's none above 8×, or for a shot with no card.
 - Once a list has been saved, the page doesn't see what a tab with the old, one-shot page saves.
 
+## A line's count
+
+This must always hold: a card never rests on a count that was for other words. A count is for just
+the words that it was given or guessed for, spaces and punctuation aside.
+
+- Once you give a count that isn't the page's guess, the line has it whenever it has those words,
+  whatever was typed in between, even across a reload.
+- With any other words it has no count and no card. The page asks, and shows its guess if it has one.
+  Your answer replaces the earlier count.
+- If you gave no count, or gave the guess, each edit is guessed afresh, or asked about if it can't be
+  guessed. An emptied line is asked for, as a new shot's is.
+- A shot that's saved or linked keeps its count. If that isn't the guess, it's one that you gave.
+
 ## The shot list
 
 These must always hold:
@@ -217,13 +230,12 @@ all 30 can make one shot of 900 different lamps, and then a key took about 2 s i
   highest rate that's ticked or was given as its top rate. It has no rates such as 59.94.
 - Syllables are guessed only for a line of the letters A to Z, spaces and punctuation. For any other,
   the page asks for the count, and advises nothing until it's given. It still reports lamps or a
-  camera that must change. A shot that's saved or linked keeps its count, whatever its line.
+  camera that must change.
 - The spaces and punctuation of any script count for nothing, and a dash or an ellipsis parts two
   words. Signs that may be sung, such as &, %, @, # and $, aren't punctuation.
-- A count that was asked for is kept through changes to spaces and punctuation. Any other change asks
-  again, or guesses afresh if the line can now be guessed. Emptying such a line asks again.
-- A correction to a guess is carried through edits of the line. A change that takes away more than
-  half of the line at once makes it a new one, which is guessed afresh.
+- A capital letter makes another word, as far as a count goes. A count can be given for a blank line,
+  and is then that line's whenever it's blank.
+- Clearing the count leaves it as it was if the line can be guessed, and otherwise asks again.
 - Her pace is compared with the line's average, in syllables a second. A pace is shown rounded up,
   so one that's over her limit never looks as if it meets it.
 - Light lost is measured against a shot at the final rate with a 180° shutter.

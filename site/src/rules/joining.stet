@@ -35,6 +35,7 @@ fn join(open: Own, next: Own) -> Own {
     bars,
     words: line.words,
     syllables: line.syllables,
+    given: line.given,
     beats: line.beats,
     lamps: open.lamps + next.lamps.filter(lamp => not open.lamps.has(lamp)),
   }
@@ -80,7 +81,7 @@ spec fn is_join_of(both: Own, open: Own, next: Own) -> Bool {
 }
 
 spec fn has_line_of(a: Own, b: Own) -> Bool {
-  a.words == b.words and a.syllables == b.syllables and a.beats == b.beats
+  a.words == b.words and a.syllables == b.syllables and a.given == b.given and a.beats == b.beats
 }
 
 // A line with no count is taken for faster than any that has one.

@@ -7,6 +7,7 @@ import ./lamps { Lamp }
 import ./obstacles { Limit, Obstacle }
 import ./setting { Setting }
 import ./shot { Shot }
+import ./syllables
 
 pub fn headline(shot: Shot, obstacle: Obstacle) -> Text {
   match obstacle {
@@ -30,9 +31,15 @@ pub fn explain(shot: Shot, obstacle: Obstacle) -> Text {
     :shutter =>
       "{lamps_need(shot.lamps)} This camera has no such setting that fits in a slow-motion frame."
     :uncounted if shot.lyric.is_blank() => "Give the quickest words that she sings in this shot. Without them there's no telling how fast the song can be played."
+    :uncounted if syllables.guess(shot.lyric.words) is some(guess) => ask_again(guess)
     :uncounted => "They can be guessed only for words in the letters A to Z. Without them there's no telling how fast she can sing it."
     :singer => explain_pace(shot)
   }
+}
+
+// For a line that could be guessed, but whose count the director has been giving herself.
+pub fn ask_again(guess: Int) -> Text {
+  "A count isn't carried to other words, so give what she sings. The guess for these words is {guess}."
 }
 
 pub fn lamps_need(lights: [Lamp]) -> Text {

@@ -7,8 +7,8 @@ import ./fraction { Fraction }
 import ./lamps { Lamp }
 import ./shot { Blur, Feel, FinalRate, Name, Shot, Takes }
 import ./song {
-  BarOneTime, Bars, BeatsPerBar, CountInBars, Lyric, LyricBeats, Pace, Song, StartBar, Syllables,
-  Tempo,
+  BarOneTime, Bars, BeatsPerBar, CountInBars, GivenCount, Lyric, LyricBeats, Pace, Song, StartBar,
+  Syllables, Tempo,
 }
 
 pub const most_shots = 30
@@ -37,6 +37,7 @@ pub data Own {
   count_in_bars: CountInBars,
   words: Text,
   syllables: Syllables?,
+  given: GivenCount? = none,
   beats: LyricBeats,
   lamps: List<Lamp>,
   picked_rate: Fraction?,
@@ -76,6 +77,7 @@ pub fn whole_shot(shared: Shared, own: Own) -> Shot {
       syllables: own.syllables,
       beats: own.beats,
       singer_pace: shared.singer_pace,
+      given: own.given,
     },
     camera: shared.camera,
     lamps: own.lamps,
@@ -110,6 +112,7 @@ fn own_part(shot: Shot, id: ShotId) -> Own {
     count_in_bars: shot.song.count_in_bars,
     words: shot.lyric.words,
     syllables: shot.lyric.syllables,
+    given: shot.lyric.given,
     beats: shot.lyric.beats,
     lamps: shot.lamps,
     picked_rate: shot.picked_rate,
@@ -140,7 +143,8 @@ pub fn ShotList.add_after(edit self, at: Int) {
   spec before = old @shots[at]
   claim @shared == old @shared
   claim @shots == old @shots[..=at] + [@shots[at + 1]] + old @shots[at + 1..]
-  claim @shots[at + 1] is Own { name: "", words: "", syllables: none, picked_rate: none, .. }
+  claim @shots[at + 1]
+    is Own { name: "", words: "", syllables: none, given: none, picked_rate: none, .. }
   claim @shots[at + 1].start_bar == min(before.start_bar + before.bars, 999)
   claim @shots[at + 1].beats == @shared.beats_per_bar
   claim @shots[at + 1].feel == before.feel and @shots[at + 1].blur == before.blur
@@ -156,6 +160,7 @@ pub fn ShotList.add_after(edit self, at: Int) {
     start_bar: min(@shots[at].start_bar + @shots[at].bars, 999),
     words: "",
     syllables: none,
+    given: none,
     beats: @shared.beats_per_bar,
     picked_rate: none,
   }

@@ -22,9 +22,19 @@ pub data Song is Json {
   count_in_bars: CountInBars,
 }
 
-// The singer's pace is the most syllables that she can sing in a second. `syllables` is none while
-// they've been neither guessed nor given.
-pub data Lyric is Json { words: Text, syllables: Syllables?, beats: LyricBeats, singer_pace: Pace }
+// A count of the director's own, and the words that it's for.
+pub data GivenCount is Json { words: Text, syllables: Syllables }
+
+// The singer's pace is the most syllables that she can sing in a second. `syllables` is the count
+// for just these words, or none while they've been neither guessed nor given. `given` holds the
+// director's count while `syllables` can't tell it, as when the line has other words.
+pub data Lyric is Json {
+  words: Text,
+  syllables: Syllables?,
+  beats: LyricBeats,
+  singer_pace: Pace,
+  given: GivenCount? = none,
+}
 
 pub fn Song.tempo_at(self, speed: Fraction) -> Fraction {
   claim result.equals(@tempo.units * speed.top, 10 * speed.bottom)

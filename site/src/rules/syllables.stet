@@ -1,6 +1,6 @@
 // Guesses a lyric's syllables from its English spelling. The person can correct the total.
 import unicode
-import ./song { Lyric }
+import ./song { GivenCount, Lyric, Syllables }
 
 const vowels = ascii_set("aeiouy")
 
@@ -8,30 +8,62 @@ pub fn count(line: Str) -> Int {
   unicode.split_where(line.lower_ascii().replace("...", " "), is_break).sum(count_in_word)
 }
 
-// Whether the line has words to guess at, and nothing else but spaces and punctuation.
-pub fn can_guess(line: Str) -> Bool { is_plain(line) and count(line) > 0 }
-
-// An edit of a plain line keeps any correction to its count, and a new one is guessed afresh. Any
-// other line has no count but the one that's given for just those words.
-pub fn reworded(lyric: Lyric, words: Str) -> Lyric {
-  if not (is_plain(lyric.words) and is_plain(words)) {
-    if sung_part(words) == sung_part(lyric.words) { return Lyric { ..lyric, words } }
-    if not can_guess(words) { return Lyric { ..lyric, words, syllables: none } }
-  }
-
-  (before, after) = (count(lyric.words), count(words))
-  if after == 0 { return Lyric { ..lyric, words } }
-
-  correction = if can_guess(lyric.words)
-      and is_edit_of(lyric.words, words)
-      and lyric.syllables is some(given) {
-    given - before
-  } else {
-    0
-  }
-
-  Lyric { ..lyric, words, syllables: (after + correction).clamp(1, 200) }
+// There's a guess only for a line of plain words, with nothing else but spaces and punctuation.
+pub fn guess(line: Str) -> Syllables? {
+  if is_plain(line) { Syllables.of(count(line)) } else { none }
 }
+
+// The director's own count, whatever words the line has now. One that's the guess isn't hers.
+fn given_count(lyric: Lyric) -> GivenCount? {
+  if lyric.given is not none or lyric.syllables == guess(lyric.words) { return lyric.given }
+  GivenCount { words: lyric.words, syllables: try lyric.syllables }
+}
+
+// Her count is for just the words that she gave it for. If she gave none, the line is guessed.
+pub fn reworded(lyric: Lyric, words: Str) -> Lyric {
+  claim result == Lyric { ..lyric, words, syllables: result.syllables, given: result.given }
+  claim result.syllables == match given_count(lyric) {
+    some(hers) => if are_same_words(hers.words, words) { some(hers.syllables) } else { none }
+    none => guess(words)
+  }
+
+  // No edit changes what she gave, so the rule above holds after any number of them.
+  claim match (given_count(lyric), given_count(result)) {
+    (some(was), some(now)) =>
+      are_same_words(was.words, now.words) and was.syllables == now.syllables
+    (none, none) => true
+    else => false
+  }
+
+  given = given_count(lyric) else return Lyric { ..lyric, words, syllables: guess(words) }
+  if not are_same_words(given.words, words) {
+    return Lyric { ..lyric, words, syllables: none, given }
+  }
+
+  // A space or a dash can bring the guess to her count, which is still hers.
+  looks_guessed = guess(words) == given.syllables
+  Lyric {
+    ..lyric,
+    words,
+    syllables: given.syllables,
+    given: if looks_guessed { given } else { none },
+  }
+}
+
+// Her answer takes the place of any count that she gave before.
+pub fn answered(lyric: Lyric, syllables: Syllables) -> Lyric {
+  claim result == Lyric { ..lyric, syllables, given: result.given }
+  claim given_count(result)
+    == if guess(lyric.words) == syllables {
+      none
+    } else {
+      some(GivenCount { words: lyric.words, syllables })
+    }
+
+  Lyric { ..lyric, syllables, given: none }
+}
+
+fn are_same_words(a: Str, b: Str) -> Bool { sung_part(a) == sung_part(b) }
 
 fn is_plain(line: Str) -> Bool { sung_part(line).all(c => c is 'a'..='z' | 'A'..='Z') }
 
@@ -54,17 +86,6 @@ fn is_silent(c: Char) -> Bool {
 // A dash or an ellipsis parts two words as a space does.
 fn is_break(c: Char) -> Bool {
   c.is_space() or c == '…' or unicode.category(c) is :space_separator | :dash_punctuation
-}
-
-// Whether at least half of the line is still there, at its start and its end.
-fn is_edit_of(line: [u8], edited: [u8]) -> Bool {
-  2 * (shared_start(line, edited) + shared_start(line.reversed(), edited.reversed())) >= line.size
-}
-
-fn shared_start(a: [u8], b: [u8]) -> Int {
-  var size = 0
-  while size < min(a.size, b.size) and a[size] == b[size] { size += 1 }
-  size
 }
 
 fn count_in_word(word: Str) -> Int {

@@ -18,52 +18,58 @@ test "a dash or an ellipsis splits words too" {
 
 test "punctuation isn't sung" { expect count(each("  ... ! ", "“ … ” — ‘ ’")) == 0 }
 
-test can_guess {
-  "“I’m falling” — (through) the light…?!" => true
-  "Party like it's 1999"                   => false
-  "dime que me quiere de verdad mañana"    => false
-  "You & me"                               => false
-  "…"                                      => false
+test guess {
+  "“I’m falling” — (through) the light…?!" => 6
+  "Party like it's 1999"                   => none
+  "dime que me quiere de verdad mañana"    => none
+  "You & me"                               => none
+  "…"                                      => none
 }
 
 test "any text can be counted" (line: Text) { expect 0 <= count(line) <= line.size }
 
+const twinkle = "Twinkle twinkle little star"
+
 // The first line is guessed at 7.
-fn count_after(corrected: Int, lines: [Str]) -> Int {
-  var lyric = Lyric {
-    words: "Twinkle twinkle little star",
-    syllables: corrected,
-    beats: 4,
-    singer_pace: 7,
-  }
-
+fn count_after(given: Int, lines: [Str]) -> Int? {
+  var lyric = Lyric { words: twinkle, syllables: given, beats: 4, singer_pace: 7 }
   for line in lines { lyric = reworded(lyric, line) }
-  lyric.count()
+  Int(try lyric.syllables)
 }
 
-test "an edit at either end or in the middle keeps the correction" {
-  expect count_after(9, ["Oh twinkle little star"]) == 8
-  expect count_after(9, ["Twinkle twinkle shining little star"]) == 11
-  expect count_after(5, ["Twinkle twinkle little"]) == 4
+test "a correction is for no other words, however near, and comes back with its own" {
+  given = each(1, 5, 9, 200)
+  other = each(
+    "Oh twinkle little star",
+    "Twinkle twinkle shining little star",
+    "Twinkle twinkle little",
+    "The sky so far",
+    "...",
+    "",
+  )
+
+  expect count_after(given, [other]) is none
+  expect count_after(given, [other, twinkle]) == given
 }
 
-test "a new line is guessed afresh, whether it's pasted or typed" {
-  expect count_after(9, ["The sky so far"]) == 4
-  expect count_after(9, ["T", "Th", "The"]) == 1
-  expect count_after(9, ["", "(", "(O", "(Oh no)"]) == 2
+test "with no correction, a new line is guessed afresh, whether it's pasted or typed" {
+  expect count_after(7, ["The sky so far"]) == 4
+  expect count_after(7, ["T", "Th", "The"]) == 1
+  expect count_after(7, ["", "(", "(O", "(Oh no)"]) == 2
+  expect count_after(7, [each("", "...")]) is none
 }
 
-test "a line with nothing to sing leaves the count, and an edit keeps it within its limits" {
-  expect count_after(9, ["..."]) == 9
-  expect count_after(1, ["Twinkle twinkle little"]) == 1
-  expect count_after(200, ["Twinkle twinkle little star oh"]) == 200
+test "a correction stays hers when a dash brings the guess to it" {
+  split = "Twinkle twinkle little sta-r"
+  expect guess(split) == 8 and count_after(8, [split, twinkle]) == 8
+  expect count_after(8, [split, "{split} oh"]) is none
 }
 
-test "a count that was given isn't carried into a line that can be guessed, or an empty one" {
+test "a count that was asked for isn't carried into a line that can be guessed, or an empty one" {
   lyric = Lyric { ..Shot {}.lyric, words: "Party like it's 1999", syllables: 9 }
   expect reworded(lyric, "Party, like it’s 1999…").syllables == 9
-  expect reworded(lyric, "Party like it's").syllables == 4
-  expect reworded(lyric, each("party like it's 1999", "Party like it's 199", "")).syllables is none
+  other = each("party like it's 1999", "Party like it's 199", "Party like it's", "")
+  expect reworded(lyric, other).syllables is none
 }
 
 type Kind = letter | silent | other
@@ -101,29 +107,34 @@ test "whatever is typed, there's advice just when the count was guessed or given
 ) {
   var line: List<Key> = [:vowel]
   var lyric = Lyric { words: "a", syllables: 1, beats: 64, singer_pace: 20 }
-  var has_count = true
+  var hers: (List<Key>, Int)? = none
   for step in steps {
     match step {
-      :give(count) => (lyric.syllables, has_count) = (1 + Int(count) % 200, true)
+      :give(typed) => {
+        given = 1 + Int(typed) % 200
+        lyric = answered(lyric, given)
+        is_guess = has_only_english(line) and given == count(lyric.words)
+        hers = if is_guess { none } else { (sung(line), given) }
+      }
       :retype(at, over, key) => {
-        (before, old_count) = (copy line, copy lyric.syllables)
         from = Int(at) % (line.size + 1)
         line.remove_range(from, min(line.size, from + Int(over) % 3))
         if key is some(typed) { line.insert(from, typed) }
         lyric = reworded(lyric, line.map(typed => Text(typed.text)).join(""))
-        if has_only_english(line) and not sung(line).is_empty() {
-          has_count = true
-          if not has_only_english(before) { expect lyric.syllables == count(lyric.words) }
-        } else if sung(line) == sung(before)
-            or (has_only_english(line) and has_only_english(before)) {
-          expect lyric.syllables == old_count
-        } else {
-          has_count = false
-        }
       }
     }
 
-    expect adviser.settings(Shot { lyric }).size == if has_count { 4 } else { 0 }
+    expected: Int? = match hers {
+      some((counted, given)) => if counted == sung(line) { given } else { none }
+      none => if has_only_english(line) and not sung(line).is_empty() {
+        count(lyric.words)
+      } else {
+        none
+      }
+    }
+
+    expect lyric.syllables == expected
+    expect adviser.settings(Shot { lyric }).size == if expected is none { 0 } else { 4 }
   }
 }
 
@@ -156,7 +167,7 @@ test "whatever came before, a line has the count given for its words, or else th
       :write(next) => (line, lyric) = (next, reworded(lyric, next.text))
       :give(count) => {
         hers = if line.guess == count { none } else { (line, count) }
-        lyric.syllables = count
+        lyric = answered(lyric, count)
       }
       :reload =>
         lyric = json.decode<ShotList>(json.encode(list_of_one(Shot { lyric }))).shot(0).lyric

@@ -91,19 +91,29 @@ table Key   | code: Str {
 
 type Typing = List<Key> where it.size <= 6
 
-test "whatever is typed into a line, its count stays as far from the guess as she set it" (
+fn letters(line: Str) -> Text { line.replace(" ", "").replace(",", "") }
+
+test "whatever is typed into a line, her count is shown for just its words, or else the guess is" (
   keys: Typing,
   extra: u8,
 ) {
-  correction = Int(extra) % 8 - 2
+  given = 5 + Int(extra) % 8
   tab = open_tab("/")
   tab.click("Lyric")
-  tab.type("Its syllables", "{7 + correction}")
+  counted = tab.value("The fastest line")
+  tab.type("Its syllables", "{given}")
   tab.press_in("The fastest line", "end")
   for key in keys {
     tab.press(key.code)
-    guess = syllables.count(tab.value("The fastest line"))
-    expect tab.value("Its syllables") == "{guess + correction}"
+    line = tab.value("The fastest line")
+    expect tab.value("Its syllables")
+      == if given == 7 {
+        "{syllables.count(line)}"
+      } else if letters(line) == letters(counted) {
+        "{given}"
+      } else {
+        ""
+      }
   }
 }
 

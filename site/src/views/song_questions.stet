@@ -1,6 +1,8 @@
 // Asks about the song, and about its fastest lyric.
 import ../rules/card
 import ../rules/fraction { whole }
+import ../rules/reasons
+import ../rules/song { Lyric }
 import ../rules/shot_list { Own, Shared, whole_shot }
 import ../rules/syllables
 import ../rules/tapping { Taps }
@@ -55,24 +57,45 @@ pub view SongQuestions(edit own: Own, edit common: Shared) {
 
 pub view LyricQuestions(edit own: Own, edit common: Shared) {
   live shot = whole_shot(@common, @own)
+  live guess = syllables.guess(@own.words)
 
-  fn reword(words: Str) {
-    lyric = syllables.reworded(@shot.lyric, words)
-    (@own.words, @own.syllables) = (lyric.words, lyric.syllables)
+  // This keeps the count's field from being swapped for the other between two digits.
+  var is_answering = false
+
+  fn set_line(lyric: Lyric) {
+    (@own.words, @own.syllables, @own.given) = (lyric.words, lyric.syllables, lyric.given)
+  }
+
+  fn take_answer() {
+    if @own.syllables is some(count) { set_line(syllables.answered(@shot.lyric, count)) }
   }
 
   <label>
     "The fastest line"
-    <input id="line" maxlength="200" value={@own.words} on.input={reword(value)}/>
+    <input
+      id="line"
+      maxlength="200"
+      value={@own.words}
+      on.input={set_line(syllables.reworded(@shot.lyric, value))}
+    />
   </label>
   <div class="fields">
     <label>
       "Its syllables"
       // A line that's guessed keeps its count if the field is cleared, and any other loses it.
-      if syllables.can_guess(@own.words) and @own.syllables is some(count) {
-        <input type="number" min="1" max="200" value={edit count}/>
+      if @guess is not none and not @is_answering and @own.syllables is some(count) {
+        <input type="number" min="1" max="200" value={edit count} on.input={take_answer()}/>
       } else {
-        <input id="count" type="number" min="1" max="200" value={edit @own.syllables}/>
+        <input
+          id="count"
+          type="number"
+          min="1"
+          max="200"
+          value={edit @own.syllables}
+          on.input={take_answer()}
+          on.focus={@is_answering = true}
+          on.blur={@is_answering = false}
+        />
       }
     </label>
     <label>
@@ -80,7 +103,9 @@ pub view LyricQuestions(edit own: Own, edit common: Shared) {
     </label>
   </div>
   <p class="hint">
-    if syllables.can_guess(@own.words) or @shot.lyric.is_blank() {
+    if @own.syllables is none and @guess is some(guess) {
+      {reasons.ask_again(guess)}
+    } else if @guess is not none or @shot.lyric.is_blank() {
       "The syllables are guessed from English spelling, so correct them to what she sings."
     } else {
       "This line's syllables can't be guessed, so give what she sings."

@@ -1,5 +1,6 @@
 import test_tabs { BrowserTab, css, open_tab }
-import ../helpers { cue_times, dials }
+import ../helpers { address_of, cue_times, dials }
+import ../rules/shot { Shot }
 
 with test_tabs
 
@@ -141,6 +142,51 @@ test "a count outlasts retyping its line, and giving the guess goes back to gues
   expect tab.value("Its syllables") == "3" and dials(tab)[0] == "50 fps"
   erase(tab, 13)
   expect dials(tab).is_empty() and tab.texts(css("#obstacle")) == ["What's the fastest line?"]
+}
+
+test "an answer of two digits is typed without losing the field, and replaces the earlier count" {
+  tab = open_tab("/")
+  tab.click("Lyric")
+  tab.type("Its syllables", "12")
+  add_to_line(tab, " oh")
+  tab.click("Give the count")
+  for key in ["1", "0"] { tab.press(key) }
+  expect tab.is_focused("Its syllables") and tab.value("Its syllables") == "10"
+  tab.press("tab")
+  expect tab.is_focused("Beats that it spans")
+  erase(tab, 3)
+  expect_guess_shown(tab, 7)
+  add_to_line(tab, " oh")
+  expect tab.value("Its syllables") == "10"
+}
+
+test "a count waits for its words through a refused answer, a new shot and a suggested change" {
+  tab = open_tab("/")
+  tab.click("Touring rig")
+  tab.click("Lyric")
+  tab.type("Its syllables", "12")
+  add_to_line(tab, " oh")
+  tab.type("Its syllables", "0")
+  tab.press("tab")
+  tab.click(css(".blocked li:first-child .fix"))
+  tab.click("Add a shot")
+  tab.type("The fastest line", "I keep falling through the light")
+  expect tab.value("Its syllables") == "7"
+  tab.click("Open Shot 1")
+  expect_guess_shown(tab, 8)
+  erase(tab, 3)
+  expect tab.value("Its syllables") == "12"
+}
+
+test "a count in a link is hers if it isn't the guess, even on a blank line" {
+  (words, count, longer) = each(("Hold me", 2, "3"), ("Hold me", 5, ""), ("", 5, ""))
+  tab = open_tab(address_of(Shot { lyric: Lyric { ..Shot {}.lyric, words, syllables: count } }))
+  tab.click("Lyric")
+  expect tab.value("Its syllables") == "{count}" and dials(tab)[0] == "50 fps"
+  add_to_line(tab, " oh")
+  expect tab.value("Its syllables") == longer
+  erase(tab, 3)
+  expect tab.value("Its syllables") == "{count}"
 }
 
 test "a line can lose its count while its click track is playing" {
