@@ -26,6 +26,12 @@ pub fn shot_count(tab: BrowserTab) -> Text { tab.texts(css("#shot-list + small")
 
 pub fn total(tab: BrowserTab) -> Text { tab.texts(css("#total"))[0] }
 
+pub fn move_up(tab: BrowserTab, title: Str) {
+  tab.press_in("Move {title}", "space")
+  tab.press("up")
+  tab.press("space")
+}
+
 pub const verse_row = "Verse | bars 17 to 24 | 50 fps · 1/100 s · song at 25/12× · cue 0:40.500"
 pub const chorus_row = "Chorus | bars 25 to 28 | 100 fps · 1/100 s · song at 25/6× · cue 1:03.357"
 

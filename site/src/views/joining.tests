@@ -1,7 +1,7 @@
 import test_tabs { BrowserTab, css, open_tab }
 import ../helpers {
-  chorus_row, cue_times, dials, open_title, open_verse, open_verse_and_chorus, rows, shot_count,
-  total, verse_row,
+  chorus_row, cue_times, dials, move_up, open_title, open_verse, open_verse_and_chorus, rows,
+  shot_count, total, verse_row,
 }
 
 with test_tabs
@@ -91,6 +91,31 @@ test "shots that don't touch aren't joined, and neither is the last" {
   expect_refusal(tab, "“Verse” and “Chorus” don't touch or overlap, so they can't be joined.")
   tab.click("Open Chorus")
   expect_refusal(tab, "There's no next shot to join “Chorus” with.")
+}
+
+test "shots aren't joined until both lines have a count, and then the faster is kept" {
+  tab = open_tab("/")
+  tab.type("Name", "Verse")
+  tab.click("Weightless")
+  tab.click("Add a shot")
+  tab.type("Name", "Chorus")
+  tab.click("Open Verse")
+  expect_refusal(tab, "“Chorus” needs its line before the shots can be joined.")
+  tab.click("Open Chorus")
+  tab.click("Lyric")
+  tab.type("The fastest line", "愛してる")
+  tab.type("Beats that it spans", "8")
+  tab.click("Open Verse")
+  expect_refusal(tab, "“Chorus” needs its count before the shots can be joined.")
+  move_up(tab, "Chorus")
+  tab.click("Open Chorus")
+  expect rows(tab)[0].starts_with("Chorus")
+  expect_refusal(tab, "“Chorus” needs its count before the shots can be joined.")
+  tab.type("Its syllables", "5")
+  move_up(tab, "Verse")
+  join_verse(tab)
+  expect tab.texts(css(".opener b, .opener small")) == ["Verse", "bars 1 to 16"]
+  expect dials(tab) == ["60 fps", "1/100 s", "5/2×"] and each_take(tab) == "20.6 s"
 }
 
 test "a join can make 500 bars, and no more" {

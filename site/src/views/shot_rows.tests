@@ -2,8 +2,8 @@ import json
 import random
 import test_tabs { BrowserTab, css, open_tab }
 import ../helpers {
-  chorus_row, cue_times, dials, make_chorus, open_title, open_verse, open_verse_and_chorus, rows,
-  shot_count, total, verse_row,
+  chorus_row, cue_times, dials, make_chorus, move_up, open_title, open_verse, open_verse_and_chorus,
+  rows, shot_count, total, verse_row,
 }
 import ../likely { likely_list }
 import ../model
@@ -73,12 +73,6 @@ test "her pace changes every row, and the total leaves out a shot that she can't
   tab.type("Her top pace, in syllables a second", "3")
   expect rows(tab)[0] == "Verse | bars 17 to 24 | The lyric is too fast to sing"
   expect total(tab) == "The camera rolls for 34.3 s in all. That leaves out 1 shot with no card."
-}
-
-fn move_up(tab: BrowserTab, title: Str) {
-  tab.press_in("Move {title}", "space")
-  tab.press("up")
-  tab.press("space")
 }
 
 test "a move is saved, a removal can be undone, and an example sets the whole list aside" {
