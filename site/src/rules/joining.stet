@@ -84,12 +84,9 @@ spec fn has_line_of(a: Own, b: Own) -> Bool {
   a.words == b.words and a.syllables == b.syllables and a.given == b.given and a.beats == b.beats
 }
 
-// A line with no count is taken for faster than any that has one.
+// Nobody can tell how fast a line with no count is, so it's never safe to keep or to drop.
 spec fn is_as_fast(a: Own, b: Own) -> Bool {
-  a.syllables is none
-    or (a.syllables is some(more)
-      and b.syllables is some(fewer)
-      and more * b.beats >= fewer * a.beats)
+  a.syllables is some(more) and b.syllables is some(fewer) and more * b.beats >= fewer * a.beats
 }
 
 pub fn explain(list: ShotList, at: Int, refusal: Refusal) -> Text {
