@@ -36,8 +36,7 @@ server. The tests and `stet run` need Node 22.15 or later.
   time of bar 1, as the old page's links do. The list's link has a checksum, and can lose nothing.
 - A list's link is long: about 130,000 characters for 30 shots of 30 lamps. No host sees it, but a
   messaging app may cut it, and then it's reported as unreadable.
-- A shot has one line. If a join meets a line with no count, the page asks for the faster of the two,
-  and can't check the answer against the line that it dropped.
+- A shot has one line, so a join keeps only the faster of the two.
 - Play the take uses the song player, so there's none above 8×, or for a shot with no card.
 - Once a list has been saved, the page doesn't see what a tab with the old, one-shot page saves.
 
@@ -63,6 +62,7 @@ These must always hold:
 - Editing, adding, moving or removing one shot never changes another's own answers.
 - A joined shot covers exactly the bars that the two did.
 - A join changes no shared answer, and no shot but those two.
+- A join never drops a line that may be the faster.
 
 The rest of its rules:
 
@@ -78,7 +78,8 @@ The rest of its rules:
   and the one below, which leaves the list. It stays open and in its place, and keeps its name, feel,
   blur, picked rate, count-in and takes. The join is announced with both names, and has Undo.
 - The two must touch or overlap, and cover 500 bars at most. If they don't, or there's no next shot,
-  nothing changes, and the page says why.
+  nothing changes, and the page says why. After that, both lines must have a count, and the page
+  names each shot that needs its line or its count.
 - The total is the time that the camera rolls for all takes, rounded once. It leaves out the shots
   that have no card, and says how many.
 - A suggested change of camera names each other shot whose camera speed or shutter it would change,
@@ -148,13 +149,12 @@ The list:
 - **Each shot is given the setting, or the obstacle, that it would get alone** (call_sheet.stet).
 - **Adding, moving or removing a shot leaves the others' answers and their order as they were,** and a
   new shot has the answers that are listed above (shot_list.stet).
-- **Two shots are joined just when they touch or overlap, and cover 500 bars at most.** The joined
-  shot covers exactly the bars that they did, in the open one's place and with its name, feel, blur,
-  picked rate, count-in and takes. No shared answer or other shot changes. It has just the lamps of
-  both, and one of their lines: the faster, or one with no count (joining.stet).
+- **Two shots are joined just when they touch or overlap, cover 500 bars at most, and both have a
+  count.** The joined shot covers exactly the bars that they did, in the open one's place and with its
+  name, feel, blur, picked rate, count-in and takes. No shared answer or other shot changes. It has
+  just the lamps of both, and the faster of their lines (joining.stet).
 - **Straight after a join, any card keeps to her pace on both lines, and is steady under both sets'
-  lamps** (promises.stet). If either line had no count, there's no card yet, and the one that you get
-  by answering is checked only against your answer.
+  lamps** (promises.stet).
 - **A suggested change of lamps leaves the other shots as they were, and one of the camera changes
   only their camera** (promises.stet).
 - **For a suggested camera, the page finds just the other shots that would lose their card,** or get
@@ -253,8 +253,6 @@ all 30 can make one shot of 900 different lamps, and then a key took about 2 s i
 - A joined shot is lit by both sets and has both lines sung in it. So it gains each of the other's
   lamps that it lacks, and has the faster line, by syllables to a beat, or its own if they tie. That
   can change its card or take it away, so the announcement says when it gained lamps or a line.
-- A line with no count, even a blank one, may be the faster. So a joined shot takes that line, and has
-  no card until it's answered. If neither has a count, it keeps its own, unless that's blank.
 - Shots that touch can be joined whichever comes first in the song.
 - If the recording ends early, a take runs on in silence until its out. Pausing the player ends it.
 - Printing from the browser's menu gives the open shot's card.

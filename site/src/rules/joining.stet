@@ -4,7 +4,7 @@ import ./lamps { Lamp }
 import ./shot_list { Own, ShotList }
 import ./song { Bars }
 
-pub type Refusal = no_next | apart | too_long(bars: Int)
+pub type Refusal = no_next | apart | too_long(bars: Int) | uncounted
 
 pub fn join_next(list: ShotList, at: Int) -> ShotList {
   require 0 <= at < list.shots.size
@@ -28,7 +28,8 @@ fn join(open: Own, next: Own) -> Own {
   start_bar = min(open.start_bar, next.start_bar)
   length = max(end_of(open), end_of(next)) - start_bar
   bars = Bars.of(length) else fail Refusal.too_long(length)
-  line = if needs_line_of(open, next) { next } else { open }
+  if open.syllables is none or next.syllables is none { fail Refusal.uncounted }
+  line = if has_faster_line(next, open) { next } else { open }
   Own {
     ..open,
     start_bar,
@@ -44,23 +45,20 @@ fn join(open: Own, next: Own) -> Own {
 // The bar after its last.
 fn end_of(own: Own) -> Int { own.start_bar + own.bars }
 
-// Whether the next shot's line is the faster. One with no count may be, so it mustn't be dropped
-// for one that would give a card.
-fn needs_line_of(open: Own, next: Own) -> Bool {
-  match (open.syllables, next.syllables) {
-    (some(own), some(other)) => other * open.beats > own * next.beats
-    (some(_), none) => true
-    (none, some(_)) => false
-    (none, none) => open.words.is_blank() and not next.words.is_blank()
-  }
+fn has_faster_line(own: Own, other: Own) -> Bool {
+  own.syllables is some(more)
+    and other.syllables is some(fewer)
+    and more * other.beats > fewer * own.beats
 }
 
 spec fn covers(own: Own, bar: Int) -> Bool { 0 <= bar - own.start_bar < own.bars }
 
 // One starts within the other or just after it, and neither ends over 500 bars from the other's
-// start.
+// start. Both lines have a count.
 spec fn can_join(a: Own, b: Own) -> Bool {
-  -b.bars <= b.start_bar - a.start_bar <= a.bars
+  a.syllables is not none
+    and b.syllables is not none
+    and -b.bars <= b.start_bar - a.start_bar <= a.bars
     and a.start_bar + a.bars - b.start_bar <= 500
     and b.start_bar + b.bars - a.start_bar <= 500
 }
@@ -94,7 +92,18 @@ pub fn explain(list: ShotList, at: Int, refusal: Refusal) -> Text {
     :no_next => "There's no next shot to join “{list.title(at)}” with."
     :apart => "{name_both(list, at)} don't touch or overlap, so they can't be joined."
     :too_long(bars) => "{name_both(list, at)} cover {bars} bars, and a shot can have 500 at most."
+    :uncounted => "{name_needs(list, at)} before the shots can be joined."
   }
+}
+
+fn name_needs(list: ShotList, at: Int) -> Text {
+  [at, at + 1]
+    .filter_map(place => {
+      lyric = list.shot(place).lyric
+      if lyric.is_counted() { return none }
+      "“{list.title(place)}” needs its {if lyric.is_blank() { "line" } else { "count" }}"
+    })
+    .join(" and ")
 }
 
 fn name_both(list: ShotList, at: Int) -> Text { "“{list.title(at)}” and “{list.title(at + 1)}”" }
@@ -108,15 +117,7 @@ pub fn announce(before: ShotList, at: Int, after: ShotList) -> Text {
     text.add(" It gained {gained.with_noun("lamp", "lamps")} from the other set.")
   }
 
-  if both.syllables is none {
-    text.add(" A line had no count, so give the faster of the two.")
-    dropped = if needs_line_of(open, next) { open } else { next }
-    if dropped.syllables is some(count) {
-      text.add(
-        " The other had {count.with_noun("syllable", "syllables")} in {dropped.beats.with_noun("beat", "beats")}."
-      )
-    }
-  } else if needs_line_of(open, next) {
+  if has_faster_line(next, open) {
     text.add(" It took the line of “{before.title(at + 1)}”, which is faster.")
   }
 

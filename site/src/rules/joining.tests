@@ -44,13 +44,10 @@ fn singing(words: Str, syllables: Syllables?, beats: LyricBeats) -> Own {
   Own { ..ballad.shots[0], words, syllables, beats }
 }
 
-test "the faster line is kept, and so is one with no count, from either shot" {
+test "the faster line is kept, from either shot" {
   (kept, dropped) = each(
     (singing("few but quick", 4, 2), singing("many", 7, 4)),
     (singing("many but long", 9, 5), singing("few", 7, 4)),
-    (singing("きらきら", none, 64), singing("counted", 200, 1)),
-    (singing("", none, 4), singing("counted", 7, 4)),
-    (singing("きらきら", none, 8), singing(" ", none, 4)),
   )
 
   expect join_next(pair(kept, dropped), 0).shots == [kept]
@@ -58,13 +55,27 @@ test "the faster line is kept, and so is one with no count, from either shot" {
 }
 
 test "the open shot keeps its line when there's nothing to choose between them" {
-  (open, next) = each(
-    (singing("first", 7, 4), singing("second", 14, 8)),
+  open = singing("first", 7, 4)
+  expect join_next(pair(open, singing("second", 14, 8)), 0).shots == [open]
+}
+
+test "a line with no count is refused in either shot, after any other refusal" {
+  (uncounted, other) = each(
+    (singing("きらきら", none, 64), singing("counted", 200, 1)),
+    (singing("", none, 4), singing("counted", 7, 4)),
+    (singing("きらきら", none, 8), singing(" ", none, 4)),
     (singing("きらきら", none, 8), singing("ひかる", none, 1)),
     (singing("", none, 8), singing("", none, 1)),
   )
 
-  expect join_next(pair(open, next), 0).shots == [open]
+  expect join_next(pair(uncounted, other), 0) fails Refusal.uncounted
+  expect join_next(pair(other, uncounted), 0) fails Refusal.uncounted
+  expect join_next(pair(other, uncounted), 1) fails Refusal.no_next
+  expect join_next(pair(uncounted, Own { ..other, start_bar: 10 }), 0) fails Refusal.apart
+  expect join_next(
+    pair(uncounted, Own { ..other, start_bar: 2, bars: 500 }),
+    0,
+  ) fails Refusal.too_long(501)
 }
 
 test "a joined shot gains just the lamps that it lacks" {
@@ -90,6 +101,11 @@ test "a join covers the bars of both, and the plain model gives it no rate that 
     bars = bars_in(both)
     if bars[bars.size - 1] - bars[0] >= bars.size {
       expect join_next(list, at) fails Refusal.apart
+      continue
+    }
+
+    if both.any(shot => shot.lyric.syllables is none) {
+      expect join_next(list, at) fails Refusal.uncounted
       continue
     }
 

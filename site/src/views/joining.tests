@@ -176,30 +176,30 @@ test "a joined shot has to be steady under the lamps of both sets" {
   expect rows(tab) == ["Verse | bars 17 to 28 | The lamps must change"]
 }
 
-test "a shot that's joined with one that has no count has no card until it's answered" {
-  (words, question) =
-    each(("", "What's the fastest line?"), ("きらきら", "How many syllables are in the line?"))
+test "a refused join names each shot that needs its line or its count" {
   tab = open_verse()
-  tab.click("Add a shot")
   tab.click("Lyric")
-  tab.type("The fastest line", words)
-  join_verse(tab)
-  expect tab.is_visible(
-    "Joined “Verse” and “Shot 2”. A line had no count, so give the faster of the two. The other had 7 syllables in 4 beats."
+  tab.type("The fastest line", "きらきら")
+  tab.click("Add a shot")
+  tab.click("Open Verse")
+  expect_refusal(
+    tab,
+    "“Verse” needs its count and “Shot 2” needs its line before the shots can be joined.",
   )
-  expect rows(tab) == ["Verse | bars 17 to 32 | {question}"]
-  tab.type("The fastest line", "I keep falling through the light")
-  expect dials(tab) == ["50 fps", "1/100 s", "25/12×"]
 }
 
 test "a join in the middle of the list stays open in its place, and names shots as they were" {
   tab = open_tab("/")
-  for _ in 0..3 { tab.click("Add a shot") }
+  tab.click("Lyric")
+  for _ in 0..2 {
+    tab.click("Add a shot")
+    tab.type("The fastest line", "Oh")
+  }
+
+  tab.click("Add a shot")
   tab.click("Open Shot 2")
   tab.click("Join with next")
-  expect tab.is_visible(
-    "Joined “Shot 2” and “Shot 3”. A line had no count, so give the faster of the two."
-  )
+  expect tab.is_visible("Joined “Shot 2” and “Shot 3”.")
   expect tab.texts(css(".opener small")) == ["bars 1 to 8", "bars 9 to 24", "bars 25 to 32"]
   expect open_title(tab) == "Shot 2"
 }
