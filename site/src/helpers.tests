@@ -32,6 +32,23 @@ pub fn move_up(tab: BrowserTab, title: Str) {
   tab.press("space")
 }
 
+// What's under Earlier shots, from the top.
+pub fn earlier_shots(tab: BrowserTab) -> List<Text> {
+  if not tab.is_visible("Earlier shots") { return [] }
+  tab.click("Earlier shots")
+  entries = tab.texts(css("[role=menuitem]"))
+  tab.press("escape")
+  entries
+}
+
+// The entry there of the Ballad, with this name.
+pub fn ballad_named(name: Str) -> Text { "{name} at 84 BPM: “I keep falling through the light”" }
+
+pub fn bring_back(tab: BrowserTab, entry: Str) {
+  tab.click("Earlier shots")
+  tab.click(entry)
+}
+
 pub const verse_row = "Verse | bars 17 to 24 | 50 fps · 1/100 s · song at 25/12× · cue 0:40.500"
 pub const chorus_row = "Chorus | bars 25 to 28 | 100 fps · 1/100 s · song at 25/6× · cue 1:03.357"
 

@@ -1,5 +1,5 @@
 import test_tabs { BrowserTab, css, open_tab }
-import ../helpers { address_of }
+import ../helpers { address_of, ballad_named, bring_back, earlier_shots, open_title }
 import ../rules/bodies { Body }
 import ../rules/examples { Example }
 import ../rules/shot { Shot }
@@ -107,6 +107,42 @@ test "a browser that can't save still answers, and sets nothing aside for that" 
   tab.click("Graceful")
   expect tab.is_checked("Crisp") and tab.is_checked("Graceful")
   expect not tab.has_text(css("body"), "Earlier shots")
+}
+
+test "25 removals don't push out another video's list" {
+  set_time_limit(120s)
+  tab = open_tab("/")
+  tab.type("Name", "Other video")
+  tab.click("Rap verse")
+  for _ in 0..25 { tab.click("Add a shot") }
+  for place in reverse 2..=26 { tab.click("Remove Shot {place}") }
+  entries = earlier_shots(tab)
+  expect entries.size == 21 and entries.last() == ballad_named("Other video")
+  expect entries[0].starts_with("2 shots") and entries[19].starts_with("21 shots")
+  tab.reload()
+  expect earlier_shots(tab) == entries
+  bring_back(tab, ballad_named("Other video"))
+  expect open_title(tab) == "Other video"
+}
+
+test "bringing back one of twenty lists, and pressing Undo, loses none" {
+  set_time_limit(120s)
+  tab = open_tab("/")
+  for name in 1..=21 {
+    tab.click("Ballad")
+    tab.type("Name", "{name}")
+  }
+
+  twenty = List.filled_by(20, at => ballad_named("{20 - at}"))
+  for name in ["1", "10"] {
+    bring_back(tab, ballad_named(name))
+    expect open_title(tab) == name
+    tab.click("Undo")
+    expect open_title(tab) == "21" and earlier_shots(tab) == twenty
+  }
+
+  tab.reload()
+  expect open_title(tab) == "21" and earlier_shots(tab) == twenty
 }
 
 type Step =
