@@ -1,6 +1,7 @@
 import json
 import test_tabs { BrowserTab, css, open_tab }
 import ./rules/shot { Shot }
+import ./rules/shot_list { list_of_one }
 import ./views/click_track { Speaker }
 
 // The card's camera speed, shutter and playback speed, or nothing if there's no card.
@@ -43,6 +44,15 @@ pub fn earlier_shots(tab: BrowserTab) -> List<Text> {
 
 // The entry there of the Ballad, with this name.
 pub fn ballad_named(name: Str) -> Text { "{name} at 84 BPM: “I keep falling through the light”" }
+
+// Fills Earlier shots as the page did before copies had places of their own, with Ballads that are
+// named "#20#" down to "#1#".
+pub fn open_with_twenty_kept() -> BrowserTab {
+  lists = List.filled_by(20, at => list_of_one(Shot { name: "#{20 - at}#" }))
+  tab = open_tab("/")
+  tab.store(:local, "earlier lists", "\{\"lists\":{json.encode(lists)}\}")
+  tab
+}
 
 pub fn bring_back(tab: BrowserTab, entry: Str) {
   tab.click("Earlier shots")
