@@ -95,6 +95,20 @@ The rest of its rules:
 - Whatever replaces answers sets the whole list aside under Earlier shots, and so does removing or
   joining a shot. Examples, and old links, saved shots and earlier shots, open as lists of one.
 
+## Earlier shots
+
+This must always hold: joining or removing shots never costs you another list.
+
+- A list that's replaced by an example, an edited link, another tab's list or an earlier one gets one
+  of 20 places. Those that were kept before there were two kinds are among them.
+- The copy that's made when a shot is joined or removed, a suggested change is taken, or a typical
+  camera replaces one that you set up, gets one of another 20. Copies push out only each other.
+- It's one menu, newest first. It has each list once, and no example that wasn't changed. A list that's
+  of both kinds counts as replaced.
+- A list that's brought back stays in the menu as it was, unless its place is needed.
+- Undo puts back any list that its step pushed out. If that step also set aside a saved list that
+  wasn't the open one, there can then be 21 of a kind, until the next list is replaced.
+
 ## What's proved
 
 These hold for any answers that the page accepts. The proofs cover the rules, in site/src/rules/. The
@@ -258,9 +272,6 @@ all 30 can make one shot of 900 different lamps, and then a key took about 2 s i
 - Printing from the browser's menu gives the open shot's card.
 - The list is saved in the browser, and with several tabs the last edit wins. A link holds the whole
   shot or list, lyrics included. Opening one leaves your saved list alone until you edit something.
-- A list goes under Earlier shots when it's replaced by an example, a suggested change, an edited
-  link, another tab's list or an earlier one, when a typical camera replaces one that you set up, or
-  when a shot is removed or joined. The last 20 are kept, apart from examples that weren't changed.
 
 ## The code
 

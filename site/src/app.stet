@@ -4,7 +4,7 @@ import storage
 import widgets/toasts
 import ./rules/bodies { Body }
 import ./rules/call_sheet
-import ./rules/earlier { Earlier }
+import ./rules/earlier { Earlier, History, Kind }
 import ./rules/fixes { Fix }
 import ./rules/joining
 import ./rules/links
@@ -31,7 +31,13 @@ import ./views/verdict_bar { VerdictBar }
 with Copier = BrowserCopier {}, Speaker = BrowserSpeaker {}, Turntable = BrowserTurntable {}
 
 // A change that the page made to several answers at once.
-data Replacement { before: ShotList, was_open: ShotId, after: ShotList, message: Text }
+data Replacement {
+  before: ShotList,
+  was_open: ShotId,
+  history: History,
+  after: ShotList,
+  message: Text,
+}
 
 // What the page saved when it planned one shot stands in until a list is saved. Those keys are only
 // read, since a tab that still has that page would take a list for an example and save over it.
@@ -39,6 +45,7 @@ live old_saved = storage.slot("shot", Shot {})
 live old_kept = storage.slot("earlier", Earlier {})
 live saved = storage.slot("list", list_of_one(@old_saved.value))
 live kept = storage.slot("earlier lists", @old_kept.value.as_lists())
+live history = @kept.value.history()
 
 live link = if links.is_for_list(router.fragment()) {
   router.fragment()
@@ -70,11 +77,12 @@ task save_edits {
   if @list == @edited_from { return }
   @saved.read_again()
   if @saved.value != @edited_from and earlier.is_worth_keeping(@saved.value) {
-    set_aside(@saved.value)
+    set_aside(@saved.value, :replaced, @list)
     toasts.show("The {noun_for(@saved.value)} that was saved before is now under “Earlier shots”.")
   }
 
   @saved.set(@list)
+  if not @saved.has_failed and @kept.value.is_overfull() { change_history(it => it.release(@list)) }
   @edited_from = @list
   @opened_link = none
   if @link is not none { router.replace("/") }
@@ -90,22 +98,38 @@ task follow_link {
   @opened_link = @link
 }
 
-fn set_aside(take replaced: ShotList) { @kept.change(it => it.keep(replaced)) }
+fn change_history(change: fn(edit History)) {
+  @kept.read_again()
+  var changed = copy @history
+  change(edit changed)
+  if changed != @history { @kept.set(changed.as_saved()) }
+}
+
+fn set_aside(list: ShotList, kind: Kind, opened: ShotList) {
+  change_history(it => it.keep(list, kind, opened))
+}
 
 // `at` is the place of the shot to open.
-fn replace_list(after: ShotList, message: Str, at: Int = 0) {
+fn replace_list(after: ShotList, kind: Kind, message: Str, at: Int = 0) {
   if after == @list { return }
-  set_aside(@list)
-  @replacement = Replacement { before: @list, was_open: @open_id, after, message }
+  @replacement = Replacement {
+    before: @list,
+    was_open: @open_id,
+    history: @history,
+    after,
+    message,
+  }
+
+  set_aside(@list, kind, after)
   (@list, @open_id) = (after, after.shots[at].id)
 }
 
 fn replace_shot(after: Shot, message: Str) {
-  replace_list(@list.with_shot(@open, after), message, at: @open)
+  replace_list(@list.with_shot(@open, after), :copied, message, at: @open)
 }
 
 fn bring_back(list: ShotList) {
-  replace_list(list, "Brought back an earlier {noun_for(list)}.")
+  replace_list(list, :replaced, "Brought back an earlier {noun_for(list)}.")
 }
 
 fn noun_for(list: ShotList) -> Str {
@@ -139,7 +163,7 @@ fn remove_shot(id: ShotId) {
   var after = copy @list
   after.remove(at)
   to_open = if id == @open_id { min(at, after.shots.size - 1) } else { after.place_of(@open_id) }
-  replace_list(after, "Removed “{@list.title(at)}”.", at: to_open)
+  replace_list(after, :copied, "Removed “{@list.title(at)}”.", at: to_open)
 }
 
 fn join_shots() {
@@ -147,7 +171,7 @@ fn join_shots() {
     return toasts.show(joining.explain(@list, @open, refusal), kind: :warning)
   }
 
-  replace_list(after, joining.announce(@list, @open, after), at: @open)
+  replace_list(after, :copied, joining.announce(@list, @open, after), at: @open)
 }
 
 fn go_to_lyric(field: Str) {
@@ -161,6 +185,7 @@ task offer_undo {
 
   offer = copy (@replacement else return)
   if offer.after == @list and await toasts.show_with_button(offer.message, "Undo") {
+    change_history(it => it.restore(offer.history))
     (@list, @open_id) = (offer.before, offer.was_open)
   }
 
@@ -170,10 +195,14 @@ task offer_undo {
 view Page() {
   <div class="page dark">
     <Masthead
-      on.example={replace_list(list_of_one(value.shot()), "Loaded the example “{value.label}”.")}
+      on.example={replace_list(
+        list_of_one(value.shot()),
+        :replaced,
+        "Loaded the example “{value.label}”.",
+      )}
     >
       <EarlierShots
-        lists={@kept.value.lists.filter(other => other != @list)}
+        lists={@history.entries.map(entry => entry.list).filter(other => other != @list)}
         on.choose={bring_back(value)}
       />
     </Masthead>

@@ -148,6 +148,35 @@ test "bringing back one of twenty lists, and pressing Undo, loses none" {
   expect open_title(tab) == "21" and earlier_shots(tab) == twenty
 }
 
+test "Undo loses no list when a copy was brought back, or when a link was open" {
+  tab = open_with_twenty_kept()
+  tab.type("Name", "Mine")
+  tab.click("Add a shot")
+  tab.click("Remove Shot 2")
+  before = earlier_shots(tab)
+  bring_back(tab, before[0])
+  expect earlier_shots(tab) == [ballad_named("Mine")] + before[1..20]
+  tab.click("Undo")
+  expect earlier_shots(tab) == before
+  tab.visit(address_of(Shot { name: "Linked" }))
+  bring_back(tab, ballad_named("#10#"))
+  tab.click("Undo")
+  tab.reload()
+  expect open_title(tab) == "Linked" and earlier_shots(tab) == [ballad_named("Mine")] + before
+}
+
+test "Undo keeps what another tab has set aside meanwhile" {
+  tab = open_with_twenty_kept()
+  tab.type("Name", "Mine")
+  before = earlier_shots(tab)
+  bring_back(tab, ballad_named("#1#"))
+  other = open_tab("/")
+  other.click("Add a shot")
+  other.click("Remove Shot 2")
+  tab.click("Undo")
+  expect earlier_shots(tab) == ["2 shots at 84 BPM: #1#, Shot 2"] + before
+}
+
 type Step =
   | make
   | load(Example)
