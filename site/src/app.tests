@@ -1,5 +1,5 @@
 import test_tabs { BrowserTab, css, open_blank_tab, open_tab }
-import ./helpers { address_of, dials, rows }
+import ./helpers { address_of, dials, open_still, rows }
 import ./rules/bodies
 import ./rules/fraction
 import ./rules/lamps { Lamp }
@@ -63,14 +63,6 @@ test "on a phone the answer stays in sight, and nothing runs off the side" {
     tab.click(topic)
     expect not tab.overflows_horizontally(css("html"))
   }
-}
-
-// The preview stands still in this tab, so a long test has no frames to draw.
-fn open_still(address: Str) -> BrowserTab {
-  tab = open_blank_tab()
-  tab.set_reduced_motion(true)
-  tab.visit(address)
-  tab
 }
 
 fn open_shot(shot: Shot) -> BrowserTab { open_still(address_of(shot)) }

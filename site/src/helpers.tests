@@ -1,5 +1,5 @@
 import json
-import test_tabs { BrowserTab, css, open_tab }
+import test_tabs { BrowserTab, css, open_blank_tab, open_tab }
 import ./rules/shot { Shot }
 import ./rules/shot_list { list_of_one }
 import ./views/click_track { Speaker }
@@ -9,6 +9,14 @@ pub fn dials(tab: BrowserTab) -> List<Text> {
   var figures = tab.texts(css(".figure"))
   figures.truncate(3)
   figures
+}
+
+// The preview stands still in this tab, so a long test has no frames to draw.
+pub fn open_still(address: Str) -> BrowserTab {
+  tab = open_blank_tab()
+  tab.set_reduced_motion(true)
+  tab.visit(address)
+  tab
 }
 
 pub fn address_of(shot: Shot) -> Text { "/?shot={json.encode(shot).percent_encode()}" }
