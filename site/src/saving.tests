@@ -1,5 +1,6 @@
 // Saving when the browser's storage is nearly full. These tests fill Chromium's own, where a still
 // tab runs, since `set_storage_full` would refuse a shorter list too.
+import random
 import test_tabs { BrowserTab, css }
 import ./helpers { address_of, dials, earlier_shots, open_still, shot_count }
 import ./rules/shot { Shot }
@@ -58,4 +59,60 @@ test "with no room for a copy, ten shots stay saved until there's room to set th
     tab.reload()
     expect shot_count(tab) == "10 shots"
   }
+}
+
+// Each video has a tempo of its own, which no step changes.
+fn videos_in_storage(tab: BrowserTab) -> List<Int> {
+  stored = ["list", "earlier lists"].map(key => tab.stored(:local, key) else "").join("")
+  List.filled_by(40, at => 31 + at).filter(tempo => stored.contains("\"tempo\":{tempo}.0"))
+}
+
+fn take_a_step(tab: BrowserTab, tempo: Int, edit dice: random.Rng) {
+  match dice.below(9) {
+    0 | 1 => {
+      tab.click("Ballad")
+      tab.click("Song")
+      tab.type("Tempo in BPM", "{tempo}")
+      for _ in 0..dice.below(4) { tab.click("Add a shot") }
+    }
+    2 => tab.click("Rap verse")
+    3 => {
+      tab.visit(address_of(Shot { name: "Linked" }))
+      tab.click("Crisp")
+    }
+    4 => if shot_count(tab) != "1 shot" {
+      tab.click(css(`.shots > :last-child [aria-label^=Remove]`))
+    }
+    5 => if tab.is_visible("Earlier shots") {
+      tab.click("Earlier shots")
+      tab.click(css("[role=menuitem]:last-child"))
+    }
+    6 => tab.reload()
+    else => tab.click("Add a shot")
+  }
+
+  if dice.below(4) == 0 and tab.is_visible("Undo") { tab.click("Undo") }
+}
+
+// No session replaces twenty lists, so none has a reason to go.
+test "whatever two tabs do as storage fills and empties, a video that's been saved stays saved" {
+  set_time_limit(240s)
+  var dice = random.new(u64(each(0..8)))
+  tabs = [open_still("/"), open_still("/")]
+  var (at, known) = (0, List<Int>())
+  for step in 0..24 {
+    if dice.below(4) == 0 { at = 1 - at }
+    match dice.below(6) {
+      0 => leave_room(tabs[at], 100 + 400 * dice.below(4))
+      1 => make_room(tabs[at])
+      else => {}
+    }
+
+    take_a_step(tabs[at], 31 + step, edit dice)
+    stored = videos_in_storage(tabs[at])
+    expect known.filter(tempo => not stored.has(tempo)) == []
+    known = stored
+  }
+
+  expect not known.is_empty()
 }
