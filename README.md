@@ -97,7 +97,7 @@ The rest of its rules:
 
 ## Earlier shots
 
-This must always hold: joining or removing shots never costs you another list.
+This must always hold: joining or removing shots, or full storage, never costs you another list.
 
 - A list that's replaced by an example, an edited link, another tab's list or an earlier one gets one
   of 20 places. Those that were kept before there were two kinds are among them.
@@ -108,6 +108,10 @@ This must always hold: joining or removing shots never costs you another list.
 - A list that's brought back stays in the menu as it was, unless its place is needed.
 - Undo puts back any list that its step pushed out. If that step also set aside a saved list that
   wasn't the open one, there can then be 21 of a kind, until the next list is replaced.
+- Until there's room to store what's been set aside, the saved list stays as it is. The page still
+  answers, says that changes couldn't be saved, and tries again at each edit. Meanwhile the saved list
+  isn't in the menu, and Undo or a reload returns to it. A list that was never saved is in the menu
+  until the page is closed.
 
 ## What's proved
 
@@ -278,7 +282,8 @@ all 30 can make one shot of 900 different lamps, and then a key took about 2 s i
 - site/src/rules/ has plain functions and their claims, with no vars or views. Start at adviser.stet
   for one shot, and at shot_list.stet, joining.stet and call_sheet.stet for the list.
 - site/src/views/ has each part of the page, with its styles and page tests.
-- site/src/app.stet holds the list and the earlier ones, and saved/ records their saved layout.
+- site/src/app.stet holds the list, and saving.stet stores it and the earlier ones. saved/ records
+  their saved layout.
 - site/src/model.tests and likely.tests are the tests' plain adviser and their generated shots. Keep
   the model and rules/reading.stet apart from the code that they check.
 

@@ -1,10 +1,9 @@
 // The page, which holds the list of shots, and which is open. All else is worked out from those.
 import router
-import storage
 import widgets/toasts
 import ./rules/bodies { Body }
 import ./rules/call_sheet
-import ./rules/earlier { Earlier, History, Kind }
+import ./rules/earlier { History, Kind }
 import ./rules/fixes { Fix }
 import ./rules/joining
 import ./rules/links
@@ -12,6 +11,7 @@ import ./rules/phrase { Phrase }
 import ./rules/reasons
 import ./rules/shot { Shot }
 import ./rules/shot_list { ShotId, ShotList, list_of_one }
+import ./saving
 import ./views/alternatives { Alternatives }
 import ./views/blocked { Blocked }
 import ./views/click_track { BrowserSpeaker, Speaker }
@@ -39,14 +39,6 @@ data Replacement {
   message: Text,
 }
 
-// What the page saved when it planned one shot stands in until a list is saved. Those keys are only
-// read, since a tab that still has that page would take a list for an example and save over it.
-live old_saved = storage.slot("shot", Shot {})
-live old_kept = storage.slot("earlier", Earlier {})
-live saved = storage.slot("list", list_of_one(@old_saved.value))
-live kept = storage.slot("earlier lists", @old_kept.value.as_lists())
-live history = @kept.value.history()
-
 live link = if links.is_for_list(router.fragment()) {
   router.fragment()
 } else {
@@ -55,10 +47,11 @@ live link = if links.is_for_list(router.fragment()) {
 
 live linked_list = links.read(@link else "")
 
-var list = @linked_list else @saved.value
+var list = @linked_list else saving.saved_list
 
 // What this tab last opened or saved. A saved list that differs from it isn't the one being edited.
 var edited_from = @list
+var is_unsaved = false
 var opened_link = @link
 var open_id = @list.shots[0].id
 var topic = Topic.feel
@@ -74,16 +67,9 @@ live obstacle = @sheet[@open].obstacle()
 task save_edits {
   restart on @list
 
-  if @list == @edited_from { return }
-  @saved.read_again()
-  if @saved.value != @edited_from and earlier.is_worth_keeping(@saved.value) {
-    set_aside(@saved.value, :replaced, @list)
-    toasts.show("The {noun_for(@saved.value)} that was saved before is now under “Earlier shots”.")
-  }
-
-  @saved.set(@list)
-  if not @saved.has_failed and @kept.value.is_overfull() { change_history(it => it.release(@list)) }
-  @edited_from = @list
+  if @list == @edited_from and not @is_unsaved { return }
+  @is_unsaved = not saving.save(@list, @edited_from)
+  if not @is_unsaved { @edited_from = @list }
   @opened_link = none
   if @link is not none { router.replace("/") }
 }
@@ -93,20 +79,9 @@ task follow_link {
   restart on @link
 
   if @link == @opened_link { return }
-  opened = @linked_list else @saved.value
+  opened = @linked_list else saving.saved_list
   (@list, @edited_from, @open_id) = (opened, opened, opened.shots[0].id)
-  @opened_link = @link
-}
-
-fn change_history(change: fn(edit History)) {
-  @kept.read_again()
-  var changed = copy @history
-  change(edit changed)
-  if changed != @history { @kept.set(changed.as_saved()) }
-}
-
-fn set_aside(list: ShotList, kind: Kind, opened: ShotList) {
-  change_history(it => it.keep(list, kind, opened))
+  (@opened_link, @is_unsaved) = (@link, false)
 }
 
 // `at` is the place of the shot to open.
@@ -115,12 +90,12 @@ fn replace_list(after: ShotList, kind: Kind, message: Str, at: Int = 0) {
   @replacement = Replacement {
     before: @list,
     was_open: @open_id,
-    history: @history,
+    history: saving.history,
     after,
     message,
   }
 
-  set_aside(@list, kind, after)
+  saving.set_aside(@list, kind, after)
   (@list, @open_id) = (after, after.shots[at].id)
 }
 
@@ -129,11 +104,7 @@ fn replace_shot(after: Shot, message: Str) {
 }
 
 fn bring_back(list: ShotList) {
-  replace_list(list, :replaced, "Brought back an earlier {noun_for(list)}.")
-}
-
-fn noun_for(list: ShotList) -> Str {
-  if list.shots.size == 1 { "shot" } else { "list" }
+  replace_list(list, :replaced, "Brought back an earlier {list.noun()}.")
 }
 
 fn apply_fix(fix: Fix) {
@@ -185,7 +156,7 @@ task offer_undo {
 
   offer = copy (@replacement else return)
   if offer.after == @list and await toasts.show_with_button(offer.message, "Undo") {
-    change_history(it => it.restore(offer.history))
+    saving.put_back(offer.history)
     (@list, @open_id) = (offer.before, offer.was_open)
   }
 
@@ -202,7 +173,7 @@ view Page() {
       )}
     >
       <EarlierShots
-        lists={@history.entries.map(entry => entry.list).filter(other => other != @list)}
+        lists={saving.history.entries.map(entry => entry.list).filter(other => other != @list)}
         on.choose={bring_back(value)}
       />
     </Masthead>

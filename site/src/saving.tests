@@ -1,8 +1,11 @@
-// Saving when the browser's storage is nearly full. These tests fill Chromium's own, where a still
-// tab runs, since `set_storage_full` would refuse a shorter list too.
+// Saving when the browser's storage is nearly full. Some of these fill Chromium's own, where a
+// still tab runs, since `set_storage_full` would refuse a shorter list too.
 import random
-import test_tabs { BrowserTab, css }
-import ./helpers { address_of, dials, earlier_shots, open_still, shot_count }
+import test_tabs { BrowserTab, css, open_tab }
+import ./helpers {
+  address_of, ballad_named, bring_back, dials, earlier_shots, open_still, open_with_twenty_kept,
+  shot_count,
+}
 import ./rules/shot { Shot }
 
 with test_tabs
@@ -59,6 +62,62 @@ test "with no room for a copy, ten shots stay saved until there's room to set th
     tab.reload()
     expect shot_count(tab) == "10 shots"
   }
+}
+
+test "a removal with no room for its copy isn't saved, and after Undo edits are saved again" {
+  set_time_limit(120s)
+  tab = ten_shots_and_no_room()
+  tab.click("Remove Shot 3")
+  expect_unsaved(tab)
+  expect shot_count(tab) == "9 shots" and shot_count(open_still("/")) == "10 shots"
+  tab.click("Undo")
+  tab.click("Open Shot 1")
+  tab.click("Crisp")
+  expect not tab.is_visible(unsaved) and not tab.is_visible("Earlier shots")
+  tab.reload()
+  expect shot_count(tab) == "10 shots" and tab.is_checked("Crisp")
+}
+
+test "a copy that had to wait for room pushes out no list, then or later" {
+  tab = open_with_twenty_kept()
+  tab.click("Add a shot")
+  twenty = earlier_shots(tab)
+  tab.set_storage_full(true)
+  tab.click("Remove Shot 2")
+  expect tab.is_visible(unsaved) and earlier_shots(tab) == twenty
+  tab.set_storage_full(false)
+  tab.click("Crisp")
+  tab.reload()
+  expect earlier_shots(tab) == ["2 shots at 84 BPM: Shot 1, Shot 2"] + twenty
+}
+
+test "with storage full, a list that was never saved can still be brought back" {
+  tab = open_with_twenty_kept()
+  twenty = earlier_shots(tab)
+  tab.set_storage_full(true)
+  tab.type("Name", "Mine")
+  tab.click("Rap verse")
+  expect tab.is_visible(unsaved) and earlier_shots(tab) == [ballad_named("Mine")] + twenty
+  bring_back(tab, ballad_named("Mine"))
+  expect tab.value("Name") == "Mine" and earlier_shots(tab) == twenty
+}
+
+test "a tab that couldn't save doesn't erase what another saves once there's room" {
+  tab = open_tab("/")
+  tab.type("Name", "First")
+  tab.set_storage_full(true)
+  tab.click("Crisp")
+  tab.click("Rap verse")
+  tab.set_storage_full(false)
+  other = open_tab("/")
+  for name in ["Second", "Third"] {
+    other.click("Ballad")
+    other.type("Name", name)
+  }
+
+  tab.click("Smeared")
+  tab.reload()
+  expect earlier_shots(tab) == ["Third", "First", "Second", "First"].map(name => ballad_named(name))
 }
 
 // Each video has a tempo of its own, which no step changes.

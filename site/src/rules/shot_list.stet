@@ -136,6 +136,10 @@ pub fn ShotList.title(self, at: Int) -> Text {
   if name.is_empty() { "Shot {at + 1}" } else { name }
 }
 
+pub fn ShotList.noun(self) -> Str {
+  if @shots.size == 1 { "shot" } else { "list" }
+}
+
 pub fn ShotList.is_full(self) -> Bool { @shots.size == most_shots }
 
 pub fn ShotList.add_after(edit self, at: Int) {
