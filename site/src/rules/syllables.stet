@@ -1,4 +1,4 @@
-// Guesses a lyric's syllables from its English spelling. The person can correct the total.
+// Guesses a lyric's syllables from its English spelling. The director can give her own count.
 import unicode
 import ./song { GivenCount, Lyric, Syllables }
 

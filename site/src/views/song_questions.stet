@@ -2,8 +2,8 @@
 import ../rules/card
 import ../rules/fraction { whole }
 import ../rules/reasons
-import ../rules/song { Lyric }
 import ../rules/shot_list { Own, Shared, whole_shot }
+import ../rules/song { Lyric }
 import ../rules/syllables
 import ../rules/tapping { Taps }
 import ./shared_answers { SharedAnswers }
