@@ -26,6 +26,7 @@ server. The tests and `stet run` need Node 22.15 or later.
 
 - The cues assume one steady tempo, and one number of beats in a bar, from bar 1 to the end. In a
   song that drifts, pauses or changes either, they're wrong from there on.
+- A tempo has one decimal, so 127.98 can't be entered. Tapping replaces it with a whole number.
 - The guess at a line's syllables knows only English spelling, and can be wrong. A foreign line in
   plain letters is still guessed as English, so correct its count.
 - "Whole pulses" is strict however fast the lamp, even where a part of a pulse wouldn't show. So LEDs
@@ -39,6 +40,8 @@ server. The tests and `stet run` need Node 22.15 or later.
 - A shot has one line, so a join keeps only the faster of the two.
 - Play the take uses the song player, so there's none above 8×, or for a shot with no card.
 - Once a list has been saved, the page doesn't see what a tab with the old, one-shot page saves.
+- A tab that still has an older page drops what it doesn't know when it saves: the copies under
+  Earlier shots, and a count that's waiting for its words.
 
 ## A line's count
 
@@ -126,8 +129,10 @@ The advice:
   fraction.stet, menus.stet).
 - **No advised setting exceeds the singer's stated pace,** even at a rate that the director picked
   (adviser.stet, song.stet). That goes by the count of syllables that the Lyric tab shows now.
-  Guessing it, and keeping a correction while the line is edited, are only tested, so check it after
-  an edit.
+- **After any edit, a line has your count if it has the words that you gave it for, and otherwise
+  none.** No edit changes that count or its words, and an answer replaces both. If you gave none, or
+  gave the guess, the line has the guess for its new words (syllables.stet). The guess itself, and
+  which signs are only spaces and punctuation, are only tested.
 - **A line with no count gets no setting,** on the card or in the table (promises.stet).
 - **Every advised shutter time spans whole pulses of every listed lamp,** and fits in a frame. The
   camera has that rate and that shutter setting. A mains lamp pulses twice in each cycle, and fairy
@@ -180,8 +185,13 @@ The list:
 
 Earlier shots:
 
-- **A list that's kept comes first, and pushes out only the oldest of 20** (earlier.stet). Which lists
-  are kept is only tested: every one that's replaced should be, except an unchanged example.
+- **A list that's kept comes first, and pushes out only lists of its own kind,** never the newest 19 of
+  those or the one that's brought back. So a copy never pushes out a replaced list (earlier.stet).
+- **Undo leaves every list that was there before its step, and every one that's come since**
+  (earlier.stet).
+
+Which lists are kept, and as which kind, is only tested. So are the limit of 20, that a list gives up
+its place only once it's the saved one, and all that's stored or waits for room.
 
 ### Where the proofs stop
 
@@ -214,8 +224,9 @@ stops, which is a logarithm.
 - That each set of lamps comes once and in order, for which the model tries every set of up to six.
 - The total, which is also checked against an exact sum of 30 rates that have no factor in common.
 - The questions, saving, two tabs at once, links, printing and Undo.
-- The guess at a lyric's syllables, which lines get one, and how a correction or a given count is
-  kept.
+- That long sessions leave the right menu of earlier shots, and that two tabs lose no saved video as
+  Chromium's storage fills and empties.
+- The guess at a lyric's syllables, which lines get one, and that a count outlasts a reload.
 - That a shot which an earlier version saved or linked gives the same card.
 - When each beat of the click track is to start, on both monitors. The song player's speed, and that
   it keeps the song's key just when its switch is on.
@@ -231,7 +242,9 @@ Chromium a take's recording ran about 20 ms behind its clicks, and stopped withi
 
 Speed was measured by hand too. With 30 shots of 30 lamps on the High speed camera, a key in the tempo
 took about 35 ms in Chromium, and up to 150 ms when she could sing every one of its rates. Joining
-all 30 can make one shot of 900 different lamps, and then a key took about 2 s in a page test.
+all 30 can make one shot of 900 different lamps, and then a key took about 2 s in a page test. With
+40 long lists under Earlier shots, a key in the name took about 45 ms in a page test, and 90 ms while
+20 of them were waiting for room.
 
 ## What the page decides, where the brief is silent
 
