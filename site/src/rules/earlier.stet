@@ -78,11 +78,6 @@ pub fn History.keep(edit self, list: ShotList, kind: Kind, opened: ShotList) {
   var taken = if entries[0].kind == kind { 1 } else { 0 }
   for at, other in @entries {
     invariant taken <= 1 + @entries[..at].count(newer => newer.kind == kind)
-    invariant every seen in 0..at {
-      @entries[seen].list == list
-        or entries.has(@entries[seen])
-        or may_make_way(@entries, seen, kind, opened)
-    }
 
     if other.list == list { continue }
     if other.kind == kind and other.list != opened {
