@@ -1,5 +1,5 @@
 import test_tabs { BrowserTab, css, open_blank_tab, open_tab }
-import ./helpers { address_of, dials, open_still, rows }
+import ./helpers { address_of, address_of_list, copy_link, dials, open_file, open_still, rows }
 import ./rules/bodies
 import ./rules/fraction
 import ./rules/lamps { Lamp }
@@ -79,8 +79,7 @@ test "the largest shot has every rate up to 1,000" {
 
   expect dials(tab) == ["1000 fps", "25/49999 s", "1001/24×"]
   expect tab.has_text(css("#tally"), "974 of this camera's 974")
-  tab.add_file("ballad.wav", "audio/wav", [])
-  tab.type(css("input[type=file]"), "ballad.wav")
+  open_file(tab, "ballad.wav", [])
   expect tab.is_visible(
     "Browsers can't be relied on above 8×, so speed the song up in an audio editor."
   )
@@ -97,7 +96,7 @@ fn address_of_largest(count: Int) -> Text {
     lamps: List.filled_by(30, at => Lamp { kind: :dimmed_led, pulses: (1000 + id) * (at + 1) }),
   })
 
-  "/#{links.write_list(largest).percent_encode()}"
+  address_of_list(largest)
 }
 
 test "the largest list takes no more shots, fits a phone, and has a link that no host would refuse" {
@@ -113,12 +112,11 @@ test "the largest list takes no more shots, fits a phone, and has a link that no
   tab.click("Song")
   tab.type("Tempo in BPM", "120")
   expect rows(tab).size == 30 and rows(tab).all(row => row.contains("| 48 fps ·"))
-  tab.click("Link the list")
-  (request, some(fragment)) = (tab.copied() else "").cut('#') else panic("the link has no #")
-  expect request.size < 100
+  address = copy_link(tab, "Link the list")
+  expect address.starts_with("/#")
   crew = open_blank_tab(browser: "crew")
   crew.set_reduced_motion(true)
-  crew.visit("/#{fragment}")
+  crew.visit(address)
   expect rows(crew) == rows(tab) and crew.count(css(".alert")) == 0
   tab.click("Remove {"W".repeat(38)}00")
   expect tab.is_visible("Undo") and not tab.overflows_horizontally(css(".toast"))

@@ -1,7 +1,8 @@
 import json
 import test_tabs { BrowserTab, css, open_blank_tab, open_tab }
+import ./rules/links
 import ./rules/shot { Shot }
-import ./rules/shot_list { list_of_one }
+import ./rules/shot_list { ShotList, list_of_one }
 import ./views/click_track { Speaker }
 
 // The card's camera speed, shutter and playback speed, or nothing if there's no card.
@@ -20,6 +21,33 @@ pub fn open_still(address: Str) -> BrowserTab {
 }
 
 pub fn address_of(shot: Shot) -> Text { "/?shot={json.encode(shot).percent_encode()}" }
+
+pub fn address_of_list(list: ShotList) -> Text { "/#{links.write_list(list).percent_encode()}" }
+
+// Presses a Link button, and gives the address that it copied, without the host.
+pub fn copy_link(tab: BrowserTab, button: Str) -> Text {
+  tab.click(button)
+  link = tab.copied() else panic("nothing was copied")
+  expect link.starts_with("http")
+  "/{link.cut_text("//").1?.cut('/').1 else panic("{link} has no host")}"
+}
+
+pub fn open_with_line(line: Str) -> BrowserTab {
+  tab = open_tab("/")
+  tab.click("Lyric")
+  tab.type("The fastest line", line)
+  tab
+}
+
+pub fn add_to_line(tab: BrowserTab, text: Str) {
+  tab.press_in("The fastest line", "end")
+  tab.paste("The fastest line", text)
+}
+
+pub fn erase(tab: BrowserTab, keys: Int) {
+  tab.press_in("The fastest line", "end")
+  for _ in 0..keys { tab.press("backspace") }
+}
 
 // The card's cue, first bar and out.
 pub fn cue_times(tab: BrowserTab) -> List<Text> { tab.texts(css(".figure"))[6..] }
@@ -62,6 +90,10 @@ pub fn open_with_twenty_kept() -> BrowserTab {
   tab
 }
 
+pub const newest = css("[role=menuitem]:first-child")
+pub const oldest = css("[role=menuitem]:last-child")
+
+// `entry` is its words in the menu, or else `newest` or `oldest`.
 pub fn bring_back(tab: BrowserTab, entry: Str) {
   tab.click("Earlier shots")
   tab.click(entry)
@@ -101,7 +133,7 @@ pub fn open_verse_and_chorus() -> BrowserTab {
 }
 
 // A WAV file.
-pub fn silence(length: Duration) -> List<u8> {
+fn silence(length: Duration) -> List<u8> {
   samples = 8 * length.ms()
   var bytes = concat(["RIFF"])
   bytes.put_le32(u32(36 + samples))
@@ -122,8 +154,13 @@ pub FakeSpeaker is Speaker {
   fn beep(self, _hertz: F64, _start: F64, _seconds: F64) -> Speaker.beep { :queued }
 }
 
+pub fn open_file(tab: BrowserTab, name: Str, contents: [u8]) {
+  tab.add_file(name, "audio/wav", contents)
+  tab.type(css("input[type=file]"), name)
+}
+
+// The file is named for its milliseconds, as in "75000.wav".
 pub fn open_song(tab: BrowserTab, length: Duration = 75s) {
   tab.set_frame_rate(1)
-  tab.add_file("{length.ms()}.wav", "audio/wav", silence(length))
-  tab.type(css("input[type=file]"), "{length.ms()}.wav")
+  open_file(tab, "{length.ms()}.wav", silence(length))
 }

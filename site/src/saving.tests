@@ -3,8 +3,8 @@
 import random
 import test_tabs { BrowserTab, css, open_tab }
 import ./helpers {
-  address_of, ballad_named, bring_back, dials, earlier_shots, open_still, open_with_twenty_kept,
-  shot_count,
+  address_of, ballad_named, bring_back, dials, earlier_shots, oldest, open_still,
+  open_with_twenty_kept, shot_count,
 }
 import ./rules/shot { Shot }
 
@@ -142,10 +142,7 @@ fn take_a_step(tab: BrowserTab, tempo: Int, edit dice: random.Rng) {
     4 => if shot_count(tab) != "1 shot" {
       tab.click(css(`.shots > :last-child [aria-label^=Remove]`))
     }
-    5 => if tab.is_visible("Earlier shots") {
-      tab.click("Earlier shots")
-      tab.click(css("[role=menuitem]:last-child"))
-    }
+    5 => if tab.is_visible("Earlier shots") { bring_back(tab, oldest) }
     6 => tab.reload()
     else => tab.click("Add a shot")
   }

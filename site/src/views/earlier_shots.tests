@@ -1,7 +1,8 @@
 import random
 import test_tabs { BrowserTab, css, open_tab }
 import ../helpers {
-  address_of, ballad_named, bring_back, earlier_shots, open_title, open_with_twenty_kept,
+  address_of, ballad_named, bring_back, earlier_shots, newest, oldest, open_title,
+  open_with_twenty_kept,
 }
 import ../rules/bodies { Body }
 import ../rules/examples { Example }
@@ -32,10 +33,8 @@ fn marks_in(tab: BrowserTab) -> Marks {
 fn shots_within_reach() -> List<Marks> {
   tab = open_tab("/")
   var found: List<Marks> = [marks_in(tab)]
-  while tab.is_visible("Earlier shots") {
-    tab.click("Earlier shots")
-    if found.size > tab.count(css("[role=menuitem]")) + 1 { break }
-    tab.click(css("[role=menuitem]:last-child"))
+  while tab.is_visible("Earlier shots") and found.size <= earlier_shots(tab).size + 1 {
+    bring_back(tab, oldest)
     found.push(marks_in(tab))
   }
 
@@ -97,9 +96,7 @@ test "she's told when her saved shot is set aside, and ordinary edits set nothin
   tab.click("Crisp")
   expect tab.is_visible(notice)
   tab.click("Smeared")
-  tab.click("Earlier shots")
-  expect tab.texts(css("[role=menuitem]"))
-    == ["Graceful at 61 BPM: “I keep falling through the light”"]
+  expect earlier_shots(tab) == ["Graceful at 61 BPM: “I keep falling through the light”"]
 }
 
 test "a browser that can't save still answers, and sets nothing aside for that" {
@@ -207,10 +204,7 @@ test "whatever she does in two tabs, each shot that she made stays within reach"
       }
       :open_link => tab.visit(address_of(Shot { feel: :breath }))
       :undo => if tab.is_visible("Undo") { tab.click("Undo") }
-      :go_back => if tab.is_visible("Earlier shots") {
-        tab.click("Earlier shots")
-        tab.click(css("[role=menuitem]:first-child"))
-      }
+      :go_back => if tab.is_visible("Earlier shots") { bring_back(tab, newest) }
       :reload => tab.reload()
       :switch_tab => (tab, other) = (other, tab)
     }
@@ -227,10 +221,10 @@ fn number_in(entry: Str) -> Int {
   entry.split('#').list()[1].to_int() else panic("{entry} has no number")
 }
 
-fn take_a_place(edit menu: List<Place>, newest: Place) {
-  menu.insert(0, newest)
-  if menu.count(place => place.is_copy == newest.is_copy) <= 20 { return }
-  _ = menu.remove(menu.find_last_where(place => place.is_copy == newest.is_copy) else panic("none"))
+fn take_a_place(edit menu: List<Place>, added: Place) {
+  menu.insert(0, added)
+  if menu.count(place => place.is_copy == added.is_copy) <= 20 { return }
+  _ = menu.remove(menu.find_last_where(place => place.is_copy == added.is_copy) else panic("none"))
 }
 
 // Each step that's meant to leave a copy.

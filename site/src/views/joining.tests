@@ -1,7 +1,7 @@
 import test_tabs { BrowserTab, css, open_tab }
 import ../helpers {
-  chorus_row, cue_times, dials, move_up, open_title, open_verse, open_verse_and_chorus, rows,
-  shot_count, total, verse_row,
+  bring_back, chorus_row, copy_link, cue_times, dials, move_up, open_title, open_verse,
+  open_verse_and_chorus, rows, shot_count, total, verse_row,
 }
 
 with test_tabs
@@ -42,9 +42,7 @@ test "a joined shot has its card and its total at once, and is copied, saved and
   expect sheet.starts_with("Verse: bars 17 to 28, 3 takes\n") and not sheet.contains("Chorus")
   tab.reload()
   expect_joined(tab)
-  tab.click("Link the list")
-  fragment = tab.copied()?.cut('#').1 else panic("the link has no #")
-  expect_joined(open_tab("/#{fragment}", browser: "crew"))
+  expect_joined(open_tab(copy_link(tab, "Link the list"), browser: "crew"))
 }
 
 test "a join can be undone, and sets the list aside for a later visit" {
@@ -55,8 +53,7 @@ test "a join can be undone, and sets the list aside for a later visit" {
   tab.click("Join with next")
   tab.reload()
   expect rows(tab) == [joined_row]
-  tab.click("Earlier shots")
-  tab.click("2 shots at 84 BPM: Verse, Chorus")
+  bring_back(tab, "2 shots at 84 BPM: Verse, Chorus")
   expect rows(tab) == [verse_row, chorus_row]
 }
 

@@ -1,7 +1,8 @@
 import json
 import test_tabs { BrowserTab, css, open_tab }
 import ../helpers {
-  address_of, chorus_row, cue_times, dials, open_verse_and_chorus, rows, total, verse_row,
+  address_of, bring_back, chorus_row, copy_link, cue_times, dials, earlier_shots, newest,
+  open_verse_and_chorus, rows, total, verse_row,
 }
 import ../likely { likely_shot }
 import ../model
@@ -17,10 +18,9 @@ fn shared_address() -> Text {
   tab.click("Lyric")
   tab.type("The fastest line", "Salt & 100% \"sea\" #1?")
   tab.type("Its syllables", "4")
-  tab.click("Link")
-  link = tab.copied() else panic("nothing was copied")
+  address = copy_link(tab, "Link")
   tab.close()
-  "/?{link.cut('?').1 else ""}"
+  address
 }
 
 test "the card is copied as text" {
@@ -113,8 +113,7 @@ test "a link that's cut short or out of range is reported" {
 
 test "a link whose lamps were cut out is reported, and the whole link isn't" {
   tab = open_tab("/")
-  tab.click("Link")
-  address = "/?{tab.copied()?.cut('?').1 else panic("no link was copied")}"
+  address = copy_link(tab, "Link")
   tab.visit(address.replace(`,"lamps":[{"kind":"mains_50","pulses":100}]`.percent_encode(), ""))
   expect tab.has_text(css(".alert"), "That link couldn't be read")
   tab.visit(address)
@@ -163,8 +162,7 @@ test "a link holds every answer, and a copy has the whole card" {
   shot = likely_shot(u64(each(0..20)))
   plan = model.advice(shot) else return
   tab = open_tab(address_of(shot))
-  tab.click("Link")
-  expect tab.copied()?.cut('?').1 == address_of(shot).cut('?').1
+  expect copy_link(tab, "Link") == address_of(shot)
   tab.click("Copy")
   expect (tab.copied() else "").starts_with("{model.card(shot, plan).join("\n")}\nFor ")
 }
@@ -219,8 +217,8 @@ test "a shot that an earlier page linked, saved or set aside keeps its count and
     }
     else => {
       tab.store(:local, "earlier", `{"shots":[` + old_shot + "]\}")
-      tab.click("Earlier shots")
-      tab.click(css("[role=menuitem]"))
+      expect earlier_shots(tab).size == 1
+      bring_back(tab, newest)
     }
   }
 
@@ -238,19 +236,11 @@ test "what an earlier page saved and set aside outlasts the first edit, and isn'
   tab.click("Graceful")
   tab.click("Rap verse")
   tab.reload()
-  tab.click("Earlier shots")
-  expect tab.texts(css("[role=menuitem]")) == [
+  expect earlier_shots(tab) == [
     "Graceful at 84 BPM: “きみのなまえをよんでいるよ”",
     "Drifting at 61 BPM: “きみのなまえをよんでいるよ”",
   ]
   expect tab.stored(:local, "shot") == old_shot and tab.stored(:local, "earlier") == earlier
-}
-
-fn copy_link(tab: BrowserTab, button: Str) -> Text {
-  tab.click(button)
-  link = tab.copied() else panic("nothing was copied")
-  expect link.starts_with("http")
-  "/{link.cut_text("//").1?.cut('/').1 else panic("{link} has no host")}"
 }
 
 test "a link that the old page made of the Ballad is the Ballad" {
@@ -317,8 +307,8 @@ test "a list's link opens in a tab that already has the page, and only an edit s
   expect tab.address() == "/"
   tab.reload()
   expect rows(tab) == [verse_row, chorus_row] and tab.value("Takes") == "4"
-  tab.click("Earlier shots")
-  tab.click(css("[role=menuitem]"))
+  expect earlier_shots(tab).size == 1
+  bring_back(tab, newest)
   expect rows(tab) == own
 }
 

@@ -2,12 +2,11 @@ import json
 import random
 import test_tabs { BrowserTab, css, open_tab }
 import ../helpers {
-  chorus_row, cue_times, dials, make_chorus, move_up, open_title, open_verse, open_verse_and_chorus,
-  rows, shot_count, total, verse_row,
+  address_of_list, bring_back, chorus_row, cue_times, dials, earlier_shots, make_chorus, move_up,
+  open_title, open_verse, open_verse_and_chorus, rows, shot_count, total, verse_row,
 }
 import ../likely { likely_list }
 import ../model
-import ../rules/links
 import ../rules/shot { Blur, Feel }
 import ../rules/shot_list { ShotList }
 
@@ -88,8 +87,7 @@ test "a move is saved, a removal can be undone, and an example sets the whole li
   expect rows(tab) == [chorus_row, verse_row] and open_title(tab) == "Chorus"
   tab.click("Rap verse")
   expect rows(tab).size == 1
-  tab.click("Earlier shots")
-  tab.click("2 shots at 84 BPM: Chorus, Verse")
+  bring_back(tab, "2 shots at 84 BPM: Chorus, Verse")
   tab.click("Song")
   expect rows(tab) == [chorus_row, verse_row]
   expect tab.value("Bar 1 starts at, in seconds") == "0.500"
@@ -103,8 +101,7 @@ test "removing a shot keeps the open one open, and sets the list aside for a lat
   tab.click("Remove Shot 2")
   expect open_title(tab) == "Chorus"
   tab.reload()
-  tab.click("Earlier shots")
-  expect tab.texts(css("[role=menuitem]"))
+  expect earlier_shots(tab)
     == ["2 shots at 84 BPM: Chorus, Shot 2", "3 shots at 84 BPM: Verse, Chorus, Shot 3"]
 }
 
@@ -116,8 +113,7 @@ test "a list that was made in one tab isn't lost to an edit in another" {
   tab.click("Open Verse")
   left_open.reload()
   expect left_open.is_checked("Crisp")
-  left_open.click("Earlier shots")
-  left_open.click("2 shots at 84 BPM: Verse, Chorus")
+  bring_back(left_open, "2 shots at 84 BPM: Verse, Chorus")
   expect rows(left_open) == [verse_row, chorus_row]
 }
 
@@ -155,7 +151,7 @@ test "whatever is done to one shot, the rest keep their answers, and each is adv
   set_time_limit(120s)
   seed = u64(each(0..12))
   var dice = random.new(seed), list = likely_list(seed)
-  tab = open_tab("/#{links.write_list(list).percent_encode()}")
+  tab = open_tab(address_of_list(list))
   for _ in 0..10 {
     at = dice.below(list.shots.size)
     tab.click("Open {list.title(at)}")

@@ -1,5 +1,5 @@
 import test_tabs { becomes_true, css, open_tab, wait }
-import ../helpers { address_of, open_song, open_verse_and_chorus, silence }
+import ../helpers { address_of, open_file, open_song, open_verse_and_chorus }
 import ../rules/camera { Camera }
 import ../rules/shot { Shot }
 import ../rules/song { Lyric }
@@ -8,25 +8,23 @@ with test_tabs
 
 test "the player follows the card, and keeps its song while there's no card" {
   tab = open_tab("/")
-  tab.add_file("ballad.wav", "audio/wav", silence(100ms))
-  tab.type(css("input[type=file]"), "ballad.wav")
-  expect becomes_true(2s, () => tab.is_visible("ballad.wav plays at 208.33% of normal speed."))
+  open_song(tab, length: 100ms)
+  expect becomes_true(2s, () => tab.is_visible("100.wav plays at 208.33% of normal speed."))
   expect tab.is_checked("Keep the song's key, or it rises 12.7 semitones")
   tab.click("Pick 60 fps")
-  expect becomes_true(2s, () => tab.is_visible("ballad.wav plays at 250.00% of normal speed."))
+  expect becomes_true(2s, () => tab.is_visible("100.wav plays at 250.00% of normal speed."))
   tab.click("Lights")
   tab.click("Add Video wall")
   expect tab.count(css("audio")) == 0
   tab.click("Remove lamp 2")
-  expect becomes_true(2s, () => tab.is_visible("ballad.wav plays at 250.00% of normal speed."))
+  expect becomes_true(2s, () => tab.is_visible("100.wav plays at 250.00% of normal speed."))
 }
 
 test "the player keeps the song's key just when its switch is on" {
   switch = "Keep the song's key, or it rises 12.7 semitones"
   tab = open_tab("/")
-  tab.add_file("ballad.wav", "audio/wav", silence(100ms))
-  tab.type(css("input[type=file]"), "ballad.wav")
-  expect becomes_true(2s, () => tab.is_visible("ballad.wav plays at 208.33% of normal speed."))
+  open_song(tab, length: 100ms)
+  expect becomes_true(2s, () => tab.is_visible("100.wav plays at 208.33% of normal speed."))
   expect tab.attribute(css("audio"), "data-key") == "own"
   tab.click(switch)
   expect tab.attribute(css("audio"), "data-key") == "raised"
@@ -41,21 +39,18 @@ test "the player keeps the song's key just when its switch is on" {
 
 test "a file that isn't a song is reported, until a song is opened" {
   tab = open_tab("/")
-  tab.add_file("notes.wav", "audio/wav", "not a song".bytes)
-  tab.add_file("ballad.wav", "audio/wav", silence(100ms))
-  tab.type(css("input[type=file]"), "notes.wav")
+  open_file(tab, "notes.wav", "not a song".bytes)
   expect becomes_true(2s, () => tab.is_visible("This browser can't play notes.wav."))
-  tab.type(css("input[type=file]"), "ballad.wav")
-  expect becomes_true(2s, () => tab.is_visible("ballad.wav plays at 208.33% of normal speed."))
+  open_song(tab, length: 100ms)
+  expect becomes_true(2s, () => tab.is_visible("100.wav plays at 208.33% of normal speed."))
 }
 
 test "the player goes up to exactly eight times the speed" {
   lyric = Lyric { ..Shot {}.lyric, syllables: 1 }
   camera = Camera { rates: [:fps_200] }
   tab = open_tab(address_of(Shot { final_rate: :fps_25, lyric, camera, lamps: [] }))
-  tab.add_file("ballad.wav", "audio/wav", silence(100ms))
-  tab.type(css("input[type=file]"), "ballad.wav")
-  expect becomes_true(2s, () => tab.is_visible("ballad.wav plays at 800.00% of normal speed."))
+  open_song(tab, length: 100ms)
+  expect becomes_true(2s, () => tab.is_visible("100.wav plays at 800.00% of normal speed."))
   tab.type("Final rate of the video", "24 fps")
   expect tab.count(css("audio")) == 0
   expect tab.is_visible("Play a recording at 25/3×. The file stays on this device.")

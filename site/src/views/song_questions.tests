@@ -1,22 +1,10 @@
 import test_tabs { BrowserTab, css, open_tab }
-import ../helpers { address_of, cue_times, dials }
+import ../helpers { add_to_line, address_of, cue_times, dials, erase, open_with_line }
 import ../rules/shot { Shot }
 
 with test_tabs
 
 const japanese = "きみのなまえをよんでいるよ"
-
-fn open_with_line(line: Str) -> BrowserTab {
-  tab = open_tab("/")
-  tab.click("Lyric")
-  tab.type("The fastest line", line)
-  tab
-}
-
-fn add_to_line(tab: BrowserTab, text: Str) {
-  tab.press_in("The fastest line", "end")
-  tab.paste("The fastest line", text)
-}
 
 fn expect_to_be_asked(tab: BrowserTab) {
   expect tab.value("Its syllables") == "" and dials(tab).is_empty()
@@ -79,11 +67,6 @@ fn expect_guess_shown(tab: BrowserTab, guess: Int) {
   expect_to_be_asked(tab)
   expect tab.has_text(css("#reason"), "The guess for these words is {guess}.")
   expect tab.has_text(css(".topic"), "The guess for these words is {guess}.")
-}
-
-fn erase(tab: BrowserTab, keys: Int) {
-  tab.press_in("The fastest line", "end")
-  for _ in 0..keys { tab.press("backspace") }
 }
 
 test "a corrected count comes back with its words after a stray key, even across a reload" {
