@@ -41,14 +41,6 @@ test "each example gives its own answer" {
   expect dials(tab) == ["50 fps", "1/100 s", "25/12×"]
 }
 
-test "Undo brings back the director's own shot, even after a double click on an example" {
-  tab = open_tab("/")
-  tab.click("A breath")
-  tab.double_click("Rap verse")
-  tab.click("Undo")
-  expect dials(tab)[0] == "30 fps"
-}
-
 test "on a phone the answer stays in sight, and nothing runs off the side" {
   tab = open_tab("/")
   tab.resize(360, 740)

@@ -99,6 +99,13 @@ pub fn bring_back(tab: BrowserTab, entry: Str) {
   tab.click(entry)
 }
 
+pub fn open_with_clashing_lamps() -> BrowserTab {
+  tab = open_tab("/")
+  tab.click("Lights")
+  tab.click("Add Lamps on 60 Hz mains")
+  tab
+}
+
 pub const verse_row = "Verse | bars 17 to 24 | 50 fps · 1/100 s · song at 25/12× · cue 0:40.500"
 pub const chorus_row = "Chorus | bars 25 to 28 | 100 fps · 1/100 s · song at 25/6× · cue 1:03.357"
 

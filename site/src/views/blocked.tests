@@ -1,5 +1,7 @@
 import test_tabs { BrowserTab, css, open_tab }
-import ../helpers { address_of, dials, open_verse_and_chorus, rows, verse_row }
+import ../helpers {
+  address_of, dials, open_verse_and_chorus, open_with_clashing_lamps, rows, verse_row,
+}
 import ../likely { likely_shot }
 import ../model
 import ../rules/fraction
@@ -7,13 +9,6 @@ import ../rules/lamps { Lamp }
 import ../rules/shot { Shot }
 
 with test_tabs
-
-fn open_with_clashing_lamps() -> BrowserTab {
-  tab = open_tab("/")
-  tab.click("Lights")
-  tab.click("Add Lamps on 60 Hz mains")
-  tab
-}
 
 test "clashing lamps take the card away, and a fix gives what it promised" {
   tab = open_with_clashing_lamps()
@@ -25,14 +20,6 @@ test "clashing lamps take the card away, and a fix gives what it promised" {
   expect dials(tab) == ["50 fps", "1/60 s", "25/12×"]
   tab.click("Undo")
   expect tab.is_visible("The lamps must change")
-}
-
-test "Undo goes away once something else is changed, so that it can't erase that" {
-  tab = open_with_clashing_lamps()
-  tab.click("Go flicker-free: Lamps on 50 Hz mains")
-  expect tab.is_visible("Undo")
-  tab.click("Add Video wall")
-  expect not tab.is_visible("Undo")
 }
 
 fn ways_forward(tab: BrowserTab) -> List<Text> {

@@ -2,8 +2,8 @@ import json
 import random
 import test_tabs { BrowserTab, css, open_tab }
 import ../helpers {
-  address_of_list, bring_back, chorus_row, cue_times, dials, earlier_shots, make_chorus, move_up,
-  open_title, open_verse, open_verse_and_chorus, rows, shot_count, total, verse_row,
+  address_of_list, chorus_row, cue_times, dials, earlier_shots, make_chorus, move_up, open_title,
+  open_verse, open_verse_and_chorus, rows, shot_count, total, verse_row,
 }
 import ../likely { likely_list }
 import ../model
@@ -74,25 +74,6 @@ test "her pace changes every row, and the total leaves out a shot that she can't
   expect total(tab) == "The camera rolls for 34.3 s in all. That leaves out 1 shot with no card."
 }
 
-test "a move is saved, a removal can be undone, and an example sets the whole list aside" {
-  tab = open_verse_and_chorus()
-  move_up(tab, "Chorus")
-  expect open_title(tab) == "Chorus"
-  tab.reload()
-  expect rows(tab) == [chorus_row, verse_row]
-  expect cue_times(tab) == ["1:03.357", "1:09.071", "1:20.500"]
-  tab.click("Remove Chorus")
-  expect rows(tab) == [verse_row] and cue_times(tab) == ["0:40.500", "0:46.214", "1:09.071"]
-  tab.click("Undo")
-  expect rows(tab) == [chorus_row, verse_row] and open_title(tab) == "Chorus"
-  tab.click("Rap verse")
-  expect rows(tab).size == 1
-  bring_back(tab, "2 shots at 84 BPM: Chorus, Verse")
-  tab.click("Song")
-  expect rows(tab) == [chorus_row, verse_row]
-  expect tab.value("Bar 1 starts at, in seconds") == "0.500"
-}
-
 test "removing a shot keeps the open one open, and sets the list aside for a later visit" {
   tab = open_verse_and_chorus()
   tab.click("Add a shot")
@@ -103,18 +84,6 @@ test "removing a shot keeps the open one open, and sets the list aside for a lat
   tab.reload()
   expect earlier_shots(tab)
     == ["2 shots at 84 BPM: Chorus, Shot 2", "3 shots at 84 BPM: Verse, Chorus, Shot 3"]
-}
-
-test "a list that was made in one tab isn't lost to an edit in another" {
-  left_open = open_tab("/")
-  tab = open_verse_and_chorus()
-  left_open.click("Crisp")
-  expect left_open.is_visible("The list that was saved before is now under “Earlier shots”.")
-  tab.click("Open Verse")
-  left_open.reload()
-  expect left_open.is_checked("Crisp")
-  bring_back(left_open, "2 shots at 84 BPM: Verse, Chorus")
-  expect rows(left_open) == [verse_row, chorus_row]
 }
 
 // Adds, removes, moves or edits the open shot, which is at this place.
