@@ -131,7 +131,3 @@ test "random steps don't break the page" {
   set_time_limit(120s)
   open_still("/").run_random_steps(150)
 }
-
-test "the preview starts still for someone who asks for less motion" {
-  expect open_still("/").is_visible("Play")
-}

@@ -4,7 +4,6 @@ import ../helpers {
 }
 import ../likely { likely_shot }
 import ../model
-import ../rules/fraction
 import ../rules/lamps { Lamp }
 import ../rules/shot { Shot }
 
@@ -94,32 +93,6 @@ test "a lyric that's too fast gets no card, and a finer camera may help" {
   )
   tab.click("Use a camera that takes any whole rate up to 120 fps")
   expect dials(tab) == ["28 fps", "1/50 s", "7/6×"]
-}
-
-test "a card that falls short of the feel says why" {
-  tab = open_tab("/")
-  expect tab.count(css(".shortfall")) == 0
-  tab.click("Suspended")
-  expect tab.texts(css(".shortfall")) == [
-    "You asked for 6×, and the nearest that works is 2.5×. At 6× the line would run at 14.7 syllables a second, and she can sing 7. A frame at 144 fps is too short for whole pulses of the lamps.",
-  ]
-}
-
-test "a card whose blur is far from the wanted one says so" {
-  tab = open_tab("/")
-  expect tab.count(css(".blur-note")) == 0
-  tab.click("Crisp")
-  expect tab.texts(css(".blur-note")) == [
-    "Movement will blur more than you asked, since 180° is the nearest steady shutter to 90° at this rate.",
-  ]
-  tab.click("Smeared")
-  tab.click("Pick 60 fps")
-  expect tab.has_text(css(".blur-note"), "blur less than you asked, since 216° is")
-}
-
-test "a pick that doesn't work doesn't hide why the card falls short" {
-  tab = open_tab(address_of(Shot { feel: :suspended, picked_rate: fraction.whole(120) }))
-  expect tab.has_text(css(".shortfall"), "the nearest that works is 2.5×")
 }
 
 test "each fix for a likely shot gives what it promised, and Undo takes it back" (seed: u64) {

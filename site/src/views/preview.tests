@@ -1,4 +1,5 @@
 import test_tabs { BrowserTab, becomes_true, css, open_tab, wait }
+import ../helpers { open_still }
 
 with test_tabs
 
@@ -65,4 +66,8 @@ test "one monitor is heard at a time, from the start of the line, until Pause" {
 test "the monitors are captioned with the playback speed and the video's rate" {
   expect open_tab("/").texts(css(".preview small"))
     == ["She races through the song at 25/12×", "At 24 fps she drifts, in sync"]
+}
+
+test "the preview starts still for someone who asks for less motion" {
+  expect open_still("/").is_visible("Play")
 }

@@ -6,8 +6,9 @@ import ../rules/shot_list { Own, Shared }
 import ./camera_questions { CameraQuestions }
 import ./feel_questions { FeelQuestions }
 import ./lamp_questions { LampQuestions }
+import ./lyric_questions { LyricQuestions }
 import ./shared_answers { SharedAnswers }
-import ./song_questions { LyricQuestions, SongQuestions }
+import ./song_questions { SongQuestions }
 
 pub table Topic | label: Str {
   feel          | "Feel"

@@ -1,10 +1,5 @@
-// Asks about the song, and about its fastest lyric.
-import ../rules/card
-import ../rules/fraction { whole }
-import ../rules/reasons
-import ../rules/shot_list { Own, Shared, whole_shot }
-import ../rules/song { Lyric }
-import ../rules/syllables
+// Asks about the song, and where the shot falls in it.
+import ../rules/shot_list { Own, Shared }
 import ../rules/tapping { Taps }
 import ./shared_answers { SharedAnswers }
 
@@ -53,76 +48,4 @@ pub view SongQuestions(edit own: Own, edit common: Shared) {
     </label>
   </div>
   <p class="hint">"The camera rolls through the count-in, so it's part of each take."</p>
-}
-
-pub view LyricQuestions(edit own: Own, edit common: Shared) {
-  live shot = whole_shot(@common, @own)
-  live guess = syllables.guess(@own.words)
-
-  // This keeps the count's field from being swapped for the other between two digits.
-  var is_answering = false
-
-  fn set_line(lyric: Lyric) {
-    (@own.words, @own.syllables, @own.given) = (lyric.words, lyric.syllables, lyric.given)
-  }
-
-  fn take_answer() {
-    if @own.syllables is some(count) { set_line(syllables.answered(@shot.lyric, count)) }
-  }
-
-  <label>
-    "The fastest line"
-    <input
-      id="line"
-      maxlength="200"
-      value={@own.words}
-      on.input={set_line(syllables.reworded(@shot.lyric, value))}
-    />
-  </label>
-  <div class="fields">
-    <label>
-      "Its syllables"
-      // A line that's guessed keeps its count if the field is cleared, and any other loses it.
-      if @guess is not none and not @is_answering and @own.syllables is some(count) {
-        <input type="number" min="1" max="200" value={edit count} on.input={take_answer()}/>
-      } else {
-        <input
-          id="count"
-          type="number"
-          min="1"
-          max="200"
-          value={edit @own.syllables}
-          on.input={take_answer()}
-          on.focus={@is_answering = true}
-          on.blur={@is_answering = false}
-        />
-      }
-    </label>
-    <label>
-      "Beats that it spans" <input type="number" min="1" max="64" value={edit @own.beats}/>
-    </label>
-  </div>
-  <p class="hint">
-    if @own.syllables is none and @guess is some(guess) {
-      {reasons.ask_again(guess)}
-    } else if @guess is not none or @shot.lyric.is_blank() {
-      "The syllables are guessed from English spelling, so correct them to what she sings."
-    } else {
-      "This line's syllables can't be guessed, so give what she sings."
-    }
-    " If the line rushes in one place, give just that part."
-  </p>
-  <SharedAnswers>
-    <label>
-      "Her top pace, in syllables a second"
-      <input inputmode="decimal" value={edit @common.singer_pace}/>
-    </label>
-    <p class="hint">"Talk runs at about 4 or 5, and fast rap at 8 or more."</p>
-  </SharedAnswers>
-  if @shot.lyric.is_counted() {
-    pace = @shot.lyric.pace_at(@shot.song, whole(1)).decimal_rounded_up(1)
-    <p class="readout" id="headroom">
-      "On the record this line runs at {card.syllables_a_second(pace)}. She can sing it at up to {@shot.lyric.top_speed(@shot.song).decimal_rounded_down(2)}× speed."
-    </p>
-  }
 }

@@ -1,194 +1,45 @@
-import test_tabs { BrowserTab, css, open_tab }
-import ../helpers { add_to_line, address_of, cue_times, dials, erase, open_with_line }
-import ../rules/shot { Shot }
+import test_tabs { css, open_tab, wait }
+import ../helpers { cue_times }
 
 with test_tabs
 
-const japanese = "きみのなまえをよんでいるよ"
-
-fn expect_to_be_asked(tab: BrowserTab) {
-  expect tab.value("Its syllables") == "" and dials(tab).is_empty()
-  expect tab.texts(css("#obstacle")) == ["How many syllables are in the line?"]
-  expect tab.texts(css("#verdict")) == ["How many syllables are in the line?"]
-  expect tab.count(css(`[aria-label^="Pick "], [data-verdict=works], #headroom`)) == 0
-}
-
-// At 50 fps, thirteen syllables in four beats would come at 9.5 a second, and her limit is 7.
-test "a Japanese line gets no card until it's counted, and is asked about again if it grows" {
-  tab = open_with_line(japanese)
-  expect_to_be_asked(tab)
-  tab.reload()
-  tab.click("Lyric")
-  expect_to_be_asked(tab)
-  tab.type("Its syllables", "13")
-  expect dials(tab) == ["30 fps", "1/50 s", "5/4×"]
-  expect tab.count(css(`[aria-label^="Pick "], [data-verdict=works], #headroom`)) == 4
-  add_to_line(tab, "!")
-  expect tab.value("The fastest line") == "{japanese}!" and tab.value("Its syllables") == "13"
-  add_to_line(tab, "ね")
-  expect_to_be_asked(tab)
-}
-
-test "a line with a number is asked about, its lamps are still judged, and a plain one is guessed" {
-  tab = open_with_line("Party like it's 1999")
-  expect_to_be_asked(tab)
-  tab.click("Lights")
-  tab.click("Add Video wall")
-  expect tab.texts(css("#obstacle")) == ["The lamps must change"]
-  expect tab.has_text(css(".blocked"), "The line's syllables need counting too.")
-  expect tab.texts(css(".fix small"))
-    == List.filled(2, Text("Steady, but the line needs its count"))
-  tab.click("Remove lamp 2")
-  tab.click("Lyric")
-  tab.type("The fastest line", "I’m falling — through the light")
-  expect tab.value("Its syllables") == "6"
-  expect dials(tab) == ["50 fps", "1/100 s", "25/12×"]
-}
-
-test "the request leads to the count's field, and the map shows only which rates are steady" {
-  tab = open_with_line(japanese)
-  tab.reload()
-  expect tab.texts(css("#tally"))
-    == ["None of this camera's 5 slow-motion rates can be advised until the line is counted."]
-  expect tab.texts(css("[data-verdict=uncounted]")) == ["30 fps", "50 fps", "60 fps", "100 fps"]
-  tab.click("Give the count")
-  expect tab.is_focused("Its syllables")
-}
-
-test "clearing the count takes the card away only if the line can't be guessed" {
-  (line, figures) = each((japanese, 0), ("Twinkle twinkle", 3))
-  tab = open_with_line(line)
-  tab.type("Its syllables", "4")
-  tab.type("Its syllables", each("", "0"))
-  expect dials(tab).size == figures
-}
-
-fn expect_guess_shown(tab: BrowserTab, guess: Int) {
-  expect_to_be_asked(tab)
-  expect tab.has_text(css("#reason"), "The guess for these words is {guess}.")
-  expect tab.has_text(css(".topic"), "The guess for these words is {guess}.")
-}
-
-test "a corrected count comes back with its words after a stray key, even across a reload" {
+// 48 bars of three at 125 BPM take 69.12 s, and at 60 they take 144 s.
+test "the song sets the length of a take" {
   tab = open_tab("/")
-  tab.click("Lyric")
-  tab.type("Its syllables", "12")
-  add_to_line(tab, "1")
-  expect_to_be_asked(tab)
-  if each(false, true) {
-    tab.reload()
-    tab.click("Lyric")
+  tab.click("Next: Song")
+  tab.type("Tempo in BPM", "60")
+  tab.type("Bars in the shot", "48")
+  tab.type("Beats in a bar", "3")
+  tab.type("Bars of count-in", "0")
+  expect tab.texts(css(".figure"))[4..6] == ["1 min 9.1 s", "125 BPM"]
+  expect tab.texts(css(".detail"))[4] == "for 2 min 24.0 s on screen"
+}
+
+test "a tempo that's out of range or half typed isn't used" {
+  tab = open_tab("/")
+  tab.click("Song")
+  tab.type("Tempo in BPM", each("0", "", "fast", "9999"))
+  expect tab.texts(css(".figure"))[5] == "175 BPM"
+}
+
+test "three taps set the tempo, and a pause starts again" {
+  tab = open_tab("/")
+  tab.click("Song")
+  for _ in 0..2 {
+    tab.click("Tap the beat")
+    wait(500ms)
   }
 
-  erase(tab, 1)
-  expect tab.value("Its syllables") == "12" and dials(tab) == ["30 fps", "1/50 s", "5/4×"]
-  add_to_line(tab, " oh")
-  expect_guess_shown(tab, 8)
-  erase(tab, 3)
-  add_to_line(tab, "!")
-  expect tab.value("Its syllables") == "12"
-}
-
-test "a repeated line that's cut to one phrase is asked about" {
-  tab = open_with_line("Every day, every day, every day")
-  tab.type("Beats that it spans", "6")
-  tab.type("Its syllables", "9")
-  tab.click("Feel")
-  tab.click("Weightless")
-  expect dials(tab)[0] == "60 fps"
-  tab.click("Lyric")
-  tab.press_in("The fastest line", "ctrl+a")
-  tab.paste("The fastest line", "Every day")
-  tab.type("Beats that it spans", "2")
-  expect tab.value("The fastest line") == "Every day"
-  expect_guess_shown(tab, 4)
-  tab.type("Its syllables", "3")
-  expect dials(tab) == ["60 fps", "1/100 s", "5/2×"]
-}
-
-test "a count outlasts retyping its line, and giving the guess goes back to guessing" {
-  tab = open_with_line("Somewhere someone lonely")
-  tab.type("Beats that it spans", "3")
-  expect tab.value("Its syllables") == "8"
-  tab.type("Its syllables", "6")
-  erase(tab, 20)
-  expect tab.value("The fastest line") == "Some"
-  for key in "where someone lonely".chars {
-    tab.press(if key == ' ' { "space" } else { "{key}" })
+  expect tab.value("Tempo in BPM") == "84.0"
+  tab.click("Tap the beat")
+  expect tab.value("Tempo in BPM") == "120.0"
+  wait(5s)
+  for _ in 0..3 {
+    tab.click("Tap the beat")
+    wait(1s)
   }
 
-  expect tab.value("Its syllables") == "6" and dials(tab)[0] == "50 fps"
-  tab.type("The fastest line", "Hold me")
-  expect_guess_shown(tab, 2)
-  tab.type("Its syllables", "2")
-  add_to_line(tab, " close")
-  expect tab.value("Its syllables") == "3" and dials(tab)[0] == "50 fps"
-  erase(tab, 13)
-  expect dials(tab).is_empty() and tab.texts(css("#obstacle")) == ["What's the fastest line?"]
-}
-
-test "an answer of two digits is typed without losing the field, and replaces the earlier count" {
-  tab = open_tab("/")
-  tab.click("Lyric")
-  tab.type("Its syllables", "12")
-  add_to_line(tab, " oh")
-  tab.click("Give the count")
-  for key in ["1", "0"] { tab.press(key) }
-  expect tab.is_focused("Its syllables") and tab.value("Its syllables") == "10"
-  tab.press("tab")
-  expect tab.is_focused("Beats that it spans")
-  erase(tab, 3)
-  expect_guess_shown(tab, 7)
-  add_to_line(tab, " oh")
-  expect tab.value("Its syllables") == "10"
-}
-
-test "a count waits for its words through a refused answer, a new shot and a suggested change" {
-  tab = open_tab("/")
-  tab.click("Touring rig")
-  tab.click("Lyric")
-  tab.type("Its syllables", "12")
-  add_to_line(tab, " oh")
-  tab.type("Its syllables", "0")
-  tab.press("tab")
-  tab.click(css(".blocked li:first-child .fix"))
-  tab.click("Add a shot")
-  tab.type("The fastest line", "I keep falling through the light")
-  expect tab.value("Its syllables") == "7"
-  tab.click("Open Shot 1")
-  expect_guess_shown(tab, 8)
-  erase(tab, 3)
-  expect tab.value("Its syllables") == "12"
-}
-
-test "a count in a link is hers if it isn't the guess, even on a blank line" {
-  (words, count, longer) = each(("Hold me", 2, "3"), ("Hold me", 5, ""), ("", 5, ""))
-  tab = open_tab(address_of(Shot { lyric: Lyric { ..Shot {}.lyric, words, syllables: count } }))
-  tab.click("Lyric")
-  expect tab.value("Its syllables") == "{count}" and dials(tab)[0] == "50 fps"
-  add_to_line(tab, " oh")
-  expect tab.value("Its syllables") == longer
-  erase(tab, 3)
-  expect tab.value("Its syllables") == "{count}"
-}
-
-test "a line can lose its count while its click track is playing" {
-  tab = open_tab("/")
-  tab.click("Listen on set")
-  tab.click("Lyric")
-  add_to_line(tab, "9")
-  expect_to_be_asked(tab)
-}
-
-// At 96 fps, one syllable in five beats at 72 BPM comes at 0.96 a second.
-test "a pace of one is a syllable a second, on the record and on the card" {
-  tab = open_tab("/")
-  tab.click("Confetti drop")
-  tab.click("Lyric")
-  expect tab.has_text(css("#headroom"), "this line runs at 1 syllable a second.")
-  tab.type("Its syllables", "1")
-  tab.type("Beats that it spans", "5")
-  expect tab.is_visible("1 syllable a second; her limit is 6")
+  expect tab.value("Tempo in BPM") == "60.0"
 }
 
 test "the cues follow the start bar, and when bar 1 starts" {
