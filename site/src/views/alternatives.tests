@@ -71,6 +71,16 @@ test "a pick that becomes too fast to sing comes off the card" {
   expect not tab.is_visible("Back to the best match")
 }
 
+test "a pick that's no slow motion at another final rate comes back with the first" {
+  tab = open_tab("/")
+  tab.click("Pick 60 fps")
+  tab.type("Final rate of the video", "60 fps")
+  expect dials(tab) == ["100 fps", "1/100 s", "5/3×"]
+  expect not tab.is_visible("Back to the best match")
+  tab.type("Final rate of the video", "24 fps")
+  expect dials(tab) == ["60 fps", "1/100 s", "5/2×"] and tab.is_visible("Back to the best match")
+}
+
 test "a table on its last page still has rows when most of them stop working" {
   tab = open_tab("/")
   tab.click("Camera")

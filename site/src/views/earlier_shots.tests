@@ -7,6 +7,16 @@ import ../rules/shot { Shot }
 
 with test_tabs
 
+test "the copy of a removal that was undone shows only once the open list differs from it" {
+  tab = open_tab("/")
+  tab.click("Add a shot")
+  tab.click("Remove Shot 2")
+  tab.click("Undo")
+  expect not tab.is_visible("Earlier shots")
+  tab.type("Takes", "4")
+  expect earlier_shots(tab) == ["2 shots at 84 BPM: Shot 1, Shot 2"]
+}
+
 test "25 removals don't push out another video's list" {
   set_time_limit(120s)
   tab = open_tab("/")

@@ -1,7 +1,7 @@
 import test_tabs { BrowserTab, css, open_tab }
 import ../helpers {
-  bring_back, chorus_row, copy_link, cue_times, dials, move_up, open_title, open_verse,
-  open_verse_and_chorus, rows, shot_count, total, verse_row,
+  add_to_line, bring_back, chorus_row, copy_link, cue_times, dials, erase, move_up, open_title,
+  open_verse, open_verse_and_chorus, rows, shot_count, total, verse_row,
 }
 
 with test_tabs
@@ -159,6 +159,24 @@ test "a joined shot is slowed to the other's line if that's faster, whatever was
   )
   expect tab.value("The fastest line") == "Hold me in the gold"
   expect dials(tab) == ["30 fps", "1/50 s", "5/4×"]
+}
+
+test "the faster line brings its corrected count, which is still for just its words" {
+  line = "Every day, every day, every day"
+  tab = open_tab("/")
+  tab.type("Name", "Verse")
+  tab.click("Add a shot")
+  tab.type("Name", "Chorus")
+  tab.click("Lyric")
+  tab.type("The fastest line", line)
+  tab.type("Its syllables", "9")
+  join_verse(tab)
+  expect tab.value("The fastest line") == line and tab.value("Beats that it spans") == "4"
+  expect tab.value("Its syllables") == "9" and dials(tab)[0] == "50 fps"
+  add_to_line(tab, " oh")
+  expect dials(tab).is_empty() and tab.has_text(css("#reason"), "The guess for these words is 13.")
+  erase(tab, 3)
+  expect tab.value("Its syllables") == "9"
 }
 
 test "a joined shot has to be steady under the lamps of both sets" {

@@ -1,5 +1,5 @@
 import test_tabs { BrowserTab, css, open_tab }
-import ../helpers { add_to_line, address_of, dials, erase, open_with_line }
+import ../helpers { add_to_line, address_of, bring_back, copy_link, dials, erase, open_with_line }
 import ../rules/shot { Shot }
 import ../rules/song { Lyric }
 import ../rules/syllables
@@ -156,11 +156,17 @@ test "a count outlasts retyping its line, and giving the guess goes back to gues
   expect dials(tab).is_empty() and tab.texts(css("#obstacle")) == ["What's the fastest line?"]
 }
 
-test "an answer of two digits is typed without losing the field, and replaces the earlier count" {
+// The Ballad's count is corrected to 12, and then its line gains " oh".
+fn open_with_twelve_waiting() -> BrowserTab {
   tab = open_tab("/")
   tab.click("Lyric")
   tab.type("Its syllables", "12")
   add_to_line(tab, " oh")
+  tab
+}
+
+test "an answer of two digits is typed without losing the field, and replaces the earlier count" {
+  tab = open_with_twelve_waiting()
   tab.click("Give the count")
   for key in ["1", "0"] { tab.press(key) }
   expect tab.is_focused("Its syllables") and tab.value("Its syllables") == "10"
@@ -170,6 +176,46 @@ test "an answer of two digits is typed without losing the field, and replaces th
   expect_guess_shown(tab, 7)
   add_to_line(tab, " oh")
   expect tab.value("Its syllables") == "10"
+}
+
+fn expect_twelve_to_be_waiting(tab: BrowserTab) {
+  tab.click("Lyric")
+  expect_guess_shown(tab, 8)
+  erase(tab, 3)
+  expect tab.value("Its syllables") == "12" and dials(tab) == ["30 fps", "1/50 s", "5/4×"]
+}
+
+test "a count waits for its words in the list's link, and under Earlier shots" {
+  tab = open_with_twelve_waiting()
+  expect_twelve_to_be_waiting(open_tab(copy_link(tab, "Link the list"), browser: "crew"))
+  tab.click("Rap verse")
+  tab.reload()
+  bring_back(tab, "Drifting at 84 BPM: “I keep falling through the light oh”")
+  expect_twelve_to_be_waiting(tab)
+}
+
+test "an answer that's cleared before she leaves the field is asked for again, and is forgotten" {
+  tab = open_with_twelve_waiting()
+  tab.click("Give the count")
+  tab.press("1")
+  expect dials(tab)[0] == "50 fps"
+  for key in ["backspace", "tab"] { tab.press(key) }
+  expect_guess_shown(tab, 8)
+  erase(tab, 3)
+  expect tab.value("Its syllables") == "7"
+}
+
+test "a cleared count goes back to what it was when she came to the field, or last pressed Enter" {
+  (keys, kept, rate) =
+    each(("backspace backspace", "7", "50 fps"), ("enter backspace backspace", "12", "30 fps"))
+  tab = open_tab("/")
+  tab.click("Lyric")
+  tab.type("Its syllables", "12")
+  for key in keys.words() { tab.press(key) }
+  expect tab.value("Its syllables") == "" and dials(tab)[0] == rate
+  expect tab.count(css("input:invalid")) == 1
+  tab.press("tab")
+  expect tab.value("Its syllables") == kept and not tab.is_visible("Dismiss")
 }
 
 test "a count waits for its words through a refused answer, a new shot and a suggested change" {

@@ -44,3 +44,15 @@ test "a list with no card can be printed" {
   expect tab.texts(css("h2")) == ["Shot 1: bars 1 to 8, 3 takes"]
   expect tab.is_visible("No card: The lamps must change")
 }
+
+test "the list's printout has a card's notes on its feel and its blur" {
+  tab = open_tab("/")
+  tab.click("Suspended")
+  tab.click("Crisp")
+  tab.click("Print the list")
+  tab.set_printing(true)
+  expect tab.texts(css(".printed-list .shortfall b, .printed-list .blur-note")) == [
+    "You asked for 6×, and the nearest that works is 2.5×.",
+    "Movement will blur more than you asked, since 216° is the nearest steady shutter to 90° at this rate.",
+  ]
+}
