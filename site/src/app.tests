@@ -3,6 +3,7 @@ import ./helpers { address_of, address_of_list, copy_link, dials, open_file, ope
 import ./rules/bodies
 import ./rules/fraction
 import ./rules/lamps { Lamp }
+import ./rules/line { Line }
 import ./rules/shot_list { Own }
 import ./rules/song { Lyric, Song }
 
@@ -63,7 +64,7 @@ test "the largest shot has every rate up to 1,000" {
   tab = open_shot(Shot {
     final_rate: :fps_23_976,
     song: Song { tempo: 299.9, beats_per_bar: 12, bars: 500, count_in_bars: 8 },
-    lyric: Lyric { words: "", syllables: 1, beats: 64, singer_pace: 20 },
+    lyric: Lyric { line: Line { words: "", syllables: 1, beats: 64 }, singer_pace: 20 },
     camera: bodies.typical_camera(:high_speed),
     lamps: [Lamp { kind: :dimmed_led, pulses: 49_999 }],
     picked_rate: fraction.whole(1000),
@@ -80,11 +81,11 @@ test "the largest shot has every rate up to 1,000" {
 // Each has the longest name and line, and thirty lamps that no other shot has.
 fn address_of_largest(count: Int) -> Text {
   var largest = list_of_one(Shot { camera: bodies.typical_camera(:high_speed) })
+  largest.shots[0].line.value.words = "き".repeat(200)
   largest.shots = List.filled_by(count, id => Own {
     ..largest.shots[0],
     id,
     name: "{"W".repeat(38)}{id.zero_pad(2)}",
-    words: "き".repeat(200),
     lamps: List.filled_by(30, at => Lamp { kind: :dimmed_led, pulses: (1000 + id) * (at + 1) }),
   })
 

@@ -4,10 +4,12 @@ import random
 import ./rules/camera { Camera, RateControl, ShutterControl }
 import ./rules/fraction
 import ./rules/lamps { Lamp, LampKind }
+import ./rules/line { Line }
 import ./rules/menus { FrameRate, ShutterAngle, ShutterTime }
 import ./rules/shot { Blur, Feel, Shot, final_rates }
 import ./rules/shot_list { Own, ShotList, list_of_one }
 import ./rules/song { Lyric, Song, Tenths, Thousandths }
+import ./rules/syllables { Syllables }
 
 pub fn likely_shot(seed: u64) -> Shot {
   var dice = random.new(seed)
@@ -22,9 +24,7 @@ pub fn likely_shot(seed: u64) -> Shot {
       count_in_bars: dice.below(3),
     },
     lyric: Lyric {
-      words: "la la",
-      syllables: 1 + dice.below(10),
-      beats: 2 + dice.below(8),
+      line: Line { words: "la la", syllables: 1 + dice.below(10), beats: 2 + dice.below(8) },
       singer_pace: Tenths.units(30 + dice.below(100)),
     },
     camera: Camera {
@@ -66,7 +66,7 @@ pub fn crowded_shot(seed: u64) -> Shot {
   if dice.below(2) == 0 { shot.camera.rates.truncate(2) }
   if dice.below(2) == 0 { shot.camera.times.truncate(3) }
   if dice.below(2) == 0 { shot.camera.angles.truncate(2) }
-  if dice.below(8) == 0 { shot.lyric.syllables = none }
+  if dice.below(8) == 0 { shot.lyric.line.syllables = none }
   shot
 }
 
@@ -81,10 +81,17 @@ pub fn likely_list(seed: u64) -> ShotList {
   })
 
   for at in 1..list.shots.size {
-    if dice.below(6) == 0 { list.shots[at].syllables = none }
+    if dice.below(6) == 0 { list.shots[at].line.value.syllables = none }
   }
 
   list
+}
+
+// The Ballad's lyric, with another count.
+pub fn ballad_counted(syllables: Syllables?) -> Lyric {
+  var lyric = Shot {}.lyric
+  lyric.line.syllables = syllables
+  lyric
 }
 
 fn likely_lamp(edit dice: random.Rng) -> Lamp {

@@ -111,13 +111,13 @@ fn steady_plans(shot: Shot) -> List<Plan> {
 fn beats_a_minute(shot: Shot, speed: Ratio) -> Ratio { speed.times(shot.song.tempo.units, 10) }
 
 fn syllables_a_second(shot: Shot, speed: Ratio) -> Ratio {
-  syllables = shot.lyric.syllables else panic("a line with no count has no plans")
-  beats_a_minute(shot, speed).times(syllables, 60 * shot.lyric.beats)
+  syllables = shot.lyric.line.syllables else panic("a line with no count has no plans")
+  beats_a_minute(shot, speed).times(syllables, 60 * shot.lyric.line.beats)
 }
 
 // The plans that work, with the nearest to the feel first.
 pub fn plans(shot: Shot) -> List<Plan> {
-  if shot.lyric.syllables is none { return [] }
+  if shot.lyric.line.syllables is none { return [] }
   var found = steady_plans(shot).filter(plan => {
     syllables_a_second(shot, plan.speed).times(10, shot.lyric.singer_pace.units).value() <= 1.0
   })
@@ -140,8 +140,8 @@ pub fn verdict(shot: Shot) -> Text {
   }
 
   if not steady_plans(shot).is_empty() {
-    if shot.lyric.syllables is not none { return "The lyric is too fast to sing" }
-    if shot.lyric.words.trim() == "" { return "What's the fastest line?" }
+    if shot.lyric.line.syllables is not none { return "The lyric is too fast to sing" }
+    if shot.lyric.line.words.trim() == "" { return "What's the fastest line?" }
     return "How many syllables are in the line?"
   }
 

@@ -1,4 +1,4 @@
-import ../likely { likely_shot }
+import ../likely { ballad_counted, likely_shot }
 import ./camera { Camera }
 import ./fraction { whole }
 import ./lamps { Lamp }
@@ -21,7 +21,7 @@ test "a final rate of 23.976 keeps its 1001" {
 
 // 50 ÷ (30000/1001) is 1001/600, where a rate of exactly 29.97 would give 5000/2997.
 test "every rate that's written with decimals is 1000/1001 of a whole one" {
-  lyric = Lyric { ..Shot {}.lyric, syllables: 1 }
+  lyric = ballad_counted(1)
   for (final_rate, rate, expected) in [
     (FrameRate.fps_29_97, FrameRate.fps_50, "1001/600"),
     (:fps_59_94, :fps_120, "1001/500"),
@@ -80,9 +80,9 @@ test "the advice holds up with a stopwatch" (shot: Shot) {
   setting = choose(shot) else return
   (rate, shutter) = (setting.rate.to_float(), setting.shutter.to_float())
   speed = rate * F64(shot.final_rate.seconds) / F64(shot.final_rate.frames)
-  lyric_seconds = F64(shot.lyric.beats) * 60.0 / F64(shot.song.tempo) / speed
+  lyric_seconds = F64(shot.lyric.line.beats) * 60.0 / F64(shot.song.tempo) / speed
   expect setting.speed.to_float().is_near(speed, 1e-9)
-  expect F64(shot.lyric.count()) / lyric_seconds <= F64(shot.lyric.singer_pace) + 1e-9
+  expect F64(shot.lyric.line.count()) / lyric_seconds <= F64(shot.lyric.singer_pace) + 1e-9
   expect shutter <= 1.0 / rate + 1e-12
   for lamp in shot.lamps {
     pulses = shutter * F64(lamp.pulses)

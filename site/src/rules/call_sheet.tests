@@ -1,9 +1,10 @@
-import ../likely { likely_list }
+import ../likely { ballad_counted, likely_list }
 import ../model
 import ./bodies
 import ./camera { Camera }
 import ./fraction { whole }
 import ./lamps { Lamp }
+import ./line { Line }
 import ./shot_list { list_of_one }
 import ./song { Lyric, Song }
 
@@ -34,7 +35,7 @@ test "a change names just the other shots that the plain model sees it upset" (s
 test "a camera that loses a shot's only rate is said to take its card away" {
   var list = list_of_one(Shot {
     song: Song { ..Shot {}.song, tempo: 120.1 },
-    lyric: Lyric { words: "", syllables: 8, beats: 1, singer_pace: 20 },
+    lyric: Lyric { line: Line { words: "", syllables: 8, beats: 1 }, singer_pace: 20 },
     camera: Camera { rates: [:fps_29_97], shutter_control: :angles, angles: [:degrees_360] },
     lamps: [Lamp { kind: :dimmed_led, pulses: 30_000 }],
   })
@@ -57,13 +58,13 @@ test "the total is rounded once" {
 // A beat at 200 BPM, played at twice the speed, lasts 0.15 s.
 test "half a tenth goes up in the total, as it does on the card" {
   song = Song { tempo: 200, beats_per_bar: 1, bars: 1, count_in_bars: 0 }
-  lyric = Lyric { ..Shot {}.lyric, syllables: 1 }
+  lyric = ballad_counted(1)
   expect total_of(Shot { final_rate: :fps_25, song, lyric, takes: 1 })
     == "The camera rolls for 0.2 s in all."
 }
 
 test "a list with no card has no time" {
-  expect total_of(Shot { lyric: Lyric { ..Shot {}.lyric, syllables: none } })
+  expect total_of(Shot { lyric: ballad_counted(none) })
     == "The camera rolls for 0.0 s in all. That leaves out 1 shot with no card."
 }
 
@@ -73,7 +74,7 @@ test "thirty rates with no factor in common are added exactly" {
   var list = list_of_one(Shot {
     final_rate: :fps_23_976,
     song: Song { tempo: 299.9, beats_per_bar: 11, bars: 499, count_in_bars: 8 },
-    lyric: Lyric { words: "", syllables: 1, beats: 64, singer_pace: 20 },
+    lyric: Lyric { line: Line { words: "", syllables: 1, beats: 64 }, singer_pace: 20 },
     camera: bodies.typical_camera(:high_speed),
     lamps: [],
     takes: 99,

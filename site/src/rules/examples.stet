@@ -2,6 +2,7 @@
 import ./bodies { typical_camera }
 import ./camera { Camera }
 import ./lamps { Lamp }
+import ./line { Line }
 import ./shot { Shot }
 import ./song { Lyric, Song }
 
@@ -21,7 +22,10 @@ pub fn Example.shot(self) -> Shot {
       feel: :weightless,
       final_rate: :fps_23_976,
       song: Song { tempo: 72, beats_per_bar: 4, bars: 4, count_in_bars: 2 },
-      lyric: Lyric { words: "Hold me in the gold", syllables: 5, beats: 6, singer_pace: 6 },
+      lyric: Lyric {
+        line: Line { words: "Hold me in the gold", syllables: 5, beats: 6 },
+        singer_pace: 6,
+      },
       camera: typical_camera(:cinema),
       lamps: [Lamp(:mains_60), Lamp(:video_wall)],
     }
@@ -32,9 +36,11 @@ pub fn Example.shot(self) -> Shot {
       final_rate: :fps_25,
       song: Song { tempo: 92, beats_per_bar: 4, bars: 16, count_in_bars: 1 },
       lyric: Lyric {
-        words: "Running up the avenue and never looking back",
-        syllables: 13,
-        beats: 4,
+        line: Line {
+          words: "Running up the avenue and never looking back",
+          syllables: 13,
+          beats: 4,
+        },
         singer_pace: 9,
       },
       camera: Camera { rate_control: :any_whole, shutter_control: :angles },

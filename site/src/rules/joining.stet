@@ -1,6 +1,7 @@
 // Runs a shot together with the next in the list. She sings both lines and passes under both sets'
 // lamps, so the joined shot's card has to suit them all.
 import ./lamps { Lamp }
+import ./line { Line }
 import ./shot_list { Own, ShotList }
 import ./song { Bars }
 
@@ -28,16 +29,12 @@ fn join(open: Own, next: Own) -> Own {
   start_bar = min(open.start_bar, next.start_bar)
   length = max(end_of(open), end_of(next)) - start_bar
   bars = Bars.of(length) else fail Refusal.too_long(length)
-  if open.syllables is none or next.syllables is none { fail Refusal.uncounted }
-  line = if has_faster_line(next, open) { next } else { open }
+  if not (open.line.value.is_counted() and next.line.value.is_counted()) { fail Refusal.uncounted }
   Own {
     ..open,
     start_bar,
     bars,
-    words: line.words,
-    syllables: line.syllables,
-    given: line.given,
-    beats: line.beats,
+    line: if is_faster(next.line.value, open.line.value) { next.line } else { open.line },
     lamps: open.lamps + next.lamps.filter(lamp => not open.lamps.has(lamp)),
   }
 }
@@ -45,10 +42,10 @@ fn join(open: Own, next: Own) -> Own {
 // The bar after its last.
 fn end_of(own: Own) -> Int { own.start_bar + own.bars }
 
-fn has_faster_line(own: Own, other: Own) -> Bool {
-  own.syllables is some(more)
+fn is_faster(one: Line, other: Line) -> Bool {
+  one.syllables is some(more)
     and other.syllables is some(fewer)
-    and more * other.beats > fewer * own.beats
+    and more * other.beats > fewer * one.beats
 }
 
 spec fn covers(own: Own, bar: Int) -> Bool { 0 <= bar - own.start_bar < own.bars }
@@ -56,8 +53,8 @@ spec fn covers(own: Own, bar: Int) -> Bool { 0 <= bar - own.start_bar < own.bars
 // One starts within the other or just after it, and neither ends over 500 bars from the other's
 // start. Both lines have a count.
 spec fn can_join(a: Own, b: Own) -> Bool {
-  a.syllables is not none
-    and b.syllables is not none
+  a.line.value.syllables is not none
+    and b.line.value.syllables is not none
     and -b.bars <= b.start_bar - a.start_bar <= a.bars
     and a.start_bar + a.bars - b.start_bar <= 500
     and b.start_bar + b.bars - a.start_bar <= 500
@@ -73,17 +70,13 @@ spec fn is_join_of(both: Own, open: Own, next: Own) -> Bool {
     and (every lamp: Lamp {
       both.lamps.has(lamp) == (open.lamps.has(lamp) or next.lamps.has(lamp))
     })
-    and (has_line_of(both, open) or has_line_of(both, next))
-    and is_as_fast(both, open)
-    and is_as_fast(both, next)
-}
-
-spec fn has_line_of(a: Own, b: Own) -> Bool {
-  a.words == b.words and a.syllables == b.syllables and a.given == b.given and a.beats == b.beats
+    and (both.line == open.line or both.line == next.line)
+    and is_as_fast(both.line.value, open.line.value)
+    and is_as_fast(both.line.value, next.line.value)
 }
 
 // Nobody can tell how fast a line with no count is, so it's never safe to keep or to drop.
-spec fn is_as_fast(a: Own, b: Own) -> Bool {
+spec fn is_as_fast(a: Line, b: Line) -> Bool {
   a.syllables is some(more) and b.syllables is some(fewer) and more * b.beats >= fewer * a.beats
 }
 
@@ -100,8 +93,8 @@ fn name_needs(list: ShotList, at: Int) -> Text {
   [at, at + 1]
     .filter_map(place => {
       lyric = list.shot(place).lyric
-      if lyric.is_counted() { return none }
-      "“{list.title(place)}” needs its {if lyric.is_blank() { "line" } else { "count" }}"
+      if lyric.line.is_counted() { return none }
+      "“{list.title(place)}” needs its {if lyric.line.is_blank() { "line" } else { "count" }}"
     })
     .join(" and ")
 }
@@ -117,7 +110,7 @@ pub fn announce(before: ShotList, at: Int, after: ShotList) -> Text {
     text.add(" It gained {gained.with_noun("lamp", "lamps")} from the other set.")
   }
 
-  if has_faster_line(next, open) {
+  if is_faster(next.line.value, open.line.value) {
     text.add(" It took the line of “{before.title(at + 1)}”, which is faster.")
   }
 

@@ -1,8 +1,11 @@
+import format { Flat }
 import ../likely { likely_list }
 import ../model
+import ./line { LineBeats }
 import ./shot { Shot }
 import ./shot_list { list_of_one }
-import ./song { LyricBeats, StartBar, Syllables }
+import ./song { StartBar }
+import ./syllables { Syllables }
 
 const ballad = list_of_one(Shot {})
 
@@ -40,8 +43,8 @@ test "a gap of one bar, a 501st bar and the end of the list are refused" {
   expect join_next(ballad, 0) fails Refusal.no_next
 }
 
-fn singing(words: Str, syllables: Syllables?, beats: LyricBeats) -> Own {
-  Own { ..ballad.shots[0], words, syllables, beats }
+fn singing(words: Str, syllables: Syllables?, beats: LineBeats) -> Own {
+  Own { ..ballad.shots[0], line: Flat(Line { words, syllables, beats }) }
 }
 
 test "the faster line is kept, from either shot" {
@@ -104,7 +107,7 @@ test "a join covers the bars of both, and the plain model gives it no rate that 
       continue
     }
 
-    if both.any(shot => shot.lyric.syllables is none) {
+    if both.any(shot => shot.lyric.line.syllables is none) {
       expect join_next(list, at) fails Refusal.uncounted
       continue
     }

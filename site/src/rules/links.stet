@@ -38,7 +38,7 @@ data CameraAnswers is Json {
 // A link is made from a set card, so a whole one has a count.
 pub fn read_shot(text: Str) -> Shot? {
   answers = try json.try_decode<Answers>(text)
-  if answers.lyric.is_counted() { json.try_decode<Shot>(text) } else { none }
+  if answers.lyric.line.is_counted() { json.try_decode<Shot>(text) } else { none }
 }
 
 const list_mark = "list-"

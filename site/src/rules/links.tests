@@ -1,7 +1,7 @@
 import ../likely { likely_list }
 
 test "the link of any shot that has a count is read back as that shot" (shot: Shot) {
-  expect read_shot(json.encode(shot)) == if shot.lyric.is_counted() { shot } else { none }
+  expect read_shot(json.encode(shot)) == if shot.lyric.line.is_counted() { shot } else { none }
 }
 
 test "a null isn't an answer" {

@@ -34,7 +34,7 @@ pub fn find(shot: Shot) -> Obstacle? {
   }
 
   // What can't be at fault is never blamed.
-  claim result != if shot.lyric.is_counted() { Obstacle.uncounted } else { :singer }
+  claim result != if shot.lyric.line.is_counted() { Obstacle.uncounted } else { :singer }
   claim if shot.lamps.is_empty() { result != :lamps }
   claim if shot.camera.shutter_control == :any_time { result != :shutter }
 
@@ -53,7 +53,7 @@ pub fn find(shot: Shot) -> Obstacle? {
   if adviser.slowest_steady(shot) is some(setting) {
     // This setting shows that neither the lamps nor the camera is at fault.
     prove allows(shot, setting.rate, setting.shutter) and could_be_steady(shot, setting.rate)
-    return if shot.lyric.is_counted() { :singer } else { :uncounted }
+    return if shot.lyric.line.is_counted() { :singer } else { :uncounted }
   }
 
   if adviser.slow_motion_rates(shot).any(rate => leave_time_for(shot, rate)) {

@@ -1,8 +1,9 @@
 import ./camera { Camera }
 import ./lamps { Lamp }
+import ./line { Line }
 import ./song { Lyric }
 
-const rap = Lyric { words: "", syllables: 20, beats: 4, singer_pace: 7 }
+const rap = Lyric { line: Line { words: "", syllables: 20, beats: 4 }, singer_pace: 7 }
 
 test "a shot that works has no obstacle" { expect find(Shot {}) is none }
 

@@ -7,7 +7,7 @@ pub data Phrase { song: Song, lyric: Lyric }
 pub data Word { text: Text, is_sung: Bool }
 
 pub fn Phrase.loop_beats(self) -> Int {
-  (@lyric.beats + 1).ceil_div(@song.beats_per_bar) * @song.beats_per_bar
+  (@lyric.line.beats + 1).ceil_div(@song.beats_per_bar) * @song.beats_per_bar
 }
 
 // How far into the loop the record is, in beats, after so many of its own seconds.
@@ -17,15 +17,15 @@ pub fn Phrase.beat_at(self, song_seconds: F64) -> F64 {
 
 // This is 0 when her mouth is shut, and 1 in the middle of a syllable.
 pub fn Phrase.mouth_at(self, beat: F64) -> F64 {
-  if beat >= F64(@lyric.beats) { return 0.0 }
-  (180.0 * beat * F64(@lyric.count()) / F64(@lyric.beats)).to_radians().sin().abs()
+  if beat >= F64(@lyric.line.beats) { return 0.0 }
+  (180.0 * beat * F64(@lyric.line.count()) / F64(@lyric.line.beats)).to_radians().sin().abs()
 }
 
 // Each word takes its guessed share of the line, even if the total has been corrected.
 pub fn Phrase.words_at(self, beat: F64) -> List<Word> {
-  syllables_sung = beat / F64(@lyric.beats) * F64(syllables.count(@lyric.words))
+  syllables_sung = beat / F64(@lyric.line.beats) * F64(syllables.count(@lyric.line.words))
   var words = List<Word>(), before = 0
-  for text in @lyric.words.words() {
+  for text in @lyric.line.words.words() {
     words.push(Word { text, is_sung: F64(before) <= syllables_sung })
     before += syllables.count(text)
   }
@@ -57,7 +57,7 @@ fn Phrase.cues_of_one_loop(self, speed: F64) -> List<Cue> {
     sound: if beat % @song.beats_per_bar == 0 { :downbeat } else { :beat },
   })
 
-  clicks + List.filled_by(@lyric.count(), number => Cue {
+  clicks + List.filled_by(@lyric.line.count(), number => Cue {
     seconds: F64(number) * @syllable_seconds(speed),
     sound: :syllable(number),
   })
@@ -66,5 +66,5 @@ fn Phrase.cues_of_one_loop(self, speed: F64) -> List<Cue> {
 fn Phrase.beat_seconds(self, speed: F64) -> F64 { 60.0 / F64(@song.tempo) / speed }
 
 pub fn Phrase.syllable_seconds(self, speed: F64) -> F64 {
-  @beat_seconds(speed) * F64(@lyric.beats) / F64(@lyric.count())
+  @beat_seconds(speed) * F64(@lyric.line.beats) / F64(@lyric.line.count())
 }

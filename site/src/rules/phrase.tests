@@ -1,7 +1,9 @@
+import ./line { Line }
+
 // At double speed a beat lasts a quarter of a second, and the loop is one bar of three.
 const waltz = Phrase {
   song: Song { tempo: 120, beats_per_bar: 3, bars: 8, count_in_bars: 1 },
-  lyric: Lyric { words: "little darling", syllables: 4, beats: 2, singer_pace: 8 },
+  lyric: Lyric { line: Line { words: "little darling", syllables: 4, beats: 2 }, singer_pace: 8 },
 }
 
 test "the clicks and the syllables come at the playback speed" {

@@ -63,9 +63,9 @@ spec fn lips_match(shot: Shot, entries: [Entry]) -> Bool {
 spec fn she_can_sing(shot: Shot, entries: [Entry]) -> Bool {
   lyric = shot.lyric
   read_fraction(between(entries[2].figure, "", "×")) is some(speed)
-    and lyric.syllables is some(syllables)
+    and lyric.line.syllables is some(syllables)
     and syllables * shot.song.tempo.units * speed.top
-      <= lyric.singer_pace.units * lyric.beats * 60 * speed.bottom
+      <= lyric.singer_pace.units * lyric.line.beats * 60 * speed.bottom
 }
 
 // The shutter time that's written spans whole pulses of every lamp.
@@ -130,7 +130,7 @@ proof fn tenths_are_written_exactly(
 
 // Whatever else has been answered or picked, a line with no count has no card and no other rate.
 pub proof fn an_uncounted_line_gets_no_advice(shot: Shot) {
-  claim if shot.lyric.syllables is none {
+  claim if shot.lyric.line.syllables is none {
     (if adviser.choose(shot) returns chosen { chosen is none })
       and (if adviser.nearest_first(shot) returns others { others.is_empty() })
   }
@@ -169,9 +169,9 @@ pub proof fn a_joined_card_suits_both(list: ShotList, at: Int, part: Int) {
 
 proof fn a_slower_line_keeps_to_pace(fast: Shot, slow: Shot, speed: Fraction) {
   require fast.song.tempo == slow.song.tempo, fast.lyric.singer_pace == slow.lyric.singer_pace
-  require fast.lyric.syllables is some(more)
-    and slow.lyric.syllables is some(fewer)
-    and more * slow.lyric.beats >= fewer * fast.lyric.beats
+  require fast.lyric.line.syllables is some(more)
+    and slow.lyric.line.syllables is some(fewer)
+    and more * slow.lyric.line.beats >= fewer * fast.lyric.line.beats
   require song.keeps_to_pace(fast.lyric, fast.song, speed)
   claim song.keeps_to_pace(slow.lyric, slow.song, speed)
 }
@@ -191,8 +191,8 @@ pub proof fn a_pace_looks_as_it_is(shot: Shot, speed: Fraction) {
     rounding_up_keeps_order(read_decimal(pace) else 0, exact, lyric.singer_pace.units)
     fraction.reducing_keeps_order(
       exact,
-      lyric.count() * shot.song.tempo.units * speed.top,
-      lyric.beats * 600 * speed.bottom,
+      lyric.line.count() * shot.song.tempo.units * speed.top,
+      lyric.line.beats * 600 * speed.bottom,
       Fraction(lyric.singer_pace.units, 10),
       lyric.singer_pace.units,
       10,

@@ -35,7 +35,7 @@ pub fn RateMap.wanted(self) -> Point {
 
 // Where the lyric becomes too fast, if that's on the map.
 pub fn RateMap.singer_limit(self) -> F64? {
-  if not @shot.lyric.is_counted() { return none }
+  if not @shot.lyric.line.is_counted() { return none }
   x = @x(@shot.lyric.top_speed(@shot.song).to_float())
   if x < 100.0 { max(x, 0.0) } else { none }
 }
@@ -50,7 +50,7 @@ pub fn RateMap.marks(self) -> List<Mark> {
     degrees = steady.get(rate)?.angle().to_float() else 0.0
     verdict: Verdict = if not steady.has(rate) {
       :flickers
-    } else if not @shot.lyric.is_counted() {
+    } else if not @shot.lyric.line.is_counted() {
       :uncounted
     } else if @shot.lyric.is_singable_at(@shot.song, speed) {
       :works

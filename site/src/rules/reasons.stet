@@ -14,7 +14,7 @@ pub fn headline(shot: Shot, obstacle: Obstacle) -> Text {
     :lamps => "The lamps must change"
     :frame_rates => "The camera's frame rates must change"
     :shutter => "The camera's shutter must change"
-    :uncounted if shot.lyric.is_blank() => "What's the fastest line?"
+    :uncounted if shot.lyric.line.is_blank() => "What's the fastest line?"
     :uncounted => "How many syllables are in the line?"
     :singer => "The lyric is too fast to sing"
   }
@@ -30,8 +30,8 @@ pub fn explain(shot: Shot, obstacle: Obstacle) -> Text {
     :shutter if shot.lamps.is_empty() => "None of its shutter settings fits in a slow-motion frame."
     :shutter =>
       "{lamps_need(shot.lamps)} This camera has no such setting that fits in a slow-motion frame."
-    :uncounted if shot.lyric.is_blank() => "Give the quickest words that she sings in this shot. Without them there's no telling how fast the song can be played."
-    :uncounted if syllables.guess(shot.lyric.words) is some(guess) => ask_again(guess)
+    :uncounted if shot.lyric.line.is_blank() => "Give the quickest words that she sings in this shot. Without them there's no telling how fast the song can be played."
+    :uncounted if syllables.guess(shot.lyric.line.words) is some(guess) => ask_again(guess)
     :uncounted => "They can be guessed only for words in the letters A to Z. Without them there's no telling how fast she can sing it."
     :singer => explain_pace(shot)
   }
@@ -81,7 +81,7 @@ pub fn outcome(fixed: Shot) -> Text {
   }
 
   match obstacles.find(fixed) {
-    some(:uncounted) if fixed.lyric.is_blank() => "Steady, but the shot needs its line"
+    some(:uncounted) if fixed.lyric.line.is_blank() => "Steady, but the shot needs its line"
     some(:uncounted) => "Steady, but the line needs its count"
     some(:singer) => "Steady, but the lyric is too fast"
     else => "The camera must change as well"

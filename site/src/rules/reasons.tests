@@ -1,6 +1,5 @@
-import ../likely { crowded_shot, likely_shot }
+import ../likely { ballad_counted, crowded_shot, likely_shot }
 import ./camera { Camera }
-import ./song { Lyric }
 
 test "any shot can be explained, with each of its fixes" (shot: Shot) {
   obstacle = obstacles.find(shot) else return
@@ -67,8 +66,7 @@ test "a fix says what it changes, and what will still be in the way" {
     == "Go flicker-free: every lamp"
   expect describe_fix(Shot {}, :free_camera)
     == "Use a camera that takes any whole rate up to 120 fps and any shutter time"
-  expect outcome(Shot { lyric: Lyric { ..Shot {}.lyric, syllables: 20 } })
-    == "Steady, but the lyric is too fast"
+  expect outcome(Shot { lyric: ballad_counted(20) }) == "Steady, but the lyric is too fast"
   expect outcome(Shot { camera: Camera { rates: [] } }) == "The camera must change as well"
 }
 

@@ -4,6 +4,7 @@ import ./bodies
 import ./camera { Camera, is_within_frame }
 import ./fraction { Fraction, Positive }
 import ./lamps { Lamp }
+import ./line { Line }
 import ./menus { FrameRate }
 import ./setting { Setting }
 import ./song { BarOneTime, Lyric, Song, StartBar }
@@ -46,9 +47,7 @@ pub type Takes = Int where 1 <= it <= 99, "Give from 1 to 99 takes."
 
 // This stands apart because Stet can't compare saved types if a default is a record of many lines.
 const ballad_lyric = Lyric {
-  words: "I keep falling through the light",
-  syllables: 7,
-  beats: 4,
+  line: Line { words: "I keep falling through the light", syllables: 7, beats: 4 },
   singer_pace: 7,
 }
 

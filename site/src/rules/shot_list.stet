@@ -1,15 +1,14 @@
 // The shots of one video, in the director's order. What they share is kept once, and each is put
 // together as a whole Shot to be advised, so that the adviser never sees another.
+import format { Flat }
 import json { Json }
 import unicode
 import ./camera { Camera }
 import ./fraction { Fraction }
 import ./lamps { Lamp }
+import ./line { Line }
 import ./shot { Blur, Feel, FinalRate, Name, Shot, Takes }
-import ./song {
-  BarOneTime, Bars, BeatsPerBar, CountInBars, GivenCount, Lyric, LyricBeats, Pace, Song, StartBar,
-  Syllables, Tempo,
-}
+import ./song { BarOneTime, Bars, BeatsPerBar, CountInBars, Lyric, Pace, Song, StartBar, Tempo }
 
 pub const most_shots = 30
 
@@ -25,7 +24,8 @@ pub data Shared {
   bar_one_at: BarOneTime,
 }
 
-// The answers that a shot doesn't share.
+// The answers that a shot doesn't share. Saved lists and links have the line's fields among its
+// own, which is what Flat does, and `line.value` is the Line.
 pub data Own {
   key id: ShotId,
   name: Name,
@@ -35,10 +35,7 @@ pub data Own {
   blur: Blur,
   bars: Bars,
   count_in_bars: CountInBars,
-  words: Text,
-  syllables: Syllables?,
-  given: GivenCount? = none,
-  beats: LyricBeats,
+  line: Flat<Line>,
   lamps: List<Lamp>,
   picked_rate: Fraction?,
 }
@@ -72,13 +69,7 @@ pub fn whole_shot(shared: Shared, own: Own) -> Shot {
       bars: own.bars,
       count_in_bars: own.count_in_bars,
     },
-    lyric: Lyric {
-      words: own.words,
-      syllables: own.syllables,
-      beats: own.beats,
-      singer_pace: shared.singer_pace,
-      given: own.given,
-    },
+    lyric: Lyric { line: own.line.value, singer_pace: shared.singer_pace },
     camera: shared.camera,
     lamps: own.lamps,
     picked_rate: own.picked_rate,
@@ -110,10 +101,7 @@ fn own_part(shot: Shot, id: ShotId) -> Own {
     blur: shot.blur,
     bars: shot.song.bars,
     count_in_bars: shot.song.count_in_bars,
-    words: shot.lyric.words,
-    syllables: shot.lyric.syllables,
-    given: shot.lyric.given,
-    beats: shot.lyric.beats,
+    line: Flat(shot.lyric.line),
     lamps: shot.lamps,
     picked_rate: shot.picked_rate,
   }
@@ -147,10 +135,10 @@ pub fn ShotList.add_after(edit self, at: Int) {
   spec before = old @shots[at]
   claim @shared == old @shared
   claim @shots == old @shots[..=at] + [@shots[at + 1]] + old @shots[at + 1..]
-  claim @shots[at + 1]
-    is Own { name: "", words: "", syllables: none, given: none, picked_rate: none, .. }
+  claim @shots[at + 1] is Own { name: "", picked_rate: none, .. }
+  claim @shots[at + 1].line.value is Line { words: "", syllables: none, held_count: none, .. }
   claim @shots[at + 1].start_bar == min(before.start_bar + before.bars, 999)
-  claim @shots[at + 1].beats == @shared.beats_per_bar
+  claim @shots[at + 1].line.value.beats == @shared.beats_per_bar
   claim @shots[at + 1].feel == before.feel and @shots[at + 1].blur == before.blur
   claim @shots[at + 1].lamps == before.lamps and @shots[at + 1].takes == before.takes
   claim @shots[at + 1].bars == before.bars and @shots[at + 1].count_in_bars == before.count_in_bars
@@ -162,10 +150,7 @@ pub fn ShotList.add_after(edit self, at: Int) {
     id,
     name: "",
     start_bar: min(@shots[at].start_bar + @shots[at].bars, 999),
-    words: "",
-    syllables: none,
-    given: none,
-    beats: @shared.beats_per_bar,
+    line: Flat(Line { words: "", syllables: none, beats: @shared.beats_per_bar }),
     picked_rate: none,
   }
 

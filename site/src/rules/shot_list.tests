@@ -1,5 +1,6 @@
 import ./fraction { whole }
 import ./lamps { LampKind }
+import ./line { Line }
 
 test "a list of one holds just that shot" (shot: Shot) { expect list_of_one(shot).shot(0) == shot }
 
@@ -21,7 +22,7 @@ test "a new shot takes its look from the one before, and starts where that ends"
   expect list.shot(0) == first
     and list.shot(1) == Shot {
       ..first,
-      lyric: Lyric { words: "", syllables: none, beats: 3, singer_pace: 7 },
+      lyric: Lyric { line: Line { words: "", syllables: none, beats: 3 }, singer_pace: 7 },
       picked_rate: none,
       start_bar: next_bar,
       name: "",

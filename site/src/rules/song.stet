@@ -1,6 +1,8 @@
 // The song, its fastest lyric, and what becomes of them when the playback is sped up.
 import json { Json }
 import ./fraction { Fraction, whole }
+import ./line { GivenCount, Line, LineBeats }
+import ./syllables { Syllables }
 
 pub type Tenths = Decimal(1)
 pub type Tempo = Tenths where 30 <= it <= 300, "Give a tempo from 30 to 300."
@@ -8,8 +10,6 @@ pub type Pace = Tenths where 1 <= it <= 20, "Give a pace from 1 to 20."
 pub type BeatsPerBar = Int where 1 <= it <= 12, "Give from 1 to 12 beats."
 pub type Bars = Int where 1 <= it <= 500, "Give from 1 to 500 bars."
 pub type CountInBars = Int where 0 <= it <= 8, "Give from 0 to 8 bars."
-pub type Syllables = Int where 1 <= it <= 200, "Give from 1 to 200 syllables."
-pub type LyricBeats = Int where 1 <= it <= 64, "Give from 1 to 64 beats."
 pub type Thousandths = Decimal(3)
 pub type BarOneTime = Thousandths where 0 <= it <= 600, "Give from 0 to 600 seconds."
 pub type StartBar = Int where 1 <= it <= 999, "Give a bar from 1 to 999."
@@ -22,18 +22,29 @@ pub data Song is Json {
   count_in_bars: CountInBars,
 }
 
-// A count of the director's own, and the words that it's for.
-pub data GivenCount is Json { words: Text, syllables: Syllables }
+// A line, with the most syllables that the singer can sing in a second.
+pub data Lyric { line: Line, singer_pace: Pace }
 
-// The singer's pace is the most syllables that she can sing in a second. `syllables` is the count
-// for just these words, or none while they've been neither guessed nor given. `given` holds the
-// director's count while `syllables` can't tell it, as when the line has other words.
-pub data Lyric is Json {
+// A Lyric as a card's link and the one-shot page have it, with her pace among the line's fields.
+pub data WrittenLyric is Json {
   words: Text,
   syllables: Syllables?,
-  beats: LyricBeats,
+  beats: LineBeats,
   singer_pace: Pace,
   given: GivenCount? = none,
+}
+
+pub Lyric is StandIn {
+  fn stand_in(self) -> WrittenLyric {
+    // This won't compile if Line gains a field that isn't written.
+    Line { words, syllables, held_count, beats } = @line
+    WrittenLyric { words, syllables, beats, singer_pace: @singer_pace, given: held_count }
+  }
+
+  fn from_stand_in(take written: WrittenLyric) -> Lyric? {
+    WrittenLyric { words, syllables, beats, singer_pace, given } = take written
+    Lyric { line: Line { words, syllables, held_count: given, beats }, singer_pace }
+  }
 }
 
 pub fn Song.tempo_at(self, speed: Fraction) -> Fraction {
@@ -61,27 +72,20 @@ fn Song.seconds_for(self, bars: fraction.Positive) -> Fraction {
   Fraction(bars * @beats_per_bar * 600, @tempo.units)
 }
 
-pub fn Lyric.is_counted(self) -> Bool { @syllables is not none }
-
-pub fn Lyric.is_blank(self) -> Bool { @words.is_blank() }
-
-// Only a counted line has a pace, a top speed or a rhythm.
-pub fn Lyric.count(self) -> Syllables { @syllables else panic("the line hasn't been counted") }
-
 // The syllables a second that the lyric takes when the song is played at this speed.
 pub fn Lyric.pace_at(self, song: Song, speed: Fraction) -> Fraction {
-  Fraction(@count() * song.tempo.units * speed.top, @beats * 600 * speed.bottom)
+  Fraction(@line.count() * song.tempo.units * speed.top, @line.beats * 600 * speed.bottom)
 }
 
 pub fn Lyric.is_singable_at(self, song: Song, speed: Fraction) -> Bool {
   claim result == keeps_to_pace(self, song, speed)
 
-  if not @is_counted() { return false }
+  if not @line.is_counted() { return false }
   (needed, limit) = (@pace_at(song, speed), Fraction(@singer_pace.units, 10))
   proof fraction.reducing_keeps_order(
     needed,
-    @count() * song.tempo.units * speed.top,
-    @beats * 600 * speed.bottom,
+    @line.count() * song.tempo.units * speed.top,
+    @line.beats * 600 * speed.bottom,
     limit,
     @singer_pace.units,
     10,
@@ -91,7 +95,7 @@ pub fn Lyric.is_singable_at(self, song: Song, speed: Fraction) -> Bool {
 
 // The fastest playback at which she can still sing the lyric.
 pub fn Lyric.top_speed(self, song: Song) -> Fraction {
-  claim result.equals(@singer_pace.units * @beats * 60, @count() * song.tempo.units)
+  claim result.equals(@singer_pace.units * @line.beats * 60, @line.count() * song.tempo.units)
 
   Fraction(@singer_pace.units, 10).over(@pace_at(song, whole(1)))
 }
@@ -99,7 +103,7 @@ pub fn Lyric.top_speed(self, song: Song) -> Fraction {
 // On set the lyric lasts beats × 60 ÷ (tempo × speed) seconds, and at her pace she has to fit all
 // of its syllables into that time. The tempo and the pace are both in tenths, which cancel.
 pub spec fn keeps_to_pace(lyric: Lyric, song: Song, speed: Fraction) -> Bool {
-  lyric.syllables is some(syllables)
+  lyric.line.syllables is some(syllables)
     and syllables * song.tempo.units * speed.top
-      <= lyric.singer_pace.units * lyric.beats * 60 * speed.bottom
+      <= lyric.singer_pace.units * lyric.line.beats * 60 * speed.bottom
 }

@@ -1,6 +1,7 @@
-// Guesses a lyric's syllables from its English spelling. The director can give her own count.
+// Guesses a lyric's syllables from its English spelling.
 import unicode
-import ./song { GivenCount, Lyric, Syllables }
+
+pub type Syllables = Int where 1 <= it <= 200, "Give from 1 to 200 syllables."
 
 const vowels = ascii_set("aeiouy")
 
@@ -13,57 +14,8 @@ pub fn guess(line: Str) -> Syllables? {
   if is_plain(line) { Syllables.of(count(line)) } else { none }
 }
 
-// The director's own count, whatever words the line has now. One that's the guess isn't hers.
-fn given_count(lyric: Lyric) -> GivenCount? {
-  if lyric.given is not none or lyric.syllables == guess(lyric.words) { return lyric.given }
-  GivenCount { words: lyric.words, syllables: try lyric.syllables }
-}
-
-// Her count is for just the words that she gave it for. If she gave none, the line is guessed.
-pub fn reworded(lyric: Lyric, words: Str) -> Lyric {
-  claim result == Lyric { ..lyric, words, syllables: result.syllables, given: result.given }
-  claim result.syllables == match given_count(lyric) {
-    some(hers) => if are_same_words(hers.words, words) { some(hers.syllables) } else { none }
-    none => guess(words)
-  }
-
-  // No edit changes what she gave, so the rule above holds after any number of them.
-  claim match (given_count(lyric), given_count(result)) {
-    (some(was), some(now)) =>
-      are_same_words(was.words, now.words) and was.syllables == now.syllables
-    (none, none) => true
-    else => false
-  }
-
-  given = given_count(lyric) else return Lyric { ..lyric, words, syllables: guess(words) }
-  if not are_same_words(given.words, words) {
-    return Lyric { ..lyric, words, syllables: none, given }
-  }
-
-  // A space or a dash can bring the guess to her count, which is still hers.
-  looks_guessed = guess(words) == given.syllables
-  Lyric {
-    ..lyric,
-    words,
-    syllables: given.syllables,
-    given: if looks_guessed { given } else { none },
-  }
-}
-
-// Her answer takes the place of any count that she gave before.
-pub fn answered(lyric: Lyric, syllables: Syllables) -> Lyric {
-  claim result == Lyric { ..lyric, syllables, given: result.given }
-  claim given_count(result)
-    == if guess(lyric.words) == syllables {
-      none
-    } else {
-      some(GivenCount { words: lyric.words, syllables })
-    }
-
-  Lyric { ..lyric, syllables, given: none }
-}
-
-fn are_same_words(a: Str, b: Str) -> Bool { sung_part(a) == sung_part(b) }
+// Spaces and punctuation count for nothing.
+pub fn are_same_words(a: Str, b: Str) -> Bool { sung_part(a) == sung_part(b) }
 
 fn is_plain(line: Str) -> Bool { sung_part(line).all(c => c is 'a'..='z' | 'A'..='Z') }
 

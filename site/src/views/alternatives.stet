@@ -41,7 +41,7 @@ pub view Alternatives(shot: Shot, chosen: Setting?, on.pick: Fraction) {
   <section class="panel" aria-labelledby="alternatives">
     <h2 id="alternatives">"The rates that work"</h2>
     <p class="hint" id="tally">
-      if shot.lyric.is_counted() {
+      if shot.lyric.line.is_counted() {
         "Steady and singable: {@settings.size} of this camera's {@rate_count}."
       } else {
         "None of this camera's {@rate_count} can be advised until the line is counted."

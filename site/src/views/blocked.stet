@@ -44,9 +44,9 @@ pub view Blocked(
         }
       </ul>
     }
-    if not @shot.lyric.is_counted() {
+    if not @shot.lyric.line.is_counted() {
       <p class="ask">
-        if @shot.lyric.is_blank() {
+        if @shot.lyric.line.is_blank() {
           if obstacle != :uncounted { "The shot needs its fastest line too." }
           <button type="button" on.click={on.go_to("line")}>"Give the line"</button>
         } else {

@@ -26,5 +26,5 @@ fn summary(list: ShotList) -> Text {
     return "{titles.size} shots {tempo}: {titles.join(", ")}"
   }
 
-  "{if first.name.is_blank() { first.feel.label } else { first.name }} {tempo}: “{first.lyric.words}”"
+  "{if first.name.is_blank() { first.feel.label } else { first.name }} {tempo}: “{first.lyric.line.words}”"
 }

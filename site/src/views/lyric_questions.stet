@@ -1,41 +1,32 @@
 // Asks about the shot's fastest line, and how fast she can sing.
 import ../rules/card
 import ../rules/fraction { whole }
+import ../rules/line { Line }
 import ../rules/reasons
-import ../rules/shot_list { Own, Shared, whole_shot }
-import ../rules/song { Lyric }
+import ../rules/song { Lyric, Pace, Song }
 import ../rules/syllables
 import ./shared_answers { SharedAnswers }
 
-pub view LyricQuestions(edit own: Own, edit common: Shared) {
-  live shot = whole_shot(@common, @own)
-  live guess = syllables.guess(@own.words)
+pub view LyricQuestions(edit line: Line, edit singer_pace: Pace, song: Song) {
+  live lyric = Lyric { line: @line, singer_pace: @singer_pace }
+  live guess = syllables.guess(@line.words)
 
   // This keeps the count's field from being swapped for the other between two digits.
   var is_answering = false
 
-  fn set_line(lyric: Lyric) {
-    (@own.words, @own.syllables, @own.given) = (lyric.words, lyric.syllables, lyric.given)
-  }
-
   fn take_answer() {
-    if @own.syllables is some(count) { set_line(syllables.answered(@shot.lyric, count)) }
+    if @line.syllables is some(count) { @line = @line.answered(count) }
   }
 
   <label>
     "The fastest line"
-    <input
-      id="line"
-      maxlength="200"
-      value={@own.words}
-      on.input={set_line(syllables.reworded(@shot.lyric, value))}
-    />
+    <input id="line" maxlength="200" value={@line.words} on.input={@line = @line.reworded(value)}/>
   </label>
   <div class="fields">
     <label>
       "Its syllables"
       // A line that's guessed keeps its count if the field is cleared, and any other loses it.
-      if @guess is not none and not @is_answering and @own.syllables is some(count) {
+      if @guess is not none and not @is_answering and @line.syllables is some(count) {
         <input type="number" min="1" max="200" value={edit count} on.input={take_answer()}/>
       } else {
         <input
@@ -43,7 +34,7 @@ pub view LyricQuestions(edit own: Own, edit common: Shared) {
           type="number"
           min="1"
           max="200"
-          value={edit @own.syllables}
+          value={edit @line.syllables}
           on.input={take_answer()}
           on.focus={@is_answering = true}
           on.blur={@is_answering = false}
@@ -51,13 +42,13 @@ pub view LyricQuestions(edit own: Own, edit common: Shared) {
       }
     </label>
     <label>
-      "Beats that it spans" <input type="number" min="1" max="64" value={edit @own.beats}/>
+      "Beats that it spans" <input type="number" min="1" max="64" value={edit @line.beats}/>
     </label>
   </div>
   <p class="hint">
-    if @own.syllables is none and @guess is some(guess) {
+    if @line.syllables is none and @guess is some(guess) {
       {reasons.ask_again(guess)}
-    } else if @guess is not none or @shot.lyric.is_blank() {
+    } else if @guess is not none or @line.is_blank() {
       "The syllables are guessed from English spelling, so correct them to what she sings."
     } else {
       "This line's syllables can't be guessed, so give what she sings."
@@ -67,14 +58,14 @@ pub view LyricQuestions(edit own: Own, edit common: Shared) {
   <SharedAnswers>
     <label>
       "Her top pace, in syllables a second"
-      <input inputmode="decimal" value={edit @common.singer_pace}/>
+      <input inputmode="decimal" value={edit @singer_pace}/>
     </label>
     <p class="hint">"Talk runs at about 4 or 5, and fast rap at 8 or more."</p>
   </SharedAnswers>
-  if @shot.lyric.is_counted() {
-    pace = @shot.lyric.pace_at(@shot.song, whole(1)).decimal_rounded_up(1)
+  if @line.is_counted() {
+    pace = @lyric.pace_at(song, whole(1)).decimal_rounded_up(1)
     <p class="readout" id="headroom">
-      "On the record this line runs at {card.syllables_a_second(pace)}. She can sing it at up to {@shot.lyric.top_speed(@shot.song).decimal_rounded_down(2)}× speed."
+      "On the record this line runs at {card.syllables_a_second(pace)}. She can sing it at up to {@lyric.top_speed(song).decimal_rounded_down(2)}× speed."
     </p>
   }
 }

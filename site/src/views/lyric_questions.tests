@@ -238,7 +238,8 @@ test "a count waits for its words through a refused answer, a new shot and a sug
 
 test "a count in a link is hers if it isn't the guess, even on a blank line" {
   (words, count, longer) = each(("Hold me", 2, "3"), ("Hold me", 5, ""), ("", 5, ""))
-  tab = open_tab(address_of(Shot { lyric: Lyric { ..Shot {}.lyric, words, syllables: count } }))
+  lyric = Lyric { line: Line { words, syllables: count, beats: 4 }, singer_pace: 7 }
+  tab = open_tab(address_of(Shot { lyric }))
   tab.click("Lyric")
   expect tab.value("Its syllables") == "{count}" and dials(tab)[0] == "50 fps"
   add_to_line(tab, " oh")

@@ -2,7 +2,7 @@
 import icons { Icon }
 import widgets/tabs
 import ../rules/bodies { Body }
-import ../rules/shot_list { Own, Shared }
+import ../rules/shot_list { Own, Shared, whole_shot }
 import ./camera_questions { CameraQuestions }
 import ./feel_questions { FeelQuestions }
 import ./lamp_questions { LampQuestions }
@@ -52,7 +52,11 @@ pub view Questions(
       match @topic {
         :feel => <FeelQuestions own={edit @own} common={edit @common}/>
         :song => <SongQuestions own={edit @own} common={edit @common}/>
-        :lyric => <LyricQuestions own={edit @own} common={edit @common}/>
+        :lyric => <LyricQuestions
+          line={edit @own.line.value}
+          singer_pace={edit @common.singer_pace}
+          song={whole_shot(@common, @own).song}
+        />
         :camera => <SharedAnswers>
           <CameraQuestions gear={edit @common.camera} on.typical={on.typical_camera(value)}/>
         </SharedAnswers>

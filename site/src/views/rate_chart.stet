@@ -37,7 +37,7 @@ pub view RateChart(shot: Shot, chosen: Setting?, on.pick: Fraction) {
     }
   </div>
   <ul class="legend">
-    if shot.lyric.is_counted() {
+    if shot.lyric.line.is_counted() {
       <li><span class="dot works"></span>"Works"</li>
       <li><span class="dot too_fast"></span>"Too fast to sing"</li>
     } else {

@@ -5,6 +5,7 @@ import ../model
 import ../rules/camera { Camera }
 import ../rules/fraction
 import ../rules/lamps { Lamp }
+import ../rules/line { Line }
 import ../rules/menus { FrameRate }
 import ../rules/song { Lyric, Song }
 
@@ -45,11 +46,12 @@ test "the card, the table and the verdict are the plain model's, before and afte
 }
 
 test "a line with no count gets the plain model's verdict, and no rate" {
-  shot = likely_shot(u64(each(0..20)))
+  var shot = likely_shot(u64(each(0..20)))
   tab = open_tab(address_of(shot))
   tab.click("Lyric")
   tab.type("The fastest line", "9")
-  verdict = model.verdict(Shot { ..shot, lyric: Lyric { ..shot.lyric, syllables: none } })
+  shot.lyric.line.syllables = none
+  verdict = model.verdict(shot)
   expect tab.texts(css("#verdict")) == [verdict] and tab.texts(css("#obstacle")) == [verdict]
   expect drawn_card(tab).is_empty() and tab.is_visible("Give the count")
   expect tab.count(css(".settings, .wall, [data-verdict=works], [data-verdict=too_fast]")) == 0
@@ -61,7 +63,7 @@ test "the shots with the largest fractions are exact in the page's own arithmeti
     blur: each(:crisp, :smeared),
     final_rate: each(:fps_23_976, :fps_60),
     song: Song { tempo: 299.9, beats_per_bar: 11, bars: 499, count_in_bars: 8 },
-    lyric: Lyric { words: "", syllables: 13, beats: 61, singer_pace: 19.9 },
+    lyric: Lyric { line: Line { words: "", syllables: 13, beats: 61 }, singer_pace: 19.9 },
     camera: Camera { rates: FrameRate.all },
     lamps: [Lamp { kind: :dimmed_led, pulses: 49_999 }],
     picked_rate: FrameRate.fps_239_76.fps(),

@@ -1,8 +1,8 @@
 import test_tabs { becomes_true, css, open_tab, wait }
 import ../helpers { address_of, open_file, open_song, open_verse_and_chorus }
+import ../likely { ballad_counted }
 import ../rules/camera { Camera }
 import ../rules/shot { Shot }
-import ../rules/song { Lyric }
 
 with test_tabs
 
@@ -46,7 +46,7 @@ test "a file that isn't a song is reported, until a song is opened" {
 }
 
 test "the player goes up to exactly eight times the speed" {
-  lyric = Lyric { ..Shot {}.lyric, syllables: 1 }
+  lyric = ballad_counted(1)
   camera = Camera { rates: [:fps_200] }
   tab = open_tab(address_of(Shot { final_rate: :fps_25, lyric, camera, lamps: [] }))
   open_song(tab, length: 100ms)
