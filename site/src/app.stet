@@ -6,6 +6,7 @@ import ./rules/call_sheet
 import ./rules/earlier { History, Kind }
 import ./rules/fixes { Fix }
 import ./rules/joining
+import ./rules/line { Need }
 import ./rules/links
 import ./rules/phrase { Phrase }
 import ./rules/reasons
@@ -16,6 +17,7 @@ import ./views/alternatives { Alternatives }
 import ./views/blocked { Blocked }
 import ./views/click_track { BrowserSpeaker, Speaker }
 import ./views/earlier_shots { EarlierShots }
+import ./views/lyric_questions
 import ./views/masthead { Masthead }
 import ./views/preview { Preview }
 import ./views/printed_list { PrintedList }
@@ -145,9 +147,9 @@ fn join_shots() {
   replace_list(after, :copied, joining.announce(@list, @open, after), at: @open)
 }
 
-fn go_to_lyric(field: Str) {
+fn go_to_lyric(need: Need) {
   @topic = :lyric
-  Window.focus(field)
+  Window.focus(lyric_questions.field_for(need))
 }
 
 // Undo is withdrawn at the next edit, which it would otherwise erase.
@@ -218,7 +220,7 @@ view Page() {
             open={@open}
             obstacle={obstacle}
             on.fix={apply_fix(value)}
-            on.go_to={go_to_lyric(value)}
+            on.give={go_to_lyric(value)}
           />
         }
         <Alternatives

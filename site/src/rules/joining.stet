@@ -92,9 +92,8 @@ pub fn explain(list: ShotList, at: Int, refusal: Refusal) -> Text {
 fn name_needs(list: ShotList, at: Int) -> Text {
   [at, at + 1]
     .filter_map(place => {
-      lyric = list.shot(place).lyric
-      if lyric.line.is_counted() { return none }
-      "“{list.title(place)}” needs its {if lyric.line.is_blank() { "line" } else { "count" }}"
+      need = try list.shots[place].line.value.need()
+      "“{list.title(place)}” needs its {need.noun}"
     })
     .join(" and ")
 }

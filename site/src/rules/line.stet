@@ -25,6 +25,17 @@ pub fn Line.is_counted(self) -> Bool { @syllables is not none }
 
 pub fn Line.is_blank(self) -> Bool { @words.is_blank() }
 
+// What the page asks for when a line has no count.
+pub table Need | noun: Str | question: Str                         | lack: Str {
+  line         | "line"    | "What's the fastest line?"            | "the shot needs its line"
+  count        | "count"   | "How many syllables are in the line?" | "the line needs its count"
+}
+
+pub fn Line.need(self) -> Need? {
+  if @is_counted() { return none }
+  if @is_blank() { :line } else { :count }
+}
+
 // Only a counted line has a pace, a top speed or a rhythm.
 pub fn Line.count(self) -> Syllables { @syllables else panic("the line hasn't been counted") }
 

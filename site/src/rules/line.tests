@@ -48,6 +48,12 @@ test "a count that was asked for isn't carried into a line that can be guessed, 
   expect line.reworded(other).syllables is none
 }
 
+test "a line with no count needs its words if it's blank, and otherwise its count" {
+  (words, need) = each(("", Need.line), ("  ", Need.line), ("…", Need.count), ("ね", Need.count))
+  expect Line { words, syllables: none, beats: 4 }.need() == need
+  expect Line { words, syllables: 3, beats: 4 }.need() is none
+}
+
 type Kind = letter | silent | other
 
 table Key         | text: Str  | kind: Kind {

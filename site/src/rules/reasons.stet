@@ -4,6 +4,7 @@ import ./card
 import ./fixes { Fix }
 import ./fraction { Fraction, larger_of, smaller_of }
 import ./lamps { Lamp }
+import ./line { Need }
 import ./obstacles { Limit, Obstacle }
 import ./setting { Setting }
 import ./shot { Shot }
@@ -14,8 +15,7 @@ pub fn headline(shot: Shot, obstacle: Obstacle) -> Text {
     :lamps => "The lamps must change"
     :frame_rates => "The camera's frame rates must change"
     :shutter => "The camera's shutter must change"
-    :uncounted if shot.lyric.line.is_blank() => "What's the fastest line?"
-    :uncounted => "How many syllables are in the line?"
+    :uncounted => need_of(shot).question
     :singer => "The lyric is too fast to sing"
   }
 }
@@ -30,10 +30,20 @@ pub fn explain(shot: Shot, obstacle: Obstacle) -> Text {
     :shutter if shot.lamps.is_empty() => "None of its shutter settings fits in a slow-motion frame."
     :shutter =>
       "{lamps_need(shot.lamps)} This camera has no such setting that fits in a slow-motion frame."
-    :uncounted if shot.lyric.line.is_blank() => "Give the quickest words that she sings in this shot. Without them there's no telling how fast the song can be played."
-    :uncounted if syllables.guess(shot.lyric.line.words) is some(guess) => ask_again(guess)
-    :uncounted => "They can be guessed only for words in the letters A to Z. Without them there's no telling how fast she can sing it."
+    :uncounted => explain_need(shot)
     :singer => explain_pace(shot)
+  }
+}
+
+fn need_of(shot: Shot) -> Need {
+  shot.lyric.line.need() else panic("a line that has a count is never blamed for lacking one")
+}
+
+fn explain_need(shot: Shot) -> Text {
+  match need_of(shot) {
+    :line => "Give the quickest words that she sings in this shot. Without them there's no telling how fast the song can be played."
+    :count if syllables.guess(shot.lyric.line.words) is some(guess) => ask_again(guess)
+    :count => "They can be guessed only for words in the letters A to Z. Without them there's no telling how fast she can sing it."
   }
 }
 
@@ -81,8 +91,7 @@ pub fn outcome(fixed: Shot) -> Text {
   }
 
   match obstacles.find(fixed) {
-    some(:uncounted) if fixed.lyric.line.is_blank() => "Steady, but the shot needs its line"
-    some(:uncounted) => "Steady, but the line needs its count"
+    some(:uncounted) => "Steady, but {need_of(fixed).lack}"
     some(:singer) => "Steady, but the lyric is too fast"
     else => "The camera must change as well"
   }

@@ -2,16 +2,16 @@
 import icons { Icon }
 import ../rules/call_sheet { Row }
 import ../rules/fixes
+import ../rules/line { Need }
 import ../rules/obstacles { Obstacle }
 import ../rules/reasons
 
-// `on.go_to` is given the id of one of the lyric's fields.
 pub view Blocked(
   sheet: List<Row>,
   open: Int,
   obstacle: Obstacle,
   on.fix: fixes.Fix,
-  on.go_to: Text,
+  on.give: Need,
 ) {
   live shot = sheet[open].shot
   live offered = fixes.offered(@shot)
@@ -44,16 +44,17 @@ pub view Blocked(
         }
       </ul>
     }
-    if not @shot.lyric.line.is_counted() {
+    if @shot.lyric.line.need() is some(need) {
       <p class="ask">
-        if @shot.lyric.line.is_blank() {
-          if obstacle != :uncounted { "The shot needs its fastest line too." }
-          <button type="button" on.click={on.go_to("line")}>"Give the line"</button>
-        } else {
-          if obstacle != :uncounted { "The line's syllables need counting too." }
-          <button type="button" on.click={on.go_to("count")}>"Give the count"</button>
-        }
+        if obstacle != :uncounted { {reminder(need)} }
+        <button type="button" on.click={on.give(need)}>"Give the {need.noun}"</button>
       </p>
     }
   </section>
+}
+
+// For a shot that something else stops first.
+table reminder(need: Need) -> Str {
+  :line  => "The shot needs its fastest line too."
+  :count => "The line's syllables need counting too."
 }

@@ -1,11 +1,17 @@
 // Asks about the shot's fastest line, and how fast she can sing.
 import ../rules/card
 import ../rules/fraction { whole }
-import ../rules/line { Line }
+import ../rules/line { Line, Need }
 import ../rules/reasons
 import ../rules/song { Lyric, Pace, Song }
 import ../rules/syllables
 import ./shared_answers { SharedAnswers }
+
+// The id of the field in which she gives it.
+pub table field_for(need: Need) -> HtmlName {
+  :line  => "line"
+  :count => "count"
+}
 
 pub view LyricQuestions(edit line: Line, edit singer_pace: Pace, song: Song) {
   live lyric = Lyric { line: @line, singer_pace: @singer_pace }
@@ -20,7 +26,12 @@ pub view LyricQuestions(edit line: Line, edit singer_pace: Pace, song: Song) {
 
   <label>
     "The fastest line"
-    <input id="line" maxlength="200" value={@line.words} on.input={@line = @line.reworded(value)}/>
+    <input
+      id={field_for(:line)}
+      maxlength="200"
+      value={@line.words}
+      on.input={@line = @line.reworded(value)}
+    />
   </label>
   <div class="fields">
     <label>
@@ -30,7 +41,7 @@ pub view LyricQuestions(edit line: Line, edit singer_pace: Pace, song: Song) {
         <input type="number" min="1" max="200" value={edit count} on.input={take_answer()}/>
       } else {
         <input
-          id="count"
+          id={field_for(:count)}
           type="number"
           min="1"
           max="200"
