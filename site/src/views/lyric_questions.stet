@@ -17,13 +17,6 @@ pub view LyricQuestions(edit line: Line, edit singer_pace: Pace, song: Song) {
   live lyric = Lyric { line: @line, singer_pace: @singer_pace }
   live guess = syllables.guess(@line.words)
 
-  // This keeps the count's field from being swapped for the other between two digits.
-  var is_answering = false
-
-  fn take_answer() {
-    if @line.syllables is some(count) { @line = @line.answered(count) }
-  }
-
   <label>
     "The fastest line"
     <input
@@ -34,24 +27,7 @@ pub view LyricQuestions(edit line: Line, edit singer_pace: Pace, song: Song) {
     />
   </label>
   <div class="fields">
-    <label>
-      "Its syllables"
-      // A line that's guessed keeps its count if the field is cleared, and any other loses it.
-      if @guess is not none and not @is_answering and @line.syllables is some(count) {
-        <input type="number" min="1" max="200" value={edit count} on.input={take_answer()}/>
-      } else {
-        <input
-          id={field_for(:count)}
-          type="number"
-          min="1"
-          max="200"
-          value={edit @line.syllables}
-          on.input={take_answer()}
-          on.focus={@is_answering = true}
-          on.blur={@is_answering = false}
-        />
-      }
-    </label>
+    <label>"Its syllables" <CountField line={edit @line} can_guess={@guess is not none}/></label>
     <label>
       "Beats that it spans" <input type="number" min="1" max="64" value={edit @line.beats}/>
     </label>
@@ -78,5 +54,34 @@ pub view LyricQuestions(edit line: Line, edit singer_pace: Pace, song: Song) {
     <p class="readout" id="headroom">
       "On the record this line runs at {card.syllables_a_second(pace)}. She can sing it at up to {@lyric.top_speed(song).decimal_rounded_down(2)}× speed."
     </p>
+  }
+}
+
+// She either corrects a count or is asked for one. The two differ in what an empty or refused entry
+// does, which Stet decides by the type that the input is tied to, so each has its own input. One
+// input that put the count back by hand would lose Stet's notice of what was refused.
+view CountField(edit line: Line, can_guess: Bool) {
+  // Her first digit gives the line a count, but she's still being asked until she leaves.
+  var is_answering = false
+
+  fn take_answer() {
+    if @line.syllables is some(count) { @line = @line.answered(count) }
+  }
+
+  if can_guess and not @is_answering and @line.syllables is some(count) {
+    // A correction that's cleared leaves the count as it was.
+    <input type="number" min="1" max="200" value={edit count} on.input={take_answer()}/>
+  } else {
+    // An answer that's cleared leaves the line with no count.
+    <input
+      id={field_for(:count)}
+      type="number"
+      min="1"
+      max="200"
+      value={edit @line.syllables}
+      on.input={take_answer()}
+      on.focus={@is_answering = true}
+      on.blur={@is_answering = false}
+    />
   }
 }

@@ -218,6 +218,15 @@ test "a cleared count goes back to what it was when she came to the field, or la
   expect tab.value("Its syllables") == kept and not tab.is_visible("Dismiss")
 }
 
+test "a count that's out of range is refused with a notice, whether or not the line is guessed" {
+  (line, kept) = each(("Hold me", "2"), (japanese, ""))
+  tab = open_with_line(line)
+  tab.type("Its syllables", "201")
+  tab.press("tab")
+  expect tab.value("Its syllables") == kept
+  expect tab.screen().contains("Its syllables: Value must be less than or equal to 200.")
+}
+
 test "a count waits for its words through a refused answer, a new shot and a suggested change" {
   tab = open_tab("/")
   tab.click("Touring rig")
