@@ -1,71 +1,79 @@
-// Keeps the list in the browser, and the earlier ones beside it. The saved list is left as it is
-// until whatever was set aside on the way to the new one has been stored.
+// Keeps the list in the browser, and the earlier ones beside it. Only the slots are in the browser.
+// The vars are this tab's own, and go when it's closed.
 import json { Json }
 import storage
 import widgets/toasts
-import ./rules/earlier { Earlier, EarlierLists, History, Kind }
+import ./rules/earlier { History, Kind, OldPageHistory, StoredHistory }
 import ./rules/shot { Shot }
 import ./rules/shot_list { ShotList, list_of_one }
 
 const list_key = "list"
-const earlier_key = "earlier lists"
+const history_key = "earlier lists"
 
-// What the page saved when it planned one shot stands in until a list is saved. Those keys are only
-// read, since a tab that still has that page would take a list for an example and save over it.
-live old_saved = storage.slot("shot", Shot {})
-live old_kept = storage.slot("earlier", Earlier {})
-live saved = storage.slot(list_key, list_of_one(@old_saved.value))
-live kept = storage.slot(earlier_key, @old_kept.value.as_lists())
+// What the page stored when it planned one shot stands in until a list is saved. Those keys are
+// only read, since a tab that still has that page would take a list for an example and save over
+// it.
+live old_page_shot_slot = storage.slot("shot", Shot {})
+live old_page_history_slot = storage.slot("earlier", OldPageHistory {})
+live old_page_list = list_of_one(@old_page_shot_slot.value)
+live old_page_history = @old_page_history_slot.value.as_stored()
 
-type Change = keep(list: ShotList, kind: Kind, opened: ShotList) | restore(History)
+live list_slot = storage.slot(list_key, @old_page_list)
+live history_slot = storage.slot(history_key, @old_page_history)
+
+type HistoryChange = keep(list: ShotList, kind: Kind, opened: ShotList) | restore(History)
 
 // The changes to Earlier shots that haven't been stored, oldest first.
-var waiting = List<Change>()
+var pending_changes = List<HistoryChange>()
 
-// What this tab can bring back while there's no room for those.
-var unstored: History? = none
+// What this tab can bring back while there's no room to store those.
+var pending_history: History? = none
 
-pub live saved_list = @saved.value
-pub live history = @unstored else @kept.value.history()
+pub live saved_list = @list_slot.value
+pub live history = @pending_history else @history_slot.value.history()
 
 // These two take effect at the next save.
 pub fn set_aside(list: ShotList, kind: Kind, opened: ShotList) {
-  @waiting.push(:keep(list, kind, opened))
+  @pending_changes.push(:keep(list, kind, opened))
 }
 
-pub fn put_back(before: History) { @waiting.push(:restore(before)) }
+pub fn put_back(before: History) { @pending_changes.push(:restore(before)) }
 
-// Returns whether it was saved. A saved list that isn't `edited_from` is someone else's work, so
-// it's set aside first.
+// Returns whether the list was saved. There are up to three writes, any of which may find no room.
+// Their order loses nothing, since a list leaves one slot only after it's stored in the other.
 pub fn save(list: ShotList, edited_from: ShotList) -> Bool {
   // A list that's open again needs no copy.
-  @waiting.retain(change => not (change is :keep(other, _, _) and other == list))
-  before = stored_list()
-  is_displaced = before != edited_from and earlier.is_worth_keeping(before)
-  var changes = copy @waiting
-  if is_displaced { changes.push(:keep(before, :replaced, list)) }
-  if not store_changes(changes, still_saved: before) { return false }
+  @pending_changes.retain(change => not (change is :keep(other, _, _) and other == list))
 
-  @waiting = []
-  @saved.set(list)
-  if @saved.has_failed { return false }
+  // A stored list that this tab wasn't editing is other work, so it's set aside too.
+  outgoing = read_stored(@list_slot, list_key, @old_page_list)
+  is_other_work = outgoing != edited_from and earlier.is_worth_keeping(outgoing)
+  var changes = copy @pending_changes
+  if is_other_work { changes.push(:keep(outgoing, :replaced, list)) }
 
-  if is_displaced {
-    toasts.show("The {before.noun()} that was saved before is now under “Earlier shots”.")
-  }
+  // 1. Earlier shots gains what was set aside. If it can't, the stored list stays as it is.
+  if not store_changes(changes, still_stored: outgoing) { return false }
+  @pending_changes = []
 
-  if @kept.value.is_overfull() {
-    var released = stored_history()
-    released.release(list)
-    @kept.set(released.as_saved())
+  // 2. Now the stored list can be written over.
+  @list_slot.set(list)
+  if @list_slot.has_failed { return false }
+
+  // 3. A list that was brought back had no other home until now, so only now can it make way.
+  free_place_of(list)
+
+  if is_other_work {
+    toasts.show("The {outgoing.noun()} that was saved before is now under “Earlier shots”.")
   }
 
   true
 }
 
-fn store_changes(changes: [Change], still_saved: ShotList) -> Bool {
-  @unstored = none
-  if changes.is_empty() and not @kept.has_failed { return true }
+// Makes the changes to whatever is stored now, which may be another tab's doing. Returns false if
+// there's no room, and then only this tab's menu has them.
+fn store_changes(changes: [HistoryChange], still_stored: ShotList) -> Bool {
+  @pending_history = none
+  if changes.is_empty() and not @history_slot.has_failed { return true }
 
   stored = stored_history()
   var changed = copy stored
@@ -76,29 +84,34 @@ fn store_changes(changes: [Change], still_saved: ShotList) -> Bool {
     }
   }
 
-  // Saving it unchanged takes down the notice of an earlier failure.
-  if changed != stored or @kept.has_failed { @kept.set(changed.as_saved()) }
-  if changed == stored or not @kept.has_failed { return true }
+  // Storing it unchanged takes down the notice of an earlier failure.
+  if changed != stored or @history_slot.has_failed { @history_slot.set(changed.as_stored()) }
+  if changed == stored or not @history_slot.has_failed { return true }
 
-  // The saved list hasn't been set aside, and nothing has been pushed out.
-  changed.entries.retain(entry => entry.list != still_saved)
+  // The stored list hasn't been set aside, and nothing has been pushed out.
+  changed.entries.retain(entry => entry.list != still_stored)
   changed.restore(stored)
-  @unstored = changed
+  @pending_history = changed
   false
 }
 
-// A slot that has failed to save shows what it was given, and no longer hears other tabs. So these
-// two go behind it, or its next save would erase their work.
-fn stored_list() -> ShotList {
-  @saved.read_again()
-  if not @saved.has_failed { return @saved.value }
-  read_key<ShotList>(list_key) else list_of_one(@old_saved.value)
+// If this write fails nothing is lost, and Earlier shots is left with one list too many.
+fn free_place_of(saved: ShotList) {
+  if not @history_slot.value.is_overfull() { return }
+  var released = stored_history()
+  released.release(saved)
+  @history_slot.set(released.as_stored())
 }
 
 fn stored_history() -> History {
-  @kept.read_again()
-  if not @kept.has_failed { return @kept.value.history() }
-  (read_key<EarlierLists>(earlier_key) else @old_kept.value.as_lists()).history()
+  read_stored(@history_slot, history_key, @old_page_history).history()
 }
 
-fn read_key<T: Json + Owned>(key: Str) -> T? { json.try_decode<T>(try Storage.get(:local, key)) }
+// What's really in the browser. A slot that has failed to save shows what it was given, and no
+// longer hears other tabs. So this goes behind it, or its next save would erase their work.
+fn read_stored<T: Json + Copy + Owned>(slot: storage.slot<T>, key: Str, default: T) -> T {
+  slot.read_again()
+  if not slot.has_failed { return slot.value }
+  text = Storage.get(:local, key) else return default
+  json.try_decode<T>(text) else default
+}

@@ -12,27 +12,29 @@ pub type Kind = replaced | copied
 
 pub data Kept { list: ShotList, kind: Kind }
 
-// The newest is first.
+// What's under Earlier shots, in the form that the page works with. The newest is first.
 pub data History { entries: List<Kept> }
 
-// A History as it's saved. The copies stand apart, so that a tab which still has the page that knew
-// only twenty places can't cut `lists` short on their account.
-pub data EarlierLists is Json { lists: List<ShotList> = [], copies: List<PlacedCopy> = [] }
+// A History as the browser stores it. The copies stand apart, so that a tab which still has the
+// page that knew only twenty places can't cut `lists` short on their account.
+pub data StoredHistory is Json { lists: List<ShotList> = [], copies: List<PlacedCopy> = [] }
 
 // `at` is its place among all that are kept.
 pub data PlacedCopy { at: Size, list: ShotList }
 
-// What the page kept when it planned only one shot.
-pub data Earlier is Json { shots: List<Shot> = [] }
+// What the old page stored, when it planned only one shot. It's read, and never written.
+pub data OldPageHistory is Json { shots: List<Shot> = [] }
 
-pub fn Earlier.as_lists(self) -> EarlierLists { EarlierLists { lists: @shots.map(list_of_one) } }
+pub fn OldPageHistory.as_stored(self) -> StoredHistory {
+  StoredHistory { lists: @shots.map(list_of_one) }
+}
 
 // An example can be loaded again at any time, so it never takes the room of someone's own list.
 pub fn is_worth_keeping(list: ShotList) -> Bool {
   not Example.all.any(example => list_of_one(example.shot()) == list)
 }
 
-pub fn EarlierLists.history(self) -> History {
+pub fn StoredHistory.history(self) -> History {
   var entries = @lists.map(list => Kept { list, kind: :replaced })
   for placed in @copies {
     entries.insert(min(placed.at, entries.size), Kept { list: placed.list, kind: :copied })
@@ -41,16 +43,16 @@ pub fn EarlierLists.history(self) -> History {
   History { entries }
 }
 
-pub fn History.as_saved(self) -> EarlierLists {
-  var saved = EarlierLists {}
+pub fn History.as_stored(self) -> StoredHistory {
+  var stored = StoredHistory {}
   for at, entry in @entries {
     match entry.kind {
-      :replaced => saved.lists.push(entry.list)
-      :copied => saved.copies.push(PlacedCopy { at, list: entry.list })
+      :replaced => stored.lists.push(entry.list)
+      :copied => stored.copies.push(PlacedCopy { at, list: entry.list })
     }
   }
 
-  saved
+  stored
 }
 
 // `opened` is the list that follows it on the page. If that was brought back it needs no place, but
@@ -97,7 +99,7 @@ spec fn may_make_way(entries: [Kept], at: Int, kind: Kind, opened: ShotList) -> 
     and entries[..at].count(newer => newer.kind == kind) >= 19
 }
 
-pub fn EarlierLists.is_overfull(self) -> Bool { max(@lists.size, @copies.size) > most_kept }
+pub fn StoredHistory.is_overfull(self) -> Bool { max(@lists.size, @copies.size) > most_kept }
 
 // The list that's now saved gives up its place, if there's none to spare.
 pub fn History.release(edit self, saved: ShotList) {

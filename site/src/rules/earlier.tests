@@ -37,5 +37,5 @@ test "any mix of lists and copies is read back in its order" (kinds: List<Kind>)
     }),
   }
 
-  expect json.decode<EarlierLists>(json.encode(history.as_saved())).history() == history
+  expect json.decode<StoredHistory>(json.encode(history.as_stored())).history() == history
 }
