@@ -1,4 +1,3 @@
-// Opening a link to a card or to a list.
 import json
 import test_tabs { css, open_tab }
 import ./helpers {

@@ -1,13 +1,12 @@
 // The page, which holds the list of shots, and which is open. All else is worked out from those.
-import router
 import widgets/toasts
+import ./address
 import ./rules/bodies { Body }
 import ./rules/call_sheet
 import ./rules/earlier { History, Kind }
 import ./rules/fixes { Fix }
 import ./rules/joining
 import ./rules/line { Need }
-import ./rules/links
 import ./rules/phrase { Phrase }
 import ./rules/reasons
 import ./rules/shot { Shot }
@@ -41,20 +40,11 @@ data Replacement {
   message: Text,
 }
 
-live link = if links.is_for_list(router.fragment()) {
-  router.fragment()
-} else {
-  router.query("shot")
-}
-
-live linked_list = links.read(@link else "")
-
-var list = @linked_list else saving.saved_list
+var list = address.linked_list else saving.saved_list
 
 // What this tab last opened or saved. A saved list that differs from it isn't the one being edited.
 var edited_from = @list
 var is_unsaved = false
-var opened_link = @link
 var open_id = @list.shots[0].id
 var topic = Topic.feel
 var replacement: Replacement? = none
@@ -72,18 +62,17 @@ task save_edits {
   if @list == @edited_from and not @is_unsaved { return }
   @is_unsaved = not saving.save(@list, @edited_from)
   if not @is_unsaved { @edited_from = @list }
-  @opened_link = none
-  if @link is not none { router.replace("/") }
+  address.drop_link()
 }
 
 // Going to a list's link, or back from one, doesn't load the page again, so this does as much.
 task follow_link {
-  restart on @link
+  restart on address.link
 
-  if @link == @opened_link { return }
-  opened = @linked_list else saving.saved_list
+  if not address.take_change() { return }
+  opened = address.linked_list else saving.saved_list
   (@list, @edited_from, @open_id) = (opened, opened, opened.shots[0].id)
-  (@opened_link, @is_unsaved) = (@link, false)
+  @is_unsaved = false
 }
 
 // `at` is the place of the shot to open.
@@ -179,7 +168,7 @@ view Page() {
         on.choose={bring_back(value)}
       />
     </Masthead>
-    if @link is not none and @linked_list is none {
+    if address.is_link_unreadable {
       <p class="alert warning" role="alert">
         "That link couldn't be read, so this isn't the shot that was shared."
       </p>

@@ -22,7 +22,7 @@ pub fn open_still(address: Str) -> BrowserTab {
 
 pub fn address_of(shot: Shot) -> Text { "/?shot={json.encode(shot).percent_encode()}" }
 
-pub fn address_of_list(list: ShotList) -> Text { "/#{links.write_list(list).percent_encode()}" }
+pub fn address_of_list(list: ShotList) -> Text { "/{links.to_list(list)}" }
 
 // Presses a Link button, and gives the address that it copied, without the host.
 pub fn copy_link(tab: BrowserTab, button: Str) -> Text {

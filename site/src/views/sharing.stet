@@ -1,8 +1,8 @@
 // The ways to hand a set card, or the whole list, to the crew.
 import browser
 import icons { Icon }
-import json
 import widgets/toasts
+import ../address
 import ../rules/call_sheet { Row }
 import ../rules/card
 import ../rules/links
@@ -30,7 +30,7 @@ pub view CardSharing(shot: Shot, setting: Setting) {
   <Buttons
     of=""
     on.copy_words={copy_text(card.plain_text(shot, setting), "Copied the card.")}
-    on.link={copy_text(link_to(shot), "Copied a link to this shot.")}
+    on.link={copy_address(links.to_shot(shot), "Copied a link to this shot.")}
     on.print={print(is_list: false)}
   />
 }
@@ -39,7 +39,7 @@ pub view ListSharing(list: ShotList, sheet: List<Row>) {
   <Buttons
     of=" the list"
     on.copy_words={copy_text(call_sheet.plain_text(sheet), "Copied the list.")}
-    on.link={copy_text(link_to_list(list), "Copied a link to the list.")}
+    on.link={copy_address(links.to_list(list), "Copied a link to the list.")}
     on.print={print(is_list: true)}
   />
 }
@@ -77,13 +77,8 @@ task end_printing {
   @is_printing_list = false
 }
 
-fn page_address() -> Text { "{window.origin}{Window.address().cut('#').0.cut('?').0}" }
-
-fn link_to(shot: Shot) -> Text { "{page_address()}?shot={json.encode(shot).percent_encode()}" }
-
-// A browser never sends what follows the # to the host, so this can be as long as it needs to be.
-fn link_to_list(list: ShotList) -> Text {
-  "{page_address()}#{links.write_list(list).percent_encode()}"
+fn copy_address(ending: Str, confirmation: Str) {
+  copy_text("{address.without_link()}{ending}", confirmation)
 }
 
 action copy_text(text: Text, confirmation: Text) {
