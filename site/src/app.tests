@@ -4,7 +4,8 @@ import ./rules/bodies
 import ./rules/fraction
 import ./rules/lamps { Lamp }
 import ./rules/line { Line }
-import ./rules/shot_list { Own }
+import ./rules/shot { Shot }
+import ./rules/shot_list { Own, list_of_one }
 import ./rules/song { Lyric, Song }
 
 with test_tabs

@@ -1,8 +1,10 @@
 // Keeps the list in the browser, and the earlier ones beside it. Only the slots are in the browser.
-// The vars are this tab's own, and go when it's closed.
+// The vars are this tab's own, and go when it's closed. Opening a list saves nothing, so a link
+// leaves the saved list alone until it's edited.
 import json { Json }
 import storage
 import widgets/toasts
+import ./address
 import ./rules/earlier { History, Kind, OldPageHistory, StoredHistory }
 import ./rules/shot { Shot }
 import ./rules/shot_list { ShotList, list_of_one }
@@ -29,8 +31,20 @@ var pending_changes = List<HistoryChange>()
 // What this tab can bring back while there's no room to store those.
 var pending_history: History? = none
 
-pub live saved_list = @list_slot.value
 pub live history = @pending_history else @history_slot.value.history()
+pub live list_to_open = address.linked_list else @list_slot.value
+
+// What this tab last opened or saved. A stored list that differs from it isn't the one being
+// edited.
+var edited_from = @list_to_open
+
+// After a save has failed, even a return to `edited_from` is saved. That stores any pending
+// changes, and takes down the notice of the failure.
+var has_save_failed = false
+
+pub fn start_from(opened: ShotList) { (@edited_from, @has_save_failed) = (opened, false) }
+
+pub fn needs_saving(list: ShotList) -> Bool { list != @edited_from or @has_save_failed }
 
 // These two take effect at the next save.
 pub fn set_aside(list: ShotList, kind: Kind, opened: ShotList) {
@@ -39,15 +53,20 @@ pub fn set_aside(list: ShotList, kind: Kind, opened: ShotList) {
 
 pub fn put_back(before: History) { @pending_changes.push(:restore(before)) }
 
+pub fn save(list: ShotList) {
+  @has_save_failed = not write_in_order(list)
+  if not @has_save_failed { @edited_from = list }
+}
+
 // Returns whether the list was saved. There are up to three writes, any of which may find no room.
 // Their order loses nothing, since a list leaves one slot only after it's stored in the other.
-pub fn save(list: ShotList, edited_from: ShotList) -> Bool {
+fn write_in_order(list: ShotList) -> Bool {
   // A list that's open again needs no copy.
   @pending_changes.retain(change => not (change is :keep(other, _, _) and other == list))
 
   // A stored list that this tab wasn't editing is other work, so it's set aside too.
   outgoing = read_stored(@list_slot, list_key, @old_page_list)
-  is_other_work = outgoing != edited_from and earlier.is_worth_keeping(outgoing)
+  is_other_work = outgoing != @edited_from and earlier.is_worth_keeping(outgoing)
   var changes = copy @pending_changes
   if is_other_work { changes.push(:keep(outgoing, :replaced, list)) }
 
