@@ -28,8 +28,8 @@ with Copier = BrowserCopier {}, Speaker = BrowserSpeaker {}, Turntable = Browser
 var topic = Topic.feel
 
 live row = open_list.sheet[open_list.open]
+live shot = open_list.shot
 live setting = @row.setting()
-live obstacle = @row.obstacle()
 
 fn go_to_lyric(need: Need) {
   @topic = :lyric
@@ -65,20 +65,17 @@ view Page() {
       </ShotRows>
       <OpenShotQuestions topic={edit @topic} on.typical_camera={actions.use_camera(value)}/>
       <div class="answers">
-        if @setting is some(setting) {
-          <Preview
-            phrase={Phrase { song: open_list.shot.song, lyric: open_list.shot.lyric }}
-            setting={setting}
-          />
-          <SetCard
-            title={@row.title}
-            shot={open_list.shot}
-            setting={setting}
-            on.unpick={actions.pick_rate(none)}
-          />
-        }
-        if @obstacle is some(obstacle) {
-          <Blocked
+        match @row.advice {
+          :card(setting) => {
+            <Preview phrase={Phrase { song: @shot.song, lyric: @shot.lyric }} setting={setting}/>
+            <SetCard
+              title={@row.title}
+              shot={@shot}
+              setting={setting}
+              on.unpick={actions.pick_rate(none)}
+            />
+          }
+          :stopped(obstacle) => <Blocked
             sheet={open_list.sheet}
             open={open_list.open}
             obstacle={obstacle}
@@ -88,16 +85,16 @@ view Page() {
         }
         <Alternatives
           key={open_list.open_id}
-          shot={open_list.shot}
+          shot={@shot}
           chosen={@setting}
           on.pick={actions.pick_rate(value)}
         />
-        if not open_list.shot.lamps.is_empty() { <Pulses shot={open_list.shot} chosen={@setting}/> }
+        if not @shot.lamps.is_empty() { <Pulses shot={@shot} chosen={@setting}/> }
         if @setting is some(setting) { <SongPlayer row={@row} setting={setting}/> }
       </div>
     </main>
     if sharing.is_printing_list { <PrintedList sheet={open_list.sheet}/> }
-    <VerdictBar shot={open_list.shot} setting={@setting} obstacle={@obstacle}/>
+    <VerdictBar shot={@shot} advice={@row.advice}/>
     <toasts.ToastList/>
   </div>
 }

@@ -46,10 +46,6 @@ pub fn Row.setting(self) -> Setting? {
   if @advice is :card(setting) { setting } else { none }
 }
 
-pub fn Row.obstacle(self) -> Obstacle? {
-  if @advice is :stopped(found) { found } else { none }
-}
-
 pub fn Row.bars(self) -> Text {
   (first, last) = (@shot.start_bar, @shot.last_bar())
   if first == last { "bar {first}" } else { "bars {first} to {last}" }
@@ -64,15 +60,7 @@ pub fn Row.summary(self) -> Text { @summary_parts().join(" · ") }
 // The camera speed, the shutter, the playback and the cue as the card has them, or what stops it.
 pub fn Row.summary_parts(self) -> List<Text> {
   match @advice {
-    :card(setting) => {
-      entries = card.entries(@shot, setting)
-      [
-        entries[0].figure,
-        entries[1].figure,
-        "song at {entries[2].figure}",
-        "cue {entries[6].figure}",
-      ]
-    }
+    :card(setting) => card.summary_parts(@shot, setting)
     :stopped(obstacle) => [reasons.headline(@shot, obstacle)]
   }
 }

@@ -105,7 +105,7 @@ fn singer_entry(shot: Shot, setting: Setting) -> Entry {
   }
 }
 
-pub fn cue_entry(shot: Shot, setting: Setting) -> Entry {
+fn cue_entry(shot: Shot, setting: Setting) -> Entry {
   claim card_reading.states_cue(result, shot, setting)
 
   times = Cues(shot, setting.speed)
@@ -231,6 +231,23 @@ pub fn conditions(shot: Shot) -> Text {
   }
 
   "For {song.bars.with_noun("bar", "bars")} at {song.tempo_at(whole(1)).decimal(1)} BPM, after {song.count_in_bars.with_noun("bar", "bars")} of count-in. Lamps that pulse: {lights}."
+}
+
+// For the shot's row in the list, four of the card's own figures. So its shutter is a time or an
+// angle, whichever the camera is set by.
+pub fn summary_parts(shot: Shot, setting: Setting) -> List<Text> {
+  [
+    rate_entry(setting).figure,
+    shutter_entry(shot, setting).figure,
+    "song at {playback_entry(setting).figure}",
+    "cue {cue_entry(shot, setting).figure}",
+  ]
+}
+
+// For the bar that stays in sight on a phone. Unlike the row's summary, it has no cue, and its
+// shutter is always a time, even for a camera that's set by angles.
+pub fn verdict(setting: Setting) -> Text {
+  "{fps(setting.rate)} · {shutter_time(setting.shutter)} · song at {setting.speed.text()}×"
 }
 
 // The whole card, for a message or a call sheet.

@@ -34,30 +34,32 @@ pub fn Phrase.words_at(self, beat: F64) -> List<Word> {
 }
 
 pub type Sound = downbeat | beat | syllable(number: Int)
-pub data Cue { seconds: F64, sound: Sound }
+
+// A click or a note, and when it sounds.
+pub data Beep { seconds: F64, sound: Sound }
 
 // The clicks and syllables from one time up to another, in seconds from the start of a playback at
 // this speed. They aren't in order.
-pub fn Phrase.cues(self, speed: F64, from: F64, to: F64) -> List<Cue> {
+pub fn Phrase.beeps(self, speed: F64, from: F64, to: F64) -> List<Beep> {
   loop_seconds = F64(@loop_beats()) * @beat_seconds(speed)
-  var cues = List<Cue>()
+  var beeps = List<Beep>()
   for round in (from / loop_seconds).to_int_clamped()..=(to / loop_seconds).to_int_clamped() {
-    for cue in @cues_of_one_loop(speed) {
-      seconds = F64(round) * loop_seconds + cue.seconds
-      if from <= seconds < to { cues.push(Cue { ..cue, seconds }) }
+    for beep in @beeps_of_one_loop(speed) {
+      seconds = F64(round) * loop_seconds + beep.seconds
+      if from <= seconds < to { beeps.push(Beep { ..beep, seconds }) }
     }
   }
 
-  cues
+  beeps
 }
 
-fn Phrase.cues_of_one_loop(self, speed: F64) -> List<Cue> {
-  clicks = List.filled_by(@loop_beats(), beat => Cue {
+fn Phrase.beeps_of_one_loop(self, speed: F64) -> List<Beep> {
+  clicks = List.filled_by(@loop_beats(), beat => Beep {
     seconds: F64(beat) * @beat_seconds(speed),
     sound: if beat % @song.beats_per_bar == 0 { :downbeat } else { :beat },
   })
 
-  clicks + List.filled_by(@lyric.line.count(), number => Cue {
+  clicks + List.filled_by(@lyric.line.count(), number => Beep {
     seconds: F64(number) * @syllable_seconds(speed),
     sound: :syllable(number),
   })

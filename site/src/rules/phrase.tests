@@ -7,17 +7,17 @@ const waltz = Phrase {
 }
 
 test "the clicks and the syllables come at the playback speed" {
-  cues = waltz.cues(2.0, 0.0, 1.0)
-  expect cues.filter(cue => cue.sound == :downbeat).map(cue => cue.seconds) == [0.0, 0.75]
-  expect cues.filter(cue => cue.sound == :beat).map(cue => cue.seconds) == [0.25, 0.5]
-  expect cues.filter(cue => cue.sound is :syllable(_)).map(cue => cue.seconds)
+  beeps = waltz.beeps(2.0, 0.0, 1.0)
+  expect beeps.filter(beep => beep.sound == :downbeat).map(beep => beep.seconds) == [0.0, 0.75]
+  expect beeps.filter(beep => beep.sound == :beat).map(beep => beep.seconds) == [0.25, 0.5]
+  expect beeps.filter(beep => beep.sound is :syllable(_)).map(beep => beep.seconds)
     == [0.0, 0.125, 0.25, 0.375, 0.75, 0.875]
 }
 
-test "asking in two parts neither drops nor repeats a cue" {
+test "asking in two parts neither drops nor repeats a beep" {
   split = F64(each(0..=40)) / 8.0
-  expect waltz.cues(2.0, 0.0, split).size + waltz.cues(2.0, split, 5.0).size
-    == waltz.cues(2.0, 0.0, 5.0).size
+  expect waltz.beeps(2.0, 0.0, split).size + waltz.beeps(2.0, split, 5.0).size
+    == waltz.beeps(2.0, 0.0, 5.0).size
 }
 
 test "her mouth opens once for each syllable, and rests after the line" {

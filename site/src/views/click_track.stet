@@ -20,9 +20,9 @@ pub fn play(phrase: Phrase, speed: F64) {
   var played = 0.0
   while await Speaker.now() is :seconds(clock) {
     now = clock - started
-    for cue in phrase.cues(speed, max(played, now), now + lead_seconds) {
-      (hertz, seconds) = note_for(cue.sound, phrase.syllable_seconds(speed))
-      _ = await Speaker.beep(hertz, started + cue.seconds, seconds)
+    for due in phrase.beeps(speed, max(played, now), now + lead_seconds) {
+      (hertz, seconds) = note_for(due.sound, phrase.syllable_seconds(speed))
+      _ = await Speaker.beep(hertz, started + due.seconds, seconds)
     }
 
     played = now + lead_seconds

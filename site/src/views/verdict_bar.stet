@@ -1,19 +1,18 @@
 // The answer in one line. On a phone it stays in sight while the questions are answered, and a
 // screen reader announces it as it changes.
 import icons { Icon }
+import ../rules/call_sheet { Advice }
 import ../rules/card
-import ../rules/obstacles { Obstacle }
 import ../rules/reasons
-import ../rules/setting { Setting }
 import ../rules/shot { Shot }
 
-pub view VerdictBar(shot: Shot, setting: Setting?, obstacle: Obstacle?) {
-  <div class="verdict-bar" class.is-blocked={obstacle is not none}>
+pub view VerdictBar(shot: Shot, advice: Advice) {
+  <div class="verdict-bar" class.is-blocked={advice is :stopped(_)}>
     <p role="status" id="verdict">
-      if setting is some(found) {
-        "{card.fps(found.rate)} · {card.shutter_time(found.shutter)} · song at {found.speed.text()}×"
+      match advice {
+        :card(setting) => "{card.verdict(setting)}"
+        :stopped(obstacle) => "{reasons.headline(shot, obstacle)}"
       }
-      if obstacle is some(found) { {reasons.headline(shot, found)} }
     </p>
     <button
       type="button"
