@@ -1,5 +1,7 @@
 import test_tabs { BrowserTab, css, open_blank_tab, open_tab }
-import ./helpers { address_of, address_of_list, copy_link, dials, open_file, open_still, rows }
+import ./helpers {
+  address_of, address_of_list, copy_link, dials, drawn_card, open_file, open_still, rows,
+}
 import ./rules/bodies
 import ./rules/fraction
 import ./rules/lamps { Lamp }
@@ -29,6 +31,39 @@ test "the first card has every figure" {
     "where bar 1 starts",
     "where bar 8 ends",
   ]
+}
+
+test "the README's example is just what the page shows" {
+  tab = open_tab("/")
+  tab.type("Name", "Chorus")
+  tab.click("Weightless")
+  expect dials(tab)[0] == "60 fps"
+  expect tab.is_visible("You asked for 4×, and the nearest that works is 2.5×.")
+  tab.click("Song")
+  tab.type("Tempo in BPM", "96")
+  tab.type("Start bar", "17")
+  tab.type("Bars in the shot", "4")
+  tab.click("Lyric")
+  tab.type("The fastest line", "Hold me in the gold")
+  expect tab.value("Its syllables") == "5"
+  tab.type("Beats that it spans", "8")
+  card: List<Text> = [
+    "Camera speed: 100 fps (for a 24 fps video)",
+    "Shutter: 1/100 s (an angle of 360°)",
+    "Song playback: 25/6× (≈416.6667% of normal speed)",
+    "Light lost: 1.1 stops (needs ≈2.08× a normal shot's light)",
+    "Each take: 3.6 s (with the count-in, for 10.0 s on screen)",
+    "Tempo on set: 400 BPM (4.2 syllables a second; her limit is 7)",
+    "Cue: 0:35.000 (where the count-in starts)",
+    "First bar: 0:40.000 (where bar 17 starts)",
+    "Out: 0:50.000 (where bar 20 ends)",
+  ]
+  expect drawn_card(tab) == card and tab.has_text(css(".blur-note"), "blur more than you asked")
+  tab.click("Lights")
+  tab.click("Add Lamps on 60 Hz mains")
+  expect tab.texts(css("#obstacle")) == ["The lamps must change"] and tab.count(css(".fix")) == 2
+  tab.click("Go flicker-free: Lamps on 60 Hz mains")
+  expect drawn_card(tab) == card
 }
 
 test "each example gives its own answer" {

@@ -12,6 +12,13 @@ pub fn dials(tab: BrowserTab) -> List<Text> {
   figures
 }
 
+// The card as it's drawn, in the form in which it's copied.
+pub fn drawn_card(tab: BrowserTab) -> List<Text> {
+  (labels, figures, details) =
+    (tab.texts(css(".slate dt")), tab.texts(css(".figure")), tab.texts(css(".detail")))
+  List.filled_by(labels.size, at => "{labels[at]}: {figures[at]} ({details[at]})")
+}
+
 // The preview stands still in this tab, so a long test has no frames to draw.
 pub fn open_still(address: Str) -> BrowserTab {
   tab = open_blank_tab()

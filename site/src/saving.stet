@@ -78,7 +78,8 @@ fn write_in_order(list: ShotList) -> Bool {
   @list_slot.set(list)
   if @list_slot.has_failed { return false }
 
-  // 3. A list that was brought back had no other home until now, so only now can it make way.
+  // 3. A list that was brought back was stored only under Earlier shots, so it kept its place there
+  // even if that made 21. Now that it's the stored list, it can give that up.
   free_place_of(list)
 
   if is_other_work {

@@ -1,5 +1,5 @@
 import test_tabs { BrowserTab, css, open_tab }
-import ../helpers { address_of }
+import ../helpers { address_of, drawn_card }
 import ../likely { likely_shot }
 import ../model
 import ../rules/camera { Camera }
@@ -10,13 +10,6 @@ import ../rules/menus { FrameRate }
 import ../rules/song { Lyric, Song }
 
 with test_tabs
-
-// The card as it's drawn, in the form in which it's copied.
-fn drawn_card(tab: BrowserTab) -> List<Text> {
-  (labels, figures, details) =
-    (tab.texts(css(".slate dt")), tab.texts(css(".figure")), tab.texts(css(".detail")))
-  List.filled_by(labels.size, at => "{labels[at]}: {figures[at]} ({details[at]})")
-}
 
 fn expect_the_models_answers(tab: BrowserTab, shot: Shot) {
   expect tab.texts(css("#verdict")) == [model.verdict(shot)]
